@@ -1,0 +1,3 @@
+# A thesaurus from translations
+
+A full-screen terminal program for browsing a Quechua dictionary by meaning.

@@ -1,0 +1,51 @@
+const header = "quechua,region,spanish,english\n"
+
+fn summary(text: Str) -> List<Text> {
+  parse(text)
+    .map(sense => "{sense.line} {sense.form}|{sense.region}|{sense.spanish}|{sense.english}")
+}
+
+test "forms and regions are kept as they were recorded" {
+  expect summary(header + "Ch’aska,Áncash,lucero,star\n p\"aqcha ,CUSCO,\"salto, cascada\",\n")
+    == ["2 Ch’aska|Áncash|lucero|star", "3 p\"aqcha|CUSCO|salto, cascada|"]
+}
+
+test "any form and region survive a trip through the file" (form: Text, region: Text) {
+  recorded_form = "<{form}>"
+  recorded_region = "<{region.replace(";", "")}>"
+  var writer = csv.Writer.for_programs(',')
+  writer.write_row([recorded_form, recorded_region, "agua", "water"])
+  [sense] = parse(header + writer.take_text()) else panic("expected one sense")
+  expect sense.form == recorded_form and sense.region == recorded_region
+}
+
+test "a row gives a sense for each of its regions, or one with no region" {
+  expect summary(header + "unu,Cusco; Puno;,agua,water\nyaku,,agua,water\n")
+    == ["2 unu|Cusco|agua|water", "2 unu|Puno|agua|water", "3 yaku||agua|water"]
+}
+
+test "blank rows and exact repeats are skipped" {
+  expect summary(header + "\n,,,\nunu,Cusco,agua,water\nunu,Cusco,agua,water\nUnu,Cusco,agua,water")
+    == ["4 unu|Cusco|agua|water", "6 Unu|Cusco|agua|water"]
+}
+
+test "columns are found by their headings, in any order and among others" {
+  expect summary(
+    "\u{feff}id\tInglés\tESPAÑOL\t Región \tQuechua\r\n7\tsun\tsol; astro\tPuno\tinti\r\n"
+  ) == ["2 inti|Puno|sol; astro|sun"]
+  expect summary("runasimi;variedad;spanish;english\ninti;Puno;sol, astro;sun, star\n")
+    == ["2 inti|Puno|sol, astro|sun, star"]
+}
+
+test "semicolons between translations aren't taken for the separator" {
+  expect summary(header + "unu,Cusco,a;b;c;d;e,f;g\n" + "yaku,Puno,a;b;c;d;e,f;g\n")
+    == ["2 unu|Cusco|a;b;c;d;e|f;g", "3 yaku|Puno|a;b;c;d;e|f;g"]
+}
+
+test "a damaged file is refused" {
+  expect parse("") fails Problem.missing_column(:quechua)
+  expect parse("quechua,spanish,english\n") fails Problem.missing_column(:region)
+  expect parse("quechua,region,spanish,español,english\n") fails Problem.repeated_column(:spanish)
+  expect parse(header + "unu,Cusco,agua,water\n ,Cusco,sol,sun\n") fails Problem.missing_form(3)
+  expect parse(header + "unu,Cusco,agua, líquido,water\n") fails csv.ParseError { line: 2, .. }
+}

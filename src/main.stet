@@ -1,0 +1,52 @@
+// thesaurus FILE
+//
+// Loads a Quechua dictionary, and lets an editor browse it by meaning.
+import cli
+import io
+import screen_io { ScreenIo }
+import system
+import terminal
+import extra/term_ui as ui
+import ./dictionary
+import ./sense { Sense }
+import ./view
+
+// Browses a Quechua dictionary by meaning.
+data Options {
+  file: cli.File,  // a CSV or TSV table with the columns quechua, region, spanish and english
+}
+
+Options is cli.Cli { file as "FILE" }
+
+// How long the program has to finish after a signal such as SIGTERM.
+const time_to_stop = 5s
+
+// Takes over the terminal, runs the view until it ends, and then puts the terminal back.
+fn run_on_screen(senses: [Sense]) -> ui.Ending {
+  var selected: Size = 0
+  (ending, received) = terminal.full_screen(time_to_stop, screen => with ScreenIo = screen.io() {
+    ui.run(edit selected, (edit draft, edit provider) => with ui.View = edit provider {
+      view.show(senses, edit draft)
+    })
+  })
+
+  // If a signal stopped the program, it exits by that signal once main has returned.
+  if received is some(signal) { Signals.exit_with_signal(signal) }
+  ending
+}
+
+fn main() -> u8 {
+  options = cli.read<Options>("thesaurus") catch e { return cli.report(e) }
+  senses = dictionary.parse(io.read_text(options.file.path())) catch e {
+    return io.report(1, "thesaurus: can't load the dictionary: {system.unquoted_line("{e}")}")
+  }
+
+  ending = run_on_screen(senses) catch e {
+    return io.report(1, "thesaurus: can't use the terminal: {e}")
+  }
+
+  match ending {
+    :quit => 0
+    :interrupted => 130  // as a shell reports Ctrl-C
+  }
+}

@@ -1,0 +1,62 @@
+// These tests run the real main on a fake terminal. Time is simulated, so waiting takes no time.
+import sockets { FakeSignals }
+import system { FakeDisk, FakeEnv, FakeLog, FakeStdin, FakeStdout }
+import unix { FakeTerminal }
+
+fn disk_with_dictionary() -> FakeDisk {
+  var disk = FakeDisk.new()
+  disk.files["senses.csv"] = copy "quechua,region,spanish,english\nunu,Cusco,agua,water\n".bytes
+  disk
+}
+
+with Env = FakeEnv { vars: Map(), arguments: ["senses.csv"] },
+  Fs, Disk = disk_with_dictionary(),
+  Log = FakeLog.new(),
+  Signals = FakeSignals.new(),
+  Stdin = FakeStdin { input: [], stays_open: true },
+  Stdout, Console = FakeStdout.new(),
+  Terminal = FakeTerminal.new()
+
+test "q quits, and the terminal is put back" {
+  // If the q were lost, the program would rightly keep running.
+  run_as_written()
+  Stdin.after(2s, "q")
+  expect main() == 0 and Terminal.mode is :normal
+  expect Stdout.out.contains("unu")
+}
+
+test "Ctrl-C isn't a success" {
+  run_as_written()
+  Stdin.after(1s, "\x03")
+  expect main() == 130
+}
+
+test "the terminal is put back after SIGTERM" {
+  run_as_written()  // If the signal were lost, the program would rightly keep running.
+  Signals.after(1s, :term)
+  _ = main()
+  expect Terminal.mode is :normal and Signals.exit_signal == :term
+}
+
+test "it says so if there's no terminal" {
+  Terminal.attached = false
+  expect main() == 1 and Log.lines.any(line => line.contains("can't use the terminal"))
+}
+
+test "a file that can't be loaded is reported with the reason" {
+  run_as_written()
+  (contents, reason) = each(
+    (copy "quechua,region,spanish,english\n,Cusco,agua,water".bytes, "line 2: there's no Quechua"),
+    (copy "quechua,region,spanish,english\nunu,Cusco,agua".bytes, "line 2"),
+    (copy "quechua,region,spanish\n".bytes, "no column named english"),
+    (concat(["quechua,region,spanish,english\nwata,Cusco,a", [0xf1], "o,year"]), "UTF-8"),
+  )
+  Fs.files["senses.csv"] = contents
+  expect main() == 1 and Log.lines.any(line => line.contains(reason))
+}
+
+test "a missing file is reported" {
+  run_as_written()
+  _ = Fs.files.swap_remove("senses.csv")
+  expect main() == 1 and Log.lines.any(line => line.contains("no such file"))
+}

@@ -1,8 +1,9 @@
 const header = "quechua,region,spanish,english\n"
 
 fn summary(text: Str) -> List<Text> {
-  parse(text)
-    .map(sense => "{sense.line} {sense.form}|{sense.region}|{sense.spanish}|{sense.english}")
+  parse(text).map(
+    sense => "{sense.line} {sense.form}|{sense.region}|{sense.spanish.recorded}|{sense.english.recorded}"
+  )
 }
 
 test "forms and regions are kept as they were recorded" {

@@ -13,7 +13,14 @@ const columns = [
 pub fn show(senses: [Sense], edit selected: Size) {
   selected = ui.table_list("senses", columns, senses.size, selected, (row, column) => {
     sense = senses[row]
-    ui.label([sense.form[..], sense.region_label(), sense.spanish[..], sense.english[..]][column])
+    ui.label(
+      [
+        sense.form[..],
+        sense.region_label(),
+        sense.spanish.recorded[..],
+        sense.english.recorded[..],
+      ][column]
+    )
   })
 
   if ui.is_pressed(:char('q'), help: "quit") { ui.quit() }

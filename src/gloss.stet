@@ -1,0 +1,105 @@
+// Turns a cell of Spanish or English translations into the terms that senses are compared by.
+import unicode
+
+// `lead_ins` are dropped from the start of a translation, so that "to eat" equals "eat".
+// `fillers` are too empty to be evidence when they're just one word of a longer translation.
+pub table Language | title: Str | lead_ins: [Str]  | fillers: [Str] {
+  spanish          | "Spanish"  | spanish_lead_ins | spanish_fillers
+  english          | "English"  | english_lead_ins | english_fillers
+}
+
+const spanish_lead_ins: [Str] = ["el", "la", "los", "las", "un", "una"]
+const english_lead_ins: [Str] = ["to", "a", "an", "the"]
+
+const spanish_fillers: [Str] = [
+  "a", "al", "algo", "alguien", "clase", "como", "con", "de", "del", "e", "el", "en", "es",
+  "especie", "etc", "la", "las", "lo", "los", "muy", "no", "o", "para", "por", "que", "se", "sin",
+  "su", "sus", "tipo", "u", "un", "una", "y",
+]
+
+const english_fillers: [Str] = [
+  "a", "an", "and", "as", "at", "be", "by", "etc", "for", "from", "in", "is", "it", "its", "kind",
+  "not", "of", "on", "one's", "or", "someone", "something", "species", "that", "the", "to", "type",
+  "very", "with",
+]
+
+// The translations of one sense into one language.
+// - `recorded` is the cell as the team wrote it.
+// - `translations` are its parts in normal form, the main one first.
+// - `terms` are those, and the meaningful words in them.
+pub type Gloss {
+  pub readonly recorded: Text,
+  pub readonly translations: List<Text>,
+  pub readonly terms: List<Text>,
+}
+  claim every translation in @translations { @terms.has(translation) }
+
+pub fn Gloss.new(language: Language, recorded: Str) -> Gloss {
+  claim result.recorded == recorded
+
+  var translations = List<Text>()
+  for part in split_translations(recorded) {
+    translation = normal_form(language, part)
+    if not translation.is_empty() { translations.push_unique(translation) }
+  }
+
+  var inner_words = List<Text>()
+  for translation in translations {
+    for word in translation.split(' ') {
+      if not language.fillers.has(word) and not translations.has(word) {
+        inner_words.push_unique(word)
+      }
+    }
+  }
+
+  Gloss { recorded, terms: translations + inner_words, translations }
+}
+
+// Splits at semicolons and commas, except for those inside a note in parentheses.
+pub fn split_translations(cell: Str) -> List<Str> {
+  var parts = List<Str>(), start = 0, note_end = 0
+  for at, byte in cell.bytes {
+    // A parenthesis that's never closed doesn't open a note.
+    if byte == '(' and cell.bytes[at..].find(')') is some(length) { note_end = at + length }
+    if byte is ';' | ',' and at >= note_end {
+      parts.push(cell[start..at])
+      start = at + 1
+    }
+  }
+
+  parts.push(cell[start..])
+  parts
+}
+
+// Accents and notes are kept, since they tell meanings apart: "papa" isn't "papá", and
+// "hermano (de mujer)" isn't "hermano (de varón)".
+fn normal_form(language: Language, translation: Str) -> Text {
+  words = words_in(translation)
+  has_lead_in = words.size > 1 and language.lead_ins.has(words[0])
+  words[if has_lead_in { 1 } else { 0 }..].join(" ")
+}
+
+// Returns the words in lower case, without the punctuation around them.
+pub fn words_in(text: Str) -> List<Text> {
+  unicode
+    .split_where(comparable(text), char => not is_in_word(char))
+    .map(word => Text(word.trim_chars("'")))
+    .filter(word => not word.is_empty())
+}
+
+// Removes differences of case, and of how an accent or an apostrophe was typed.
+pub fn comparable(text: Str) -> Text {
+  var result = ""
+  for char in unicode.nfc(unicode.lower(text)).chars {
+    result.push_char(if char is '’' | '‘' | 'ʼ' | '´' | '`' { '\'' } else { char })
+  }
+
+  result
+}
+
+fn is_in_word(char: Char) -> Bool {
+  char == '\''
+    or unicode.is_letter(char)
+    or unicode.is_digit(char)
+    or unicode.category(char) is :nonspacing_mark
+}

@@ -1,0 +1,37 @@
+fn translations(language: Language, cell: Str) -> List<Text> {
+  Gloss.new(language, cell).translations
+}
+
+test "a cell is split at semicolons and commas, but not inside a note" {
+  expect translations(:spanish, "lago; laguna, charco") == ["lago", "laguna", "charco"]
+  expect translations(:spanish, "cría (de llama, alpaca); bebé") == ["cría de llama alpaca", "bebé"]
+  expect translations(:spanish, "cría (de llama; bebé") == ["cría de llama", "bebé"]
+}
+
+test "case, punctuation and the way an accent was typed make no difference" {
+  expect translations(:spanish, "¿QUÉ?; que\u{301}; 'qué'") == ["qué"]
+  expect translations(:english, "Woman’s  brother.") == ["woman's brother"]
+}
+
+test "accents tell terms apart" {
+  expect translations(:spanish, "papa; papá; año; ano").size == 4
+}
+
+test "an article or a leading to is dropped, unless it's the whole translation" {
+  expect translations(:english, "to eat; the sun; to") == ["eat", "sun", "to"]
+  expect translations(:spanish, "el sol; a pie; la") == ["sol", "a pie", "la"]
+}
+
+test "the terms are the translations and their meaningful words" {
+  expect Gloss.new(:spanish, "ojo de agua; agua; de").terms == ["ojo de agua", "agua", "de", "ojo"]
+  expect Gloss.new(:english, "a kind of potato").terms == ["kind of potato", "potato"]
+}
+
+test "a placeholder for a missing translation gives no terms" {
+  expect Gloss.new(:english, each("", "?", " — ", "...", ";,", "'")).terms.is_empty()
+}
+
+test "no term is empty or repeated" (language: Language, cell: Text) {
+  terms = Gloss.new(language, cell).terms
+  expect Set.of(terms).size == terms.size and not terms.has("")
+}

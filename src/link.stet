@@ -1,0 +1,122 @@
+// Links between senses, and the evidence for them. A link depends on translations alone, so having
+// the same spelling never links two senses.
+import ./gloss { Language }
+import ./sense { Sense }
+import ./term_index { TermIndex }
+
+// A term that two senses share. `is_whole` says that it's a whole translation of both, and not just
+// a word in one. `uses` is the number of senses in the dictionary that have it.
+pub data Evidence { term: Text, is_whole: Bool, uses: Uses }
+
+type Uses = Size where it > 0
+
+pub type Link { pub readonly spanish: List<Evidence>, pub readonly english: List<Evidence> }
+  // There's no link without evidence.
+  claim @spanish.size + @english.size > 0
+
+pub data Neighbor { id: Size, link: Link }
+
+spec fn overlap(a: Sense, b: Sense, language: Language) -> Bool {
+  any term in a.gloss(language).terms { b.gloss(language).terms.has(term) }
+}
+
+spec fn is_all_shared(evidence: [Evidence], a: Sense, b: Sense, language: Language) -> Bool {
+  (every item in evidence {
+    a.gloss(language).terms.has(item.term) and b.gloss(language).terms.has(item.term)
+  })
+    and (every term in a.gloss(language).terms {
+      if b.gloss(language).terms.has(term) {
+        any item in evidence { item.term == term }
+      }
+    })
+}
+
+pub fn between(a: Sense, b: Sense, index: TermIndex) -> Link? {
+  claim (result is not none) == (overlap(a, b, :spanish) or overlap(a, b, :english))
+  claim if result is some(link) {
+    is_all_shared(link.spanish, a, b, :spanish) and is_all_shared(link.english, a, b, :english)
+  }
+
+  claim if result is some(link) {
+    link.is_tentative() == (overlap(a, b, :spanish) != overlap(a, b, :english))
+  }
+
+  spanish = shared_terms(a, b, :spanish, index)
+  english = shared_terms(a, b, :english, index)
+  if spanish.is_empty() and english.is_empty() { none } else { Link { spanish, english } }
+}
+
+fn shared_terms(a: Sense, b: Sense, language: Language, index: TermIndex) -> List<Evidence> {
+  claim is_all_shared(result, a, b, language)
+
+  ours = a.gloss(language)
+  theirs = b.gloss(language)
+  ours.terms.filter(term => theirs.terms.has(term)).map(term => Evidence {
+    term,
+    is_whole: ours.translations.has(term) and theirs.translations.has(term),
+    uses: index.senses_with(language, term).size,
+  })
+}
+
+// Returns every sense that's linked to this one, the strongest first.
+pub fn neighbors(senses: [Sense], index: TermIndex, id: Size) -> List<Neighbor> {
+  var candidates = Set<Size>()
+  for language in Language.all {
+    for term in senses[id].gloss(language).terms {
+      candidates.extend(index.senses_with(language, term))
+    }
+  }
+
+  candidates.keys()
+    .filter(other => other != id)
+    .map(other => Neighbor {
+      id: other,
+      link: between(senses[id], senses[other], index) else panic("a candidate shares a term"),
+    })
+    .sorted_by(neighbor => (-neighbor.link.strength(), neighbor.id))
+}
+
+pub fn Link.evidence(self, language: Language) -> [Evidence] {
+  match language {
+    :spanish => @spanish
+    :english => @english
+  }
+}
+
+pub fn Link.is_tentative(self) -> Bool { @spanish.is_empty() or @english.is_empty() }
+
+pub const agreement_factor = 2
+
+pub fn Link.strength(self) -> Int {
+  total = total_points(@spanish) + total_points(@english)
+  if @is_tentative() { total } else { total * agreement_factor }
+}
+
+fn total_points(evidence: [Evidence]) -> Int {
+  claim result >= evidence.size
+
+  evidence.sum(item => item.points())
+}
+
+// This is 100 / √uses, rounded down but never to 0, and twice that for a whole translation.
+pub fn Evidence.points(self) -> Int {
+  claim 1 <= result <= 200
+
+  rarity = max((10_000 / @uses).isqrt(), 1)
+  if @is_whole { 2 * rarity } else { rarity }
+}
+
+pub proof fn rarer_terms_never_count_for_less(rare: Evidence, common: Evidence) {
+  require rare.uses <= common.uses, rare.is_whole or not common.is_whole
+  claim rare.points() >= common.points()
+}
+
+pub proof fn two_languages_beat_one(both: Link, one: Link) {
+  require not both.spanish.is_empty() and not both.english.is_empty()
+  require one.spanish.is_empty() or one.english.is_empty()
+  require both.spanish + both.english == one.spanish + one.english
+  claim both.strength() > one.strength()
+
+  sum_join(both.spanish, both.english, item => item.points())
+  sum_join(one.spanish, one.english, item => item.points())
+}

@@ -28,13 +28,13 @@ const leniency = csv.Leniency { quotes: :allow_bare, allow_lone_cr: true }
 
 // Returns the senses in the order of their rows. A row gives one for each of its regions, and a
 // sense that is repeated exactly counts once.
-pub fn parse(text: Str) -> List<Sense> {
+pub fn parse(text: Str) -> List<Frozen<Sense>> {
   separator = csv.guess_separator(text)
   repaired = csv.repair(text, separator, leniency)
   var reader = csv.named_reader(repaired, separator)
   columns = Column.all.map(column => position_of(column, reader.names))
 
-  var senses = List<Sense>(), seen = Set<(Text, Text, Text, Text)>()
+  var senses = List<Frozen<Sense>>(), seen = Set<(Text, Text, Text, Text)>()
   while reader.next() {
     [form, regions, spanish, english] =
       columns.map(at => unicode.trim(reader.row[at])) else panic("there are four columns")
@@ -43,7 +43,7 @@ pub fn parse(text: Str) -> List<Sense> {
 
     for region in split_regions(regions) {
       if seen.add((form, region, spanish, english)) {
-        senses.push(Sense.new(reader.line, form, region, spanish, english))
+        senses.push(Frozen.of(Sense.new(reader.line, form, region, spanish, english)))
       }
     }
   }

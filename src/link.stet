@@ -59,7 +59,7 @@ fn shared_terms(a: Sense, b: Sense, language: Language, index: TermIndex) -> Lis
 }
 
 // Returns every sense that's linked to this one, the strongest first.
-pub fn neighbors(senses: [Sense], index: TermIndex, id: Size) -> List<Neighbor> {
+pub fn neighbors(senses: [Frozen<Sense>], index: TermIndex, id: Size) -> List<Neighbor> {
   var candidates = Set<Size>()
   for language in Language.all {
     for term in senses[id].gloss(language).terms {

@@ -1,6 +1,6 @@
 // Makes a dictionary from pairs of Spanish and English cells.
-fn senses_of(cells: [(Str, Str)]) -> List<Sense> {
-  cells.map(((spanish, english)) => Sense.new(2, "simi", "Cusco", spanish, english))
+fn senses_of(cells: [(Str, Str)]) -> List<Frozen<Sense>> {
+  cells.map(((spanish, english)) => Frozen.of(Sense.new(2, "simi", "Cusco", spanish, english)))
 }
 
 fn neighbors_of_first(cells: [(Str, Str)]) -> List<Neighbor> {
@@ -46,7 +46,9 @@ test "the neighbors are the other senses with a word in common" (
   others: List<(List<Word>, List<Word>)>,
 ) {
   rows = [first] + others
-  senses = rows.map(((spanish, english)) => Sense.new(2, "simi", "", cell(spanish), cell(english)))
+  senses = rows.map(
+    ((spanish, english)) => Frozen.of(Sense.new(2, "simi", "", cell(spanish), cell(english)))
+  )
   var expected = List<(Int, Bool)>()
   for at, (spanish, english) in others {
     in_spanish = spanish.any(word => first.0.has(word))

@@ -22,7 +22,7 @@ Options is cli.Cli { file as "FILE" }
 const time_to_stop = 5s
 
 // Takes over the terminal, runs the view until it ends, and then puts the terminal back.
-fn run_on_screen(senses: [Sense]) -> ui.Ending {
+fn run_on_screen(senses: [Frozen<Sense>]) -> ui.Ending {
   var selected: Size = 0
   (ending, received) = terminal.full_screen(time_to_stop, screen => with ScreenIo = screen.io() {
     ui.run(edit selected, (edit draft, edit provider) => with ui.View = edit provider {

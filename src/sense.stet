@@ -1,11 +1,19 @@
 // A sense is one meaning of one Quechua form in one region.
+import text_search
 import ./gloss { Gloss, Language }
+
+// A form in a region, whatever its capitals. Senses with the same Word are meanings of one word.
+pub data Word { spelling: Text, region: Text }
+
+// A Spanish and an English translation, which together pin down a meaning.
+pub data Pair { spanish: Text, english: Text }
 
 // `line` is where the sense is in the dictionary file. `region` is empty if none was recorded.
 pub type Sense {
   pub readonly line: Size,
   pub readonly form: Text,
   pub readonly region: Text,
+  pub readonly word: Word,
   pub readonly spanish: Gloss,
   pub readonly english: Gloss,
 }
@@ -18,6 +26,7 @@ pub fn Sense.new(line: Size, form: Str, region: Str, spanish: Str, english: Str)
     line,
     form,
     region,
+    word: Word { spelling: gloss.comparable(form), region: text_search.fold(region) },
     spanish: Gloss.new(:spanish, spanish),
     english: Gloss.new(:english, english),
   }
@@ -32,4 +41,19 @@ pub fn Sense.gloss(self, language: Language) -> read Gloss {
 
 pub fn Sense.region_label(self) -> Str {
   if @region.is_empty() { "(no region)" } else { @region }
+}
+
+pub fn Sense.has_pair(self, pair: Pair) -> Bool {
+  @spanish.translations.has(pair.spanish) and @english.translations.has(pair.english)
+}
+
+// Returns the pairs that include the first translation in either language. Two senses that only
+// share an afterthought, as "ortiga; planta" and "muña; planta" do, have none of these in common.
+pub fn Sense.main_pairs(self) -> List<Pair> {
+  claim every pair in result { @has_pair(pair) }
+
+  main_spanish = @spanish.translations.first() else return []
+  main_english = @english.translations.first() else return []
+  @english.translations.map(english => Pair { spanish: main_spanish, english })
+    + @spanish.translations[1..].map(spanish => Pair { spanish, english: main_english })
 }

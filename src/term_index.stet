@@ -5,11 +5,11 @@ import ./sense { Sense }
 // Each language has its own terms, so Spanish "pie" has nothing to do with English "pie".
 pub type TermIndex { by_language: List<Map<Text, List<Size>>> }
 
-pub fn TermIndex.new(senses: [Sense]) -> TermIndex {
+pub fn TermIndex.new(senses: [Frozen<Sense>]) -> TermIndex {
   TermIndex { by_language: Language.all.map(language => senses_by_term(senses, language)) }
 }
 
-fn senses_by_term(senses: [Sense], language: Language) -> Map<Text, List<Size>> {
+fn senses_by_term(senses: [Frozen<Sense>], language: Language) -> Map<Text, List<Size>> {
   var by_term = Map<Text, List<Size>>()
   for id, sense in senses {
     for term in sense.gloss(language).terms { by_term.get_or_insert(term, []).push(id) }

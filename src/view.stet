@@ -10,7 +10,7 @@ const columns = [
 ]
 
 // This runs again after every key, so change the state only inside a handler.
-pub fn show(senses: [Sense], edit selected: Size) {
+pub fn show(senses: [Frozen<Sense>], edit selected: Size) {
   selected = ui.table_list("senses", columns, senses.size, selected, (row, column) => {
     sense = senses[row]
     ui.label(

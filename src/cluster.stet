@@ -1,0 +1,119 @@
+// Groups senses that mean the same thing.
+//
+// A cluster isn't a chain of links. All of its members have to share one pair of translations, so
+// no sense can act as a bridge between two meanings, even if its row lumps both together.
+import ./link
+import ./sense { Pair, Sense, Word }
+import ./term_index { TermIndex }
+
+pub data Member { id: Size, sense: Frozen<Sense> }
+
+// `pairs` are the main pairs that all the members have.
+pub type Cluster {
+  pub readonly members: List<Member>,
+  pub readonly pairs: List<Pair>,
+  words: Set<Word>,
+}
+  claim @members.size <= 1 or not @pairs.is_empty()
+  claim every member in @members {
+    every pair in @pairs { member.sense.has_pair(pair) }
+  }
+  claim every member in @members { @words.has(member.sense.word) }
+  // Two meanings of one word are never in the same cluster.
+  claim every i in 0..@members.size {
+    every j in 0..i { @members[i].sense.word != @members[j].sense.word }
+  }
+
+// Whatever else the dictionary holds, two senses are only together if they agree with each other.
+pub proof fn no_sense_is_a_bridge(cluster: Cluster, i: Size, j: Size, index: TermIndex) {
+  require i < j < cluster.members.size
+
+  spec a = cluster.members[i].sense.value
+  spec b = cluster.members[j].sense.value
+  claim any translation in a.spanish.translations { b.spanish.translations.has(translation) }
+  claim any translation in a.english.translations { b.english.translations.has(translation) }
+  claim if link.between(a, b, index) returns found {
+    found is some(direct) and not direct.is_tentative()
+  }
+
+  prove a.has_pair(cluster.pairs[0]) and b.has_pair(cluster.pairs[0])
+}
+
+fn Cluster.of(id: Size, sense: Frozen<Sense>) -> Cluster {
+  Cluster {
+    members: [Member { id, sense }],
+    pairs: sense.main_pairs(),
+    words: Set.of([sense.word]),
+  }
+}
+
+// Adds the other cluster's members and returns true, if they can all be one meaning.
+fn Cluster.absorb(edit self, other: Cluster) -> Bool {
+  claim @members == if result { old @members + other.members } else { old @members }
+
+  if other.members.any(member => @words.has(member.sense.word)) { return false }
+  shared = @pairs.filter(pair => other.pairs.has(pair))
+  if shared.is_empty() { return false }
+
+  @pairs = shared
+  @members.extend(other.members)
+  @words.add_all(other.words)
+  true
+}
+
+// Returns the members' ids in the dictionary's order.
+pub fn Cluster.ids(self) -> List<Size> { @members.map(member => member.id).sorted() }
+
+// Puts each sense in exactly one cluster.
+pub fn group(senses: [Frozen<Sense>]) -> List<Cluster> {
+  // Each sense starts alone. A slot is emptied when its cluster is absorbed.
+  var slots: List<Cluster?> = List.filled_by(senses.size, id => Cluster.of(id, senses[id]))
+  var slot_of: List<Size> = List.filled_by(senses.size, id => id)
+
+  for (pair, ids) in pairs_rarest_first(senses) {
+    // There's more than one of these only if a word has several senses with this pair.
+    var hosts = List<Size>()
+    for id in ids {
+      slot = slot_of[id]
+      if hosts.has(slot) { continue }
+      guest = slots[slot].take() else panic("a sense's slot holds its cluster")
+      has_pair = guest.pairs.has(pair)
+      if has_pair and join_first(edit slots, hosts, guest) is some(host) {
+        for member in guest.members { slot_of[member.id] = host }
+      } else {
+        slots[slot] = guest
+        if has_pair { hosts.push(slot) }
+      }
+    }
+  }
+
+  slots.filter_map(slot => slot)
+}
+
+// Returns the first of the hosts that absorbs the guest.
+fn join_first(edit slots: [Cluster?], hosts: [Size], guest: Cluster) -> Size? {
+  for host in hosts {
+    edit cluster = slots[host] else panic("a host isn't absorbed while it's a host")
+    if cluster.absorb(guest) { return host }
+  }
+
+  none
+}
+
+// Lists each shared pair with the senses that have it. A rare pair is better evidence, so it gets
+// to gather its senses first. Those with the fewest other translations fit it best, and lead.
+fn pairs_rarest_first(senses: [Frozen<Sense>]) -> List<(Pair, List<Size>)> {
+  var by_pair = Map<Pair, List<Size>>()
+  for id, sense in senses {
+    for pair in sense.main_pairs() { by_pair.get_or_insert(pair, []).push(id) }
+  }
+
+  by_pair.retain((_, ids) => ids.size > 1)
+  by_pair
+    .map((pair, ids) => (pair, ids.sorted_by(id => translation_count(senses[id]))))
+    .sorted_by(((pair, ids)) => (ids.size, pair.spanish[..], pair.english[..]))
+}
+
+fn translation_count(sense: Sense) -> Int {
+  sense.spanish.translations.size + sense.english.translations.size
+}

@@ -1,0 +1,99 @@
+import ./dictionary
+
+// Returns the ids in each cluster, for a dictionary with these rows.
+fn clusters_of(rows: [Str]) -> List<List<Size>> {
+  senses = dictionary.parse("quechua,region,spanish,english\n" + rows.join("\n"))
+  group(senses).map(cluster => cluster.ids()).sorted()
+}
+
+test "senses that agree in both languages are one meaning, across regions" {
+  expect clusters_of([
+    "unu,Cusco,agua; líquido,water; liquid",
+    "inti,Cusco,sol,sun",
+    "yaku,Ayacucho,el agua,Water",
+    "unu,Puno,líquido; agua,water",
+  ]) == [[0, 2, 3], [1]]
+}
+
+test "one language, or one word of a translation, isn't enough" {
+  expect clusters_of(["raphi,Cusco,hoja,leaf", "p'anqa,Cusco,hoja,page", "rapi,Puno,hoja,"])
+    == [[0], [1], [2]]
+  expect clusters_of(["unu,Cusco,agua,water", "para,Cusco,agua de lluvia,rain water"]) == [[0], [1]]
+}
+
+test "a word with two meanings doesn't fuse them" {
+  expect clusters_of([
+    "killa,Cusco,luna,moon",
+    "killa,Cusco,mes,month",
+    "killa,Puno,luna,moon",
+    "killa,Puno,mes,month",
+  ]) == [[0, 2], [1, 3]]
+}
+
+test "nor does a row that lumps both together, which goes with its first translations" {
+  expect clusters_of([
+    "killa,Cusco,luna,moon",
+    "killa,Puno,mes,month",
+    "killa,Áncash,mes; luna,month; moon",
+  ]) == [[0], [1, 2]]
+}
+
+test "a word's senses stay apart even if they overlap, and the closest fit joins the others" {
+  expect clusters_of([
+    "Q’ucha,Cusco,lago; mar,lake; sea",
+    "q'ucha,cusco,lago,lake",
+    "qucha,Puno,lago,lake",
+  ]) == [[0], [1, 2]]
+}
+
+test "a shared afterthought doesn't make two senses one meaning" {
+  expect clusters_of([
+    "kisa,Cusco,ortiga; planta,nettle; plant",
+    "muña,Cusco,menta; planta,mint; plant",
+    "yura,Cusco,planta,plant",
+  ]) == [[0], [1], [2]]
+}
+
+test "a sense that fits two clusters goes with the rarer translations" {
+  expect clusters_of([
+    "sumaq,Cusco; Puno,bonito,pretty",
+    "k'acha,Cusco,bonito; gentil,pretty",
+    "munay,Cusco,gentil,pretty",
+  ]) == [[0, 1], [2, 3]]
+}
+
+type Token = a | b | c
+data Row { form: Token, region: Token, spanish: List<Token>, english: List<Token> }
+
+fn cell(tokens: [Token]) -> Text { tokens.map(token => token.name).join("; ") }
+
+fn are_one_word(a: Row, b: Row) -> Bool { a.form == b.form and a.region == b.region }
+
+fn fits(row: Row, spanish: Token, english: Token) -> Bool {
+  row.spanish.has(spanish)
+    and row.english.has(english)
+    and (row.spanish[0] == spanish or row.english[0] == english)
+}
+
+fn could_be_one_meaning(rows: [Row]) -> Bool {
+  rows.all(row => rows.count(other => are_one_word(row, other)) == 1)
+    and Token.all.any(spanish => Token.all.any(english => {
+      rows.all(row => fits(row, spanish, english))
+    }))
+}
+
+test "each sense is in one cluster, and no two clusters could be joined" (rows: List<Row>) {
+  senses = rows.map(row => {
+    Frozen.of(Sense.new(2, row.form.name, row.region.name, cell(row.spanish), cell(row.english)))
+  })
+
+  clusters = group(senses).map(cluster => cluster.ids())
+  expect clusters.flat_map(ids => ids).sorted() == List.filled_by(rows.size, id => Size(id))
+
+  for at, ids in clusters {
+    expect ids.size == 1 or could_be_one_meaning(ids.map(id => rows[id]))
+    for others in clusters[..at] {
+      expect not could_be_one_meaning((ids + others).map(id => rows[id]))
+    }
+  }
+}

@@ -8,7 +8,7 @@ import system
 import terminal
 import extra/term_ui as ui
 import ./dictionary
-import ./sense { Sense }
+import ./thesaurus { Thesaurus }
 import ./view
 
 // Browses a Quechua dictionary by meaning.
@@ -22,11 +22,11 @@ Options is cli.Cli { file as "FILE" }
 const time_to_stop = 5s
 
 // Takes over the terminal, runs the view until it ends, and then puts the terminal back.
-fn run_on_screen(senses: [Frozen<Sense>]) -> ui.Ending {
+fn run_on_screen(book: Thesaurus) -> ui.Ending {
   var selected: Size = 0
   (ending, received) = terminal.full_screen(time_to_stop, screen => with ScreenIo = screen.io() {
     ui.run(edit selected, (edit draft, edit provider) => with ui.View = edit provider {
-      view.show(senses, edit draft)
+      view.show(book, edit draft)
     })
   })
 
@@ -41,7 +41,7 @@ fn main() -> u8 {
     return io.report(1, "thesaurus: can't load the dictionary: {system.unquoted_line("{e}")}")
   }
 
-  ending = run_on_screen(senses) catch e {
+  ending = run_on_screen(Thesaurus(senses)) catch e {
     return io.report(1, "thesaurus: can't use the terminal: {e}")
   }
 

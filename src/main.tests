@@ -17,10 +17,10 @@ with Env = FakeEnv { vars: Map(), arguments: ["senses.csv"] },
   Stdout, Console = FakeStdout.new(),
   Terminal = FakeTerminal.new()
 
-test "q quits, and the terminal is put back" {
-  // If the q were lost, the program would rightly keep running.
+test "Ctrl-Q quits, and the terminal is put back" {
+  // If the key were lost, the program would rightly keep running.
   run_as_written()
-  Stdin.after(2s, "q")
+  Stdin.after(2s, "\x11")
   expect main() == 0 and Terminal.mode is :normal
   expect Stdout.out.contains("unu")
 }

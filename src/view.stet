@@ -1,28 +1,11 @@
-// What the screen shows, and what each key does.
+// Chooses the screen, and handles the keys that work on all of them.
 import extra/term_ui as ui
-import ./sense { Sense }
-
-const columns = [
-  ui.TableColumn { title: "Quechua" },
-  ui.TableColumn { title: "Region" },
-  ui.TableColumn { title: "Spanish" },
-  ui.TableColumn { title: "English" },
-]
+import ./search_view
+import ./thesaurus { Thesaurus }
 
 // This runs again after every key, so change the state only inside a handler.
-pub fn show(senses: [Frozen<Sense>], edit selected: Size) {
-  selected = ui.table_list("senses", columns, senses.size, selected, (row, column) => {
-    sense = senses[row]
-    ui.label(
-      [
-        sense.form[..],
-        sense.region_label(),
-        sense.spanish.recorded[..],
-        sense.english.recorded[..],
-      ][column]
-    )
-  })
-
-  if ui.is_pressed(:char('q'), help: "quit") { ui.quit() }
+pub fn show(book: Thesaurus, edit selected: Size) {
+  search_view.show(book, edit selected)
+  if ui.is_pressed(:char('q'), mods: :ctrl, help: "quit") { ui.quit() }
   ui.key_help()
 }

@@ -1,0 +1,51 @@
+// The dictionary, arranged by meaning. It's built once, and never changes.
+import text_search
+import ./cluster { Cluster }
+import ./link { Neighbor }
+import ./sense { Pair, Sense }
+import ./term_index { TermIndex }
+
+// A cluster as the editor sees it. `ids` are its senses, in the dictionary's order.
+pub data Meaning { name: Pair, ids: List<Size> }
+
+// `meanings` are in order of their Spanish names, and `meaning_of` gives each sense's place there.
+pub type Thesaurus {
+  pub readonly senses: List<Frozen<Sense>>,
+  pub readonly meanings: List<Meaning>,
+  pub readonly meaning_of: List<Size>,
+  index: TermIndex,
+}
+
+pub fn Thesaurus.new(take senses: List<Frozen<Sense>>) -> Thesaurus {
+  index = TermIndex.new(senses)
+  meanings =
+    in_order(cluster.group(senses).map(each => Meaning { name: name_of(each), ids: each.ids() }))
+
+  var meaning_of = List.filled(senses.size, Size(0))
+  for at, meaning in meanings {
+    for id in meaning.ids { meaning_of[id] = at }
+  }
+
+  Thesaurus { senses, meanings, meaning_of, index }
+}
+
+pub fn Thesaurus.neighbors(self, id: Size) -> List<Neighbor> { link.neighbors(@senses, @index, id) }
+
+// Only a lone sense that lacks a language has no pair.
+fn name_of(group: Cluster) -> Pair {
+  if group.pairs.first() is some(pair) { return pair }
+  sense = group.members[0].sense
+  Pair {
+    spanish: sense.spanish.translations.first() else "",
+    english: sense.english.translations.first() else "",
+  }
+}
+
+// Meanings with no Spanish name go last.
+fn in_order(meanings: [Meaning]) -> List<Meaning> {
+  keys = meanings.map(meaning => text_search.fold("{meaning.name.spanish}\n{meaning.name.english}"))
+  List
+    .filled_by(meanings.size, at => at)
+    .sorted_by(at => (meanings[at].name.spanish.is_empty(), keys[at][..]))
+    .map(at => meanings[at])
+}

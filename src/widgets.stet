@@ -1,0 +1,32 @@
+// Pieces that both screens use.
+import extra/term_ui as ui
+import extra/tui { Style }
+import ./sense { Sense }
+import ./thesaurus { Meaning }
+
+pub const muted = Style { dim: true }
+
+pub const sense_columns = [
+  ui.TableColumn { title: "Quechua", width: :weighted(3) },
+  ui.TableColumn { title: "Region", width: :weighted(3) },
+  ui.TableColumn { title: "Spanish", width: :weighted(4) },
+  ui.TableColumn { title: "English", width: :weighted(4) },
+]
+
+// Draws one of `sense_columns`, exactly as it was recorded.
+pub fn sense_cell(sense: Sense, column: Size) {
+  match column {
+    0 => ui.label(sense.form, style: Style { bold: true })
+    1 => ui.label(sense.region_label())
+    2 => ui.label(or_dash(sense.spanish.recorded))
+    else => ui.label(or_dash(sense.english.recorded))
+  }
+}
+
+pub fn title_of(meaning: Meaning) -> Text {
+  "{or_dash(meaning.name.spanish)} · {or_dash(meaning.name.english)}"
+}
+
+pub fn or_dash(text: Str) -> Str {
+  if text.is_empty() { "—" } else { text }
+}

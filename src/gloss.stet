@@ -73,7 +73,7 @@ pub fn split_translations(cell: Str) -> List<Str> {
 
 // Accents and notes are kept, since they tell meanings apart: "papa" isn't "papá", and
 // "hermano (de mujer)" isn't "hermano (de varón)".
-fn normal_form(language: Language, translation: Str) -> Text {
+pub fn normal_form(language: Language, translation: Str) -> Text {
   words = words_in(translation)
   has_lead_in = words.size > 1 and language.lead_ins.has(words[0])
   words[if has_lead_in { 1 } else { 0 }..].join(" ")

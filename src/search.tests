@@ -1,0 +1,61 @@
+import ./fixtures
+
+// Returns the form and the best fit of each sense that's found.
+fn found(rows: [Str], query: Str) -> List<Text> {
+  senses = fixtures.of_rows(rows).senses
+  var seen = Set<Size>()
+  SearchIndex(senses)
+    .find(query)
+    .filter(each => seen.add(each.id))
+    .map(each => "{senses[each.id].form} {each.fit.name}")
+}
+
+test "a sense is found in each of the three languages" {
+  query = each("mikhuy", " MIKHUY ", "comer", "eat", "to eat", "dine", "to dine")
+  expect found(["mikhuy,Cusco,comer,to eat; dine", "unu,Cusco,agua,water"], query)
+    == ["mikhuy exact"]
+}
+
+test "better fits come first" {
+  rows = [
+    "a,,parasol,", "b,,soltero,", "c,,calor del sol,", "sul,,,", "e,,sól,", "f,,sol,", "g,,luna,",
+  ]
+  expect found(rows, "sol")
+    == ["f exact", "e unaccented", "sul respelled", "c whole_word", "b word_start", "a inside"]
+}
+
+test "accents and apostrophes are optional, but decide what comes first" {
+  rows = ["q'asa,Cusco,abra,pass", "qasa,Cusco,helada,frost", "ñawi,Cusco,ojo,eye"]
+  expect found(rows, "qasa") == ["qasa exact", "q'asa unaccented"]
+  expect found(rows, "q’asa") == ["q'asa exact", "qasa unaccented"]
+  expect found(rows, "nawi") == ["ñawi unaccented"]
+}
+
+test "a form is found by another spelling system" {
+  (form, query) = each(
+    ("qucha", "ccocha"),
+    ("killa", "quilla"),
+    ("wasi", "huasi"),
+    ("mikhuy", "micuy"),
+    ("hatun", "jatun"),
+    ("qichwa", "qhechua"),
+    ("mama qucha", "mamacocha"),
+    ("qillu", "quellu"),
+    ("chhalla", "challa"),
+    ("wiñay", "huiñay"),
+  )
+  expect found(["{form},Cusco,,"], query) == ["{form} respelled"]
+}
+
+test "a translation that's half typed is found" {
+  expect found(["mikhuy,Cusco,comer,to eat"], each("to e", "com", "mik")) == ["mikhuy word_start"]
+}
+
+test "punctuation finds only a form that's spelled that way" {
+  expect found(["unu,Cusco,agua,?", "?,Cusco,sol,sun"], "?") == ["? exact"]
+}
+
+test "any form is found by typing it" (form: Text) {
+  senses = [Frozen.of(Sense.new(2, "<{form}>", "", "", ""))]
+  expect SearchIndex(senses).find("<{form}>") == [Match { id: 0, fit: :exact, field: :quechua }]
+}

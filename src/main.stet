@@ -7,6 +7,7 @@ import screen_io { ScreenIo }
 import system
 import terminal
 import extra/term_ui as ui
+import ./app { App }
 import ./dictionary
 import ./thesaurus { Thesaurus }
 import ./view
@@ -23,9 +24,9 @@ const time_to_stop = 5s
 
 // Takes over the terminal, runs the view until it ends, and then puts the terminal back.
 fn run_on_screen(book: Thesaurus) -> ui.Ending {
-  var selected: Size = 0
+  var state = App.new(book)
   (ending, received) = terminal.full_screen(time_to_stop, screen => with ScreenIo = screen.io() {
-    ui.run(edit selected, (edit draft, edit provider) => with ui.View = edit provider {
+    ui.run(edit state, (edit draft, edit provider) => with ui.View = edit provider {
       view.show(book, edit draft)
     })
   })

@@ -1,31 +1,62 @@
-// The first screen: a list of meanings, and a preview of the selected one.
+// The first screen: a search box, the meanings that it finds, and a preview of the selected one.
 import extra/term_ui as ui
 import extra/tui { Style }
-import ./thesaurus { Meaning, Thesaurus }
+import ./app { App }
+import ./search { Match }
+import ./thesaurus { Hit, Meaning, Thesaurus }
 import ./widgets
 
 const columns = [
   ui.TableColumn { title: "Spanish", width: :weighted(2) },
   ui.TableColumn { title: "English", width: :weighted(2) },
   ui.TableColumn { title: "Quechua", width: :weighted(3) },
+  ui.TableColumn { title: "Found in", width: :fixed(9) },
 ]
 
 const preview_rows = 5
 
-pub fn show(book: Thesaurus, edit selected: Size) {
-  count = book.meanings.size
-  ui.panel(count.with_noun("meaning", "meanings"), () => {
-    selected = ui.table_list("meanings", columns, count, selected, (row, column) => {
-      meaning = book.meanings[row]
-      match column {
-        0 => ui.label(widgets.or_dash(meaning.name.spanish))
-        1 => ui.label(widgets.or_dash(meaning.name.english))
-        else => ui.label(forms_of(book, meaning), style: Style { bold: true })
-      }
-    })
+pub fn show(book: Thesaurus, edit state: App) {
+  ui.panel("Search", () => {
+    var query = copy state.query
+    _ = ui.text_input("query", edit query, placeholder: "Type in Quechua, Spanish or English")
+    if query != state.query { state.search(book, query) }
   })
 
-  if book.meanings.get(selected) is some(meaning) { preview(book, meaning) }
+  hit_list(book, edit state)
+  if state.hits.get(state.selected_hit) is some(hit) { preview(book, hit) }
+  if not state.query.is_empty() and ui.is_pressed(:escape, help: "clear") { state.search(book, "") }
+}
+
+fn hit_list(book: Thesaurus, edit state: App) {
+  hits = state.hits
+  ui.panel(hits.size.with_noun("meaning", "meanings"), height: :fill, () => {
+    if hits.is_empty() { return ui.label("Nothing was found.", style: widgets.muted) }
+    state.selected_hit = ui.table_list(
+      "meanings",
+      columns,
+      hits.size,
+      state.selected_hit,
+      takes_focus: false,
+      (row, column) => hit_cell(book, hits[row], column),
+    )
+  })
+}
+
+fn hit_cell(book: Thesaurus, hit: Hit, column: Size) {
+  meaning = book.meanings[hit.meaning]
+  match column {
+    0 => ui.label(widgets.or_dash(meaning.name.spanish))
+    1 => ui.label(widgets.or_dash(meaning.name.english))
+    2 => ui.label(forms_of(book, meaning), style: Style { bold: true })
+    else => if hit.best is some(best) { ui.label(found_in(best), style: widgets.muted) }
+  }
+}
+
+fn found_in(best: Match) -> Str {
+  match best.field {
+    :quechua => if best.fit is :respelled { "≈ Quechua" } else { "Quechua" }
+    :translation(language) => language.title
+  }
 }
 
 fn forms_of(book: Thesaurus, meaning: Meaning) -> Text {
@@ -33,10 +64,14 @@ fn forms_of(book: Thesaurus, meaning: Meaning) -> Text {
 }
 
 // Its height is fixed, so that the list above doesn't jump as the selection moves.
-fn preview(book: Thesaurus, meaning: Meaning) {
-  shown = if meaning.ids.size > preview_rows { preview_rows - 1 } else { meaning.ids.size }
+fn preview(book: Thesaurus, hit: Hit) {
+  meaning = book.meanings[hit.meaning]
+
+  // The sense that was found comes first, so that it isn't among those that don't fit.
+  ids = meaning.ids.sorted_by(id => hit.best?.id != id)
+  shown = if ids.size > preview_rows { preview_rows - 1 } else { ids.size }
   ui.panel(widgets.title_of(meaning), height: :fixed(preview_rows + 2), () => {
-    for id in meaning.ids[..shown] {
+    for id in ids[..shown] {
       ui.row(
         gap: 1,
         () => for at, column in widgets.sense_columns {
@@ -45,8 +80,8 @@ fn preview(book: Thesaurus, meaning: Meaning) {
       )
     }
 
-    if shown < meaning.ids.size {
-      ui.label("and {meaning.ids.size - shown} more", style: widgets.muted)
+    if shown < ids.size {
+      ui.label("and {ids.size - shown} more", style: widgets.muted)
     }
   })
 }

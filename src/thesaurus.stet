@@ -2,11 +2,15 @@
 import text_search
 import ./cluster { Cluster }
 import ./link { Neighbor }
+import ./search { Match, SearchIndex }
 import ./sense { Pair, Sense }
 import ./term_index { TermIndex }
 
 // A cluster as the editor sees it. `ids` are its senses, in the dictionary's order.
 pub data Meaning { name: Pair, ids: List<Size> }
+
+// A meaning that a search found, and the best match in it. An empty search has no match to show.
+pub data Hit { meaning: Size, best: Match? = none }
 
 // `meanings` are in order of their Spanish names, and `meaning_of` gives each sense's place there.
 pub type Thesaurus {
@@ -14,6 +18,7 @@ pub type Thesaurus {
   pub readonly meanings: List<Meaning>,
   pub readonly meaning_of: List<Size>,
   index: TermIndex,
+  search_index: SearchIndex,
 }
 
 pub fn Thesaurus.new(take senses: List<Frozen<Sense>>) -> Thesaurus {
@@ -26,10 +31,25 @@ pub fn Thesaurus.new(take senses: List<Frozen<Sense>>) -> Thesaurus {
     for id in meaning.ids { meaning_of[id] = at }
   }
 
-  Thesaurus { senses, meanings, meaning_of, index }
+  Thesaurus { search_index: SearchIndex.new(senses), senses, meanings, meaning_of, index }
 }
 
 pub fn Thesaurus.neighbors(self, id: Size) -> List<Neighbor> { link.neighbors(@senses, @index, id) }
+
+// Returns each meaning that the query finds, the best fit first. An empty query finds them all.
+pub fn Thesaurus.find(self, query: Str) -> List<Hit> {
+  if query.is_blank() {
+    return List.filled_by(@meanings.size, meaning => Hit { meaning })
+  }
+
+  var hits = List<Hit>(), seen = Set<Size>()
+  for best in @search_index.find(query) {
+    meaning = @meaning_of[best.id]
+    if seen.add(meaning) { hits.push(Hit { meaning, best }) }
+  }
+
+  hits
+}
 
 // Only a lone sense that lacks a language has no pair.
 fn name_of(group: Cluster) -> Pair {

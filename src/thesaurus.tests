@@ -23,3 +23,14 @@ test "every sense of the sample is in the one meaning that it points to" {
 }
 
 test "a dictionary may be empty" { expect fixtures.of_rows([]).meanings.is_empty() }
+
+test "a search lists each meaning once, with the sense that fits best" {
+  book = fixtures.of_rows([
+    "killa,Cusco,luna,moon",
+    "killa,Cusco,mes,month",
+    "quilla,Puno,luna,moon",
+    "inti,Cusco,sol,sun",
+  ])
+  expect book.find("quilla").map(hit => (hit.meaning, hit.best?.id)) == [(0, 2), (1, 1)]
+  expect book.find(" ").map(hit => hit.meaning) == [0, 1, 2]
+}

@@ -1,15 +1,16 @@
 // A Session runs the view with no terminal.
 import ./fixtures
 
+const escape = "\x1b"
 const down = "\x1b[B"
 
 // Returns the text on the screen after each group of keys is typed.
 fn screen_after(book: Thesaurus, groups: [Str]) -> Text {
-  var selected: Size = 0, session = ui.Session.new((80, 24)), screen = ""
+  var state = App.new(book), session = ui.Session.new((80, 24)), screen = ""
   for keys in [""] + groups {
     session.send_keys(keys)
     frame =
-      session.render((edit provider) => with ui.View = edit provider { show(book, edit selected) })
+      session.render((edit provider) => with ui.View = edit provider { show(book, edit state) })
     screen = frame.text()
   }
 
@@ -36,4 +37,21 @@ test "the preview counts the senses that don't fit" {
   book = fixtures.of_rows(["unu,,agua,water", "yaku,A;B;C;D;E,agua,water"])
   screen = screen_after(book, [])
   expect has_line(screen, ["unu", "(no region)"]) and screen.contains("and 2 more")
+}
+
+test "typing narrows the list, and says which language matched" {
+  screen = screen_after(fixtures.sample(), ["papa"])
+  expect has_line(screen, ["papa", "potato", "papa", "Quechua"])
+  expect has_line(screen, ["padre", "father", "tayta, tata", "Spanish"])
+  expect not screen.contains("water")
+  expect has_line(screen_after(fixtures.sample(), ["huasi"]), ["casa", "wasi", "≈ Quechua"])
+}
+
+test "a new search starts at its best match" {
+  expect screen_after(fixtures.sample(), [down, down, "lluvia"]).contains("lluvia · rain")
+}
+
+test "Escape clears a search that found nothing" {
+  expect screen_after(fixtures.sample(), ["zzz"]).contains("Nothing was found.")
+  expect screen_after(fixtures.sample(), ["zzz", escape]) == screen_after(fixtures.sample(), [])
 }

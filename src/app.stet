@@ -1,12 +1,18 @@
 // The state of the interface, and what the editor can do to it. This knows nothing about the
 // screen.
 import ./thesaurus { Hit, Thesaurus }
+import ./visit { Visit }
+
+// An earlier visit, to go back to.
+data Step { id: Size, selected: Size }
 
 // The state is copied for every key, so its long lists are Frozen.
 pub type App {
   pub readonly query: Text = "",
   pub readonly hits: Frozen<List<Hit>>,
   pub selected_hit: Size = 0,
+  pub visit: Visit? = none,  // This is none on the search screen.
+  trail: List<Step> = [],
 }
 
 pub fn App.new(book: Thesaurus) -> App { App { hits: Frozen.of(book.find("")) } }
@@ -15,4 +21,34 @@ pub fn App.search(edit self, book: Thesaurus, query: Str) {
   @query = query
   @hits = Frozen.of(book.find(query))
   @selected_hit = 0
+}
+
+// Opens the selected meaning, at the word that the search found.
+pub fn App.open_hit(edit self, book: Thesaurus) {
+  hit = @hits.get(@selected_hit) else return
+  @visit = Visit.new(book, hit.best?.id else book.meanings[hit.meaning].ids[0])
+}
+
+pub fn App.follow_link(edit self, book: Thesaurus) {
+  current = @visit else return
+  @move_to(book, current.selected_row().id)
+}
+
+fn App.move_to(edit self, book: Thesaurus, id: Size) {
+  current = @visit else return
+  if id == current.id { return }
+  @trail.push(Step { id: current.id, selected: current.selected })
+  @visit = Visit.new(book, id)
+}
+
+pub fn App.go_back(edit self, book: Thesaurus) {
+  step = @trail.pop() else return @close_visit()
+  var earlier = Visit.new(book, step.id)
+  earlier.selected = step.selected
+  @visit = earlier
+}
+
+pub fn App.close_visit(edit self) {
+  @visit = none
+  @trail.clear()
 }

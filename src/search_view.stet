@@ -18,12 +18,16 @@ const preview_rows = 5
 pub fn show(book: Thesaurus, edit state: App) {
   ui.panel("Search", () => {
     var query = copy state.query
-    _ = ui.text_input("query", edit query, placeholder: "Type in Quechua, Spanish or English")
+    is_entered = ui.text_input("query", edit query, placeholder: "Quechua, Spanish or English")
     if query != state.query { state.search(book, query) }
+    if is_entered { state.open_hit(book) }
   })
 
   hit_list(book, edit state)
   if state.hits.get(state.selected_hit) is some(hit) { preview(book, hit) }
+
+  // The input takes Enter while it has the focus. This lists the key in the help.
+  if ui.is_pressed(:enter, help: "open") { state.open_hit(book) }
   if not state.query.is_empty() and ui.is_pressed(:escape, help: "clear") { state.search(book, "") }
 }
 

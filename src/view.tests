@@ -2,7 +2,10 @@
 import ./fixtures
 
 const escape = "\x1b"
+const up = "\x1b[A"
 const down = "\x1b[B"
+const left = "\x1b[D"
+const end = "\x1b[F"
 
 // Returns the text on the screen after each group of keys is typed.
 fn screen_after(book: Thesaurus, groups: [Str]) -> Text {
@@ -54,4 +57,59 @@ test "a new search starts at its best match" {
 test "Escape clears a search that found nothing" {
   expect screen_after(fixtures.sample(), ["zzz"]).contains("Nothing was found.")
   expect screen_after(fixtures.sample(), ["zzz", escape]) == screen_after(fixtures.sample(), [])
+}
+
+fn leaves() -> Thesaurus {
+  fixtures.of_rows([
+    "raphi,Cusco,hoja,leaf",
+    "p'anqa,Imbabura,hoja,page",
+    "rapra,Áncash,hoja,leaf",
+    "ch'aki raphi,Cusco,hoja seca,dry leaf",
+    "unu,Cusco,agua,water",
+  ])
+}
+
+test "an opened meaning lists its own words, and then their neighbors" {
+  screen = screen_after(leaves(), ["raphi\r"])
+  rows = screen.lines()[3..7].join("\n").lines()
+  expect has_line(rows[0], ["raphi", "Cusco", "hoja", "leaf", "this word"])
+  expect has_line(rows[1], ["rapra", "Áncash", "same meaning", "428"])
+  expect has_line(rows[2], ["ch'aki", "Cusco", "hoja seca", "related", "214"])
+  expect has_line(rows[3], ["p'anqa", "Imbabura", "page", "tentative", "100"])
+}
+
+test "the selected link shows its evidence" {
+  agreed = screen_after(leaves(), ["raphi\r"])
+  expect agreed.contains("Both languages agree") and not agreed.contains("Tentative")
+  expect has_line(agreed, ["+100", "Spanish", "hoja", "whole translation, in 4 senses"])
+  expect has_line(agreed, ["+114", "English", "leaf", "whole translation, in 3 senses"])
+  expect has_line(screen_after(leaves(), ["raphi\r", down]), ["+50", "hoja", "part of a"])
+
+  tentative = screen_after(leaves(), ["raphi\r", end])
+  expect tentative.contains("Tentative: only Spanish supports it.")
+  expect has_line(tentative, ["p'anqa (Imbabura)", "hoja · page", "line 3"])
+}
+
+test "evidence that doesn't fit can be scrolled to" {
+  book = fixtures.of_rows(["a,,b;c;d;f;g;h;i;j;k,last", "z,,b;c;d;f;g;h;i;j;k,last"])
+  expect not screen_after(book, ["\r"]).contains("English last")
+  expect screen_after(book, ["\r", "\t", end]).contains("English last")
+}
+
+test "Enter moves to a neighbor, and Left retraces each step" {
+  moved = screen_after(leaves(), ["raphi\r", end, "\r"])
+  expect moved.contains("hoja · page") and moved.contains("Linked to p'anqa (Imbabura)")
+  expect screen_after(leaves(), ["raphi\r", end, "\r", left])
+    == screen_after(leaves(), ["raphi\r", end])
+  expect screen_after(leaves(), ["raphi\r", end, "\r", left, left])
+    == screen_after(leaves(), ["raphi"])
+}
+
+test "Escape returns to the search, where typing goes on" {
+  expect screen_after(leaves(), ["rap\r", "\r", escape, "ra"]) == screen_after(leaves(), ["rapra"])
+}
+
+test "a word with no links says so, and a search with no hits opens nothing" {
+  expect screen_after(leaves(), ["unu\r", "\r", up]).contains("No other sense shares a term")
+  expect screen_after(leaves(), ["zzz\r"]).contains("Nothing was found.")
 }

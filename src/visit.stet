@@ -1,0 +1,29 @@
+// One word, seen with the rest of its cluster and its neighbors beyond it.
+import ./link { Link }
+import ./thesaurus { Thesaurus }
+
+// Only the visited word itself has no link.
+pub data Row { id: Size, link: Link?, is_in_cluster: Bool }
+
+// The rows are the word, the rest of its cluster and then other neighbors, each by strength.
+pub type Visit {
+  pub readonly id: Size,
+  pub readonly rows: Frozen<List<Row>>,
+  pub selected: Size = 0,
+}
+
+pub fn Visit.new(book: Thesaurus, id: Size) -> Visit {
+  linked = book.neighbors(id).map(neighbor => Row {
+    id: neighbor.id,
+    link: neighbor.link,
+    is_in_cluster: book.meaning_of[neighbor.id] == book.meaning_of[id],
+  })
+
+  var rows: List<Row> = [Row { id, link: none, is_in_cluster: true }]
+  rows.append(linked.sorted_by(row => not row.is_in_cluster))
+
+  // Start on the first link, so that there's evidence to see.
+  Visit { id, selected: min(1, rows.size - 1), rows: Frozen.of(rows) }
+}
+
+pub fn Visit.selected_row(self) -> read Row { @rows[@selected] }

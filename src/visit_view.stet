@@ -1,0 +1,126 @@
+// The second screen: a word, its cluster and its neighbors, and the evidence for the selected link.
+import extra/term_ui as ui
+import extra/tui { Run, Style }
+import ./app { App }
+import ./gloss { Language }
+import ./link { Evidence, Link }
+import ./sense { Sense }
+import ./thesaurus { Thesaurus }
+import ./visit { Row, Visit }
+import ./widgets
+
+table Standing | label: Str     | style: Style {
+  visited      | "this word"    | Style { color: :cyan, bold: true }
+  same_meaning | "same meaning" | Style { color: :green }
+  related      | "related"      | Style {}
+  tentative    | "tentative"    | Style { color: :yellow }
+}
+
+const link_columns = [
+  ui.TableColumn { title: "Link", width: :fixed(12) },
+  ui.TableColumn { title: "Score", width: :fixed(5), align: :right },
+]
+
+const bold = Style { bold: true }
+
+pub fn show(book: Thesaurus, edit state: App) {
+  edit current = state.visit else return
+  heading(book, current)
+
+  // Each word starts with its own scroll position, and with the focus on the list.
+  ui.component("{current.id}", () => {
+    word_list(book, edit current)
+    evidence_panel(book.senses[current.id], book.senses[current.selected_row().id], current)
+  })
+
+  if ui.is_pressed(:enter, help: "go to word") or ui.is_pressed(:right) { state.follow_link(book) }
+  if ui.is_pressed(:left, help: "back") or ui.is_pressed(:backspace) { state.go_back(book) }
+  if ui.is_pressed(:escape, help: "search") or ui.is_pressed(:char('/')) { state.close_visit() }
+  if ui.is_pressed(:char('q'), help: "quit") { ui.quit() }
+}
+
+fn heading(book: Thesaurus, current: Visit) {
+  meaning = book.meanings[book.meaning_of[current.id]]
+  runs: List<Run> = [
+    Run { text: " {widgets.title_of(meaning)}", style: Standing.visited.style },
+    Run { text: "  {meaning.ids.size.with_noun("sense", "senses")}", style: widgets.muted },
+  ]
+  ui.styled_text(runs, wraps: false)
+}
+
+fn word_list(book: Thesaurus, edit current: Visit) {
+  rows = current.rows
+  columns = widgets.sense_columns[..] + link_columns[..]
+  ui.panel("Linked to {name_of(book.senses[current.id])}", () => {
+    current.selected = ui.table_list(
+      "words",
+      columns,
+      rows.size,
+      current.selected,
+      (at, column) => {
+        row = rows[at]
+        standing = standing_of(row)
+        match column - widgets.sense_columns.size {
+          0 => ui.label(standing.label, style: standing.style)
+          1 => if row.link is some(found) { ui.label("{found.strength()}", align: :right) }
+          else => widgets.sense_cell(book.senses[row.id], column)
+        }
+      },
+    )
+  })
+}
+
+fn standing_of(row: Row) -> Standing {
+  claim (result is :tentative) == (row.link is some(found) and found.is_tentative())
+
+  found = row.link else return :visited
+  if found.is_tentative() {
+    :tentative
+  } else if row.is_in_cluster {
+    :same_meaning
+  } else {
+    :related
+  }
+}
+
+// Nothing is cut short here, as it may be in the list. Tab moves the focus in, to scroll.
+fn evidence_panel(visited: Sense, selected: Sense, current: Visit) {
+  found = current.selected_row().link
+  title = if found is none { "This word" } else { "Evidence for the link to {visited.form}" }
+  ui.panel(title, height: :percent(36), () => ui.scroll("evidence {current.selected}", () => {
+    ui.styled_text([
+      Run { text: name_of(selected), style: bold },
+      Run { text: "  {widgets.or_dash(selected.spanish.recorded)}" },
+      Run { text: " · {widgets.or_dash(selected.english.recorded)}" },
+      Run { text: "  line {selected.line}", style: widgets.muted },
+    ])
+    if found is some(shown) { evidence(shown) }
+    if current.rows.size == 1 { ui.text("No other sense shares a term with it.") }
+  }))
+}
+
+fn evidence(shown: Link) {
+  if shown.is_tentative() {
+    language = if shown.spanish.is_empty() { Language.english } else { Language.spanish }
+    ui.text("Tentative: only {language.title} supports it.", style: Standing.tentative.style)
+  } else {
+    ui.text("Both languages agree, so the points count twice.", style: Standing.same_meaning.style)
+  }
+
+  for language in Language.all {
+    for item in shown.evidence(language) { evidence_line(language, item) }
+  }
+}
+
+fn evidence_line(language: Language, item: Evidence) {
+  extent = if item.is_whole { "whole translation" } else { "part of a translation" }
+  ui.styled_text([
+    Run { text: "{"+{item.points()}".pad_start(4)} {language.title} " },
+    Run { text: item.term, style: bold },
+    Run { text: "  {extent}, in {item.uses.with_commas()} senses", style: widgets.muted },
+  ])
+}
+
+fn name_of(word: Sense) -> Text {
+  if word.region.is_empty() { "{word.form} (no region)" } else { "{word.form} ({word.region})" }
+}

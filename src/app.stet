@@ -34,6 +34,11 @@ pub fn App.follow_link(edit self, book: Thesaurus) {
   @move_to(book, current.selected_row().id)
 }
 
+pub fn App.visit_other_meaning(edit self, book: Thesaurus) {
+  current = @visit else return
+  if current.other_meanings.first() is some(id) { @move_to(book, id) }
+}
+
 fn App.move_to(edit self, book: Thesaurus, id: Size) {
   current = @visit else return
   if id == current.id { return }

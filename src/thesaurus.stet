@@ -19,6 +19,7 @@ pub type Thesaurus {
   pub readonly meaning_of: List<Size>,
   index: TermIndex,
   search_index: SearchIndex,
+  by_spelling: Map<Text, List<Size>>,
 }
 
 pub fn Thesaurus.new(take senses: List<Frozen<Sense>>) -> Thesaurus {
@@ -31,10 +32,32 @@ pub fn Thesaurus.new(take senses: List<Frozen<Sense>>) -> Thesaurus {
     for id in meaning.ids { meaning_of[id] = at }
   }
 
-  Thesaurus { search_index: SearchIndex.new(senses), senses, meanings, meaning_of, index }
+  var by_spelling = Map<Text, List<Size>>()
+  for id, each in senses { by_spelling.get_or_insert(each.word.spelling, []).push(id) }
+
+  search_index = SearchIndex.new(senses)
+  Thesaurus { senses, meanings, meaning_of, index, search_index, by_spelling }
 }
 
 pub fn Thesaurus.neighbors(self, id: Size) -> List<Neighbor> { link.neighbors(@senses, @index, id) }
+
+// Returns a sense with the same spelling from each other meaning, in the same region if possible.
+// They start at the next meaning and wrap around, so that taking the first each time visits all.
+pub fn Thesaurus.other_meanings(self, id: Size) -> List<Size> {
+  word = @senses[id].word
+  home = @meaning_of[id]
+  alike = @by_spelling.get(word.spelling) else panic("every spelling is indexed")
+  var others = alike.filter(other => @meaning_of[other] != home)
+  others.sort_by(
+    other => (
+      @meaning_of[other] < home,
+      @meaning_of[other],
+      @senses[other].word.region != word.region,
+    )
+  )
+  others.dedup_by(other => @meaning_of[other])
+  others
+}
 
 // Returns each meaning that the query finds, the best fit first. An empty query finds them all.
 pub fn Thesaurus.find(self, query: Str) -> List<Hit> {

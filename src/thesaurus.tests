@@ -34,3 +34,15 @@ test "a search lists each meaning once, with the sense that fits best" {
   expect book.find("quilla").map(hit => (hit.meaning, hit.best?.id)) == [(0, 2), (1, 1)]
   expect book.find(" ").map(hit => hit.meaning) == [0, 1, 2]
 }
+
+test "a spelling leads to each of its other meanings once, in its own region if it can" {
+  book = fixtures.of_rows([
+    "pacha,Puno,tiempo,time",
+    "pacha,Cusco,tiempo,time",
+    "pacha,Cusco,mundo,world",
+    "Pacha,Puno,lugar,place",
+    "p'acha,Cusco,ropa,clothes",
+  ])
+  expect book.other_meanings(2) == [1, 3] and book.other_meanings(3) == [2, 0]
+  expect book.other_meanings(4).is_empty()
+}

@@ -113,3 +113,11 @@ test "a word with no links says so, and a search with no hits opens nothing" {
   expect screen_after(leaves(), ["unu\r", "\r", up]).contains("No other sense shares a term")
   expect screen_after(leaves(), ["zzz\r"]).contains("Nothing was found.")
 }
+
+test "a word's other meaning isn't linked to it, but o leads there" {
+  book = fixtures.of_rows(["killa,Cusco,luna,moon", "killa,Cusco,mes,month"])
+  moon = screen_after(book, ["moon\r"])
+  expect moon.contains("killa also means: mes · month") and moon.contains("No other sense shares")
+  expect screen_after(book, ["moon\r", "o"]).contains("killa also means: luna · moon")
+  expect screen_after(book, ["moon\r", "o", "o"]) == moon
+}

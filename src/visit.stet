@@ -9,6 +9,7 @@ pub data Row { id: Size, link: Link?, is_in_cluster: Bool }
 pub type Visit {
   pub readonly id: Size,
   pub readonly rows: Frozen<List<Row>>,
+  pub readonly other_meanings: List<Size>,
   pub selected: Size = 0,
 }
 
@@ -23,7 +24,8 @@ pub fn Visit.new(book: Thesaurus, id: Size) -> Visit {
   rows.append(linked.sorted_by(row => not row.is_in_cluster))
 
   // Start on the first link, so that there's evidence to see.
-  Visit { id, selected: min(1, rows.size - 1), rows: Frozen.of(rows) }
+  selected = min(1, rows.size - 1)
+  Visit { id, rows: Frozen.of(rows), other_meanings: book.other_meanings(id), selected }
 }
 
 pub fn Visit.selected_row(self) -> read Row { @rows[@selected] }

@@ -33,8 +33,13 @@ pub fn show(book: Thesaurus, edit state: App) {
     evidence_panel(book.senses[current.id], book.senses[current.selected_row().id], current)
   })
 
+  has_other_meanings = not current.other_meanings.is_empty()
   if ui.is_pressed(:enter, help: "go to word") or ui.is_pressed(:right) { state.follow_link(book) }
   if ui.is_pressed(:left, help: "back") or ui.is_pressed(:backspace) { state.go_back(book) }
+  if has_other_meanings and ui.is_pressed(:char('o'), help: "other meaning") {
+    state.visit_other_meaning(book)
+  }
+
   if ui.is_pressed(:escape, help: "search") or ui.is_pressed(:char('/')) { state.close_visit() }
   if ui.is_pressed(:char('q'), help: "quit") { ui.quit() }
 }
@@ -46,6 +51,11 @@ fn heading(book: Thesaurus, current: Visit) {
     Run { text: "  {meaning.ids.size.with_noun("sense", "senses")}", style: widgets.muted },
   ]
   ui.styled_text(runs, wraps: false)
+
+  if not current.other_meanings.is_empty() {
+    titles = current.other_meanings.map(id => widgets.title_of(book.meanings[book.meaning_of[id]]))
+    ui.label(" {book.senses[current.id].form} also means: {titles.join("; ")}")
+  }
 }
 
 fn word_list(book: Thesaurus, edit current: Visit) {

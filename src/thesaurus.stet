@@ -2,12 +2,13 @@
 import text_search
 import ./cluster { Cluster }
 import ./link { Neighbor }
+import ./regions { Coverage, Filter, Region }
 import ./search { Match, SearchIndex }
 import ./sense { Pair, Sense }
 import ./term_index { TermIndex }
 
 // A cluster as the editor sees it. `ids` are its senses, in the dictionary's order.
-pub data Meaning { name: Pair, ids: List<Size> }
+pub data Meaning { name: Pair, ids: List<Size>, coverage: Coverage }
 
 // A meaning that a search found, and the best match in it. An empty search has no match to show.
 pub data Hit { meaning: Size, best: Match? = none }
@@ -17,6 +18,7 @@ pub type Thesaurus {
   pub readonly senses: List<Frozen<Sense>>,
   pub readonly meanings: List<Meaning>,
   pub readonly meaning_of: List<Size>,
+  pub readonly regions: List<Region>,
   index: TermIndex,
   search_index: SearchIndex,
   by_spelling: Map<Text, List<Size>>,
@@ -24,8 +26,11 @@ pub type Thesaurus {
 
 pub fn Thesaurus.new(take senses: List<Frozen<Sense>>) -> Thesaurus {
   index = TermIndex.new(senses)
-  meanings =
-    in_order(cluster.group(senses).map(each => Meaning { name: name_of(each), ids: each.ids() }))
+  meanings = in_order(cluster.group(senses).map(each => Meaning {
+    name: name_of(each),
+    ids: each.ids(),
+    coverage: Coverage.of(each, senses, index),
+  }))
 
   var meaning_of = List.filled(senses.size, Size(0))
   for at, meaning in meanings {
@@ -36,7 +41,15 @@ pub fn Thesaurus.new(take senses: List<Frozen<Sense>>) -> Thesaurus {
   for id, each in senses { by_spelling.get_or_insert(each.word.spelling, []).push(id) }
 
   search_index = SearchIndex.new(senses)
-  Thesaurus { senses, meanings, meaning_of, index, search_index, by_spelling }
+  Thesaurus {
+    regions: regions.all_in(senses),
+    senses,
+    meanings,
+    meaning_of,
+    index,
+    search_index,
+    by_spelling,
+  }
 }
 
 pub fn Thesaurus.neighbors(self, id: Size) -> List<Neighbor> { link.neighbors(@senses, @index, id) }
@@ -59,8 +72,20 @@ pub fn Thesaurus.other_meanings(self, id: Size) -> List<Size> {
   others
 }
 
-// Returns each meaning that the query finds, the best fit first. An empty query finds them all.
-pub fn Thesaurus.find(self, query: Str) -> List<Hit> {
+// Returns each meaning that the query finds and the filter admits, the best fit first. An empty
+// query finds them all.
+pub fn Thesaurus.find(self, query: Str, filter: Filter = :all) -> List<Hit> {
+  var hits = @matching(query).filter(hit => filter.admits(@meanings[hit.meaning].coverage))
+
+  // A gap is likeliest to be worth filling if many other regions have a word for it.
+  if query.is_blank() and filter is :missing_for(_) {
+    hits.sort_by_int(hit => -@meanings[hit.meaning].coverage.region_count())
+  }
+
+  hits
+}
+
+fn Thesaurus.matching(self, query: Str) -> List<Hit> {
   if query.is_blank() {
     return List.filled_by(@meanings.size, meaning => Hit { meaning })
   }

@@ -1,0 +1,83 @@
+import ./fixtures
+import ./thesaurus { Thesaurus }
+
+fn region_named(book: Thesaurus, name: Str) -> Region {
+  book.regions.first_where(region => region.name == name) else panic("no region is called {name}")
+}
+
+fn names(book: Thesaurus, query: Str, filter: Filter) -> List<Text> {
+  book.find(query, filter).map(hit => book.meanings[hit.meaning].name.spanish)
+}
+
+fn missing_for(rows: [Str], name: Str) -> List<Text> {
+  book = fixtures.of_rows(rows)
+  names(book, "", :missing_for(region_named(book, name)))
+}
+
+test "capitals and accents don't make a second region, and a blank isn't one" {
+  book = fixtures.of_rows(["a,Puno,,", "b,Áncash,,", "c,ANCASH,,", "d,,,"])
+  expect book.regions.map(region => region.name) == ["Áncash", "Puno"]
+}
+
+test "the gaps that most other regions have filled come first" {
+  rows = ["unu,Cusco,agua,water", "inti,Cusco; Junín,sol,sun", "nina,Cusco; Puno,fuego,fire"]
+  expect missing_for(rows, "Puno") == ["sol", "agua"] and missing_for(rows, "Cusco").is_empty()
+}
+
+test "a row that lumps two meanings together records both" {
+  rows = ["killa,Cusco,luna,moon", "killa,Cusco,mes,month", "killa,Puno,luna; mes,moon; month"]
+  expect missing_for(rows, "Puno").is_empty()
+}
+
+test "a tentative link, part of a translation or a word with no region doesn't fill a gap" {
+  other = each("p'anqa,Puno,hoja,page", "rapi,Puno,hoja seca,dry leaf", "rapi,,hoja,leaf")
+  rows = ["raphi,Cusco,hoja,leaf", "unu,Cusco; Puno,agua,water", other]
+  expect missing_for(rows, "Puno") == ["hoja"]
+}
+
+test "a filter narrows a search" {
+  book =
+    fixtures.of_rows(["killa,Cusco; Puno,luna,moon", "killa,Cusco,mes,month", "inti,Cusco,sol,sun"])
+  puno = region_named(book, "Puno")
+  expect names(book, "killa", :missing_for(puno)) == ["mes"]
+  expect names(book, "killa", :recorded_for(puno)) == ["luna"]
+}
+
+type Token = a | b | c
+data Row { form: Token, region: Token, spanish: List<Token>, english: List<Token> }
+
+fn cell(tokens: [Token]) -> Text { tokens.map(token => token.name).join("; ") }
+
+test "a gap has no word with its translations, and anything else has some word" (rows: List<Row>) {
+  book = fixtures.of_rows(
+    rows
+      .map(row => {
+        "{row.form.name},{row.region.name},{cell(row.spanish)},{cell(row.english)}"
+      })
+      .map(line => line[..])
+  )
+
+  for region in book.regions {
+    local = book.senses.filter(each => each.region == region.name)
+    gaps = book.find("", :missing_for(region)).map(hit => hit.meaning)
+    recorded = book.find("", :recorded_for(region)).map(hit => hit.meaning)
+    expect (gaps + recorded).sorted() == List.filled_by(book.meanings.size, at => Size(at))
+
+    for at, meaning in book.meanings {
+      has_member = meaning.ids.any(id => book.senses[id].region == region.name)
+      has_name = local.any(each => {
+        each.spanish.recorded.contains(meaning.name.spanish)
+          and each.english.recorded.contains(meaning.name.english)
+          and not meaning.name.spanish.is_empty()
+          and not meaning.name.english.is_empty()
+      })
+
+      agrees = local.any(each => meaning.ids.all(id => {
+        each.spanish.translations.any(text => book.senses[id].spanish.translations.has(text))
+          and each.english.translations.any(text => book.senses[id].english.translations.has(text))
+      }))
+
+      expect if gaps.has(at) { not has_member and not has_name } else { has_member or agrees }
+    }
+  }
+}

@@ -1,5 +1,6 @@
 // The state of the interface, and what the editor can do to it. This knows nothing about the
 // screen.
+import ./regions { Filter }
 import ./thesaurus { Hit, Thesaurus }
 import ./visit { Visit }
 
@@ -9,6 +10,8 @@ data Step { id: Size, selected: Size }
 // The state is copied for every key, so its long lists are Frozen.
 pub type App {
   pub readonly query: Text = "",
+  pub readonly filter: Filter = :all,
+  pub selected_filter: Size? = none,  // This is none unless the filter dialog is open.
   pub readonly hits: Frozen<List<Hit>>,
   pub selected_hit: Size = 0,
   pub visit: Visit? = none,  // This is none on the search screen.
@@ -19,14 +22,31 @@ pub fn App.new(book: Thesaurus) -> App { App { hits: Frozen.of(book.find("")) } 
 
 pub fn App.search(edit self, book: Thesaurus, query: Str) {
   @query = query
-  @hits = Frozen.of(book.find(query))
+  @hits = Frozen.of(book.find(query, @filter))
   @selected_hit = 0
 }
 
-// Opens the selected meaning, at the word that the search found.
+pub fn App.open_filters(edit self, book: Thesaurus) {
+  @selected_filter = book.filters().find(@filter)
+}
+
+pub fn App.choose_filter(edit self, book: Thesaurus) {
+  chosen = @selected_filter.take() else return
+  @filter = book.filters()[chosen]
+  @search(book, @query)
+}
+
+// Opens the selected meaning, at the word that the search found. If it's a region's gap, the
+// selection starts on that region's closest word, which may turn out to fill it.
 pub fn App.open_hit(edit self, book: Thesaurus) {
   hit = @hits.get(@selected_hit) else return
-  @visit = Visit.new(book, hit.best?.id else book.meanings[hit.meaning].ids[0])
+  var opened = Visit.new(book, hit.best?.id else book.meanings[hit.meaning].ids[0])
+  if @filter is :missing_for(region)
+      and opened.rows.find_where(row => book.senses[row.id].word.region == region.key) is some(at) {
+    opened.selected = at
+  }
+
+  @visit = opened
 }
 
 pub fn App.follow_link(edit self, book: Thesaurus) {

@@ -9,7 +9,7 @@ pub data Region { key: Text, name: Text }
 pub type Filter = all | missing_for(Region) | recorded_for(Region)
 
 // The keys of the regions where a meaning is recorded.
-pub type Coverage { keys: Set<Text> }
+pub type Coverage { pub readonly keys: Set<Text> }
 
 // Returns the dictionary's regions in alphabetical order.
 pub fn all_in(senses: [Frozen<Sense>]) -> List<Region> {

@@ -61,6 +61,8 @@ test "a gap has no word with its translations, and anything else has some word" 
     local = book.senses.filter(each => each.region == region.name)
     gaps = book.find("", :missing_for(region)).map(hit => hit.meaning)
     recorded = book.find("", :recorded_for(region)).map(hit => hit.meaning)
+    expect book.count(:missing_for(region)) == gaps.size
+    expect book.count(:recorded_for(region)) == recorded.size
     expect (gaps + recorded).sorted() == List.filled_by(book.meanings.size, at => Size(at))
 
     for at, meaning in book.meanings {

@@ -2,6 +2,7 @@
 import extra/term_ui as ui
 import extra/tui { Style }
 import ./app { App }
+import ./filter_view
 import ./search { Match }
 import ./thesaurus { Hit, Meaning, Thesaurus }
 import ./widgets
@@ -28,12 +29,14 @@ pub fn show(book: Thesaurus, edit state: App) {
 
   // The input takes Enter while it has the focus. This lists the key in the help.
   if ui.is_pressed(:enter, help: "open") { state.open_hit(book) }
+  if ui.is_pressed(:tab, help: "filter by region") { state.open_filters(book) }
   if not state.query.is_empty() and ui.is_pressed(:escape, help: "clear") { state.search(book, "") }
 }
 
 fn hit_list(book: Thesaurus, edit state: App) {
   hits = state.hits
-  ui.panel(hits.size.with_noun("meaning", "meanings"), height: :fill, () => {
+  title = "{filter_view.title_of(state.filter)}: {hits.size.with_noun("meaning", "meanings")}"
+  ui.panel(title, height: :fill, () => {
     if hits.is_empty() { return ui.label("Nothing was found.", style: widgets.muted) }
     state.selected_hit = ui.table_list(
       "meanings",
@@ -74,7 +77,8 @@ fn preview(book: Thesaurus, hit: Hit) {
   // The sense that was found comes first, so that it isn't among those that don't fit.
   ids = meaning.ids.sorted_by(id => hit.best?.id != id)
   shown = if ids.size > preview_rows { preview_rows - 1 } else { ids.size }
-  ui.panel(widgets.title_of(meaning), height: :fixed(preview_rows + 2), () => {
+  ui.panel(widgets.title_of(meaning), height: :fixed(preview_rows + 3), () => {
+    widgets.gaps(book, meaning)
     for id in ids[..shown] {
       ui.row(
         gap: 1,

@@ -19,6 +19,7 @@ pub type Thesaurus {
   pub readonly meanings: List<Meaning>,
   pub readonly meaning_of: List<Size>,
   pub readonly regions: List<Region>,
+  meanings_by_region: Map<Text, Int>,
   index: TermIndex,
   search_index: SearchIndex,
   by_spelling: Map<Text, List<Size>>,
@@ -40,12 +41,18 @@ pub fn Thesaurus.new(take senses: List<Frozen<Sense>>) -> Thesaurus {
   var by_spelling = Map<Text, List<Size>>()
   for id, each in senses { by_spelling.get_or_insert(each.word.spelling, []).push(id) }
 
+  var meanings_by_region = Map<Text, Int>()
+  for meaning in meanings {
+    for key in meaning.coverage.keys { meanings_by_region.increment(key) }
+  }
+
   search_index = SearchIndex.new(senses)
   Thesaurus {
     regions: regions.all_in(senses),
     senses,
     meanings,
     meaning_of,
+    meanings_by_region,
     index,
     search_index,
     by_spelling,
@@ -97,6 +104,22 @@ fn Thesaurus.matching(self, query: Str) -> List<Hit> {
   }
 
   hits
+}
+
+pub fn Thesaurus.filters(self) -> List<Filter> {
+  var filters: List<Filter> = [:all]
+  for region in @regions { filters.push(:missing_for(region)) }
+  for region in @regions { filters.push(:recorded_for(region)) }
+  filters
+}
+
+// Returns the number of meanings that one of `filters` admits.
+pub fn Thesaurus.count(self, filter: Filter) -> Int {
+  match filter {
+    :all => @meanings.size
+    :missing_for(region) => @meanings.size - @count(:recorded_for(region))
+    :recorded_for(region) => @meanings_by_region.get(region.key) else panic("a region has a sense")
+  }
 }
 
 // Only a lone sense that lacks a language has no pair.

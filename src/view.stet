@@ -1,6 +1,7 @@
 // Chooses the screen, and handles the keys that work on all of them.
 import extra/term_ui as ui
 import ./app { App }
+import ./filter_view
 import ./search_view
 import ./thesaurus { Thesaurus }
 import ./visit_view
@@ -16,4 +17,5 @@ pub fn show(book: Thesaurus, edit state: App) {
   }
 
   ui.key_help()
+  filter_view.show(book, edit state)
 }

@@ -71,7 +71,7 @@ fn leaves() -> Thesaurus {
 
 test "an opened meaning lists its own words, and then their neighbors" {
   screen = screen_after(leaves(), ["raphi\r"])
-  rows = screen.lines()[3..7].join("\n").lines()
+  rows = screen.lines()[4..8]
   expect has_line(rows[0], ["raphi", "Cusco", "hoja", "leaf", "this word"])
   expect has_line(rows[1], ["rapra", "Áncash", "same meaning", "428"])
   expect has_line(rows[2], ["ch'aki", "Cusco", "hoja seca", "related", "214"])
@@ -120,4 +120,30 @@ test "a word's other meaning isn't linked to it, but o leads there" {
   expect moon.contains("killa also means: mes · month") and moon.contains("No other sense shares")
   expect screen_after(book, ["moon\r", "o"]).contains("killa also means: luna · moon")
   expect screen_after(book, ["moon\r", "o", "o"]) == moon
+}
+
+test "a meaning names the regions that lack it" {
+  expect screen_after(leaves(), [each("raphi", "raphi\r")])
+    .contains("Not yet recorded for Imbabura")
+  expect screen_after(fixtures.sample(), ["water"]).contains("Recorded for every region")
+}
+
+test "the filter dialog counts each region's gaps, and Escape leaves it" {
+  dialog = screen_after(leaves(), ["\t"])
+  expect has_line(dialog, ["Not yet recorded for Imbabura", "3 meanings"])
+  expect has_line(dialog, ["Recorded for Imbabura", "1 meaning"])
+  expect screen_after(leaves(), ["\t", down, escape]) == screen_after(leaves(), [])
+}
+
+test "a filter shows a region's gaps, and stays on during a search" {
+  gaps = screen_after(leaves(), ["\t", down, "\r"])
+  expect gaps.contains("Not yet recorded for Áncash: 3 meanings") and not gaps.contains("rapra")
+  expect screen_after(leaves(), ["\t", down, "\r", "hoja"]).contains("for Áncash: 2 meanings")
+  expect screen_after(leaves(), ["\t", down, "\r", "\t", up, "\r"]) == screen_after(leaves(), [])
+}
+
+test "a gap opens on the region's closest word" {
+  screen = screen_after(leaves(), ["raphi\t", down, down, down, "\r", "\r"])
+  expect screen.contains("Not yet recorded for Imbabura")
+  expect has_line(screen, ["p'anqa (Imbabura)", "line 3"]) and screen.contains("Tentative")
 }

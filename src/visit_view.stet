@@ -25,7 +25,7 @@ const bold = Style { bold: true }
 
 pub fn show(book: Thesaurus, edit state: App) {
   edit current = state.visit else return
-  heading(book, current)
+  ui.column(padding: (1, 0), () => heading(book, current))
 
   // Each word starts with its own scroll position, and with the focus on the list.
   ui.component("{current.id}", () => {
@@ -47,14 +47,15 @@ pub fn show(book: Thesaurus, edit state: App) {
 fn heading(book: Thesaurus, current: Visit) {
   meaning = book.meanings[book.meaning_of[current.id]]
   runs: List<Run> = [
-    Run { text: " {widgets.title_of(meaning)}", style: Standing.visited.style },
+    Run { text: widgets.title_of(meaning), style: Standing.visited.style },
     Run { text: "  {meaning.ids.size.with_noun("sense", "senses")}", style: widgets.muted },
   ]
   ui.styled_text(runs, wraps: false)
+  widgets.gaps(book, meaning)
 
   if not current.other_meanings.is_empty() {
     titles = current.other_meanings.map(id => widgets.title_of(book.meanings[book.meaning_of[id]]))
-    ui.label(" {book.senses[current.id].form} also means: {titles.join("; ")}")
+    ui.label("{book.senses[current.id].form} also means: {titles.join("; ")}")
   }
 }
 

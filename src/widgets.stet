@@ -2,7 +2,7 @@
 import extra/term_ui as ui
 import extra/tui { Style }
 import ./sense { Sense }
-import ./thesaurus { Meaning }
+import ./thesaurus { Meaning, Thesaurus }
 
 pub const muted = Style { dim: true }
 
@@ -20,6 +20,17 @@ pub fn sense_cell(sense: Sense, column: Size) {
     1 => ui.label(sense.region_label())
     2 => ui.label(or_dash(sense.spanish.recorded))
     else => ui.label(or_dash(sense.english.recorded))
+  }
+}
+
+// Draws one line that names the regions with no word for this meaning.
+pub fn gaps(book: Thesaurus, meaning: Meaning) {
+  missing = book.regions.filter(region => not meaning.coverage.has(region))
+  if not missing.is_empty() {
+    names = missing.map(region => region.name).join(", ")
+    ui.label("Not yet recorded for {names}", style: Style { color: :magenta })
+  } else if not book.regions.is_empty() {
+    ui.label("Recorded for every region", style: muted)
   }
 }
 

@@ -1,6 +1,5 @@
 // The first screen: a search box, the meanings that it finds, and a preview of the selected one.
 import extra/term_ui as ui
-import extra/tui { Style }
 import ./app { App }
 import ./filter_view
 import ./search { Match }
@@ -16,6 +15,9 @@ const columns = [
 
 const preview_rows = 5
 
+// With less room than this, the preview would crowd out the list.
+const rows_for_preview = 15
+
 pub fn show(book: Thesaurus, edit state: App) {
   ui.panel("Search", () => {
     var query = copy state.query
@@ -24,11 +26,13 @@ pub fn show(book: Thesaurus, edit state: App) {
     if is_entered { state.open_hit(book) }
   })
 
-  hit_list(book, edit state)
-  if state.hits.get(state.selected_hit) is some(hit) { preview(book, hit) }
+  ui.with_size((_, rows) => {
+    hit_list(book, edit state)
+    if rows >= rows_for_preview and state.hits.get(state.selected_hit) is some(hit) {
+      preview(book, hit)
+    }
+  })
 
-  // The input takes Enter while it has the focus. This lists the key in the help.
-  if ui.is_pressed(:enter, help: "open") { state.open_hit(book) }
   if ui.is_pressed(:tab, help: "filter by region") { state.open_filters(book) }
   if not state.query.is_empty() and ui.is_pressed(:escape, help: "clear") { state.search(book, "") }
 }
@@ -54,7 +58,7 @@ fn hit_cell(book: Thesaurus, hit: Hit, column: Size) {
   match column {
     0 => ui.label(widgets.or_dash(meaning.name.spanish))
     1 => ui.label(widgets.or_dash(meaning.name.english))
-    2 => ui.label(forms_of(book, meaning), style: Style { bold: true })
+    2 => ui.label(forms_of(book, meaning), style: widgets.bold)
     else => if hit.best is some(best) { ui.label(found_in(best), style: widgets.muted) }
   }
 }

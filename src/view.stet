@@ -1,10 +1,12 @@
 // Chooses the screen, and handles the keys that work on all of them.
 import extra/term_ui as ui
+import extra/tui { Run }
 import ./app { App }
 import ./filter_view
 import ./search_view
 import ./thesaurus { Thesaurus }
 import ./visit_view
+import ./widgets
 
 // This runs again after every key, so change the state only inside a handler.
 pub fn show(book: Thesaurus, edit state: App) {
@@ -16,6 +18,17 @@ pub fn show(book: Thesaurus, edit state: App) {
     ui.quit()
   }
 
-  ui.key_help()
+  ui.row(gap: 2, () => {
+    // The search box takes Enter itself, so key_help doesn't list it.
+    if is_searching and state.selected_filter is none and not state.hits.is_empty() {
+      ui.styled_text(
+        [Run { text: "enter", style: widgets.bold }, Run { text: " open", style: widgets.muted }],
+        width: :fixed(10),
+      )
+    }
+
+    ui.key_help()
+  })
+
   filter_view.show(book, edit state)
 }

@@ -8,8 +8,8 @@ const left = "\x1b[D"
 const end = "\x1b[F"
 
 // Returns the text on the screen after each group of keys is typed.
-fn screen_after(book: Thesaurus, groups: [Str]) -> Text {
-  var state = App.new(book), session = ui.Session.new((80, 24)), screen = ""
+fn screen_after(book: Thesaurus, groups: [Str], size: (Int, Int) = (80, 24)) -> Text {
+  var state = App.new(book), session = ui.Session.new(size), screen = ""
   for keys in [""] + groups {
     session.send_keys(keys)
     frame =
@@ -146,4 +146,48 @@ test "a gap opens on the region's closest word" {
   screen = screen_after(leaves(), ["raphi\t", down, down, down, "\r", "\r"])
   expect screen.contains("Not yet recorded for Imbabura")
   expect has_line(screen, ["p'anqa (Imbabura)", "line 3"]) and screen.contains("Tentative")
+}
+
+test "the help says how to open a meaning" {
+  expect has_line(screen_after(leaves(), []), ["enter open", "tab filter by region", "ctrl+q quit"])
+}
+
+test "a short terminal gives up the preview, to keep the list" {
+  screen = screen_after(leaves(), [], (60, 12))
+  expect has_line(screen, ["hoja", "leaf", "raphi, rapra"]) and not screen.contains("agua · water")
+}
+
+table Press | keys: Str {
+  letter_a  | "a"
+  letter_o  | "o"
+  erase     | "\x7f"
+  enter     | "\r"
+  tab       | "\t"
+  cancel    | escape
+  previous  | up
+  next      | down
+  last      | end
+  back      | left
+}
+
+test "no keys break the screen, and Escape always leads back to a working search" (
+  presses: List<Press>,
+  columns: u8,
+  rows: u8,
+  is_empty: Bool,
+) {
+  book = fixtures.of_rows(
+    if is_empty {
+      []
+    } else {
+      ["pacha,Cusco; Puno,tiempo,time", "pacha,Cusco,tierra,earth", "allpa,,tierra,"]
+    }
+  )
+  var state = App.new(book), session = ui.Session.new((columns % 100, rows % 30))
+  for keys in [""] + presses.map(press => press.keys) + [escape, escape, "x"] {
+    session.send_keys(keys)
+    _ = session.render((edit provider) => with ui.View = edit provider { show(book, edit state) })
+  }
+
+  expect state.visit is none and state.selected_filter is none and state.query == "x"
 }

@@ -21,8 +21,6 @@ const link_columns = [
   ui.TableColumn { title: "Score", width: :fixed(5), align: :right },
 ]
 
-const bold = Style { bold: true }
-
 pub fn show(book: Thesaurus, edit state: App) {
   edit current = state.visit else return
   ui.column(padding: (1, 0), () => heading(book, current))
@@ -100,7 +98,7 @@ fn evidence_panel(visited: Sense, selected: Sense, current: Visit) {
   title = if found is none { "This word" } else { "Evidence for the link to {visited.form}" }
   ui.panel(title, height: :percent(36), () => ui.scroll("evidence {current.selected}", () => {
     ui.styled_text([
-      Run { text: name_of(selected), style: bold },
+      Run { text: name_of(selected), style: widgets.bold },
       Run { text: "  {widgets.or_dash(selected.spanish.recorded)}" },
       Run { text: " · {widgets.or_dash(selected.english.recorded)}" },
       Run { text: "  line {selected.line}", style: widgets.muted },
@@ -127,7 +125,7 @@ fn evidence_line(language: Language, item: Evidence) {
   extent = if item.is_whole { "whole translation" } else { "part of a translation" }
   ui.styled_text([
     Run { text: "{"+{item.points()}".pad_start(4)} {language.title} " },
-    Run { text: item.term, style: bold },
+    Run { text: item.term, style: widgets.bold },
     Run { text: "  {extent}, in {item.uses.with_commas()} senses", style: widgets.muted },
   ])
 }

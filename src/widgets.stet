@@ -4,10 +4,11 @@ import extra/tui { Style }
 import ./sense { Sense }
 import ./thesaurus { Meaning, Thesaurus }
 
+pub const bold = Style { bold: true }
 pub const muted = Style { dim: true }
 
 pub const sense_columns = [
-  ui.TableColumn { title: "Quechua", width: :weighted(3) },
+  ui.TableColumn { title: "Quechua", width: :weighted(4) },
   ui.TableColumn { title: "Region", width: :weighted(3) },
   ui.TableColumn { title: "Spanish", width: :weighted(4) },
   ui.TableColumn { title: "English", width: :weighted(4) },
@@ -16,7 +17,7 @@ pub const sense_columns = [
 // Draws one of `sense_columns`, exactly as it was recorded.
 pub fn sense_cell(sense: Sense, column: Size) {
   match column {
-    0 => ui.label(sense.form, style: Style { bold: true })
+    0 => ui.label(sense.form, style: bold)
     1 => ui.label(sense.region_label())
     2 => ui.label(or_dash(sense.spanish.recorded))
     else => ui.label(or_dash(sense.english.recorded))

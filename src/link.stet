@@ -1,6 +1,6 @@
 // Links between senses, and the evidence for them. A link depends on translations alone, so having
 // the same spelling never links two senses.
-import ./gloss { Language }
+import ./gloss { Gloss, Language }
 import ./sense { Sense }
 import ./term_index { TermIndex }
 
@@ -16,29 +16,28 @@ pub type Link { pub readonly spanish: List<Evidence>, pub readonly english: List
 
 pub data Neighbor { id: Size, link: Link }
 
-spec fn overlap(a: Sense, b: Sense, language: Language) -> Bool {
-  any term in a.gloss(language).terms { b.gloss(language).terms.has(term) }
+spec fn overlap(a: Gloss, b: Gloss) -> Bool {
+  any term in a.terms { b.terms.has(term) }
 }
 
-spec fn is_all_shared(evidence: [Evidence], a: Sense, b: Sense, language: Language) -> Bool {
-  (every item in evidence {
-    a.gloss(language).terms.has(item.term) and b.gloss(language).terms.has(item.term)
-  })
-    and (every term in a.gloss(language).terms {
-      if b.gloss(language).terms.has(term) {
+spec fn is_all_shared(evidence: [Evidence], a: Gloss, b: Gloss) -> Bool {
+  (every item in evidence { a.terms.has(item.term) and b.terms.has(item.term) })
+    and (every term in a.terms {
+      if b.terms.has(term) {
         any item in evidence { item.term == term }
       }
     })
 }
 
 pub fn between(a: Sense, b: Sense, index: TermIndex) -> Link? {
-  claim (result is not none) == (overlap(a, b, :spanish) or overlap(a, b, :english))
+  claim (result is not none) == (overlap(a.spanish, b.spanish) or overlap(a.english, b.english))
   claim if result is some(link) {
-    is_all_shared(link.spanish, a, b, :spanish) and is_all_shared(link.english, a, b, :english)
+    is_all_shared(link.spanish, a.spanish, b.spanish)
+      and is_all_shared(link.english, a.english, b.english)
   }
 
   claim if result is some(link) {
-    link.is_tentative() == (overlap(a, b, :spanish) != overlap(a, b, :english))
+    link.is_tentative() == (overlap(a.spanish, b.spanish) != overlap(a.english, b.english))
   }
 
   spanish = shared_terms(a, b, :spanish, index)
@@ -47,7 +46,7 @@ pub fn between(a: Sense, b: Sense, index: TermIndex) -> Link? {
 }
 
 fn shared_terms(a: Sense, b: Sense, language: Language, index: TermIndex) -> List<Evidence> {
-  claim is_all_shared(result, a, b, language)
+  claim is_all_shared(result, a.gloss(language), b.gloss(language))
 
   ours = a.gloss(language)
   theirs = b.gloss(language)
@@ -85,7 +84,7 @@ pub fn Link.evidence(self, language: Language) -> [Evidence] {
 
 pub fn Link.is_tentative(self) -> Bool { @spanish.is_empty() or @english.is_empty() }
 
-pub const agreement_factor = 2
+const agreement_factor = 2
 
 pub fn Link.strength(self) -> Int {
   total = total_points(@spanish) + total_points(@english)

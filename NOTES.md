@@ -8,6 +8,9 @@
   that is translated into only one language stays in a cluster of its own.
 - **What makes two rows the same word?** We take it to be the same spelling in the same region.
   Two such rows with different translations are two meanings, even if the translations overlap.
+- **Are vague translations meanings?** Ten plants that are each translated only as *especie de
+  planta* and *kind of plant* become one cluster, since nothing tells them apart. Their links score
+  low, but a region that has any of them isn't shown as having a gap.
 
 ## Rules that must always hold
 1. Every form is shown with the spelling and the region that we recorded, and no sense is lost.
@@ -19,3 +22,25 @@
 5. A word with two meanings never fuses their clusters.
 6. A meaning is never reported as missing for a region where we recorded it.
 7. Browsing never changes our dictionary file.
+
+## Other rules
+- A row gives one sense for each of its regions. An exact repeat of a sense counts once, and blank
+  rows are skipped. Spaces around a cell are dropped.
+- A missing or repeated column, a row with no form or the wrong number of cells, or text that isn't
+  UTF-8 stops the program with the reason and exit code 1. Nothing is loaded in part.
+- The headings may also be *runasimi*, *variedad*, *español* and *inglés*, in any case.
+- Region names that differ only in capitals or accents are one region. Regions have no hierarchy,
+  and a sense with no region fills no region's gap.
+- Terms ignore capitals, punctuation and a leading article or *to*. Accents count, and words aren't
+  stemmed, so *papa*, *papá* and *papas* all differ.
+- A note in parentheses is part of its translation, so *hermano (de mujer)* and *hermano (de varón)*
+  are related but separate meanings.
+- Filler words such as *de*, *of* and *kind* are only evidence when they're a whole translation.
+- A sense that fits two clusters joins the one whose pair of translations is rarer. If several
+  senses of one word fit a cluster, the one with the fewest other translations gets the first try.
+- A meaning is recorded for a region if a word from there is in its cluster, or has a Spanish and an
+  English translation that define the cluster. A tentative link doesn't fill a gap.
+- Meanings are listed by their Spanish names, search results by how well they fit, and a region's
+  gaps by how many other regions have the meaning.
+- A region filter narrows the list of meanings. An opened meaning still shows every region, and a
+  gap opens on the closest word from its region, if one is linked.

@@ -1,3 +1,59 @@
 # A thesaurus from translations
 
-A full-screen terminal program for browsing a Quechua dictionary by meaning.
+A full-screen terminal program for browsing a Quechua dictionary by meaning. It links senses whose
+Spanish and English translations overlap, groups those that mean the same thing, and shows which
+meanings haven't been recorded for a region.
+
+    stet build
+    tmp/main sample/senses.csv
+
+Type `killa`, `luna` or `moon`, and press Enter. The sample is only an illustration, and no speaker
+has checked it.
+
+| Screen | Keys |
+|-|-|
+| Search | Type in any of the three languages. ↑ ↓ choose a meaning, Enter opens it, Tab filters by region, Esc clears the search and Ctrl-Q quits. |
+| A meaning | ↑ ↓ choose a link and show its evidence, Enter or → goes to that word, and ← goes back. `o` goes to another meaning with the same spelling. Tab moves to the evidence, to scroll it, and back. Esc or `/` returns to the search, and `q` quits. |
+
+A search forgives accents, apostrophes and other spelling systems, so `huasi` finds *wasi*.
+
+## The dictionary file
+It's a UTF-8 table, separated by commas, tabs or semicolons, with one sense on each row:
+
+    quechua,region,spanish,english
+    killa,Cusco; Ayacucho,luna,moon
+    killa,Cusco,mes,month
+    qucha,Áncash,laguna; lago,lake
+
+Separate regions with semicolons, and translations with semicolons or commas, the main one first.
+Only the Quechua form is required on a row. Other columns are ignored.
+
+## Links and clusters
+A *term* is a whole translation, or a meaningful word in one. Each term that two senses share is
+worth about 100 / √(the number of senses that have it), and twice that if it's a whole translation
+of both. A link's score is the sum, doubled if both languages contribute.
+
+| Link | What it says |
+|-|-|
+| same meaning | The senses are in one cluster. All of a cluster's senses share one Spanish and one English translation, and each lists at least one of those first. |
+| related | Both languages support the link, but the senses are in different clusters. |
+| tentative | Only one language supports it. |
+
+## What's proved
+- Comparing two senses gives a link exactly when they share a term. Its evidence has every term that
+  they share and no other, and it's tentative exactly when they share terms in only one language.
+- A term that fewer senses use never scores less than a commoner one that's shared in the same way.
+  Evidence from both languages scores more than the same evidence from one.
+- Any two senses in a cluster share a whole translation in both languages, so no third sense can
+  bridge two meanings. Two senses of one word in one region are never in the same cluster.
+- The region filter's rule never calls a meaning missing for a region that has a word in its cluster.
+
+## What's only tested
+- Reading the file, keeping each form's spelling and region, and splitting translations into terms.
+- Counting a term's uses, and finding and ordering all of a word's neighbors.
+- That each sense is in exactly one cluster, and that senses which agree do end up together.
+- That a word outside a cluster can fill its gap, and that real gaps are listed.
+- Searching, the screens and the keys.
+
+The program is only allowed to read the file that it's given, which is enforced as it runs. A
+dictionary of 100,000 senses loads in about a second and takes about 200 MB.

@@ -36,6 +36,7 @@ pub proof fn no_sense_is_a_bridge(cluster: Cluster, i: Size, j: Size, index: Ter
     found is some(direct) and not direct.is_tentative()
   }
 
+  // Any one of the cluster's pairs supplies both shared translations.
   prove a.has_pair(cluster.pairs[0]) and b.has_pair(cluster.pairs[0])
 }
 

@@ -117,5 +117,4 @@ pub proof fn two_languages_beat_one(both: Link, one: Link) {
   claim both.strength() > one.strength()
 
   sum_join(both.spanish, both.english, item => item.points())
-  sum_join(one.spanish, one.english, item => item.points())
 }

@@ -46,6 +46,27 @@ test "a word's senses stay apart even if they overlap, and the closest fit joins
   ]) == [[0], [1, 2]]
 }
 
+test "a word with the same translations in several regions is one meaning" {
+  expect clusters_of(["inti,Cusco,,sun; day", "Inti,Puno,,the sun; Day", "inti,,?,sun; day"])
+    == [[0, 1, 2]]
+
+  // The second row would fit the first in Puno, but can't join it in Cusco.
+  expect clusters_of(["qucha,Cusco,lago,lake", "qucha,Cusco; Puno,lago; mar,lake; sea"])
+    == [[0], [1, 2]]
+}
+
+test "with one language, it takes the same spelling, translations and order, in another region" {
+  other = each(
+    "rupay,Puno,,sun; day",
+    "inti,Puno,,day; sun",
+    "inti,Puno,,sun",
+    "inti,Puno,sun; day,",
+    "inti,Puno,sol,sun; day",
+    "Inti,cusco,,the sun; day",
+  )
+  expect clusters_of(["inti,Cusco,,sun; day", other]) == [[0], [1]]
+}
+
 test "a shared afterthought doesn't make two senses one meaning" {
   expect clusters_of([
     "kisa,Cusco,ortiga; planta,nettle; plant",

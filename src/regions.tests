@@ -1,5 +1,6 @@
 import ./fixtures
 import ./thesaurus { Thesaurus }
+import ./widgets
 
 fn region_named(book: Thesaurus, name: Str) -> Region {
   book.regions.first_where(region => region.name == name) else panic("no region is called {name}")
@@ -12,6 +13,18 @@ fn names(book: Thesaurus, query: Str, filter: Filter) -> List<Text> {
 fn missing_for(rows: [Str], name: Str) -> List<Text> {
   book = fixtures.of_rows(rows)
   names(book, "", :missing_for(region_named(book, name)))
+}
+
+// Describes each meaning by its name, its senses and the regions whose gaps include it.
+fn outline(rows: [Str]) -> List<Text> {
+  book = fixtures.of_rows(rows)
+  book.find("").map(hit => {
+    meaning = book.meanings[hit.meaning]
+    words = meaning.ids.map(id => "{book.senses[id].form} {book.senses[id].region_label()}")
+    gaps = book.regions.filter(region => book.find("", :missing_for(region)).has(hit))
+    missing = widgets.or_dash(gaps.map(region => region.name).join(", "))
+    "{widgets.title_of(meaning)} | {words.join(", ")} | missing: {missing}"
+  })
 }
 
 test "capitals and accents don't make a second region, and a blank isn't one" {
@@ -33,6 +46,20 @@ test "a tentative link, part of a translation or a word with no region doesn't f
   other = each("p'anqa,Puno,hoja,page", "rapi,Puno,hoja seca,dry leaf", "rapi,,hoja,leaf")
   rows = ["raphi,Cusco,hoja,leaf", "unu,Cusco; Puno,agua,water", other]
   expect missing_for(rows, "Puno") == ["hoja"]
+}
+
+test "a row with one language is one meaning, recorded for each of its regions" {
+  expect outline(["laqhi,Cochabamba; Puno,hoja,"])
+    == ["hoja · — | laqhi Cochabamba, laqhi Puno | missing: —"]
+  expect outline(["killa,Cusco; Puno,luna,", "killa,Cusco,mes,"])
+    == ["luna · — | killa Cusco, killa Puno | missing: —", "mes · — | killa Cusco | missing: Puno"]
+}
+
+test "so is a row with no translation" {
+  expect outline(["chaski,Cusco; Puno,,", "inti,Junín,sol,sun"]) == [
+    "sol · sun | inti Junín | missing: Cusco, Puno",
+    "— · — | chaski Cusco, chaski Puno | missing: Junín",
+  ]
 }
 
 test "a filter narrows a search" {

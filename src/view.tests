@@ -122,6 +122,28 @@ test "a word's other meaning isn't linked to it, but o leads there" {
   expect screen_after(book, ["moon\r", "o", "o"]) == moon
 }
 
+test "a link inside a meaning with one language is tentative" {
+  book = fixtures.of_rows(["laqhi,Cochabamba; Puno,hoja,"])
+  opened = screen_after(book, ["\r"])
+  expect has_line(opened, ["hoja · —", "2 senses"]) and not opened.contains("also means")
+  expect has_line(opened, ["laqhi", "Puno", "tentative", "140"])
+
+  dialog = screen_after(book, ["\t"])
+  expect has_line(dialog, ["Not yet recorded for Cochabamba", " 0 meanings"])
+  expect has_line(dialog, ["Not yet recorded for Puno", " 0 meanings"])
+}
+
+test "a meaning with no translation lists its senses, with no score or evidence" {
+  book = fixtures.of_rows(["chaski,Cusco; Puno,,", "inti,Junín,sol,sun"])
+  opened = screen_after(book, ["chaski\r"])
+  expect has_line(opened, ["— · —", "2 senses"]) and not opened.contains("also means")
+  rows = opened.lines()[4..6].map(line => line.replace("│", "").words().list().join(" "))
+  expect rows == ["chaski Cusco — — this word", "chaski Puno — — same meaning"]
+  expect has_line(opened, ["chaski (Puno)", "line 2"]) and not opened.contains("This word")
+  expect not opened.contains("Evidence") and not opened.contains("Tentative")
+  expect has_line(screen_after(book, ["chaski\r", "\r"]), ["chaski", "Puno", "this word"])
+}
+
 test "a meaning names the regions that lack it" {
   expect screen_after(leaves(), [each("raphi", "raphi\r")])
     .contains("Not yet recorded for Imbabura")

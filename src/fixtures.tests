@@ -1,5 +1,6 @@
 // Dictionaries for the other tests.
 import ./dictionary
+import ./sense { Sense }
 import ./thesaurus { Thesaurus }
 
 const sample_file: [u8] = embed "../sample/senses.csv"
@@ -8,4 +9,27 @@ pub fn sample() -> Thesaurus { Thesaurus(dictionary.parse(sample_file.utf8_lossy
 
 pub fn of_rows(rows: [Str]) -> Thesaurus {
   Thesaurus(dictionary.parse("quechua,region,spanish,english\n" + rows.join("\n")))
+}
+
+// A row for tests to draw. With so few tokens, rows often share a word or a translation.
+pub data Row { form: Token, regions: Tokens, spanish: Tokens, english: Tokens }
+
+pub type Token = a | b | c
+type Tokens = List<Token> where it.size <= 3
+
+pub fn of_drawn(rows: [Row]) -> Thesaurus {
+  lines = rows.map(row => {
+    "{row.form.name},{cell(row.regions)},{cell(row.spanish)},{cell(row.english)}"
+  })
+
+  of_rows(lines.map(line => line[..]))
+}
+
+fn cell(tokens: [Token]) -> Text { tokens.map(token => token.name).join("; ") }
+
+// Reports whether two senses differ in nothing but, perhaps, their region.
+pub fn read_alike(a: Sense, b: Sense) -> Bool {
+  a.word.spelling == b.word.spelling
+    and a.spanish.translations == b.spanish.translations
+    and a.english.translations == b.english.translations
 }

@@ -46,3 +46,22 @@ test "a spelling leads to each of its other meanings once, in its own region if 
   expect book.other_meanings(2) == [1, 3] and book.other_meanings(3) == [2, 0]
   expect book.other_meanings(4).is_empty()
 }
+
+test "a meaning has each of its words from every region that records it alike" (
+  rows: List<fixtures.Row>,
+) {
+  book = fixtures.of_drawn(rows)
+  for id, one in book.senses {
+    for other_id, other in book.senses[..id] {
+      if not fixtures.read_alike(one, other) { continue }
+      if book.meaning_of[id] == book.meaning_of[other_id] { continue }
+
+      // Only a region's repeat of the word can keep them apart.
+      expect [(id, other), (other_id, one)].any(((member, outsider)) => {
+        book.meanings[book.meaning_of[member]].ids.any(each => {
+          book.senses[each].word == outsider.word and fixtures.read_alike(book.senses[each], one)
+        })
+      })
+    }
+  }
+}

@@ -1,16 +1,7 @@
 # Notes
 
 ## Open questions
-- **What does the team's data look like?** The spec names no format. The program reads a table with
-  one sense on each row, which any spreadsheet or dictionary tool can export.
-- **Should a tentative link put two senses in one cluster?** We say no, since one language's
-  homonyms would fuse unrelated meanings (Spanish *hoja* is both a leaf and a page). So a sense
-  that is translated into only one language stays in a cluster of its own.
-- **What makes two rows the same word?** We take it to be the same spelling in the same region.
-  Two such rows with different translations are two meanings, even if the translations overlap.
-- **Are vague translations meanings?** Ten plants that are each translated only as *especie de
-  planta* and *kind of plant* become one cluster, since nothing tells them apart. Their links score
-  low, but a region that has any of them isn't shown as having a gap.
+There are none.
 
 ## Rules that must always hold
 1. Every form is shown with the spelling and the region that we recorded, and no sense is lost.
@@ -19,8 +10,10 @@
 3. A link is marked tentative exactly when only one language supports it.
 4. A rare shared term never counts for less than a common one, and agreement in both languages
    counts for more than the same evidence in one.
-5. A word with two meanings never fuses their clusters.
-6. A meaning is never reported as missing for a region where we recorded it.
+5. A word with two meanings never fuses their clusters. A word is one spelling in one region, and its
+   senses stay apart even if their translations overlap.
+6. A meaning is never reported as missing for a region where we recorded it, however many languages
+   it was translated into.
 7. Browsing never changes our dictionary file.
 
 ## Other rules
@@ -36,6 +29,10 @@
 - A note in parentheses is part of its translation, so *hermano (de mujer)* and *hermano (de varón)*
   are related but separate meanings.
 - Filler words such as *de*, *of* and *kind* are only evidence when they're a whole translation.
+- Senses in different regions with the same spelling and the same translations, in the same order,
+  are one meaning. Having no region counts as a region of its own. If a region repeats such a sense,
+  as with *unu* and *Unu*, its first goes with the other regions' first, and its second with their
+  second. Otherwise a tentative link joins no cluster.
 - A sense that fits two clusters joins the one whose pair of translations is rarer. If several
   senses of one word fit a cluster, the one with the fewest other translations gets the first try.
 - A meaning is recorded for a region if a word from there is in its cluster, or has a Spanish and an

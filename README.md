@@ -35,17 +35,25 @@ of both. A link's score is the sum, doubled if both languages contribute.
 
 | Link | What it says |
 |-|-|
-| same meaning | The senses are in one cluster. All of a cluster's senses share one Spanish and one English translation, and each lists at least one of those first. |
+| same meaning | The senses are in one cluster. If they have no translation, there's no score or evidence. |
 | related | Both languages support the link, but the senses are in different clusters. |
-| tentative | Only one language supports it. |
+| tentative | Only one language supports it, even if the senses are in one cluster. |
+
+Senses in different regions with the same spelling and the same translations, in the same order, are
+one cluster, whichever languages they have. Any others have to share one Spanish and one English
+translation, and each has to list at least one of those first.
+
+Senses with only the same vague translation, such as *especie de planta* and *kind of plant*, become
+one cluster, since nothing tells them apart. A region that has any of them isn't shown as having a gap.
 
 ## What's proved
 - Comparing two senses gives a link exactly when they share a term. Its evidence has every term that
   they share and no other, and it's tentative exactly when they share terms in only one language.
 - A term that fewer senses use never scores less than a commoner one that's shared in the same way.
   Evidence from both languages scores more than the same evidence from one.
-- Any two senses in a cluster share a whole translation in both languages, so no third sense can
-  bridge two meanings. Two senses of one word in one region are never in the same cluster.
+- Any two senses in a cluster share a whole translation in both languages, or else lack a language
+  and have the same spelling and translations. So no third sense can bridge two meanings. Two senses
+  of one word in one region are never in the same cluster.
 - The region filter's rule never calls a meaning missing for a region that has a word in its cluster.
 
 ## What's only tested

@@ -1,9 +1,10 @@
 // Groups senses that mean the same thing.
 //
 // A cluster isn't a chain of links. All of its members have to share one pair of translations, so
-// no sense can act as a bridge between two meanings, even if its row lumps both together.
+// no sense can act as a bridge between two meanings, even if its row lumps both together. Senses
+// that lack a language have no pair, so they're only grouped with their twins in other regions.
 import ./link
-import ./sense { Pair, Sense, Word }
+import ./sense { Pair, Sense, Word, Wording }
 import ./term_index { TermIndex }
 
 pub data Member { id: Size, sense: Frozen<Sense> }
@@ -14,7 +15,10 @@ pub type Cluster {
   pub readonly pairs: List<Pair>,
   words: Set<Word>,
 }
-  claim @members.size <= 1 or not @pairs.is_empty()
+  claim not @members.is_empty()
+  claim if @pairs.is_empty() {
+    every member in @members { member.sense.wording() == @members[0].sense.wording() }
+  }
   claim every member in @members {
     every pair in @pairs { member.sense.has_pair(pair) }
   }
@@ -30,14 +34,22 @@ pub proof fn no_sense_is_a_bridge(cluster: Cluster, i: Size, j: Size, index: Ter
 
   spec a = cluster.members[i].sense.value
   spec b = cluster.members[j].sense.value
-  claim any translation in a.spanish.translations { b.spanish.translations.has(translation) }
-  claim any translation in a.english.translations { b.english.translations.has(translation) }
-  claim if link.between(a, b, index) returns found {
-    found is some(direct) and not direct.is_tentative()
+  claim if a.spanish.translations.is_empty() or a.english.translations.is_empty() {
+    a.word.spelling == b.word.spelling
+      and a.spanish.translations == b.spanish.translations
+      and a.english.translations == b.english.translations
+  } else {
+    (any translation in a.spanish.translations { b.spanish.translations.has(translation) })
+      and (any translation in a.english.translations { b.english.translations.has(translation) })
+      and if link.between(a, b, index) returns found {
+        found is some(direct) and not direct.is_tentative()
+      }
   }
 
   // Any one of the cluster's pairs supplies both shared translations.
-  prove a.has_pair(cluster.pairs[0]) and b.has_pair(cluster.pairs[0])
+  prove if not cluster.pairs.is_empty() {
+    a.has_pair(cluster.pairs[0]) and b.has_pair(cluster.pairs[0])
+  }
 }
 
 fn Cluster.of(id: Size, sense: Frozen<Sense>) -> Cluster {
@@ -54,7 +66,10 @@ fn Cluster.absorb(edit self, other: Cluster) -> Bool {
 
   if other.members.any(member => @words.has(member.sense.word)) { return false }
   shared = @pairs.filter(pair => other.pairs.has(pair))
-  if shared.is_empty() { return false }
+  are_unpaired_twins = @pairs.is_empty()
+    and other.pairs.is_empty()
+    and @members[0].sense.wording() == other.members[0].sense.wording()
+  if shared.is_empty() and not are_unpaired_twins { return false }
 
   @pairs = shared
   @members.extend(other.members)
@@ -71,24 +86,36 @@ pub fn group(senses: [Frozen<Sense>]) -> List<Cluster> {
   var slots: List<Cluster?> = List.filled_by(senses.size, id => Cluster.of(id, senses[id]))
   var slot_of: List<Size> = List.filled_by(senses.size, id => id)
 
+  // Twins are joined first, so that no pair can take one of them and leave another behind.
+  for ids in twins(senses) { gather(edit slots, edit slot_of, ids) }
+
   for (pair, ids) in pairs_rarest_first(senses) {
-    // There's more than one of these only if a word has several senses with this pair.
-    var hosts = List<Size>()
-    for id in ids {
-      slot = slot_of[id]
-      if hosts.has(slot) { continue }
-      guest = slots[slot].take() else panic("a sense's slot holds its cluster")
-      has_pair = guest.pairs.has(pair)
-      if has_pair and join_first(edit slots, hosts, guest) is some(host) {
-        for member in guest.members { slot_of[member.id] = host }
-      } else {
-        slots[slot] = guest
-        if has_pair { hosts.push(slot) }
-      }
-    }
+    fitting = ids.filter(id => {
+      cluster = slots[slot_of[id]] else panic("a sense's slot holds its cluster")
+      cluster.pairs.has(pair)
+    })
+
+    gather(edit slots, edit slot_of, fitting)
   }
 
   slots.filter_map(slot => slot)
+}
+
+// Joins the clusters that these senses are in, as far as they can be one meaning.
+fn gather(edit slots: [Cluster?], edit slot_of: [Size], ids: [Size]) {
+  // There's more than one of these only if a word has several senses among them.
+  var hosts = List<Size>()
+  for id in ids {
+    slot = slot_of[id]
+    if hosts.has(slot) { continue }
+    guest = slots[slot].take() else panic("a sense's slot holds its cluster")
+    if join_first(edit slots, hosts, guest) is some(host) {
+      for member in guest.members { slot_of[member.id] = host }
+    } else {
+      slots[slot] = guest
+      hosts.push(slot)
+    }
+  }
 }
 
 // Returns the first of the hosts that absorbs the guest.
@@ -99,6 +126,13 @@ fn join_first(edit slots: [Cluster?], hosts: [Size], guest: Cluster) -> Size? {
   }
 
   none
+}
+
+// Lists the senses that have each wording, if there's more than one.
+fn twins(senses: [Frozen<Sense>]) -> List<List<Size>> {
+  var by_wording = Map<Wording, List<Size>>()
+  for id, sense in senses { by_wording.get_or_insert(sense.wording(), []).push(id) }
+  by_wording.values().filter(ids => ids.size > 1)
 }
 
 // Lists each shared pair with the senses that have it. A rare pair is better evidence, so it gets

@@ -96,11 +96,19 @@ fn fits(row: Row, spanish: Token, english: Token) -> Bool {
     and (row.spanish[0] == spanish or row.english[0] == english)
 }
 
+fn distinct(tokens: [Token]) -> List<Token> { Set.of(tokens).keys() }
+
+fn are_alike(a: Row, b: Row) -> Bool {
+  a.form == b.form
+    and distinct(a.spanish) == distinct(b.spanish)
+    and distinct(a.english) == distinct(b.english)
+}
+
 fn could_be_one_meaning(rows: [Row]) -> Bool {
-  rows.all(row => rows.count(other => are_one_word(row, other)) == 1)
-    and Token.all.any(spanish => Token.all.any(english => {
-      rows.all(row => fits(row, spanish, english))
-    }))
+  if rows.any(row => rows.count(other => are_one_word(row, other)) > 1) { return false }
+  rows.all(row => are_alike(row, rows[0])) or Token.all.any(spanish => Token.all.any(english => {
+    rows.all(row => fits(row, spanish, english))
+  }))
 }
 
 test "each sense is in one cluster, and no two clusters could be joined" (rows: List<Row>) {

@@ -8,6 +8,9 @@ pub data Word { spelling: Text, region: Text }
 // A Spanish and an English translation, which together pin down a meaning.
 pub data Pair { spanish: Text, english: Text }
 
+// All that a sense says, apart from its region. Senses with the same Wording are twins.
+pub data Wording { spelling: Str, spanish: [Text], english: [Text] }
+
 // `line` is where the sense is in the dictionary file. `region` is empty if none was recorded.
 pub type Sense {
   pub readonly line: Size,
@@ -41,6 +44,14 @@ pub fn Sense.gloss(self, language: Language) -> read Gloss {
 
 pub fn Sense.region_label(self) -> Str {
   if @region.is_empty() { "(no region)" } else { @region }
+}
+
+pub fn Sense.wording(self) -> Wording {
+  Wording {
+    spelling: @word.spelling,
+    spanish: @spanish.translations,
+    english: @english.translations,
+  }
 }
 
 pub fn Sense.has_pair(self, pair: Pair) -> Bool {

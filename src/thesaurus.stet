@@ -122,7 +122,7 @@ pub fn Thesaurus.count(self, filter: Filter) -> Int {
   }
 }
 
-// Only a lone sense that lacks a language has no pair.
+// Only senses that lack a language have no pair, and then they all have the same translations.
 fn name_of(group: Cluster) -> Pair {
   if group.pairs.first() is some(pair) { return pair }
   sense = group.members[0].sense

@@ -2,7 +2,7 @@
 import ./link { Link }
 import ./thesaurus { Thesaurus }
 
-// Only the visited word itself has no link.
+// There's no link to the visited word itself, or between senses that have no translation.
 pub data Row { id: Size, link: Link?, is_in_cluster: Bool }
 
 // The rows are the word, the rest of its cluster and then other neighbors, each by strength.
@@ -21,6 +21,15 @@ pub fn Visit.new(book: Thesaurus, id: Size) -> Visit {
   })
 
   var rows: List<Row> = [Row { id, link: none, is_in_cluster: true }]
+  if linked.is_empty() {
+    // Senses with no translation can be one meaning, though nothing links them.
+    for other in book.meanings[book.meaning_of[id]].ids {
+      if other != id {
+        rows.push(Row { id: other, link: none, is_in_cluster: true })
+      }
+    }
+  }
+
   rows.append(linked.sorted_by(row => not row.is_in_cluster))
 
   // Start on the first link, so that there's evidence to see.

@@ -68,7 +68,7 @@ fn word_list(book: Thesaurus, edit current: Visit) {
       current.selected,
       (at, column) => {
         row = rows[at]
-        standing = standing_of(row)
+        standing = standing_of(row, current.id)
         match column - widgets.sense_columns.size {
           0 => ui.label(standing.label, style: standing.style)
           1 => if row.link is some(found) { ui.label("{found.strength()}", align: :right) }
@@ -79,12 +79,13 @@ fn word_list(book: Thesaurus, edit current: Visit) {
   })
 }
 
-fn standing_of(row: Row) -> Standing {
+fn standing_of(row: Row, visited_id: Size) -> Standing {
   claim (result is :tentative) == (row.link is some(found) and found.is_tentative())
 
-  found = row.link else return :visited
-  if found.is_tentative() {
+  if row.link is some(found) and found.is_tentative() {
     :tentative
+  } else if row.id == visited_id {
+    :visited
   } else if row.is_in_cluster {
     :same_meaning
   } else {
@@ -95,7 +96,14 @@ fn standing_of(row: Row) -> Standing {
 // Nothing is cut short here, as it may be in the list. Tab moves the focus in, to scroll.
 fn evidence_panel(visited: Sense, selected: Sense, current: Visit) {
   found = current.selected_row().link
-  title = if found is none { "This word" } else { "Evidence for the link to {visited.form}" }
+  title = if found is not none {
+    "Evidence for the link to {visited.form}"
+  } else if current.selected_row().id == current.id {
+    "This word"
+  } else {
+    "The same spelling, with no translation"
+  }
+
   ui.panel(title, height: :percent(36), () => ui.scroll("evidence {current.selected}", () => {
     ui.styled_text([
       Run { text: name_of(selected), style: widgets.bold },

@@ -62,6 +62,55 @@ test "so is a row with no translation" {
   ]
 }
 
+test "a meaning with one language is recorded wherever its first translation is, whole" {
+  expect outline([
+    "unu,Cusco,agua,",
+    "yaku,Áncash,agua,",
+    "yaku,Puno,agua,water",
+    "para,Junín,agua de lluvia,rain water",
+  ])
+    == [
+      "agua · — | unu Cusco | missing: Junín",
+      "agua · — | yaku Áncash | missing: Junín",
+      "agua · water | yaku Puno | missing: Áncash, Cusco, Junín",
+      "agua de lluvia · rain water | para Junín | missing: Áncash, Cusco, Puno",
+    ]
+
+  expect outline([
+    "inti,Cusco,,sun; day",
+    "Inti,Puno,,the sun; day",
+    "rupay,Áncash,sol,heat; sun",
+    "p'unchaw,Junín,día,day",
+  ])
+    == [
+      "día · day | p'unchaw Junín | missing: Áncash, Cusco, Puno",
+      "sol · heat | rupay Áncash | missing: Cusco, Junín, Puno",
+      "— · sun | inti Cusco, Inti Puno | missing: Junín",
+    ]
+}
+
+test "a region's repeat of an untranslated word stays apart, but opens no gap" {
+  expect outline(["chaski,Cusco; Puno,,", "Chaski,Cusco,?,"])
+    == ["— · — | chaski Cusco, chaski Puno | missing: —", "— · — | Chaski Cusco | missing: —"]
+}
+
+fn gap_counts(book: Thesaurus) -> List<Int> {
+  book.regions.map(region => book.count(:missing_for(region)))
+}
+
+test "the sample's gaps, with its English and without" {
+  book = fixtures.sample()
+  expect book.regions.map(region => region.name)
+    == ["Áncash", "Ayacucho", "Cochabamba", "Cusco", "Imbabura"]
+  expect book.meanings.size == 59 and gap_counts(book) == [21, 15, 36, 5, 29]
+
+  spanish_only = Thesaurus(book.senses.map(each => {
+    Frozen.of(Sense.new(each.line, each.form, each.region, each.spanish.recorded, ""))
+  }))
+
+  expect spanish_only.meanings.size == 99 and gap_counts(spanish_only) == [26, 18, 49, 4, 40]
+}
+
 test "a filter narrows a search" {
   book =
     fixtures.of_rows(["killa,Cusco; Puno,luna,moon", "killa,Cusco,mes,month", "inti,Cusco,sol,sun"])

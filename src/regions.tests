@@ -1,4 +1,5 @@
 import ./fixtures
+import ./sense { Pair }
 import ./thesaurus { Thesaurus }
 import ./widgets
 
@@ -119,20 +120,26 @@ test "a filter narrows a search" {
   expect names(book, "killa", :recorded_for(puno)) == ["luna"]
 }
 
-type Token = a | b | c
-data Row { form: Token, region: Token, spanish: List<Token>, english: List<Token> }
+// Reports whether this sense records the meaning that the members have.
+fn model_records(one: Sense, members: [Frozen<Sense>]) -> Bool {
+  match (members[0].spanish.translations.first(), members[0].english.translations.first()) {
+    (none, none) => fixtures.read_alike(one, members[0])
+    (some(spanish), none) => one.spanish.translations.has(spanish)
+    (none, some(english)) => one.english.translations.has(english)
+    (some(_), some(_)) => one.spanish.translations.any(spanish => {
+      one.english.translations.any(english => members.all(member => {
+        in_spanish = member.spanish.translations.find(spanish) else return false
+        in_english = member.english.translations.find(english) else return false
+        in_spanish == 0 or in_english == 0
+      }))
+    })
+  }
+}
 
-fn cell(tokens: [Token]) -> Text { tokens.map(token => token.name).join("; ") }
-
-test "a gap has no word with its translations, and anything else has some word" (rows: List<Row>) {
-  book = fixtures.of_rows(
-    rows
-      .map(row => {
-        "{row.form.name},{row.region.name},{cell(row.spanish)},{cell(row.english)}"
-      })
-      .map(line => line[..])
-  )
-
+test "a region's gaps are exactly the meanings that no sense from there records" (
+  rows: List<fixtures.Row>,
+) {
+  book = fixtures.of_drawn(rows)
   for region in book.regions {
     local = book.senses.filter(each => each.region == region.name)
     gaps = book.find("", :missing_for(region)).map(hit => hit.meaning)
@@ -142,20 +149,16 @@ test "a gap has no word with its translations, and anything else has some word" 
     expect (gaps + recorded).sorted() == List.filled_by(book.meanings.size, at => Size(at))
 
     for at, meaning in book.meanings {
-      has_member = meaning.ids.any(id => book.senses[id].region == region.name)
-      has_name = local.any(each => {
+      members = meaning.ids.map(id => book.senses[id])
+      expect recorded.has(at) == local.any(each => model_records(each, members))
+
+      has_member = members.any(member => member.region == region.name)
+      has_name = meaning.name != Pair { spanish: "", english: "" } and local.any(each => {
         each.spanish.recorded.contains(meaning.name.spanish)
           and each.english.recorded.contains(meaning.name.english)
-          and not meaning.name.spanish.is_empty()
-          and not meaning.name.english.is_empty()
       })
 
-      agrees = local.any(each => meaning.ids.all(id => {
-        each.spanish.translations.any(text => book.senses[id].spanish.translations.has(text))
-          and each.english.translations.any(text => book.senses[id].english.translations.has(text))
-      }))
-
-      expect if gaps.has(at) { not has_member and not has_name } else { has_member or agrees }
+      if has_member or has_name { expect not gaps.has(at) }
     }
   }
 }

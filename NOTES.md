@@ -35,8 +35,11 @@ There are none.
   second. Otherwise a tentative link joins no cluster.
 - A sense that fits two clusters joins the one whose pair of translations is rarer. If several
   senses of one word fit a cluster, the one with the fewest other translations gets the first try.
-- A meaning is recorded for a region if a word from there is in its cluster, or has a Spanish and an
-  English translation that define the cluster. A tentative link doesn't fill a gap.
+- A meaning with both languages is recorded for a region if a sense from there has a Spanish and an
+  English translation that all the meaning's senses share, each listing at least one of them first.
+  A tentative link doesn't fill its gap.
+- A meaning with one language is recorded wherever a sense has its first translation, whole and in
+  that language. One with no translation is recorded wherever its spelling has an untranslated sense.
 - Meanings are listed by their Spanish names, search results by how well they fit, and a region's
   gaps by how many other regions have the meaning.
 - A region filter narrows the list of meanings. An opened meaning still shows every region, and a

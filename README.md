@@ -54,13 +54,15 @@ one cluster, since nothing tells them apart. A region that has any of them isn't
 - Any two senses in a cluster share a whole translation in both languages, or else lack a language
   and have the same spelling and translations. So no third sense can bridge two meanings. Two senses
   of one word in one region are never in the same cluster.
-- The region filter's rule never calls a meaning missing for a region that has a word in its cluster.
+- The region filter's rule never calls a meaning missing for a region that has a word in its cluster,
+  or a sense with one of the cluster's pairs of translations. With one language, a sense with the
+  meaning's first translation is enough, and with none, an untranslated sense with its spelling.
 
 ## What's only tested
 - Reading the file, keeping each form's spelling and region, and splitting translations into terms.
 - Counting a term's uses, and finding and ordering all of a word's neighbors.
 - That each sense is in exactly one cluster, and that senses which agree do end up together.
-- That a word outside a cluster can fill its gap, and that real gaps are listed.
+- That a cluster keeps all the pairs that should fill its gaps, and that real gaps are listed.
 - Searching, the screens and the keys.
 
 The program is only allowed to read the file that it's given, which is enforced as it runs. A

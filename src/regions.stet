@@ -1,7 +1,7 @@
 // Works out which regions have a word for a meaning, and filters meanings by that.
 import ./cluster { Cluster }
+import ./gloss { Language }
 import ./sense { Sense }
-import ./term_index { TermIndex }
 
 // `key` is as in a sense's Word, and `name` is the first spelling of it in the dictionary.
 pub data Region { key: Text, name: Text }
@@ -21,22 +21,145 @@ pub fn all_in(senses: [Frozen<Sense>]) -> List<Region> {
   names.map((key, name) => Region { key, name }).sorted_by(region => region.key[..])
 }
 
-// A sense outside the cluster counts too if it has one of the cluster's pairs, as a row that lumps
-// two meanings together does. Otherwise an editor would be sent to collect a word that's on file.
-pub fn Coverage.of(group: Cluster, senses: [Frozen<Sense>], index: TermIndex) -> Coverage {
+// A sense outside the cluster can record its meaning too, as a row that lumps two meanings together
+// does. Otherwise an editor would be sent to collect a word that's on file.
+spec fn records(sense: Sense, group: Cluster) -> Bool {
+  member = group.members[0].sense
+  match (member.spanish.translations.first(), member.english.translations.first()) {
+    (some(_), some(_)) => any pair in group.pairs { sense.has_pair(pair) }
+    (some(spanish), none) => sense.spanish.translations.has(spanish)
+    (none, some(english)) => sense.english.translations.has(english)
+    (none, none) => sense.word.spelling == member.word.spelling
+      and sense.spanish.translations.is_empty()
+      and sense.english.translations.is_empty()
+  }
+}
+
+// Something that a sense has, which may show that a meaning is recorded for its region.
+type Sign = pair(spanish: Str, english: Str) | translation(Language, Str) | untranslated(Str)
+
+// Returns the coverage of each cluster. Thousands of clusters may seek the same sign, so the senses
+// are only gone through once, for all of them.
+pub fn coverages(groups: [Cluster], senses: [Frozen<Sense>]) -> List<Coverage> {
+  claim result.size == groups.size
+  claim every at in 0..groups.size {
+    every member in groups[at].members { result[at].keys.has(member.sense.word.region) }
+  }
+
+  claim every at in 0..groups.size {
+    every sense in senses {
+      if records(sense, groups[at]) { result[at].keys.has(sense.word.region) }
+    }
+  }
+
+  var sightings = Sightings()
+  for group in groups {
+    for sign in signs_sought(group) { sightings[sign] = [] }
+  }
+
+  for at, sense in senses {
+    invariant every done in senses[..at] { is_noted(done, sightings) }
+
+    note(edit sightings, sense)
+  }
+
+  groups.map(group => Coverage.of(group, sightings))
+}
+
+// The keys of the regions where each sign that's sought has been seen.
+type Sightings = Map<Sign, List<Str>>
+
+spec fn shows(sense: Sense, sign: Sign) -> Bool {
+  match sign {
+    :pair(spanish, english) =>
+      sense.spanish.translations.has(spanish) and sense.english.translations.has(english)
+    :translation(language, text) => sense.gloss(language).translations.has(text)
+    :untranslated(spelling) => sense.word.spelling == spelling
+      and sense.spanish.translations.is_empty()
+      and sense.english.translations.is_empty()
+  }
+}
+
+spec fn is_noted(sense: Sense, sightings: Sightings) -> Bool {
+  every sign, keys in sightings {
+    if shows(sense, sign) { keys.has(sense.word.region) }
+  }
+}
+
+fn note(edit sightings: Sightings, sense: Sense) {
+  from sense
+
+  claim is_noted(sense, sightings)
+  claim every other: Sense {
+    if is_noted(other, old sightings) { is_noted(other, sightings) }
+  }
+
+  signs = signs_shown(sense)
+  for at, sign in signs {
+    invariant every each, keys in sightings {
+      if signs[..at].has(each) { keys.has(sense.word.region) }
+    }
+
+    invariant every each, keys in sightings {
+      (old sightings).get(each) is some(before) and every key in before { keys.has(key) }
+    }
+
+    if edit sightings.get(sign) is some(keys) { keys.push_unique(sense.word.region) }
+  }
+}
+
+fn Coverage.of(group: Cluster, sightings: Sightings) -> Coverage {
   claim every member in group.members { result.keys.has(member.sense.word.region) }
+  claim every sense: Sense {
+    if is_noted(sense, sightings) and records(sense, group) { result.keys.has(sense.word.region) }
+  }
 
   var keys = Set<Text>()
-  for pair in group.pairs {
-    in_spanish = index.senses_with(:spanish, pair.spanish)
-    in_english = index.senses_with(:english, pair.english)
-    for id in if in_spanish.size < in_english.size { in_spanish } else { in_english } {
-      if senses[id].has_pair(pair) { keys.add(senses[id].word.region) }
+  signs = signs_sought(group)
+  for at, sign in signs {
+    invariant every done in signs[..at] {
+      sightings.get(done) is some(seen) and every key in seen { keys.has(key) }
     }
+
+    seen_in = sightings.get(sign) else panic("every sign that's sought has an entry")
+    for key in seen_in { keys.add(key) }
   }
 
   for member in group.members { keys.add(member.sense.word.region) }
   Coverage { keys }
+}
+
+// Any one of these records the cluster's meaning.
+fn signs_sought(group: Cluster) -> List<Sign> {
+  claim every sense: Sense {
+    if records(sense, group) {
+      any sign in result { shows(sense, sign) }
+    }
+  }
+
+  member = group.members[0].sense
+  if not group.pairs.is_empty() {
+    group.pairs.map(pair => Sign.pair(pair.spanish, pair.english))
+  } else if member.spanish.translations.first() is some(spanish) {
+    [:translation(:spanish, spanish)]
+  } else if member.english.translations.first() is some(english) {
+    [:translation(:english, english)]
+  } else {
+    [:untranslated(member.word.spelling)]
+  }
+}
+
+fn signs_shown(sense: Sense) -> List<Sign> {
+  claim every sign: Sign {
+    if shows(sense, sign) { result.has(sign) }
+  }
+
+  spanish = sense.spanish.translations
+  english = sense.english.translations
+  if spanish.is_empty() and english.is_empty() { return [:untranslated(sense.word.spelling)] }
+  spanish.map(text => Sign.translation(:spanish, text))
+    + english.map(text => Sign.translation(:english, text))
+    + spanish.flat_map(first => english.map(second => Sign.pair(first, second)))
 }
 
 pub fn Coverage.has(self, region: Region) -> Bool { @keys.has(region.key) }
@@ -52,13 +175,18 @@ pub fn Filter.admits(self, coverage: Coverage) -> Bool {
 }
 
 pub proof fn a_recorded_meaning_is_never_missing(
-  group: Cluster,
+  groups: [Cluster],
   senses: [Frozen<Sense>],
-  index: TermIndex,
+  at: Size,
   region: Region,
 ) {
-  require any member in group.members { member.sense.word.region == region.key }
-  claim if Coverage.of(group, senses, index) returns coverage {
-    not Filter.missing_for(region).admits(coverage) and Filter.recorded_for(region).admits(coverage)
+  require at < groups.size
+  require (any member in groups[at].members { member.sense.word.region == region.key })
+    or (any sense in senses {
+      sense.word.region == region.key and records(sense, groups[at])
+    })
+
+  claim if coverages(groups, senses) returns all {
+    not Filter.missing_for(region).admits(all[at]) and Filter.recorded_for(region).admits(all[at])
   }
 }

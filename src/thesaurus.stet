@@ -27,11 +27,7 @@ pub type Thesaurus {
 
 pub fn Thesaurus.new(take senses: List<Frozen<Sense>>) -> Thesaurus {
   index = TermIndex.new(senses)
-  meanings = in_order(cluster.group(senses).map(each => Meaning {
-    name: name_of(each),
-    ids: each.ids(),
-    coverage: Coverage.of(each, senses, index),
-  }))
+  meanings = in_order(meanings_of(senses))
 
   var meaning_of = List.filled(senses.size, Size(0))
   for at, meaning in meanings {
@@ -120,6 +116,16 @@ pub fn Thesaurus.count(self, filter: Filter) -> Int {
     :missing_for(region) => @meanings.size - @count(:recorded_for(region))
     :recorded_for(region) => @meanings_by_region.get(region.key) else panic("a region has a sense")
   }
+}
+
+fn meanings_of(senses: [Frozen<Sense>]) -> List<Meaning> {
+  groups = cluster.group(senses)
+  coverages = regions.coverages(groups, senses)
+  List.filled_by(groups.size, at => Meaning {
+    name: name_of(groups[at]),
+    ids: groups[at].ids(),
+    coverage: coverages[at],
+  })
 }
 
 // Only senses that lack a language have no pair, and then they all have the same translations.

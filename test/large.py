@@ -1,5 +1,5 @@
 #!/usr/bin/env python3
-"""Browses a dictionary of about 100,000 senses in the built program, and times each step."""
+"""Browses a dictionary of over 100,000 senses in the built program, and times each step."""
 import fcntl
 import os
 import pty
@@ -30,6 +30,9 @@ def write_dictionary(path):
     # The worst cases for clustering: one huge cluster, and a word whose many senses all overlap.
     rows += [f"{word()},Cusco,planta,plant" for _ in range(10_000)]
     rows += [f"ruray,Cusco,hacer; {word()},do; {word()}" for _ in range(1_000)]
+    # The worst case for gaps: a great many meanings that the same senses record.
+    rows += [f"{word()},Imbabura,hierba," for _ in range(10_000)]
+    rows += ["qura,Cusco; Ayacucho; Áncash,maleza; hierba,weed"]
     contents = "\n".join(rows).encode()
     with open(path, "wb") as file:
         file.write(contents)
@@ -61,6 +64,7 @@ step(terminal, "\r", "Linked to yaku (Áncash)")
 step(terminal, "/\x15planta", "planta · plant")
 step(terminal, "\r", "whole translation, in 9,")
 step(terminal, "/\x15ruray\r", "ruray also means")
+step(terminal, "/\x15hierba\r", "Not yet recorded for Cochabamba")
 step(terminal, "/\x15\t\x1b[B\r", "Not yet recorded for Áncash: ")
 step(terminal, "a\r", "Linked to")
 os.write(terminal, b"q")

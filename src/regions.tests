@@ -95,6 +95,25 @@ test "a region's repeat of an untranslated word stays apart, but opens no gap" {
     == ["— · — | chaski Cusco, chaski Puno | missing: —", "— · — | Chaski Cusco | missing: —"]
 }
 
+test "rows that lump two meanings together don't make a third" {
+  lumped = ["killa,Imbabura,luna; mes,moon; month", "killa,Puno,mes; luna,month; moon"]
+  expect outline(["killa,Cusco,luna,moon", "killa,Cusco,mes,month"] + lumped) == [
+    "luna · moon | killa Cusco, killa Imbabura | missing: —",
+    "mes · month | killa Cusco, killa Puno | missing: —",
+  ]
+
+  expect outline(lumped)
+    == ["luna · moon | killa Imbabura | missing: —", "mes · month | killa Puno | missing: —"]
+}
+
+test "a pair that nobody lists first fills a gap, but joins nothing until someone does" {
+  rows = ["qucha,Cusco,laguna; lago,lake", "kucha,Imbabura,lago,pond; lake"]
+  expect outline(rows)
+    == ["lago · pond | kucha Imbabura | missing: —", "laguna · lake | qucha Cusco | missing: —"]
+  expect outline(rows + ["qocha,Puno,lago,lake"])
+    == ["lago · lake | qucha Cusco, kucha Imbabura, qocha Puno | missing: —"]
+}
+
 fn gap_counts(book: Thesaurus) -> List<Int> {
   book.regions.map(region => book.count(:missing_for(region)))
 }

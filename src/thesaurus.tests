@@ -16,6 +16,22 @@ test "meanings are named by what their senses share, and sorted by their Spanish
   expect book.meaning_of == [3, 2, 0, 2, 1]
 }
 
+test "a shared pair that nobody lists first doesn't name a meaning" {
+  book = fixtures.of_rows([
+    "qucha,Cusco,laguna; lago,lake; pond",
+    "kucha,Imbabura,lago; laguna,pond; lake",
+  ])
+  expect names(book) == ["lago/pond", "laguna/lake"]
+
+  // These two share lago with pond, and lago with lake. Only the second is listed first.
+  joined = fixtures.of_rows([
+    "qucha,Cusco,lago,tarn; pond; lake",
+    "kucha,Imbabura,lago,mere; pond; lake",
+    "qocha,Puno,lago,lake; loch; sea; pond",
+  ])
+  expect names(joined) == ["lago/lake"]
+}
+
 test "every sense of the sample is in the one meaning that it points to" {
   book = fixtures.sample()
   expect book.meanings.sum(meaning => meaning.ids.size) == book.senses.size

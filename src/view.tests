@@ -133,6 +133,11 @@ test "a link inside a meaning with one language is tentative" {
   expect has_line(dialog, ["Not yet recorded for Puno", " 0 meanings"])
 }
 
+test "senses that only share a pair that nobody lists first are related" {
+  book = fixtures.of_rows(["qucha,Cusco,laguna; lago,lake", "kucha,Imbabura,lago,pond; lake"])
+  expect has_line(screen_after(book, ["qucha\r"]), ["kucha", "Imbabura", "related"])
+}
+
 test "a meaning with no translation lists its senses, with no score or evidence" {
   book = fixtures.of_rows(["chaski,Cusco; Puno,,", "inti,Junín,sol,sun"])
   opened = screen_after(book, ["chaski\r"])

@@ -104,11 +104,13 @@ fn are_alike(a: Row, b: Row) -> Bool {
     and distinct(a.english) == distinct(b.english)
 }
 
-fn could_be_one_meaning(rows: [Row]) -> Bool {
+fn could_be_one_meaning(rows: [Row], whole_dictionary: [Row]) -> Bool {
   if rows.any(row => rows.count(other => are_one_word(row, other)) > 1) { return false }
-  rows.all(row => are_alike(row, rows[0])) or Token.all.any(spanish => Token.all.any(english => {
+  rows.all(row => are_alike(row, rows[0])) or whole_dictionary.any(source => {
+    spanish = source.spanish.first() else return false
+    english = source.english.first() else return false
     rows.all(row => fits(row, spanish, english))
-  }))
+  })
 }
 
 test "each sense is in one cluster, and no two clusters could be joined" (rows: List<Row>) {
@@ -120,9 +122,9 @@ test "each sense is in one cluster, and no two clusters could be joined" (rows: 
   expect clusters.flat_map(ids => ids).sorted() == List.filled_by(rows.size, id => Size(id))
 
   for at, ids in clusters {
-    expect ids.size == 1 or could_be_one_meaning(ids.map(id => rows[id]))
+    expect could_be_one_meaning(ids.map(id => rows[id]), rows)
     for others in clusters[..at] {
-      expect not could_be_one_meaning((ids + others).map(id => rows[id]))
+      expect not could_be_one_meaning((ids + others).map(id => rows[id]), rows)
     }
   }
 }

@@ -58,6 +58,10 @@ pub fn Sense.has_pair(self, pair: Pair) -> Bool {
   @spanish.translations.has(pair.spanish) and @english.translations.has(pair.english)
 }
 
+pub spec fn Sense.lists_first(self, pair: Pair) -> Bool {
+  @spanish.translations.first() == pair.spanish and @english.translations.first() == pair.english
+}
+
 // Returns the pairs that include the first translation in either language. Two senses that only
 // share an afterthought, as "ortiga; planta" and "muña; planta" do, have none of these in common.
 pub fn Sense.main_pairs(self) -> List<Pair> {

@@ -24,6 +24,12 @@ pub type Thesaurus {
   search_index: SearchIndex,
   by_spelling: Map<Text, List<Size>>,
 }
+  // No meaning is named by a pair of translations that nobody recorded together.
+  claim every meaning in @meanings {
+    meaning.name.spanish.is_empty()
+      or meaning.name.english.is_empty()
+      or any each in @senses { each.lists_first(meaning.name) }
+  }
 
 pub fn Thesaurus.new(take senses: List<Frozen<Sense>>) -> Thesaurus {
   index = TermIndex.new(senses)

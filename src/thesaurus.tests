@@ -81,3 +81,22 @@ test "a meaning has each of its words from every region that records it alike" (
     }
   }
 }
+
+test "a meaning is named by translations that its senses have, and that some sense lists first" (
+  rows: List<fixtures.Row>,
+) {
+  book = fixtures.of_drawn(rows)
+  firsts = book.senses.map(each => Pair {
+    spanish: each.spanish.translations.first() else "",
+    english: each.english.translations.first() else "",
+  })
+
+  for id, each in book.senses {
+    name = book.meanings[book.meaning_of[id]].name
+    if firsts[id].spanish.is_empty() or firsts[id].english.is_empty() {
+      expect name == firsts[id]
+    } else {
+      expect each.has_pair(name) and firsts.has(name)
+    }
+  }
+}

@@ -14,7 +14,9 @@ There are none.
    senses stay apart even if their translations overlap.
 6. A meaning is never reported as missing for a region where we recorded it, however many languages
    it was translated into.
-7. Browsing never changes our dictionary file.
+7. A meaning with both languages is always named by a pair of translations that some sense lists
+   first.
+8. Browsing never changes our dictionary file.
 
 ## Other rules
 - A row gives one sense for each of its regions. An exact repeat of a sense counts once, and blank
@@ -37,7 +39,7 @@ There are none.
   senses of one word fit a cluster, the one with the fewest other translations gets the first try.
 - A meaning with both languages is recorded for a region if a sense from there has a Spanish and an
   English translation that all the meaning's senses share, each listing at least one of them first.
-  A tentative link doesn't fill its gap.
+  No sense needs to list both of them first. A tentative link doesn't fill its gap.
 - A meaning with one language is recorded wherever a sense has its first translation, whole and in
   that language. One with no translation is recorded wherever its spelling has an untranslated sense.
 - Meanings are listed by their Spanish names, search results by how well they fit, and a region's

@@ -43,6 +43,13 @@ Senses in different regions with the same spelling and the same translations, in
 one cluster, whichever languages they have. Any others have to share one Spanish and one English
 translation, and each has to list at least one of those first.
 
+A row doesn't say which of its Spanish translations goes with which English one. So two translations
+only bring senses together, or name a meaning, if some sense in the dictionary lists both of them
+first. That rule has a limit: it trusts the order, and not the words.
+- `laguna; lago,lake` and `lago,pond; lake` stay two related meanings until some row starts with
+  *lago* and *lake*. They still fill each other's gaps, since a gap doesn't need a pair listed first.
+- A row whose lists start differently, as in `luna; mes,month; moon`, makes "luna · month" a meaning.
+
 Senses with only the same vague translation, such as *especie de planta* and *kind of plant*, become
 one cluster, since nothing tells them apart. A region that has any of them isn't shown as having a gap.
 
@@ -54,6 +61,8 @@ one cluster, since nothing tells them apart. A region that has any of them isn't
 - Any two senses in a cluster share a whole translation in both languages, or else lack a language
   and have the same spelling and translations. So no third sense can bridge two meanings. Two senses
   of one word in one region are never in the same cluster.
+- A meaning with both languages is named by a pair of translations that some sense lists first. That
+  each such cluster has one to be named by is checked whenever a dictionary is loaded.
 - The region filter's rule never calls a meaning missing for a region that has a word in its cluster,
   or a sense with one of the cluster's pairs of translations. With one language, a sense with the
   meaning's first translation is enough, and with none, an untranslated sense with its spelling.
@@ -61,7 +70,8 @@ one cluster, since nothing tells them apart. A region that has any of them isn't
 ## What's only tested
 - Reading the file, keeping each form's spelling and region, and splitting translations into terms.
 - Counting a term's uses, and finding and ordering all of a word's neighbors.
-- That each sense is in exactly one cluster, and that senses which agree do end up together.
+- That each sense is in exactly one cluster, that senses which agree do end up together, and that
+  only a pair that's listed first brings them together.
 - That a cluster keeps all the pairs that should fill its gaps, and that real gaps are listed.
 - Searching, the screens and the keys.
 

@@ -16,6 +16,7 @@ pub type Cluster {
   words: Set<Word>,
 }
   claim not @members.is_empty()
+  claim @pairs.is_empty() == @members[0].sense.lacks_a_language()
   claim if @pairs.is_empty() {
     every member in @members { member.sense.wording() == @members[0].sense.wording() }
   }
@@ -34,7 +35,7 @@ pub proof fn no_sense_is_a_bridge(cluster: Cluster, i: Size, j: Size, index: Ter
 
   spec a = cluster.members[i].sense.value
   spec b = cluster.members[j].sense.value
-  claim if a.spanish.translations.is_empty() or a.english.translations.is_empty() {
+  claim if a.lacks_a_language() {
     a.word.spelling == b.word.spelling
       and a.spanish.translations == b.spanish.translations
       and a.english.translations == b.english.translations
@@ -80,8 +81,8 @@ fn Cluster.absorb(edit self, other: Cluster) -> Bool {
 // Returns the members' ids in the dictionary's order.
 pub fn Cluster.ids(self) -> List<Size> { @members.map(member => member.id).sorted() }
 
-// Puts each sense in exactly one cluster.
-pub fn group(senses: [Frozen<Sense>]) -> List<Cluster> {
+// Puts each sense in exactly one cluster. Only a pair in `listed_first` brings senses together.
+pub fn group(senses: [Frozen<Sense>], listed_first: Set<Pair>) -> List<Cluster> {
   // Each sense starts alone. A slot is emptied when its cluster is absorbed.
   var slots: List<Cluster?> = List.filled_by(senses.size, id => Cluster.of(id, senses[id]))
   var slot_of: List<Size> = List.filled_by(senses.size, id => id)
@@ -90,6 +91,7 @@ pub fn group(senses: [Frozen<Sense>]) -> List<Cluster> {
   for ids in twins(senses) { gather(edit slots, edit slot_of, ids) }
 
   for (pair, ids) in pairs_rarest_first(senses) {
+    if not listed_first.has(pair) { continue }
     fitting = ids.filter(id => {
       cluster = slots[slot_of[id]] else panic("a sense's slot holds its cluster")
       cluster.pairs.has(pair)

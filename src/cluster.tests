@@ -1,9 +1,10 @@
 import ./dictionary
+import ./sense
 
 // Returns the ids in each cluster, for a dictionary with these rows.
 fn clusters_of(rows: [Str]) -> List<List<Size>> {
   senses = dictionary.parse("quechua,region,spanish,english\n" + rows.join("\n"))
-  group(senses).map(cluster => cluster.ids()).sorted()
+  group(senses, sense.pairs_listed_first(senses)).map(cluster => cluster.ids()).sorted()
 }
 
 test "senses that agree in both languages are one meaning, across regions" {
@@ -118,7 +119,7 @@ test "each sense is in one cluster, and no two clusters could be joined" (rows: 
     Frozen.of(Sense.new(2, row.form.name, row.region.name, cell(row.spanish), cell(row.english)))
   })
 
-  clusters = group(senses).map(cluster => cluster.ids())
+  clusters = group(senses, sense.pairs_listed_first(senses)).map(cluster => cluster.ids())
   expect clusters.flat_map(ids => ids).sorted() == List.filled_by(rows.size, id => Size(id))
 
   for at, ids in clusters {

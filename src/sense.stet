@@ -58,6 +58,10 @@ pub fn Sense.has_pair(self, pair: Pair) -> Bool {
   @spanish.translations.has(pair.spanish) and @english.translations.has(pair.english)
 }
 
+pub spec fn Sense.lacks_a_language(self) -> Bool {
+  @spanish.translations.is_empty() or @english.translations.is_empty()
+}
+
 pub spec fn Sense.lists_first(self, pair: Pair) -> Bool {
   @spanish.translations.first() == pair.spanish and @english.translations.first() == pair.english
 }
@@ -71,4 +75,21 @@ pub fn Sense.main_pairs(self) -> List<Pair> {
   main_english = @english.translations.first() else return []
   @english.translations.map(english => Pair { spanish: main_spanish, english })
     + @spanish.translations[1..].map(spanish => Pair { spanish, english: main_english })
+}
+
+// A row doesn't say which of its Spanish translations goes with which English one, so only these
+// pairs are trusted to be meanings. "luna; mes" with "moon; month" doesn't give luna with month.
+pub fn pairs_listed_first(senses: [Frozen<Sense>]) -> Set<Pair> {
+  claim every pair in result {
+    any each in senses { each.lists_first(pair) }
+  }
+
+  var pairs = Set<Pair>()
+  for each in senses {
+    spanish = each.spanish.translations.first() else continue
+    english = each.english.translations.first() else continue
+    pairs.add(Pair { spanish, english })
+  }
+
+  pairs
 }

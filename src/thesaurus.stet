@@ -125,22 +125,27 @@ pub fn Thesaurus.count(self, filter: Filter) -> Int {
 }
 
 fn meanings_of(senses: [Frozen<Sense>]) -> List<Meaning> {
-  groups = cluster.group(senses)
+  listed_first = sense.pairs_listed_first(senses)
+  groups = cluster.group(senses, listed_first)
   coverages = regions.coverages(groups, senses)
   List.filled_by(groups.size, at => Meaning {
-    name: name_of(groups[at]),
+    name: name_of(groups[at], listed_first),
     ids: groups[at].ids(),
     coverage: coverages[at],
   })
 }
 
-// Only senses that lack a language have no pair, and then they all have the same translations.
-fn name_of(group: Cluster) -> Pair {
-  if group.pairs.first() is some(pair) { return pair }
-  sense = group.members[0].sense
+fn name_of(group: Cluster, listed_first: Set<Pair>) -> Pair {
+  if not group.pairs.is_empty() {
+    return group.pairs.first_where(pair => listed_first.has(pair))
+      else panic("a cluster keeps the pair that joined it, or else its twins' first pair")
+  }
+
+  // Only senses that lack a language have no pair, and then they all have the same translations.
+  member = group.members[0].sense
   Pair {
-    spanish: sense.spanish.translations.first() else "",
-    english: sense.english.translations.first() else "",
+    spanish: member.spanish.translations.first() else "",
+    english: member.english.translations.first() else "",
   }
 }
 

@@ -30,8 +30,9 @@ def write_dictionary(path):
     # The worst cases for clustering: one huge cluster, and a word whose many senses all overlap.
     rows += [f"{word()},Cusco,planta,plant" for _ in range(10_000)]
     rows += [f"ruray,Cusco,hacer; {word()},do; {word()}" for _ in range(1_000)]
-    # The worst case for gaps: a great many meanings that the same senses record.
+    # The worst cases for gaps: a great many meanings that the same senses record.
     rows += [f"{word()},Imbabura,hierba," for _ in range(10_000)]
+    rows += [f"{word()},Cusco,{word()}; arbusto,shrub" for _ in range(10_000)]
     rows += ["qura,Cusco; Ayacucho; Áncash,maleza; hierba,weed"]
     contents = "\n".join(rows).encode()
     with open(path, "wb") as file:

@@ -61,8 +61,8 @@ one cluster, since nothing tells them apart. A region that has any of them isn't
 - Any two senses in a cluster share a whole translation in both languages, or else lack a language
   and have the same spelling and translations. So no third sense can bridge two meanings. Two senses
   of one word in one region are never in the same cluster.
-- A meaning with both languages is named by a pair of translations that some sense lists first. That
-  each such cluster has one to be named by is checked whenever a dictionary is loaded.
+- A meaning whose name has both languages is named by a pair that some sense lists first. That each
+  cluster with both languages has such a pair is checked whenever a dictionary is loaded.
 - The region filter's rule never calls a meaning missing for a region that has a word in its cluster,
   or a sense with one of the cluster's pairs of translations. With one language, a sense with the
   meaning's first translation is enough, and with none, an untranslated sense with its spelling.
@@ -72,7 +72,8 @@ one cluster, since nothing tells them apart. A region that has any of them isn't
 - Counting a term's uses, and finding and ordering all of a word's neighbors.
 - That each sense is in exactly one cluster, that senses which agree do end up together, and that
   only a pair that's listed first brings them together.
-- That a cluster keeps all the pairs that should fill its gaps, and that real gaps are listed.
+- That a cluster keeps all the pairs that should fill its gaps, that each meaning gets its own
+  cluster's name and regions, and that real gaps are listed.
 - Searching, the screens and the keys.
 
 The program is only allowed to read the file that it's given, which is enforced as it runs. A

@@ -43,6 +43,12 @@ test "semicolons between translations aren't taken for the separator" {
     == ["2 unu|Cusco|a;b;c;d;e|f;g", "3 yaku|Puno|a;b;c;d;e|f;g"]
 }
 
+test "nor are the tabs or semicolons in a cell of several lines" {
+  expect summary(header + "<>,\"<\t\n\t\n\t>\",agua,water\n") == ["2 <>|<\t\n\t\n\t>|agua|water"]
+  expect summary(header + "unu,Cusco,\"a; b\nc; d\ne; f\",water\n")
+    == ["2 unu|Cusco|a; b\nc; d\ne; f|water"]
+}
+
 test "a damaged file is refused" {
   expect parse("") fails Problem.missing_column(:quechua)
   expect parse("quechua,spanish,english\n") fails Problem.missing_column(:region)

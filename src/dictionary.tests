@@ -49,6 +49,23 @@ test "nor are the tabs or semicolons in a cell of several lines" {
     == ["2 unu|Cusco|a; b\nc; d\ne; f|water"]
 }
 
+table Piece | text: Str {
+  letter    | "a"
+  comma     | ","
+  semicolon | ";"
+  tab       | "\t"
+  bar       | "|"
+  quote     | "\""
+}
+
+test "nothing in a cell hides the file's separator" (lines: List<List<Piece>>) {
+  cell = "<{lines.map(line => line.map(piece => piece.text).join("")).join("\n")}>"
+  var writer = csv.Writer.for_programs(each(',', ';', '\t'))
+  writer.write_row(["quechua", "region", "spanish", "english"])
+  writer.write_row(["unu", "Cusco", cell, "water"])
+  expect summary(writer.take_text()) == ["2 unu|Cusco|{cell}|water"]
+}
+
 test "a damaged file is refused" {
   expect parse("") fails Problem.missing_column(:quechua)
   expect parse("quechua,spanish,english\n") fails Problem.missing_column(:region)

@@ -29,7 +29,7 @@ const leniency = csv.Leniency { quotes: :allow_bare, allow_lone_cr: true }
 // Returns the senses in the order of their rows. A row gives one for each of its regions, and a
 // sense that is repeated exactly counts once.
 pub fn parse(text: Str) -> List<Frozen<Sense>> {
-  separator = csv.guess_separator(text)
+  separator = separator_of(text)
   repaired = csv.repair(text, separator, leniency)
   var reader = csv.named_reader(repaired, separator)
   columns = Column.all.map(column => position_of(column, reader.names))
@@ -49,6 +49,19 @@ pub fn parse(text: Str) -> List<Frozen<Sense>> {
   }
 
   senses
+}
+
+// The guess can be misled by a cell of several lines, so the headings have the last word.
+fn separator_of(text: Str) -> csv.Separator {
+  guess = csv.guess_separator(text)
+  candidates: List<csv.Separator> = [guess, ',', '\t', ';']
+  candidates.first_where(separator => has_quechua_column(text, separator)) else guess
+}
+
+fn has_quechua_column(text: Str, separator: csv.Separator) -> Bool {
+  repaired = csv.repair(text, separator, leniency)
+  _ = position_of(:quechua, csv.named_reader(repaired, separator).names) catch _ { return false }
+  true
 }
 
 fn position_of(column: Column, headings: [Text]) -> Size {

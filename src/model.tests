@@ -1,0 +1,151 @@
+// What README.md and NOTES.md say about a dictionary, worked out slowly and plainly. Keep this
+// apart from the program's code. Even the terms and the region keys are written out by hand.
+
+// `key` is the same for the spellings of one word, or of one region.
+pub table Form | text: Str | key: Str {
+  killa        | "killa"   | "killa"
+  capital      | "Killa"   | "killa"
+  qucha        | "q'ucha"  | "q'ucha"
+  curly        | "q’ucha"  | "q'ucha"
+  unu          | "unu"     | "unu"
+}
+
+pub table Place | text: Str | key: Str {
+  cusco         | "Cusco"   | "cusco"
+  ancash        | "Áncash"  | "ancash"
+  capitals      | "ANCASH"  | "ancash"
+  puno          | "Puno"    | "puno"
+}
+
+// A translation as it's recorded, its normal form, and the meaningful words in that.
+pub data Phrase { text: Str, whole: Str, words: [Str] }
+
+// The two languages' phrases line up, so that senses often agree in both. "pie" is in both too.
+table Idea | spanish: Phrase | english: Phrase {
+  water    | agua            | water_alone
+  article  | el_agua         | the_water
+  rain     | agua_de_lluvia  | rain_water
+  foot     | pie             | foot_alone
+  cake     | torta           | pie
+}
+
+const agua = Phrase { text: "agua", whole: "agua", words: [] }
+const el_agua = Phrase { text: "El Agua", whole: "agua", words: [] }
+
+const agua_de_lluvia = Phrase {
+  text: "agua de lluvia",
+  whole: "agua de lluvia",
+  words: ["agua", "lluvia"],
+}
+
+const pie = Phrase { text: "pie", whole: "pie", words: [] }
+const torta = Phrase { text: "torta", whole: "torta", words: [] }
+const water_alone = Phrase { text: "water", whole: "water", words: [] }
+const the_water = Phrase { text: "the water", whole: "water", words: [] }
+const rain_water = Phrase { text: "rain water", whole: "rain water", words: ["rain", "water"] }
+const foot_alone = Phrase { text: "foot", whole: "foot", words: [] }
+
+pub data Row { form: Form, places: Places, spanish: Ideas, english: Ideas }
+
+type Places = List<Place> where it.size <= 2
+type Ideas = List<Idea> where it.size <= 3
+
+// Each sense is opened and each of its links is selected, so the work grows quickly with this.
+pub type Rows = List<Row> where it.size <= 6
+
+pub data Cell { recorded: Text, wholes: List<Text>, terms: List<Text> }
+
+pub data Entry { line: Int, form: Form, place: Place?, spanish: Cell, english: Cell }
+
+fn cell_of(phrases: [Phrase]) -> Cell {
+  wholes = phrases.map(phrase => Text(phrase.whole))
+  words = phrases.flat_map(phrase => phrase.words.map(word => Text(word)))
+  Cell {
+    recorded: phrases.map(phrase => phrase.text).join("; "),
+    terms: Set.of(wholes + words).keys(),
+    wholes: Set.of(wholes).keys(),
+  }
+}
+
+// Returns the row as it's written in the file.
+pub fn Row.line(self) -> Text {
+  [
+    Text(@form.text),
+    @places.map(place => place.text).join("; "),
+    @spanish.map(idea => idea.spanish.text).join("; "),
+    @english.map(idea => idea.english.text).join("; "),
+  ].join(",")
+}
+
+// Returns the dictionary's senses, in order.
+pub fn entries_of(rows: [Row]) -> List<Entry> {
+  var entries = List<Entry>()
+  for at, row in rows {
+    spanish = cell_of(row.spanish.map(idea => idea.spanish))
+    english = cell_of(row.english.map(idea => idea.english))
+    places: List<Place?> = if row.places.is_empty() { [none] } else { row.places.map(each => each) }
+    for place in places {
+      entry = Entry { line: at + 2, form: row.form, place, spanish, english }
+      if not entries.any(earlier => Entry { ..earlier, line: entry.line } == entry) {
+        entries.push(entry)
+      }
+    }
+  }
+
+  entries
+}
+
+// Returns the regions in alphabetical order, each as it's first spelled.
+pub fn places_of(entries: [Entry]) -> List<Place> {
+  var places = entries.filter_map(entry => entry.place).sorted_by(place => place.key)
+  places.dedup_by(place => place.key)
+  places
+}
+
+pub data Shared { language: Text, term: Text, is_whole: Bool, uses: Int, points: Int }
+
+pub fn shared(entries: [Entry], a: Entry, b: Entry) -> List<Shared> {
+  shared_in("Spanish", entries.map(entry => entry.spanish), a.spanish, b.spanish)
+    + shared_in("English", entries.map(entry => entry.english), a.english, b.english)
+}
+
+fn shared_in(language: Str, cells: [Cell], a: Cell, b: Cell) -> List<Shared> {
+  a.terms.filter(term => b.terms.has(term)).map(term => {
+    uses = cells.count(cell => cell.terms.has(term))
+    is_whole = a.wholes.has(term) and b.wholes.has(term)
+    rarity = (100.0 / F64(uses).sqrt()).floor().to_int_clamped(1, 100)
+    Shared { language, term, is_whole, uses, points: if is_whole { 2 * rarity } else { rarity } }
+  })
+}
+
+// Returns the language that supports a link, if only one does.
+pub fn only_language(evidence: [Shared]) -> Text? {
+  [language] = Set.of(evidence.map(item => item.language)).keys() else return none
+  language
+}
+
+pub fn score(evidence: [Shared]) -> Int {
+  evidence.sum(item => item.points) * if only_language(evidence) is none { 2 } else { 1 }
+}
+
+// Reports whether the meaning that these members have is recorded for a region.
+pub fn is_recorded(entries: [Entry], members: [Entry], place: Place) -> Bool {
+  entries.any(entry => entry.place?.key == place.key and records(entry, members))
+}
+
+fn records(entry: Entry, members: [Entry]) -> Bool {
+  match (members[0].spanish.wholes.first(), members[0].english.wholes.first()) {
+    (none, none) => entry.form.key == members[0].form.key
+      and entry.spanish.wholes.is_empty()
+      and entry.english.wholes.is_empty()
+    (some(spanish), none) => entry.spanish.wholes.has(spanish)
+    (none, some(english)) => entry.english.wholes.has(english)
+    (some(_), some(_)) => entry.spanish.wholes.any(spanish => {
+      entry.english.wholes.any(english => members.all(member => {
+        in_spanish = member.spanish.wholes.find(spanish) else return false
+        in_english = member.english.wholes.find(english) else return false
+        in_spanish == 0 or in_english == 0
+      }))
+    })
+  }
+}

@@ -1,0 +1,236 @@
+// Reads the screens of drawn dictionaries, and compares them with what the model says. The rules
+// leave some ties open, so the grouping and the names come from the program. cluster.tests and
+// thesaurus.tests check those.
+import extra/term_ui as ui
+import ./app { App }
+import ./fixtures
+import ./model { Entry, Place, Shared }
+import ./thesaurus { Meaning, Thesaurus }
+import ./view
+
+const down = "\x1b[B"
+const left = "\x1b[D"
+
+// A terminal that's large enough for nothing to be cut short.
+type Browser { book: Thesaurus, state: App, session: ui.Session, screen: Text = "" }
+
+fn Browser.new(rows: [model.Row]) -> Browser {
+  lines = rows.map(row => row.line())
+  book = fixtures.of_rows(lines.map(line => line[..]))
+  var browser = Browser { state: App.new(book), book, session: ui.Session.new((230, 42)) }
+  browser.press("")
+  browser
+}
+
+fn Browser.press(edit self, keys: Str) {
+  @session.send_keys(keys)
+  frame = @session.render((edit provider) => with ui.View = edit provider {
+    view.show(@book, edit @state)
+  })
+
+  @screen = frame.text()
+}
+
+// Returns the line with a bar between its cells, which are at least two spaces apart.
+fn cells_of(line: Str) -> Text {
+  line.split_text("  ").map(cell => cell.trim()).filter(cell => not cell.is_empty()).join(" | ")
+}
+
+// Returns the lines in the panel or the dialog that has this title, without the blank ones.
+fn Browser.panel(self, title: Str) -> List<Text> {
+  lines = @screen.lines()
+  top = lines.find_where(line => line.contains("╭ {title} ─"))
+    else panic("there's no {title} in\n{@screen}")
+  column = lines[top].cut_text("╭ {title} ─").0.char_count()
+  var inside = List<Text>()
+  for line in lines[top + 1..] {
+    offset = line.chars.list()[..column].sum(char => char.utf8_size())
+    rest = line[offset..].strip_prefix("│") else break
+    cells = cells_of(rest.cut_text("│").0)
+    if not cells.is_empty() { inside.push(cells) }
+  }
+
+  inside
+}
+
+fn or_dash(text: Str) -> Str {
+  if text.is_empty() { "—" } else { text }
+}
+
+fn counted(count: Int, noun: Str) -> Text {
+  if count == 1 { "1 {noun}" } else { "{count} {noun}s" }
+}
+
+fn title_of(meaning: Meaning) -> Text {
+  "{or_dash(meaning.name.spanish)} · {or_dash(meaning.name.english)}"
+}
+
+fn sense_line(entry: Entry) -> Text {
+  region = entry.place?.text else "(no region)"
+  translations = "{or_dash(entry.spanish.recorded)} | {or_dash(entry.english.recorded)}"
+  "{entry.form.text} | {region} | {translations}"
+}
+
+fn is_recorded(entries: [Entry], meaning: Meaning, place: Place) -> Bool {
+  model.is_recorded(entries, meaning.ids.map(id => entries[id]), place)
+}
+
+// There's no such line if the dictionary has no regions.
+fn gap_lines(entries: [Entry], meaning: Meaning) -> List<Text> {
+  places = model.places_of(entries)
+  missing = places.filter(place => not is_recorded(entries, meaning, place))
+  if places.is_empty() { return [] }
+  if missing.is_empty() { return ["Recorded for every region"] }
+  ["Not yet recorded for {missing.map(place => place.text).join(", ")}"]
+}
+
+// Checks that the list has just these meanings, in this order, and goes through their previews.
+fn check_list(edit browser: Browser, entries: [Entry], title: Str, meanings: [Meaning]) {
+  listed = browser.panel("{title}: {counted(meanings.size, "meaning")}")
+  if meanings.is_empty() {
+    expect listed == ["Nothing was found."]
+    return
+  }
+
+  expect listed[1..] == meanings.map(meaning => {
+    forms = Set.of(meaning.ids.map(id => entries[id].form.text)).keys().join(", ")
+    "{or_dash(meaning.name.spanish)} | {or_dash(meaning.name.english)} | {forms}"
+  })
+
+  for meaning in meanings {
+    var senses = meaning.ids.map(id => sense_line(entries[id]))
+    if senses.size > 5 { senses = senses[..4] + ["and {senses.size - 4} more"] }
+    expect browser.panel(title_of(meaning)) == gap_lines(entries, meaning) + senses
+    browser.press(down)
+  }
+}
+
+test "the lists, counts and gaps on the screen are those that the rules give" (rows: model.Rows) {
+  entries = model.entries_of(rows)
+  places = model.places_of(entries)
+  var browser = Browser.new(rows)
+  meanings = browser.book.meanings
+  expect meanings.flat_map(meaning => meaning.ids).sorted()
+    == List.filled_by(entries.size, id => Size(id))
+
+  var choices: List<(Text, List<Meaning>)> = [("All regions", meanings)]
+  for place in places {
+    gaps = meanings
+      .filter(meaning => not is_recorded(entries, meaning, place))
+      .sorted_by(meaning => -places.count(other => is_recorded(entries, meaning, other)))
+    choices.push(("Not yet recorded for {place.text}", gaps))
+  }
+
+  for place in places {
+    recorded = meanings.filter(meaning => is_recorded(entries, meaning, place))
+    choices.push(("Recorded for {place.text}", recorded))
+  }
+
+  for (title, listed) in choices {
+    check_list(edit browser, entries, title, listed)
+    browser.press("\t")
+    expect browser.panel("Filter by region")
+      == choices.map(((each, admitted)) => "{each} | {counted(admitted.size, "meaning")}")
+    browser.press("{down}\r")
+  }
+}
+
+// Returns the senses that are listed when this one is open: itself, the rest of its meaning and
+// then its other neighbors, each by score.
+fn listed_with(entries: [Entry], meaning: Meaning, id: Size) -> List<Size> {
+  List
+    .filled_by(entries.size, other => Size(other))
+    .filter(other => {
+      meaning.ids.has(other) or not model.shared(entries, entries[id], entries[other]).is_empty()
+    })
+    .sorted_by(other => {
+      score = model.score(model.shared(entries, entries[id], entries[other]))
+      (other != id, not meaning.ids.has(other), -score)
+    })
+}
+
+fn link_cells(evidence: [Shared], is_in_meaning: Bool) -> Text {
+  if evidence.is_empty() { return "same meaning" }
+  label = if model.only_language(evidence) is not none {
+    "tentative"
+  } else if is_in_meaning {
+    "same meaning"
+  } else {
+    "related"
+  }
+
+  "{label} | {model.score(evidence)}"
+}
+
+fn name_of(entry: Entry) -> Text { "{entry.form.text} ({entry.place?.text else "no region"})" }
+
+fn source_line(entry: Entry) -> Text {
+  translations = "{or_dash(entry.spanish.recorded)} · {or_dash(entry.english.recorded)}"
+  "{name_of(entry)} | {translations} | line {entry.line}"
+}
+
+fn evidence_lines(evidence: [Shared]) -> List<Text> {
+  verdict = match model.only_language(evidence) {
+    some(language) => "Tentative: only {language} supports it."
+    none => "Both languages agree, so the points count twice."
+  }
+
+  [verdict] + evidence.map(item => {
+    extent = if item.is_whole { "whole translation" } else { "part of a translation" }
+    "+{item.points} {item.language} {item.term} | {extent}, in {item.uses} senses"
+  })
+}
+
+// Checks the screen of a sense that has just been opened, and the evidence for each of its links.
+fn check_visit(edit browser: Browser, entries: [Entry], meaning: Meaning, id: Size) {
+  entry = entries[id]
+  heading =
+    ["{title_of(meaning)} | {counted(meaning.ids.size, "sense")}"] + gap_lines(entries, meaning)
+  expect browser.screen.lines()[..heading.size].map(cells_of) == heading
+
+  others = listed_with(entries, meaning, id)[1..]
+  expect browser.panel("Linked to {name_of(entry)}")[1..]
+    == ["{sense_line(entry)} | this word"] + others.map(other => {
+      evidence = model.shared(entries, entry, entries[other])
+      "{sense_line(entries[other])} | {link_cells(evidence, meaning.ids.has(other))}"
+    })
+
+  if others.is_empty() {
+    expect browser.panel("This word")
+      == [source_line(entry), "No other sense shares a term with it."]
+  }
+
+  for other in others {
+    source = source_line(entries[other])
+    evidence = model.shared(entries, entry, entries[other])
+    if evidence.is_empty() {
+      expect browser.panel("The same spelling, with no translation") == [source]
+    } else {
+      expect browser.panel("Evidence for the link to {entry.form.text}")
+        == [source] + evidence_lines(evidence)
+    }
+
+    browser.press(down)
+  }
+}
+
+test "every sense can be opened, and shows the links and evidence that the rules give" (
+  rows: model.Rows,
+) {
+  entries = model.entries_of(rows)
+  var browser = Browser.new(rows)
+  for meaning in copy browser.book.meanings {
+    browser.press("\r")
+    first = meaning.ids[0]
+    check_visit(edit browser, entries, meaning, first)
+
+    for at, id in listed_with(entries, meaning, first)[..meaning.ids.size] {
+      if id == first { continue }
+      browser.press("\x1b[H{down.repeat(at)}\r")
+      check_visit(edit browser, entries, meaning, id)
+      browser.press(left)
+    }
+
+    browser.press("/{down}")
+  }
+}

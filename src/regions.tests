@@ -33,6 +33,12 @@ test "capitals and accents don't make a second region, and a blank isn't one" {
   expect book.regions.map(region => region.name) == ["Áncash", "Puno"]
 }
 
+test "a region that's only a stray accent isn't mixed up with having none" {
+  rows = ["unu,,agua,water", "inti,\u{301},sol,sun"]
+  expect missing_for(rows, "\u{301}") == ["agua"]
+  expect fixtures.of_rows(["unu,,agua,water", "unu,\u{301},agua,water"]).meanings.size == 1
+}
+
 test "the gaps that most other regions have filled come first" {
   rows = ["unu,Cusco,agua,water", "inti,Cusco; Junín,sol,sun", "nina,Cusco; Puno,fuego,fire"]
   expect missing_for(rows, "Puno") == ["sol", "agua"] and missing_for(rows, "Cusco").is_empty()

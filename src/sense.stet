@@ -20,19 +20,27 @@ pub type Sense {
   pub readonly spanish: Gloss,
   pub readonly english: Gloss,
 }
+  // A sense with no region is never counted for a region that has a name.
+  claim @word.region.is_empty() == @region.is_empty()
 
 pub fn Sense.new(line: Size, form: Str, region: Str, spanish: Str, english: Str) -> Sense {
-  claim result.form == form and result.region == region
+  claim result.line == line and result.form == form and result.region == region
   claim result.spanish.recorded == spanish and result.english.recorded == english
 
   Sense {
     line,
     form,
     region,
-    word: Word { spelling: gloss.comparable(form), region: text_search.fold(region) },
+    word: Word { spelling: gloss.comparable(form), region: region_key(region) },
     spanish: Gloss.new(:spanish, spanish),
     english: Gloss.new(:english, english),
   }
+}
+
+// Folding leaves nothing of a stray accent, and the empty key is for senses with no region.
+fn region_key(region: Str) -> Text {
+  folded = text_search.fold(region)
+  if region.is_empty() or folded.is_empty() { region } else { folded }
 }
 
 pub fn Sense.gloss(self, language: Language) -> read Gloss {

@@ -33,6 +33,10 @@ pub type Gloss {
   pub readonly terms: List<Text>,
 }
   claim every translation in @translations { @terms.has(translation) }
+  // So no term is counted or scored twice.
+  claim every i in 0..@terms.size {
+    every j in 0..i { @terms[i] != @terms[j] }
+  }
 
 pub fn Gloss.new(language: Language, recorded: Str) -> Gloss {
   claim result.recorded == recorded

@@ -2,7 +2,7 @@
 // the same spelling never links two senses.
 import ./gloss { Gloss, Language }
 import ./sense { Sense }
-import ./term_index { TermIndex }
+import ./term_index { TermIndex, uses }
 
 // A term that two senses share. `is_whole` says that it's a whole translation of both, and not just
 // a word in one. `uses` is the number of senses in the dictionary that have it.
@@ -29,16 +29,39 @@ spec fn is_all_shared(evidence: [Evidence], a: Gloss, b: Gloss) -> Bool {
     })
 }
 
-pub fn between(a: Sense, b: Sense, index: TermIndex) -> Link? {
-  claim (result is not none) == (overlap(a.spanish, b.spanish) or overlap(a.english, b.english))
-  claim if result is some(link) {
-    is_all_shared(link.spanish, a.spanish, b.spanish)
-      and is_all_shared(link.english, a.english, b.english)
-  }
+// Each term is there once, with what the two senses and the whole dictionary say about it.
+spec fn is_weighed_fairly(
+  evidence: [Evidence],
+  a: Gloss,
+  b: Gloss,
+  language: Language,
+  senses: [Frozen<Sense>],
+) -> Bool {
+  (every item in evidence {
+    item.is_whole == (a.translations.has(item.term) and b.translations.has(item.term))
+      and item.uses == uses(senses, language, item.term)
+  })
+    and (every i in 0..evidence.size {
+      every j in 0..i { evidence[i].term != evidence[j].term }
+    })
+}
 
-  claim if result is some(link) {
-    link.is_tentative() == (overlap(a.spanish, b.spanish) != overlap(a.english, b.english))
-  }
+pub spec fn are_linked(a: Sense, b: Sense) -> Bool {
+  overlap(a.spanish, b.spanish) or overlap(a.english, b.english)
+}
+
+// The link has all the evidence that the dictionary gives for these two senses, and no other.
+pub spec fn Link.joins(self, a: Sense, b: Sense, senses: [Frozen<Sense>]) -> Bool {
+  is_all_shared(@spanish, a.spanish, b.spanish)
+    and is_all_shared(@english, a.english, b.english)
+    and is_weighed_fairly(@spanish, a.spanish, b.spanish, :spanish, senses)
+    and is_weighed_fairly(@english, a.english, b.english, :english, senses)
+    and @is_tentative() == (overlap(a.spanish, b.spanish) != overlap(a.english, b.english))
+}
+
+pub fn between(a: Sense, b: Sense, index: TermIndex) -> Link? {
+  claim (result is not none) == are_linked(a, b)
+  claim if result is some(link) { link.joins(a, b, index.senses) }
 
   spanish = shared_terms(a, b, :spanish, index)
   english = shared_terms(a, b, :english, index)
@@ -47,6 +70,7 @@ pub fn between(a: Sense, b: Sense, index: TermIndex) -> Link? {
 
 fn shared_terms(a: Sense, b: Sense, language: Language, index: TermIndex) -> List<Evidence> {
   claim is_all_shared(result, a.gloss(language), b.gloss(language))
+  claim is_weighed_fairly(result, a.gloss(language), b.gloss(language), language, index.senses)
 
   ours = a.gloss(language)
   theirs = b.gloss(language)
@@ -108,6 +132,33 @@ pub fn Evidence.points(self) -> Int {
 pub proof fn rarer_terms_never_count_for_less(rare: Evidence, common: Evidence) {
   require rare.uses <= common.uses, rare.is_whole or not common.is_whole
   claim rare.points() >= common.points()
+}
+
+// A term in the link between two senses.
+pub spec data Shared { a: Sense, b: Sense, link: Link, language: Language, item: Evidence }
+
+spec fn Shared.is_in(self, senses: [Frozen<Sense>]) -> Bool {
+  @link.joins(@a, @b, senses) and @link.evidence(@language).has(@item)
+}
+
+spec fn Shared.is_whole(self) -> Bool {
+  @a.gloss(@language).translations.has(@item.term)
+    and @b.gloss(@language).translations.has(@item.term)
+}
+
+// This counts the senses themselves, and doesn't trust the numbers in the evidence.
+pub proof fn terms_that_fewer_senses_have_never_count_for_less(
+  senses: [Frozen<Sense>],
+  rare: Shared,
+  common: Shared,
+) {
+  require rare.is_in(senses), common.is_in(senses)
+  require uses(senses, rare.language, rare.item.term)
+    <= uses(senses, common.language, common.item.term)
+  require rare.is_whole() or not common.is_whole()
+  claim rare.item.points() >= common.item.points()
+
+  rarer_terms_never_count_for_less(rare.item, common.item)
 }
 
 pub proof fn two_languages_beat_one(both: Link, one: Link) {

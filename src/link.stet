@@ -81,22 +81,62 @@ fn shared_terms(a: Sense, b: Sense, language: Language, index: TermIndex) -> Lis
   })
 }
 
+// These are all the other senses that share a term with this one, each once and with its own link.
+pub spec fn are_neighbors(found: [Neighbor], senses: [Frozen<Sense>], id: Size) -> Bool {
+  id < senses.size
+    and (every each in found {
+      each.id < senses.size
+        and each.id != id
+        and each.link.joins(senses[id], senses[each.id], senses)
+    })
+    and (every other in 0..senses.size {
+      if other != id and are_linked(senses[id], senses[other]) {
+        any each in found { each.id == other }
+      }
+    })
+    and (every i in 0..found.size {
+      every j in 0..i { found[i].id != found[j].id }
+    })
+}
+
 // Returns every sense that's linked to this one, the strongest first.
 pub fn neighbors(senses: [Frozen<Sense>], index: TermIndex, id: Size) -> List<Neighbor> {
-  var candidates = Set<Size>()
-  for language in Language.all {
-    for term in senses[id].gloss(language).terms {
-      candidates.extend(index.senses_with(language, term))
-    }
+  require id < senses.size
+  proved require index.senses == senses
+  claim are_neighbors(result, senses, id)
+  claim every i in 1..result.size { result[i - 1].link.strength() >= result[i].link.strength() }
+
+  in_spanish = index.senses_with_any(:spanish, senses[id].spanish.terms)
+  in_english = index.senses_with_any(:english, senses[id].english.terms)
+  others = in_spanish.union(in_english).keys()
+  prove every other: Size {
+    others.has(other) == (other < senses.size and are_linked(senses[id], senses[other]))
   }
 
-  candidates.keys()
-    .filter(other => other != id)
-    .map(other => Neighbor {
-      id: other,
-      link: between(senses[id], senses[other], index) else panic("a candidate shares a term"),
-    })
-    .sorted_by(neighbor => (-neighbor.link.strength(), neighbor.id))
+  var found = List<Neighbor>()
+  for at, other in others {
+    invariant every each in found {
+      others[..at].has(each.id)
+        and each.id != id
+        and each.id < senses.size
+        and each.link.joins(senses[id], senses[each.id], senses)
+    }
+
+    invariant every done in others[..at] {
+      done == id or any each in found { each.id == done }
+    }
+
+    invariant every i in 0..found.size {
+      every j in 0..i { found[i].id != found[j].id }
+    }
+
+    if other == id { continue }
+    link = between(senses[id], senses[other], index) else panic("a candidate shares a term")
+    found.push(Neighbor { id: other, link })
+  }
+
+  prove are_neighbors(found, senses, id)
+  found.sorted_by(neighbor => (-neighbor.link.strength(), neighbor.id))
 }
 
 pub fn Link.evidence(self, language: Language) -> [Evidence] {

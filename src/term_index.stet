@@ -98,3 +98,23 @@ pub fn TermIndex.senses_with(self, language: Language, term: Text) -> [Size] {
 
   by_term.get(term) else panic("every term of a sense is indexed")
 }
+
+pub fn TermIndex.senses_with_any(self, language: Language, terms: [Text]) -> Set<Size> {
+  claim every id: Size {
+    result.has(id)
+      == (id < @senses.size and any term in terms { @senses[id].gloss(language).terms.has(term) })
+  }
+
+  var found = Set<Size>()
+  for at, term in terms {
+    invariant every id: Size {
+      found.has(id)
+        == (id < @senses.size
+          and any done in terms[..at] { @senses[id].gloss(language).terms.has(done) })
+    }
+
+    found.extend(@senses_with(language, term))
+  }
+
+  found
+}

@@ -24,6 +24,7 @@ pub type Thesaurus {
   search_index: SearchIndex,
   by_spelling: Map<Text, List<Size>>,
 }
+  claim @index.senses == @senses
   // No meaning is named by a pair of translations that nobody recorded together.
   claim every meaning in @meanings {
     meaning.name.spanish.is_empty()
@@ -61,7 +62,11 @@ pub fn Thesaurus.new(take senses: List<Frozen<Sense>>) -> Thesaurus {
   }
 }
 
-pub fn Thesaurus.neighbors(self, id: Size) -> List<Neighbor> { link.neighbors(@senses, @index, id) }
+pub fn Thesaurus.neighbors(self, id: Size) -> List<Neighbor> {
+  claim link.are_neighbors(result, @senses, id)
+
+  link.neighbors(@senses, @index, id)
+}
 
 // Returns a sense with the same spelling from each other meaning, in the same region if possible.
 // They start at the next meaning and wrap around, so that taking the first each time visits all.

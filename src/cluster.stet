@@ -54,6 +54,8 @@ pub proof fn no_sense_is_a_bridge(cluster: Cluster, i: Size, j: Size, index: Ter
 }
 
 fn Cluster.of(id: Size, sense: Frozen<Sense>) -> Cluster {
+  claim result.members == [Member { id, sense }]
+
   Cluster {
     members: [Member { id, sense }],
     pairs: sense.main_pairs(),
@@ -81,53 +83,112 @@ fn Cluster.absorb(edit self, other: Cluster) -> Bool {
 // Returns the members' ids in the dictionary's order.
 pub fn Cluster.ids(self) -> List<Size> { @members.map(member => member.id).sorted() }
 
+pub spec fn Cluster.holds(self, id: Size) -> Bool {
+  any member in @members { member.id == id }
+}
+
+pub spec fn Cluster.is_from(self, senses: [Frozen<Sense>]) -> Bool {
+  every member in @members {
+    member.id < senses.size and member.sense == senses[member.id]
+  }
+}
+
 // Puts each sense in exactly one cluster. Only a pair in `listed_first` brings senses together.
 pub fn group(senses: [Frozen<Sense>], listed_first: Set<Pair>) -> List<Cluster> {
-  // Each sense starts alone. A slot is emptied when its cluster is absorbed.
-  var slots: List<Cluster?> = List.filled_by(senses.size, id => Cluster.of(id, senses[id]))
-  var slot_of: List<Size> = List.filled_by(senses.size, id => id)
+  claim every cluster in result { cluster.is_from(senses) }
+  claim every id in 0..senses.size {
+    any cluster in result { cluster.holds(id) }
+  }
+
+  claim every i in 0..result.size {
+    every j in 0..i {
+      every member in result[i].members { not result[j].holds(member.id) }
+    }
+  }
+
+  var grouping = Grouping.new(senses)
 
   // Twins are joined first, so that no pair can take one of them and leave another behind.
-  for ids in twins(senses) { gather(edit slots, edit slot_of, ids) }
+  for ids in twins(senses) { grouping.gather(ids) }
 
   for (pair, ids) in pairs_rarest_first(senses) {
     if not listed_first.has(pair) { continue }
-    fitting = ids.filter(id => {
-      cluster = slots[slot_of[id]] else panic("a sense's slot holds its cluster")
-      cluster.pairs.has(pair)
-    })
-
-    gather(edit slots, edit slot_of, fitting)
+    grouping.gather(ids.filter(id => grouping.cluster_of(id).pairs.has(pair)))
   }
 
-  slots.filter_map(slot => slot)
+  grouping.slots.filter_map(slot => slot)
+}
+
+// The clusters so far. Each sense starts alone, and a slot is emptied when its cluster is absorbed.
+type Grouping { slots: List<Cluster?>, slot_of: List<Size>, senses: ProofOnly<List<Frozen<Sense>>> }
+  claim @slot_of.size == @senses.size
+  claim every id, slot in @slot_of {
+    slot < @slots.size and @slots[slot] is some(cluster) and cluster.holds(id)
+  }
+  claim every at, slot in @slots {
+    if slot is some(cluster) {
+      cluster.is_from(@senses) and every member in cluster.members { @slot_of[member.id] == at }
+    }
+  }
+
+fn Grouping.new(senses: [Frozen<Sense>]) -> Grouping {
+  claim result.senses == senses
+
+  Grouping {
+    slots: List.filled_by(senses.size, id => Cluster.of(id, senses[id])),
+    slot_of: List.filled_by(senses.size, id => id),
+    senses: proof_only(senses),
+  }
+}
+
+fn Grouping.cluster_of(self, id: Size) -> read Cluster {
+  @slots[@slot_of[id]] else panic("a sense's slot holds its cluster")
 }
 
 // Joins the clusters that these senses are in, as far as they can be one meaning.
-fn gather(edit slots: [Cluster?], edit slot_of: [Size], ids: [Size]) {
+fn Grouping.gather(edit self, ids: [Size]) {
+  claim @senses == old @senses
+
   // There's more than one of these only if a word has several senses among them.
   var hosts = List<Size>()
   for id in ids {
-    slot = slot_of[id]
-    if hosts.has(slot) { continue }
-    guest = slots[slot].take() else panic("a sense's slot holds its cluster")
-    if join_first(edit slots, hosts, guest) is some(host) {
-      for member in guest.members { slot_of[member.id] = host }
-    } else {
-      slots[slot] = guest
-      hosts.push(slot)
-    }
+    slot = @slot_of[id]
+    if not hosts.has(slot) and not @join_first(hosts, slot) { hosts.push(slot) }
   }
 }
 
-// Returns the first of the hosts that absorbs the guest.
-fn join_first(edit slots: [Cluster?], hosts: [Size], guest: Cluster) -> Size? {
+// Moves the slot's senses to the first of the hosts that absorbs them, and returns true if one
+// does.
+fn Grouping.join_first(edit self, hosts: [Size], slot: Size) -> Bool {
+  claim @senses == old @senses
+
   for host in hosts {
-    edit cluster = slots[host] else panic("a host isn't absorbed while it's a host")
-    if cluster.absorb(guest) { return host }
+    if @join(host, slot) { return true }
   }
 
-  none
+  false
+}
+
+fn Grouping.join(edit self, host: Size, slot: Size) -> Bool {
+  claim @senses == old @senses
+
+  guest = @slots[slot].take() else panic("a sense's slot holds its cluster")
+  edit cluster = @slots[host] else panic("a host isn't absorbed while it's a host")
+  if not cluster.absorb(guest) {
+    @slots[slot] = guest
+    return false
+  }
+
+  for at, member in guest.members {
+    invariant @slot_of.size == old @slot_of.size
+    invariant every id, now in @slot_of {
+      now == if guest.members[..at].any(done => done.id == id) { host } else { (old @slot_of)[id] }
+    }
+
+    @slot_of[member.id] = host
+  }
+
+  true
 }
 
 // Lists the senses that have each wording, if there's more than one.

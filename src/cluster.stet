@@ -4,7 +4,7 @@
 // no sense can act as a bridge between two meanings, even if its row lumps both together. Senses
 // that lack a language have no pair, so they're only grouped with their twins in other regions.
 import ./link
-import ./sense { Pair, Sense, Word, Wording }
+import ./sense { Pair, Sense, Word, Wording, has_every_first_pair }
 import ./term_index { TermIndex }
 
 pub data Member { id: Size, sense: Frozen<Sense> }
@@ -22,6 +22,9 @@ pub type Cluster {
   }
   claim every member in @members {
     every pair in @pairs { member.sense.has_pair(pair) }
+  }
+  claim every pair: Pair {
+    @pairs.has(pair) == every member in @members { member.sense.has_main_pair(pair) }
   }
   claim every member in @members { @words.has(member.sense.word) }
   // Two meanings of one word are never in the same cluster.
@@ -63,16 +66,22 @@ fn Cluster.of(id: Size, sense: Frozen<Sense>) -> Cluster {
   }
 }
 
+// A cluster with both languages is held together by a pair that's listed first.
+pub spec fn Cluster.is_trusted(self, listed_first: Set<Pair>) -> Bool {
+  @pairs.is_empty() or any pair in @pairs { listed_first.has(pair) }
+}
+
 // Adds the other cluster's members and returns true, if they can all be one meaning.
-fn Cluster.absorb(edit self, other: Cluster) -> Bool {
+fn Cluster.absorb(edit self, other: Cluster, listed_first: Set<Pair>) -> Bool {
   claim @members == if result { old @members + other.members } else { old @members }
+  claim if result { @is_trusted(listed_first) } else { @pairs == old @pairs }
 
   if other.members.any(member => @words.has(member.sense.word)) { return false }
   shared = @pairs.filter(pair => other.pairs.has(pair))
   are_unpaired_twins = @pairs.is_empty()
     and other.pairs.is_empty()
     and @members[0].sense.wording() == other.members[0].sense.wording()
-  if shared.is_empty() and not are_unpaired_twins { return false }
+  if not shared.any(pair => listed_first.has(pair)) and not are_unpaired_twins { return false }
 
   @pairs = shared
   @members.extend(other.members)
@@ -95,7 +104,8 @@ pub spec fn Cluster.is_from(self, senses: [Frozen<Sense>]) -> Bool {
 
 // Puts each sense in exactly one cluster. Only a pair in `listed_first` brings senses together.
 pub fn group(senses: [Frozen<Sense>], listed_first: Set<Pair>) -> List<Cluster> {
-  claim every cluster in result { cluster.is_from(senses) }
+  proved require has_every_first_pair(listed_first, senses)
+  claim every cluster in result { cluster.is_from(senses) and cluster.is_trusted(listed_first) }
   claim every id in 0..senses.size {
     any cluster in result { cluster.holds(id) }
   }
@@ -106,7 +116,7 @@ pub fn group(senses: [Frozen<Sense>], listed_first: Set<Pair>) -> List<Cluster> 
     }
   }
 
-  var grouping = Grouping.new(senses)
+  var grouping = Grouping.new(senses, listed_first)
 
   // Twins are joined first, so that no pair can take one of them and leave another behind.
   for ids in twins(senses) { grouping.gather(ids) }
@@ -120,23 +130,35 @@ pub fn group(senses: [Frozen<Sense>], listed_first: Set<Pair>) -> List<Cluster> 
 }
 
 // The clusters so far. Each sense starts alone, and a slot is emptied when its cluster is absorbed.
-type Grouping { slots: List<Cluster?>, slot_of: List<Size>, senses: ProofOnly<List<Frozen<Sense>>> }
+type Grouping {
+  slots: List<Cluster?>,
+  slot_of: List<Size>,
+  listed_first: read Set<Pair>,
+  senses: ProofOnly<List<Frozen<Sense>>>,
+}
   claim @slot_of.size == @senses.size
   claim every id, slot in @slot_of {
     slot < @slots.size and @slots[slot] is some(cluster) and cluster.holds(id)
   }
   claim every at, slot in @slots {
     if slot is some(cluster) {
-      cluster.is_from(@senses) and every member in cluster.members { @slot_of[member.id] == at }
+      cluster.is_from(@senses)
+        and cluster.is_trusted(@listed_first)
+        and every member in cluster.members { @slot_of[member.id] == at }
     }
   }
+  claim every method {
+    @senses == old @senses and identical(@listed_first, old @listed_first)
+  }
 
-fn Grouping.new(senses: [Frozen<Sense>]) -> Grouping {
-  claim result.senses == senses
+fn Grouping.new(senses: [Frozen<Sense>], listed_first: Set<Pair>) -> Grouping {
+  proved require has_every_first_pair(listed_first, senses)
+  claim result.senses == senses and identical(result.listed_first, listed_first)
 
   Grouping {
     slots: List.filled_by(senses.size, id => Cluster.of(id, senses[id])),
     slot_of: List.filled_by(senses.size, id => id),
+    listed_first,
     senses: proof_only(senses),
   }
 }
@@ -147,8 +169,6 @@ fn Grouping.cluster_of(self, id: Size) -> read Cluster {
 
 // Joins the clusters that these senses are in, as far as they can be one meaning.
 fn Grouping.gather(edit self, ids: [Size]) {
-  claim @senses == old @senses
-
   // There's more than one of these only if a word has several senses among them.
   var hosts = List<Size>()
   for id in ids {
@@ -157,11 +177,8 @@ fn Grouping.gather(edit self, ids: [Size]) {
   }
 }
 
-// Moves the slot's senses to the first of the hosts that absorbs them, and returns true if one
-// does.
+// Moves the slot's senses to the first host that absorbs them, and returns true if one does.
 fn Grouping.join_first(edit self, hosts: [Size], slot: Size) -> Bool {
-  claim @senses == old @senses
-
   for host in hosts {
     if @join(host, slot) { return true }
   }
@@ -170,11 +187,9 @@ fn Grouping.join_first(edit self, hosts: [Size], slot: Size) -> Bool {
 }
 
 fn Grouping.join(edit self, host: Size, slot: Size) -> Bool {
-  claim @senses == old @senses
-
   guest = @slots[slot].take() else panic("a sense's slot holds its cluster")
   edit cluster = @slots[host] else panic("a host isn't absorbed while it's a host")
-  if not cluster.absorb(guest) {
+  if not cluster.absorb(guest, @listed_first) {
     @slots[slot] = guest
     return false
   }

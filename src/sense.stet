@@ -74,15 +74,26 @@ pub spec fn Sense.lists_first(self, pair: Pair) -> Bool {
   @spanish.translations.first() == pair.spanish and @english.translations.first() == pair.english
 }
 
+pub spec fn Sense.has_main_pair(self, pair: Pair) -> Bool {
+  @has_pair(pair)
+    and (@spanish.translations[0] == pair.spanish or @english.translations[0] == pair.english)
+}
+
 // Returns the pairs that include the first translation in either language. Two senses that only
 // share an afterthought, as "ortiga; planta" and "muña; planta" do, have none of these in common.
 pub fn Sense.main_pairs(self) -> List<Pair> {
-  claim every pair in result { @has_pair(pair) }
+  claim every pair: Pair { result.has(pair) == @has_main_pair(pair) }
 
   main_spanish = @spanish.translations.first() else return []
   main_english = @english.translations.first() else return []
   @english.translations.map(english => Pair { spanish: main_spanish, english })
     + @spanish.translations[1..].map(spanish => Pair { spanish, english: main_english })
+}
+
+pub spec fn has_every_first_pair(pairs: Set<Pair>, senses: [Frozen<Sense>]) -> Bool {
+  every each in senses {
+    each.lacks_a_language() or any pair in pairs { each.lists_first(pair) }
+  }
 }
 
 // A row doesn't say which of its Spanish translations goes with which English one, so only these
@@ -91,6 +102,8 @@ pub fn pairs_listed_first(senses: [Frozen<Sense>]) -> Set<Pair> {
   claim every pair in result {
     any each in senses { each.lists_first(pair) }
   }
+
+  claim has_every_first_pair(result, senses)
 
   var pairs = Set<Pair>()
   for each in senses {

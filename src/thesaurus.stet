@@ -141,6 +141,9 @@ fn meanings_of(senses: [Frozen<Sense>]) -> List<Meaning> {
 }
 
 fn name_of(group: Cluster, listed_first: Set<Pair>) -> Pair {
+  proved require group.is_trusted(listed_first)
+  claim never panics
+
   if not group.pairs.is_empty() {
     return group.pairs.first_where(pair => listed_first.has(pair))
       else panic("a cluster keeps the pair that joined it, or else its twins' first pair")

@@ -105,6 +105,7 @@ pub spec fn Cluster.is_from(self, senses: [Frozen<Sense>]) -> Bool {
 // Puts each sense in exactly one cluster. Only a pair in `listed_first` brings senses together.
 pub fn group(senses: [Frozen<Sense>], listed_first: Set<Pair>) -> List<Cluster> {
   proved require has_every_first_pair(listed_first, senses)
+  claim never panics
   claim every cluster in result { cluster.is_from(senses) and cluster.is_trusted(listed_first) }
   claim every id in 0..senses.size {
     any cluster in result { cluster.holds(id) }
@@ -122,7 +123,10 @@ pub fn group(senses: [Frozen<Sense>], listed_first: Set<Pair>) -> List<Cluster> 
   for ids in twins(senses) { grouping.gather(ids) }
 
   for (pair, ids) in pairs_rarest_first(senses) {
+    invariant grouping.senses == senses
+
     if not listed_first.has(pair) { continue }
+    prove are_ids(ids, senses)
     grouping.gather(ids.filter(id => grouping.cluster_of(id).pairs.has(pair)))
   }
 
@@ -167,11 +171,24 @@ fn Grouping.cluster_of(self, id: Size) -> read Cluster {
   @slots[@slot_of[id]] else panic("a sense's slot holds its cluster")
 }
 
+spec fn are_ids(ids: [Size], senses: [Frozen<Sense>]) -> Bool {
+  every id in ids { id < senses.size }
+}
+
+spec fn Grouping.is_in_use(self, slot: Size) -> Bool {
+  slot < @slots.size and @slots[slot] is not none
+}
+
 // Joins the clusters that these senses are in, as far as they can be one meaning.
 fn Grouping.gather(edit self, ids: [Size]) {
+  proved require are_ids(ids, @senses)
+  claim never panics
+
   // There's more than one of these only if a word has several senses among them.
   var hosts = List<Size>()
   for id in ids {
+    invariant every host in hosts { @is_in_use(host) }
+
     slot = @slot_of[id]
     if not hosts.has(slot) and not @join_first(hosts, slot) { hosts.push(slot) }
   }
@@ -179,7 +196,13 @@ fn Grouping.gather(edit self, ids: [Size]) {
 
 // Moves the slot's senses to the first host that absorbs them, and returns true if one does.
 fn Grouping.join_first(edit self, hosts: [Size], slot: Size) -> Bool {
+  proved require @is_in_use(slot) and every host in hosts { host != slot and @is_in_use(host) }
+  claim never panics
+  claim (result or @is_in_use(slot)) and every host in hosts { @is_in_use(host) }
+
   for host in hosts {
+    invariant @is_in_use(slot) and every each in hosts { @is_in_use(each) }
+
     if @join(host, slot) { return true }
   }
 
@@ -187,6 +210,12 @@ fn Grouping.join_first(edit self, hosts: [Size], slot: Size) -> Bool {
 }
 
 fn Grouping.join(edit self, host: Size, slot: Size) -> Bool {
+  proved require host != slot and @is_in_use(host) and @is_in_use(slot)
+  claim never panics
+  claim every each: Size {
+    @is_in_use(each) == ((old self).is_in_use(each) and not (result and each == slot))
+  }
+
   guest = @slots[slot].take() else panic("a sense's slot holds its cluster")
   edit cluster = @slots[host] else panic("a host isn't absorbed while it's a host")
   if not cluster.absorb(guest, @listed_first) {
@@ -208,17 +237,33 @@ fn Grouping.join(edit self, host: Size, slot: Size) -> Bool {
 
 // Lists the senses that have each wording, if there's more than one.
 fn twins(senses: [Frozen<Sense>]) -> List<List<Size>> {
+  claim every ids in result { are_ids(ids, senses) }
+
   var by_wording = Map<Wording, List<Size>>()
-  for id, sense in senses { by_wording.get_or_insert(sense.wording(), []).push(id) }
+  for id, sense in senses {
+    invariant every _, ids in by_wording { are_ids(ids, senses) }
+
+    by_wording.get_or_insert(sense.wording(), []).push(id)
+  }
+
   by_wording.values().filter(ids => ids.size > 1)
 }
 
 // Lists each shared pair with the senses that have it. A rare pair is better evidence, so it gets
 // to gather its senses first. Those with the fewest other translations fit it best, and lead.
 fn pairs_rarest_first(senses: [Frozen<Sense>]) -> List<(Pair, List<Size>)> {
+  claim never panics
+  claim every (_, ids) in result { are_ids(ids, senses) }
+
   var by_pair = Map<Pair, List<Size>>()
   for id, sense in senses {
-    for pair in sense.main_pairs() { by_pair.get_or_insert(pair, []).push(id) }
+    invariant every _, ids in by_pair { are_ids(ids, senses) }
+
+    for pair in sense.main_pairs() {
+      invariant every _, ids in by_pair { are_ids(ids, senses) }
+
+      by_pair.get_or_insert(pair, []).push(id)
+    }
   }
 
   by_pair.retain((_, ids) => ids.size > 1)

@@ -23,7 +23,7 @@ pub fn all_in(senses: [Frozen<Sense>]) -> List<Region> {
 
 // A sense outside the cluster can record its meaning too, as a row that lumps two meanings together
 // does. Otherwise an editor would be sent to collect a word that's on file.
-spec fn records(sense: Sense, group: Cluster) -> Bool {
+pub spec fn records(sense: Sense, group: Cluster) -> Bool {
   member = group.members[0].sense
   match (member.spanish.translations.first(), member.english.translations.first()) {
     (some(_), some(_)) => any pair in group.pairs { sense.has_pair(pair) }
@@ -33,6 +33,10 @@ spec fn records(sense: Sense, group: Cluster) -> Bool {
       and sense.spanish.translations.is_empty()
       and sense.english.translations.is_empty()
   }
+}
+
+pub spec fn is_recorded_in(key: Text, group: Cluster, senses: [Frozen<Sense>]) -> Bool {
+  any sense in senses { sense.word.region == key and records(sense, group) }
 }
 
 // Something that a sense has, which may show that a meaning is recorded for its region.
@@ -52,13 +56,27 @@ pub fn coverages(groups: [Cluster], senses: [Frozen<Sense>]) -> List<Coverage> {
     }
   }
 
+  // Nothing else hides a gap.
+  claim every at in 0..groups.size {
+    if groups[at].is_from(senses) {
+      every key in result[at].keys { is_recorded_in(key, groups[at], senses) }
+    }
+  }
+
   var sightings = Sightings()
   for group in groups {
-    for sign in signs_sought(group) { sightings[sign] = [] }
+    invariant are_real(sightings, senses)
+
+    for sign in signs_sought(group) {
+      invariant are_real(sightings, senses)
+
+      sightings[sign] = []
+    }
   }
 
   for at, sense in senses {
     invariant every done in senses[..at] { is_noted(done, sightings) }
+    invariant are_real(sightings, senses)
 
     note(edit sightings, sense)
   }
@@ -86,16 +104,34 @@ spec fn is_noted(sense: Sense, sightings: Sightings) -> Bool {
   }
 }
 
+spec fn are_real(sightings: Sightings, senses: [Frozen<Sense>]) -> Bool {
+  every sign, keys in sightings {
+    every key in keys {
+      any sense in senses { sense.word.region == key and shows(sense, sign) }
+    }
+  }
+}
+
+// Says that the sightings have gained nothing but what this sense shows.
+spec fn only_adds(sense: Sense, before: Sightings, after: Sightings) -> Bool {
+  every sign, keys in after {
+    before.get(sign) is some(earlier) and every key in keys {
+      earlier.has(key) or (key == sense.word.region and shows(sense, sign))
+    }
+  }
+}
+
 fn note(edit sightings: Sightings, sense: Sense) {
   from sense
 
-  claim is_noted(sense, sightings)
+  claim is_noted(sense, sightings) and only_adds(sense, old sightings, sightings)
   claim every other: Sense {
     if is_noted(other, old sightings) { is_noted(other, sightings) }
   }
 
   signs = signs_shown(sense)
   for at, sign in signs {
+    invariant only_adds(sense, old sightings, sightings)
     invariant every each, keys in sightings {
       if signs[..at].has(each) { keys.has(sense.word.region) }
     }
@@ -108,7 +144,22 @@ fn note(edit sightings: Sightings, sense: Sense) {
   }
 }
 
+// Any sense that's behind one of this key's sightings would record the cluster's meaning.
+spec fn is_sighted(key: Text, group: Cluster, sightings: Sightings) -> Bool {
+  any sign, keys in sightings {
+    keys.has(key) and every sense: Sense {
+      if shows(sense, sign) { records(sense, group) }
+    }
+  }
+}
+
 fn Coverage.of(group: Cluster, sightings: Sightings) -> Coverage {
+  claim every key in result.keys {
+    is_sighted(key, group, sightings) or any member in group.members {
+      member.sense.word.region == key and records(member.sense, group)
+    }
+  }
+
   claim every member in group.members { result.keys.has(member.sense.word.region) }
   claim every sense: Sense {
     if is_noted(sense, sightings) and records(sense, group) { result.keys.has(sense.word.region) }
@@ -121,10 +172,13 @@ fn Coverage.of(group: Cluster, sightings: Sightings) -> Coverage {
       sightings.get(done) is some(seen) and every key in seen { keys.has(key) }
     }
 
+    invariant every key in keys { is_sighted(key, group, sightings) }
+
     seen_in = sightings.get(sign) else panic("every sign that's sought has an entry")
     for key in seen_in { keys.add(key) }
   }
 
+  prove every member in group.members { records(member.sense, group) }
   for member in group.members { keys.add(member.sense.word.region) }
   Coverage { keys }
 }
@@ -132,9 +186,7 @@ fn Coverage.of(group: Cluster, sightings: Sightings) -> Coverage {
 // Any one of these records the cluster's meaning.
 fn signs_sought(group: Cluster) -> List<Sign> {
   claim every sense: Sense {
-    if records(sense, group) {
-      any sign in result { shows(sense, sign) }
-    }
+    records(sense, group) == any sign in result { shows(sense, sign) }
   }
 
   member = group.members[0].sense
@@ -150,9 +202,7 @@ fn signs_sought(group: Cluster) -> List<Sign> {
 }
 
 fn signs_shown(sense: Sense) -> List<Sign> {
-  claim every sign: Sign {
-    if shows(sense, sign) { result.has(sign) }
-  }
+  claim every sign: Sign { result.has(sign) == shows(sense, sign) }
 
   spanish = sense.spanish.translations
   english = sense.english.translations

@@ -4,8 +4,9 @@
 import extra/term_ui as ui
 import ./app { App }
 import ./fixtures
+import ./meaning { Meaning }
 import ./model { Entry, Place, Shared }
-import ./thesaurus { Meaning, Thesaurus }
+import ./thesaurus { Thesaurus }
 import ./view
 
 const down = "\x1b[B"

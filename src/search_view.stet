@@ -2,8 +2,9 @@
 import extra/term_ui as ui
 import ./app { App }
 import ./filter_view
+import ./meaning { Meaning }
 import ./search { Match }
-import ./thesaurus { Hit, Meaning, Thesaurus }
+import ./thesaurus { Hit, Thesaurus }
 import ./widgets
 
 const columns = [

@@ -1,14 +1,10 @@
 // The dictionary, arranged by meaning. It's built once, and never changes.
-import text_search
-import ./cluster { Cluster }
 import ./link { Neighbor }
-import ./regions { Coverage, Filter, Region }
+import ./meaning { Meaning, in_order, meanings_of }
+import ./regions { Filter, Region }
 import ./search { Match, SearchIndex }
-import ./sense { Pair, Sense }
+import ./sense { Sense }
 import ./term_index { TermIndex }
-
-// A cluster as the editor sees it. `ids` are its senses, in the dictionary's order.
-pub data Meaning { name: Pair, ids: List<Size>, coverage: Coverage }
 
 // A meaning that a search found, and the best match in it. An empty search has no match to show.
 pub data Hit { meaning: Size, best: Match? = none }
@@ -127,41 +123,4 @@ pub fn Thesaurus.count(self, filter: Filter) -> Int {
     :missing_for(region) => @meanings.size - @count(:recorded_for(region))
     :recorded_for(region) => @meanings_by_region.get(region.key) else panic("a region has a sense")
   }
-}
-
-fn meanings_of(senses: [Frozen<Sense>]) -> List<Meaning> {
-  listed_first = sense.pairs_listed_first(senses)
-  groups = cluster.group(senses, listed_first)
-  coverages = regions.coverages(groups, senses)
-  List.filled_by(groups.size, at => Meaning {
-    name: name_of(groups[at], listed_first),
-    ids: groups[at].ids(),
-    coverage: coverages[at],
-  })
-}
-
-fn name_of(group: Cluster, listed_first: Set<Pair>) -> Pair {
-  proved require group.is_trusted(listed_first)
-  claim never panics
-
-  if not group.pairs.is_empty() {
-    return group.pairs.first_where(pair => listed_first.has(pair))
-      else panic("a cluster keeps the pair that joined it, or else its twins' first pair")
-  }
-
-  // Only senses that lack a language have no pair, and then they all have the same translations.
-  member = group.members[0].sense
-  Pair {
-    spanish: member.spanish.translations.first() else "",
-    english: member.english.translations.first() else "",
-  }
-}
-
-// Meanings with no Spanish name go last.
-fn in_order(meanings: [Meaning]) -> List<Meaning> {
-  keys = meanings.map(meaning => text_search.fold("{meaning.name.spanish}\n{meaning.name.english}"))
-  List
-    .filled_by(meanings.size, at => at)
-    .sorted_by(at => (meanings[at].name.spanish.is_empty(), keys[at][..]))
-    .map(at => meanings[at])
 }

@@ -1,8 +1,9 @@
 // Pieces that both screens use.
 import extra/term_ui as ui
 import extra/tui { Style }
+import ./meaning { Meaning }
 import ./sense { Sense }
-import ./thesaurus { Meaning, Thesaurus }
+import ./thesaurus { Thesaurus }
 
 pub const bold = Style { bold: true }
 pub const muted = Style { dim: true }

@@ -90,7 +90,18 @@ fn Cluster.absorb(edit self, other: Cluster, listed_first: Set<Pair>) -> Bool {
 }
 
 // Returns the members' ids in the dictionary's order.
-pub fn Cluster.ids(self) -> List<Size> { @members.map(member => member.id).sorted() }
+pub fn Cluster.ids(self) -> List<Size> {
+  proved require every i in 0..@members.size {
+    every j in 0..i { @members[i].id != @members[j].id }
+  }
+
+  claim every id: Size { result.has(id) == @holds(id) }
+  claim every i in 0..result.size {
+    every j in 0..i { result[j] < result[i] }
+  }
+
+  @members.map(member => member.id).sorted()
+}
 
 pub spec fn Cluster.holds(self, id: Size) -> Bool {
   any member in @members { member.id == id }

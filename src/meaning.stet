@@ -7,20 +7,146 @@ import ./sense { Pair, Sense }
 // A cluster as the editor sees it. `ids` are its senses, in the dictionary's order.
 pub data Meaning { name: Pair, ids: List<Size>, coverage: Coverage }
 
+// What a meaning has to be, said of the dictionary alone.
+pub spec fn Meaning.is_of(self, senses: [Frozen<Sense>]) -> Bool {
+  @has_senses_of(senses) and @is_named_fairly(senses) and @has_exact_regions(senses)
+}
+
+// It has some of the dictionary's senses, in order, and no two are meanings of one word.
+pub spec fn Meaning.has_senses_of(self, senses: [Frozen<Sense>]) -> Bool {
+  not @ids.is_empty() and (every id in @ids { id < senses.size }) and every i in 0..@ids.size {
+    every j in 0..i {
+      @ids[j] < @ids[i] and senses[@ids[j]].word != senses[@ids[i]].word
+    }
+  }
+}
+
+// Its senses all have its name, which some sense lists first. Or they lack a language, and read
+// alike.
+pub spec fn Meaning.is_named_fairly(self, senses: [Frozen<Sense>]) -> Bool {
+  first = senses[@ids[0]]
+  if first.lacks_a_language() {
+    @name.spanish == (first.spanish.translations.first() else "")
+      and @name.english == (first.english.translations.first() else "")
+      and every id in @ids { senses[id].wording() == first.wording() }
+  } else {
+    (any each in senses { each.lists_first(@name) })
+      and every id in @ids { senses[id].has_main_pair(@name) }
+  }
+}
+
+pub spec fn Meaning.has_exact_regions(self, senses: [Frozen<Sense>]) -> Bool {
+  every key: Text {
+    @coverage.keys.has(key)
+      == any each in senses { each.word.region == key and records(each, @ids, senses) }
+  }
+}
+
+// Says whether `witness` records the meaning that the senses with these ids have.
+pub spec fn records(witness: Sense, ids: [Size], senses: [Frozen<Sense>]) -> Bool {
+  first = senses[ids[0]]
+  match (first.spanish.translations.first(), first.english.translations.first()) {
+    (some(_), some(_)) => any pair: Pair {
+      witness.has_pair(pair) and every id in ids { senses[id].has_main_pair(pair) }
+    }
+    (some(spanish), none) => witness.spanish.translations.has(spanish)
+    (none, some(english)) => witness.english.translations.has(english)
+    (none, none) => witness.wording() == first.wording()
+  }
+}
+
+// Each sense is in exactly one of these.
+pub spec fn are_meanings_of(meanings: [Meaning], senses: [Frozen<Sense>]) -> Bool {
+  (every meaning in meanings { meaning.is_of(senses) })
+    and (every id in 0..senses.size {
+      any meaning in meanings { meaning.ids.has(id) }
+    })
+    and every i in 0..meanings.size {
+      every j in 0..i {
+        every id in meanings[i].ids { not meanings[j].ids.has(id) }
+      }
+    }
+}
+
 pub fn meanings_of(senses: [Frozen<Sense>]) -> List<Meaning> {
+  claim are_meanings_of(result, senses)
+
   listed_first = sense.pairs_listed_first(senses)
   groups = cluster.group(senses, listed_first)
   coverages = regions.coverages(groups, senses)
-  List.filled_by(groups.size, at => Meaning {
-    name: name_of(groups[at], listed_first),
-    ids: groups[at].ids(),
-    coverage: coverages[at],
-  })
+
+  var meanings = List<Meaning>()
+  for at, group in groups {
+    invariant meanings.size == at
+    invariant every i, meaning in meanings {
+      meaning.is_of(senses) and has_members(meaning.ids, groups[i])
+    }
+
+    meaning = Meaning {
+      name: name_of(group, listed_first),
+      ids: group.ids(),
+      coverage: coverages[at],
+    }
+
+    proof a_cluster_gives_its_senses(meaning, group, senses)
+    proof the_same_senses_record_both(meaning, group, senses)
+    proof a_clusters_name_is_fair(meaning, group, senses, listed_first)
+    prove meaning.has_exact_regions(senses)
+    meanings.push(meaning)
+  }
+
+  meanings
+}
+
+spec fn has_members(ids: [Size], group: Cluster) -> Bool {
+  every id: Size { ids.has(id) == group.holds(id) }
+}
+
+proof fn a_cluster_gives_its_senses(meaning: Meaning, group: Cluster, senses: [Frozen<Sense>]) {
+  require group.is_from(senses), has_members(meaning.ids, group)
+  require every i in 0..meaning.ids.size {
+    every j in 0..i { meaning.ids[j] < meaning.ids[i] }
+  }
+
+  claim meaning.has_senses_of(senses)
+}
+
+proof fn a_clusters_name_is_fair(
+  meaning: Meaning,
+  group: Cluster,
+  senses: [Frozen<Sense>],
+  listed_first: Set<Pair>,
+) {
+  require group.is_from(senses), has_members(meaning.ids, group), meaning.has_senses_of(senses)
+  require is_name_of(meaning.name, group, listed_first)
+  require every pair in listed_first {
+    any each in senses { each.lists_first(pair) }
+  }
+
+  claim meaning.is_named_fairly(senses)
+}
+
+proof fn the_same_senses_record_both(meaning: Meaning, group: Cluster, senses: [Frozen<Sense>]) {
+  require group.is_from(senses), has_members(meaning.ids, group), meaning.has_senses_of(senses)
+  claim every each: Sense {
+    records(each, meaning.ids, senses) == regions.records(each, group)
+  }
+}
+
+spec fn is_name_of(name: Pair, group: Cluster, listed_first: Set<Pair>) -> Bool {
+  member = group.members[0].sense
+  if group.pairs.is_empty() {
+    name.spanish == (member.spanish.translations.first() else "")
+      and name.english == (member.english.translations.first() else "")
+  } else {
+    group.pairs.has(name) and listed_first.has(name)
+  }
 }
 
 fn name_of(group: Cluster, listed_first: Set<Pair>) -> Pair {
   proved require group.is_trusted(listed_first)
   claim never panics
+  claim is_name_of(result, group, listed_first)
 
   if not group.pairs.is_empty() {
     return group.pairs.first_where(pair => listed_first.has(pair))
@@ -37,6 +163,8 @@ fn name_of(group: Cluster, listed_first: Set<Pair>) -> Pair {
 
 // Meanings with no Spanish name go last.
 pub fn in_order(meanings: [Meaning]) -> List<Meaning> {
+  claim is_permutation(result, meanings)
+
   keys = meanings.map(meaning => text_search.fold("{meaning.name.spanish}\n{meaning.name.english}"))
   List
     .filled_by(meanings.size, at => at)

@@ -1,6 +1,6 @@
 // The dictionary, arranged by meaning. It's built once, and never changes.
 import ./link { Neighbor }
-import ./meaning { Meaning, in_order, meanings_of }
+import ./meaning { Meaning, are_meanings_of, in_order, meanings_of }
 import ./regions { Filter, Region }
 import ./search { Match, SearchIndex }
 import ./sense { Sense }
@@ -21,6 +21,8 @@ pub type Thesaurus {
   by_spelling: Map<Text, List<Size>>,
 }
   claim @index.senses == @senses
+  claim are_meanings_of(@meanings, @senses)
+  claim are_places_in(@meaning_of, @meanings) and @meaning_of.size == @senses.size
   // No meaning is named by a pair of translations that nobody recorded together.
   claim every meaning in @meanings {
     meaning.name.spanish.is_empty()
@@ -29,13 +31,12 @@ pub type Thesaurus {
   }
 
 pub fn Thesaurus.new(take senses: List<Frozen<Sense>>) -> Thesaurus {
+  claim result.senses == senses
+
   index = TermIndex.new(senses)
   meanings = in_order(meanings_of(senses))
 
-  var meaning_of = List.filled(senses.size, Size(0))
-  for at, meaning in meanings {
-    for id in meaning.ids { meaning_of[id] = at }
-  }
+  meaning_of = places_in(meanings, senses)
 
   var by_spelling = Map<Text, List<Size>>()
   for id, each in senses { by_spelling.get_or_insert(each.word.spelling, []).push(id) }
@@ -56,6 +57,40 @@ pub fn Thesaurus.new(take senses: List<Frozen<Sense>>) -> Thesaurus {
     search_index,
     by_spelling,
   }
+}
+
+// Each sense points to the meaning that has it, and to no other.
+spec fn are_places_in(meaning_of: [Size], meanings: [Meaning]) -> Bool {
+  (every id, at in meaning_of { at < meanings.size and meanings[at].ids.has(id) })
+    and every at, meaning in meanings {
+      every id in meaning.ids { id < meaning_of.size and meaning_of[id] == at }
+    }
+}
+
+fn places_in(meanings: [Meaning], senses: [Frozen<Sense>]) -> List<Size> {
+  proved require are_meanings_of(meanings, senses)
+  claim result.size == senses.size and are_places_in(result, meanings)
+
+  var meaning_of = List.filled(senses.size, Size(0))
+  for at, meaning in meanings {
+    invariant meaning_of.size == senses.size
+    invariant every done in 0..at {
+      every id in meanings[done].ids { meaning_of[id] == done }
+    }
+
+    for i, id in meaning.ids {
+      invariant meaning_of.size == senses.size
+      invariant every done in 0..at {
+        every each in meanings[done].ids { meaning_of[each] == done }
+      }
+
+      invariant every each in meaning.ids[..i] { meaning_of[each] == at }
+
+      meaning_of[id] = at
+    }
+  }
+
+  meaning_of
 }
 
 pub fn Thesaurus.neighbors(self, id: Size) -> List<Neighbor> {

@@ -44,6 +44,7 @@ pub spec fn Meaning.has_exact_regions(self, senses: [Frozen<Sense>]) -> Bool {
 
 // Says whether `witness` records the meaning that the senses with these ids have.
 pub spec fn records(witness: Sense, ids: [Size], senses: [Frozen<Sense>]) -> Bool {
+  if ids.is_empty() or ids.any(id => id >= senses.size) { return false }
   first = senses[ids[0]]
   match (first.spanish.translations.first(), first.english.translations.first()) {
     (some(_), some(_)) => any pair: Pair {

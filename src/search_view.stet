@@ -83,7 +83,7 @@ fn preview(book: Thesaurus, hit: Hit) {
   ids = meaning.ids.sorted_by(id => hit.best?.id != id)
   shown = if ids.size > preview_rows { preview_rows - 1 } else { ids.size }
   ui.panel(widgets.title_of(meaning), height: :fixed(preview_rows + 3), () => {
-    widgets.gaps(book, meaning)
+    widgets.gaps(book, hit.meaning)
     for id in ids[..shown] {
       ui.row(
         gap: 1,

@@ -1,6 +1,6 @@
 // The dictionary, arranged by meaning. It's built once, and never changes.
 import ./link { Neighbor }
-import ./meaning { Meaning, are_meanings_of, in_order, meanings_of }
+import ./meaning { Meaning, are_meanings_of, in_order, meanings_of, records }
 import ./regions { Filter, Region }
 import ./search { Match, SearchIndex }
 import ./sense { Sense }
@@ -23,6 +23,8 @@ pub type Thesaurus {
   claim @index.senses == @senses
   claim are_meanings_of(@meanings, @senses)
   claim are_places_in(@meaning_of, @meanings) and @meaning_of.size == @senses.size
+  claim regions.are_regions_of(@regions, @senses)
+  claim are_counts_of(@meanings_by_region, @meanings)
   // No meaning is named by a pair of translations that nobody recorded together.
   claim every meaning in @meanings {
     meaning.name.spanish.is_empty()
@@ -41,11 +43,7 @@ pub fn Thesaurus.new(take senses: List<Frozen<Sense>>) -> Thesaurus {
   var by_spelling = Map<Text, List<Size>>()
   for id, each in senses { by_spelling.get_or_insert(each.word.spelling, []).push(id) }
 
-  var meanings_by_region = Map<Text, Int>()
-  for meaning in meanings {
-    for key in meaning.coverage.keys { meanings_by_region.increment(key) }
-  }
-
+  meanings_by_region = count_by_region(meanings)
   search_index = SearchIndex.new(senses)
   Thesaurus {
     regions: regions.all_in(senses),
@@ -91,6 +89,63 @@ fn places_in(meanings: [Meaning], senses: [Frozen<Sense>]) -> List<Size> {
   }
 
   meaning_of
+}
+
+spec fn are_counts_of(counts: Map<Text, Int>, meanings: [Meaning]) -> Bool {
+  every key: Text {
+    (counts.get(key) else 0) == meanings.count(meaning => meaning.coverage.keys.has(key))
+  }
+}
+
+fn count_by_region(meanings: [Meaning]) -> Map<Text, Int> {
+  claim are_counts_of(result, meanings)
+
+  var counts = Map<Text, Int>()
+  for at, meaning in meanings {
+    invariant are_counts_of(counts, meanings[..at])
+
+    spec before = counts
+    for key in meaning.coverage.keys {
+      invariant every each: Text {
+        (counts.get(each) else 0)
+          == (before.get(each) else 0)
+            + Int(meaning.coverage.keys.has(each) and not _rest.has(each))
+      }
+
+      counts.increment(key)
+    }
+  }
+
+  counts
+}
+
+// Some sense from the region records the meaning. This goes by the senses, and not by a coverage.
+pub spec fn Thesaurus.is_recorded(self, meaning: Meaning, region: Region) -> Bool {
+  any each in @senses {
+    each.word.region == region.key and records(each, meaning.ids, @senses)
+  }
+}
+
+pub spec fn Thesaurus.passes(self, meaning: Meaning, filter: Filter) -> Bool {
+  match filter {
+    :all => true
+    :missing_for(region) => not @is_recorded(meaning, region)
+    :recorded_for(region) => @is_recorded(meaning, region)
+  }
+}
+
+proof fn filters_go_by_the_senses(book: Thesaurus, filter: Filter) {
+  claim every meaning in book.meanings {
+    filter.admits(meaning.coverage) == book.passes(meaning, filter)
+  }
+}
+
+// Returns the regions that the meaning at this place isn't yet recorded for.
+pub fn Thesaurus.gaps(self, at: Size) -> List<Region> {
+  require at < @meanings.size
+  claim result == @regions.filter(region => not @is_recorded(@meanings[at], region))
+
+  @regions.filter(region => not @meanings[at].coverage.has(region))
 }
 
 pub fn Thesaurus.neighbors(self, id: Size) -> List<Neighbor> {
@@ -153,9 +208,16 @@ pub fn Thesaurus.filters(self) -> List<Filter> {
 
 // Returns the number of meanings that one of `filters` admits.
 pub fn Thesaurus.count(self, filter: Filter) -> Int {
+  claim result == @meanings.count(meaning => @passes(meaning, filter))
+
+  proof filters_go_by_the_senses(self, filter)
   match filter {
     :all => @meanings.size
-    :missing_for(region) => @meanings.size - @count(:recorded_for(region))
-    :recorded_for(region) => @meanings_by_region.get(region.key) else panic("a region has a sense")
+    :missing_for(region) => @meanings.size - @count_recorded(region)
+    :recorded_for(region) => @count_recorded(region)
   }
+}
+
+fn Thesaurus.count_recorded(self, region: Region) -> Int {
+  @meanings_by_region.get(region.key) else panic("a region has a sense")
 }

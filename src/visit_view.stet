@@ -49,7 +49,7 @@ fn heading(book: Thesaurus, current: Visit) {
     Run { text: "  {meaning.ids.size.with_noun("sense", "senses")}", style: widgets.muted },
   ]
   ui.styled_text(runs, wraps: false)
-  widgets.gaps(book, meaning)
+  widgets.gaps(book, book.meaning_of[current.id])
 
   if not current.other_meanings.is_empty() {
     titles = current.other_meanings.map(id => widgets.title_of(book.meanings[book.meaning_of[id]]))

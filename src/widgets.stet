@@ -26,8 +26,8 @@ pub fn sense_cell(sense: Sense, column: Size) {
 }
 
 // Draws one line that names the regions with no word for this meaning.
-pub fn gaps(book: Thesaurus, meaning: Meaning) {
-  missing = book.regions.filter(region => not meaning.coverage.has(region))
+pub fn gaps(book: Thesaurus, meaning: Size) {
+  missing = book.gaps(meaning)
   if not missing.is_empty() {
     names = missing.map(region => region.name).join(", ")
     ui.label("Not yet recorded for {names}", style: Style { color: :magenta })

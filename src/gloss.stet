@@ -33,6 +33,7 @@ pub type Gloss {
   pub readonly terms: List<Text>,
 }
   claim every translation in @translations { @terms.has(translation) }
+  claim not @translations.has("")
   // So no term is counted or scored twice.
   claim every i in 0..@terms.size {
     every j in 0..i { @terms[i] != @terms[j] }

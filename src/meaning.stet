@@ -132,6 +132,14 @@ proof fn the_same_senses_record_both(meaning: Meaning, group: Cluster, senses: [
   claim every each: Sense {
     records(each, meaning.ids, senses) == regions.records(each, group)
   }
+
+  // The cluster keeps just the pairs that the rule asks about.
+  prove every pair: Pair {
+    group.pairs.has(pair) == every id in meaning.ids { senses[id].has_main_pair(pair) }
+  }
+
+  prove not meaning.ids.any(id => id >= senses.size)
+  prove group.holds(meaning.ids[0])
 }
 
 spec fn is_name_of(name: Pair, group: Cluster, listed_first: Set<Pair>) -> Bool {

@@ -3,7 +3,7 @@ import ./link { Neighbor }
 import ./meaning { Meaning, are_meanings_of, in_order, meanings_of, records }
 import ./regions { Filter, Region }
 import ./search { Match, SearchIndex }
-import ./sense { Sense }
+import ./sense { Pair, Sense }
 import ./term_index { TermIndex }
 
 // A meaning that a search found, and the best match in it. An empty search has no match to show.
@@ -265,4 +265,32 @@ pub fn Thesaurus.count(self, filter: Filter) -> Int {
 
 fn Thesaurus.count_recorded(self, region: Region) -> Int {
   @meanings_by_region.get(region.key) else panic("a region has a sense")
+}
+
+// Whatever the rule for gaps is, it never sends an editor to collect a word that's on file: one of
+// the meaning's own, or one with the translations in its name.
+pub proof fn a_word_on_file_is_never_asked_for(
+  book: Thesaurus,
+  at: Size,
+  id: Size,
+  region: Region,
+) {
+  require at < book.meanings.size, id < book.senses.size
+  require book.senses[id].word.region == region.key
+  require book.meanings[at].ids.has(id) or has_name(book.senses[id], book.meanings[at].name)
+  claim not book.gaps(at).has(region)
+  claim every query: Text {
+    if book.find(query, :missing_for(region)) returns hits {
+      every hit in hits { hit.meaning != at }
+    }
+  }
+
+  prove records(book.senses[id], book.meanings[at].ids, book.senses)
+  prove book.is_recorded(book.meanings[at], region)
+}
+
+spec fn has_name(each: Sense, name: Pair) -> Bool {
+  not (name.spanish.is_empty() and name.english.is_empty())
+    and (name.spanish.is_empty() or each.spanish.translations.has(name.spanish))
+    and (name.english.is_empty() or each.english.translations.has(name.english))
 }

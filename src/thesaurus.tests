@@ -1,5 +1,4 @@
 import ./fixtures
-import ./sense { Pair }
 
 fn names(book: Thesaurus) -> List<Text> {
   book.meanings.map(meaning => "{meaning.name.spanish}/{meaning.name.english}")

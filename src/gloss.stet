@@ -34,6 +34,7 @@ pub type Gloss {
 }
   claim every translation in @translations { @terms.has(translation) }
   claim not @translations.has("")
+  claim @terms.is_empty() == @translations.is_empty()
   // So no term is counted or scored twice.
   claim every i in 0..@terms.size {
     every j in 0..i { @terms[i] != @terms[j] }

@@ -52,7 +52,8 @@ pub spec fn are_linked(a: Sense, b: Sense) -> Bool {
 
 // The link has all the evidence that the dictionary gives for these two senses, and no other.
 pub spec fn Link.joins(self, a: Sense, b: Sense, senses: [Frozen<Sense>]) -> Bool {
-  is_all_shared(@spanish, a.spanish, b.spanish)
+  are_linked(a, b)
+    and is_all_shared(@spanish, a.spanish, b.spanish)
     and is_all_shared(@english, a.english, b.english)
     and is_weighed_fairly(@spanish, a.spanish, b.spanish, :spanish, senses)
     and is_weighed_fairly(@english, a.english, b.english, :english, senses)

@@ -26,29 +26,100 @@ Problem is Shown {
 // Older spellings mark aspiration with a double quote, as in p"aqcha.
 const leniency = csv.Leniency { quotes: :allow_bare, allow_lone_cr: true }
 
+// A row of the table, without the spaces around its cells. With no region, it has one that's empty.
+data Row { line: Size, form: Text, regions: List<Text>, spanish: Text, english: Text }
+  where not regions.is_empty()
+
+// All that the team recorded about a sense.
+data Record { form: Str, region: Str, spanish: Str, english: Str }
+
+spec fn has_record(sense: Sense, record: Record) -> Bool {
+  sense.form == record.form
+    and sense.region == record.region
+    and sense.spanish.recorded == record.spanish
+    and sense.english.recorded == record.english
+}
+
+spec fn says(sense: Sense, row: Row, region: Text) -> Bool {
+  sense.form == row.form
+    and sense.region == region
+    and sense.spanish.recorded == row.spanish
+    and sense.english.recorded == row.english
+}
+
+spec fn keeps(senses: [Frozen<Sense>], row: Row) -> Bool {
+  every region in row.regions {
+    any sense in senses { says(sense, row, region) }
+  }
+}
+
+spec fn comes_from(sense: Sense, rows: [Row]) -> Bool {
+  any row in rows {
+    sense.line == row.line and any region in row.regions { says(sense, row, region) }
+  }
+}
+
 // Returns the senses in the order of their rows. A row gives one for each of its regions, and a
 // sense that is repeated exactly counts once.
 pub fn parse(text: Str) -> List<Frozen<Sense>> {
-  separator = separator_of(text)
-  repaired = csv.repair(text, separator, leniency)
-  var reader = csv.named_reader(repaired, separator)
-  columns = Column.all.map(column => position_of(column, reader.names))
+  claim if succeeds { rows_of(text) returns rows and are_senses_of(result, rows) }
 
-  var senses = List<Frozen<Sense>>(), seen = Set<(Text, Text, Text, Text)>()
-  while reader.next() {
-    [form, regions, spanish, english] =
-      columns.map(at => unicode.trim(reader.row[at])) else panic("there are four columns")
-    if [form, regions, spanish, english].all(cell => cell.is_empty()) { continue }
-    if form.is_empty() { fail Problem.missing_form(reader.line) }
+  senses_of(rows_of(text))
+}
 
-    for region in split_regions(regions) {
-      if seen.add((form, region, spanish, english)) {
-        senses.push(Frozen.of(Sense.new(reader.line, form, region, spanish, english)))
+// No sense is lost or made up, and each has its row's own spelling, region and translations.
+spec fn are_senses_of(senses: [Frozen<Sense>], rows: [Row]) -> Bool {
+  (every row in rows { keeps(senses, row) }) and every sense in senses { comes_from(sense, rows) }
+}
+
+fn senses_of(rows: [Row]) -> List<Frozen<Sense>> {
+  claim are_senses_of(result, rows)
+
+  var senses = List<Frozen<Sense>>(), seen = Set<Record>()
+  for at, row in rows {
+    invariant every done in rows[..at] { keeps(senses, done) }
+    invariant every sense in senses { comes_from(sense, rows) }
+    invariant every record in seen {
+      any sense in senses { has_record(sense, record) }
+    }
+
+    for i, region in row.regions {
+      invariant every done in rows[..at] { keeps(senses, done) }
+      invariant every done in row.regions[..i] {
+        any sense in senses { says(sense, row, done) }
+      }
+
+      invariant every sense in senses { comes_from(sense, rows) }
+      invariant every record in seen {
+        any sense in senses { has_record(sense, record) }
+      }
+
+      if seen.add(Record { form: row.form, region, spanish: row.spanish, english: row.english }) {
+        senses.push(Frozen.of(Sense.new(row.line, row.form, region, row.spanish, row.english)))
       }
     }
   }
 
   senses
+}
+
+// Returns the rows that aren't blank.
+fn rows_of(text: Str) -> List<Row> {
+  separator = separator_of(text)
+  repaired = csv.repair(text, separator, leniency)
+  var reader = csv.named_reader(repaired, separator)
+  columns = Column.all.map(column => position_of(column, reader.names))
+
+  var rows = List<Row>()
+  while reader.next() {
+    [form, regions, spanish, english] =
+      columns.map(at => unicode.trim(reader.row[at])) else panic("there are four columns")
+    if [form, regions, spanish, english].all(cell => cell.is_empty()) { continue }
+    if form.is_empty() { fail Problem.missing_form(reader.line) }
+    rows.push(Row { line: reader.line, form, regions: split_regions(regions), spanish, english })
+  }
+
+  rows
 }
 
 // The guess can be misled by a cell of several lines, so the headings have the last word.
@@ -72,7 +143,8 @@ fn position_of(column: Column, headings: [Text]) -> Size {
 }
 
 // A cell with no region still gives one sense, whose region is empty.
-fn split_regions(cell: Str) -> List<Str> {
-  regions = cell.split(';').map(part => unicode.trim(part)).filter(part => not part.is_empty())
+fn split_regions(cell: Str) -> List<Text> {
+  regions =
+    cell.split(';').map(part => Text(unicode.trim(part))).filter(part => not part.is_empty())
   if regions.is_empty() { [""] } else { regions }
 }

@@ -18,9 +18,15 @@ pub type App {
   trail: List<Step> = [],
 }
 
-pub fn App.new(book: Thesaurus) -> App { App { hits: Frozen.of(book.find("")) } }
+pub fn App.new(book: Thesaurus) -> App {
+  claim result.hits.value == book.find(result.query, result.filter)
+
+  App { hits: Frozen.of(book.find("")) }
+}
 
 pub fn App.search(edit self, book: Thesaurus, query: Str) {
+  claim @query == query and @filter == old @filter and @hits.value == book.find(query, @filter)
+
   @query = query
   @hits = Frozen.of(book.find(query, @filter))
   @selected_hit = 0
@@ -31,6 +37,8 @@ pub fn App.open_filters(edit self, book: Thesaurus) {
 }
 
 pub fn App.choose_filter(edit self, book: Thesaurus) {
+  claim if old @selected_filter is not none { @hits.value == book.find(@query, @filter) }
+
   chosen = @selected_filter.take() else return
   @filter = book.filters()[chosen]
   @search(book, @query)

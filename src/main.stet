@@ -19,6 +19,9 @@ data Options {
 
 Options is cli.Cli { file as "FILE" }
 
+// Browsing never changes the dictionary, or any other file.
+claim never uses files except [files.read]
+
 // How long the program has to finish after a signal such as SIGTERM.
 const time_to_stop = 5s
 

@@ -95,6 +95,11 @@ pub fn entries_of(rows: [Row]) -> List<Entry> {
   entries
 }
 
+// Reports whether this is the sense's spelling, or a term of it in either language.
+pub fn Entry.has(self, word: Str) -> Bool {
+  @form.key == word or @spanish.terms.has(word) or @english.terms.has(word)
+}
+
 // Returns the regions in alphabetical order, each as it's first spelled.
 pub fn places_of(entries: [Entry]) -> List<Place> {
   var places = entries.filter_map(entry => entry.place).sorted_by(place => place.key)

@@ -85,35 +85,14 @@ fn gap_lines(entries: [Entry], meaning: Meaning) -> List<Text> {
   ["Not yet recorded for {missing.map(place => place.text).join(", ")}"]
 }
 
-// Checks that the list has just these meanings, in this order, and goes through their previews.
-fn check_list(edit browser: Browser, entries: [Entry], title: Str, meanings: [Meaning]) {
-  listed = browser.panel("{title}: {counted(meanings.size, "meaning")}")
-  if meanings.is_empty() {
-    expect listed == ["Nothing was found."]
-    return
-  }
-
-  expect listed[1..] == meanings.map(meaning => {
-    forms = Set.of(meaning.ids.map(id => entries[id].form.text)).keys().join(", ")
-    "{or_dash(meaning.name.spanish)} | {or_dash(meaning.name.english)} | {forms}"
-  })
-
-  for meaning in meanings {
-    var senses = meaning.ids.map(id => sense_line(entries[id]))
-    if senses.size > 5 { senses = senses[..4] + ["and {senses.size - 4} more"] }
-    expect browser.panel(title_of(meaning)) == gap_lines(entries, meaning) + senses
-    browser.press(down)
-  }
+fn meaning_line(entries: [Entry], meaning: Meaning) -> Text {
+  forms = Set.of(meaning.ids.map(id => entries[id].form.text)).keys().join(", ")
+  "{or_dash(meaning.name.spanish)} | {or_dash(meaning.name.english)} | {forms}"
 }
 
-test "the lists, counts and gaps on the screen are those that the rules give" (rows: model.Rows) {
-  entries = model.entries_of(rows)
+// Returns each filter's title, in the dialog's order, with those of the meanings that it admits.
+fn choices_of(entries: [Entry], meanings: [Meaning]) -> List<(Text, List<Meaning>)> {
   places = model.places_of(entries)
-  var browser = Browser.new(rows)
-  meanings = browser.book.meanings
-  expect meanings.flat_map(meaning => meaning.ids).sorted()
-    == List.filled_by(entries.size, id => Size(id))
-
   var choices: List<(Text, List<Meaning>)> = [("All regions", meanings)]
   for place in places {
     gaps = meanings
@@ -127,12 +106,60 @@ test "the lists, counts and gaps on the screen are those that the rules give" (r
     choices.push(("Recorded for {place.text}", recorded))
   }
 
+  choices
+}
+
+// Checks that the list has just these meanings, in this order, and goes through their previews.
+fn check_list(edit browser: Browser, entries: [Entry], title: Str, meanings: [Meaning]) {
+  listed = browser.panel("{title}: {counted(meanings.size, "meaning")}")
+  if meanings.is_empty() {
+    expect listed == ["Nothing was found."]
+    return
+  }
+
+  expect listed[1..] == meanings.map(meaning => meaning_line(entries, meaning))
+
+  for meaning in meanings {
+    var senses = meaning.ids.map(id => sense_line(entries[id]))
+    if senses.size > 5 { senses = senses[..4] + ["and {senses.size - 4} more"] }
+    expect browser.panel(title_of(meaning)) == gap_lines(entries, meaning) + senses
+    browser.press(down)
+  }
+}
+
+test "the lists, counts and gaps on the screen are those that the rules give" (rows: model.Rows) {
+  entries = model.entries_of(rows)
+  var browser = Browser.new(rows)
+  meanings = browser.book.meanings
+  expect meanings.flat_map(meaning => meaning.ids).sorted()
+    == List.filled_by(entries.size, id => Size(id))
+
+  choices = choices_of(entries, meanings)
   for (title, listed) in choices {
     check_list(edit browser, entries, title, listed)
     browser.press("\t")
     expect browser.panel("Filter by region")
       == choices.map(((each, admitted)) => "{each} | {counted(admitted.size, "meaning")}")
     browser.press("{down}\r")
+  }
+}
+
+test "a search lists the meanings with that word or translation, if the filter admits them" (
+  rows: model.Rows,
+) {
+  entries = model.entries_of(rows)
+  query = each("killa", "lluvia", "water", "pie")
+  var browser = Browser.new(rows)
+  browser.press(query)
+  found = browser.book.meanings.filter(meaning => meaning.ids.any(id => entries[id].has(query)))
+
+  for (title, listed) in choices_of(entries, found) {
+    shown = browser.panel("{title}: {counted(listed.size, "meaning")}")
+
+    // The order is by fit, which search.tests checks, and the last cell says where the match was.
+    expect shown[1..].map(line => Text(line.cut_last('|').0.trim())).sorted()
+      == listed.map(meaning => meaning_line(entries, meaning)).sorted()
+    browser.press("\t{down}\r")
   }
 }
 

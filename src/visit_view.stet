@@ -81,6 +81,8 @@ fn word_list(book: Thesaurus, edit current: Visit) {
 
 fn standing_of(row: Row, visited_id: Size) -> Standing {
   claim (result is :tentative) == (row.link is some(found) and found.is_tentative())
+  claim if result is :same_meaning { row.is_in_cluster }
+  claim if result is :related { not row.is_in_cluster }
 
   if row.link is some(found) and found.is_tentative() {
     :tentative

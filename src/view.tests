@@ -90,6 +90,14 @@ test "the selected link shows its evidence" {
   expect has_line(tentative, ["p'anqa (Imbabura)", "hoja · page", "line 3"])
 }
 
+test "a form or a region that the list cuts short is shown whole below it" {
+  form = "much'ananayakapushasqakupuniñataq"
+  region = "Santiago del Estero y Tucumán"
+  screen = screen_after(fixtures.of_rows(["{form},{region},agua,water"]), ["\r"])
+  expect not screen.lines()[4].contains(form) and not screen.lines()[4].contains(region)
+  expect has_line(screen, ["│{form} ({region})"])
+}
+
 test "evidence that doesn't fit can be scrolled to" {
   book = fixtures.of_rows(["a,,b;c;d;f;g;h;i;j;k,last", "z,,b;c;d;f;g;h;i;j;k,last"])
   expect not screen_after(book, ["\r"]).contains("English last")

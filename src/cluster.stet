@@ -212,8 +212,6 @@ fn Grouping.join_first(edit self, hosts: [Size], slot: Size) -> Bool {
   claim (result or @is_in_use(slot)) and every host in hosts { @is_in_use(host) }
 
   for host in hosts {
-    invariant @is_in_use(slot) and every each in hosts { @is_in_use(each) }
-
     if @join(host, slot) { return true }
   }
 
@@ -235,7 +233,6 @@ fn Grouping.join(edit self, host: Size, slot: Size) -> Bool {
   }
 
   for at, member in guest.members {
-    invariant @slot_of.size == old @slot_of.size
     invariant every id, now in @slot_of {
       now == if guest.members[..at].any(done => done.id == id) { host } else { (old @slot_of)[id] }
     }

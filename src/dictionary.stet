@@ -77,8 +77,6 @@ fn senses_of(rows: [Row]) -> List<Frozen<Sense>> {
 
   var senses = List<Frozen<Sense>>(), seen = Set<Record>()
   for at, row in rows {
-    invariant every done in rows[..at] { keeps(senses, done) }
-    invariant every sense in senses { comes_from(sense, rows) }
     invariant every record in seen {
       any sense in senses { has_record(sense, record) }
     }

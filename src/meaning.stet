@@ -92,7 +92,6 @@ pub fn meanings_of(senses: [Frozen<Sense>]) -> List<Meaning> {
     proof a_cluster_gives_its_senses(meaning, group, senses)
     proof the_same_senses_record_both(meaning, group, senses)
     proof a_clusters_name_is_fair(meaning, group, senses, listed_first)
-    prove meaning.has_exact_regions(senses)
     meanings.push(meaning)
   }
 

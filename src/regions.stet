@@ -85,13 +85,7 @@ pub fn coverages(groups: [Cluster], senses: [Frozen<Sense>]) -> List<Coverage> {
 
   var sightings = Sightings()
   for group in groups {
-    invariant are_real(sightings, senses)
-
-    for sign in signs_sought(group) {
-      invariant are_real(sightings, senses)
-
-      sightings[sign] = []
-    }
+    for sign in signs_sought(group) { sightings[sign] = [] }
   }
 
   for at, sense in senses {

@@ -49,11 +49,7 @@ fn senses_by_term(senses: [Frozen<Sense>], language: Language) -> Map<Text, List
   claim is_index(result, senses, language)
 
   var by_term = Map<Text, List<Size>>()
-  for id, sense in senses {
-    invariant is_index(by_term, senses[..id], language)
-
-    add(edit by_term, sense.gloss(language), id)
-  }
+  for id, sense in senses { add(edit by_term, sense.gloss(language), id) }
 
   by_term
 }

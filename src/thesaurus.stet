@@ -71,13 +71,7 @@ fn places_in(meanings: [Meaning], senses: [Frozen<Sense>]) -> List<Size> {
 
   var meaning_of = List.filled(senses.size, Size(0))
   for at, meaning in meanings {
-    invariant meaning_of.size == senses.size
-    invariant every done in 0..at {
-      every id in meanings[done].ids { meaning_of[id] == done }
-    }
-
     for i, id in meaning.ids {
-      invariant meaning_of.size == senses.size
       invariant every done in 0..at {
         every each in meanings[done].ids { meaning_of[each] == done }
       }

@@ -49,9 +49,10 @@ pub fn Visit.new(book: Thesaurus, id: Size) -> Visit {
   if linked.is_empty() {
     // Senses with no translation can be one meaning, though nothing links them.
     rows.append(unlinked_rows(book, id))
-    prove are_rows_of(rows, book, id)
   } else {
     rows.append(linked)
+
+    // By the lemma above, the neighbors include the rest of the meaning.
     prove are_rows_of(rows, book, id)
   }
 

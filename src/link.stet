@@ -162,9 +162,20 @@ fn total_points(evidence: [Evidence]) -> Int {
   evidence.sum(item => item.points())
 }
 
+// The bounds are squared, so that they don't depend on how the code takes a root.
+spec fn is_rarity(points: Int, count: Int) -> Bool {
+  (points == 1 or points * points * count <= 100 * 100)
+    and (points + 1) * (points + 1) * count > 100 * 100
+}
+
 // This is 100 / √uses, rounded down but never to 0, and twice that for a whole translation.
 pub fn Evidence.points(self) -> Int {
   claim 1 <= result <= 200
+  claim if @is_whole {
+    result % 2 == 0 and is_rarity(result / 2, @uses)
+  } else {
+    is_rarity(result, @uses)
+  }
 
   rarity = max((10_000 / @uses).isqrt(), 1)
   if @is_whole { 2 * rarity } else { rarity }

@@ -25,7 +25,7 @@ There are none.
   UTF-8 stops the program with the reason and exit code 1. Nothing is loaded in part.
 - The headings may also be *runasimi*, *variedad*, *español* and *inglés*, in any case.
 - Region names that differ only in capitals or accents are one region. Regions have no hierarchy,
-  and a sense with no region fills no region's gap.
+  and a sense with no region fills no region's gap. A name that's only an accent is still a region.
 - Terms ignore capitals, punctuation and a leading article or *to*. Accents count, and words aren't
   stemmed, so *papa*, *papá* and *papas* all differ.
 - A note in parentheses is part of its translation, so *hermano (de mujer)* and *hermano (de varón)*

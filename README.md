@@ -54,27 +54,58 @@ Senses with only the same vague translation, such as *especie de planta* and *ki
 one cluster, since nothing tells them apart. A region that has any of them isn't shown as having a gap.
 
 ## What's proved
-- Comparing two senses gives a link exactly when they share a term. Its evidence has every term that
-  they share and no other, and it's tentative exactly when they share terms in only one language.
+The proofs start at the table's rows, once they've been read, and at each sense's terms, spelling and
+region as they're compared. They end at the values that the screens print.
+
+**Senses**
+- Every row gives a sense for each of its regions, with the form, region and translations that were
+  read from it, and there are no other senses. An exact repeat may count once.
+- Each sense is in exactly one meaning, and grouping them never panics.
+
+**Links**
+- Two senses are linked exactly when they share a term. The evidence has every term that they share,
+  once, and no other. A link is marked tentative exactly when they share terms in only one language.
+- Each piece of evidence has the number of senses in the dictionary that use its term, says whether
+  that's a whole translation of both, and is worth the points given above, rounded down but never to 0.
 - A term that fewer senses use never scores less than a commoner one that's shared in the same way.
   Evidence from both languages scores more than the same evidence from one.
-- Any two senses in a cluster share a whole translation in both languages, or else lack a language
-  and have the same spelling and translations. So no third sense can bridge two meanings. Two senses
-  of one word in one region are never in the same cluster.
-- A meaning whose name has both languages is named by a pair that some sense lists first. That each
-  cluster with both languages has such a pair is checked whenever a dictionary is loaded.
-- The region filter's rule never calls a meaning missing for a region that has a word in its cluster,
-  or a sense with one of the cluster's pairs of translations. With one language, a sense with the
-  meaning's first translation is enough, and with none, an untranslated sense with its spelling.
+- An opened word lists itself first, and then every sense that has its meaning or shares a term with
+  it, once each and with its own link. Only senses of its meaning are called "same meaning", and
+  none of them is called "related".
+
+**Meanings**
+- A meaning with both languages is named by a pair that some sense lists first. All its senses have
+  both of those translations, and list at least one of them first. So only such a pair joins senses,
+  and no third sense can bridge two meanings.
+- The senses of any other meaning have the same spelling and translations.
+- Two senses of one word in one region never have the same meaning.
+
+**Gaps**
+- A meaning is recorded for a region exactly when a sense from there records it, by the rules in
+  NOTES.md. The filters, their counts and the regions in "Not yet recorded for" all go by that.
+- So a meaning is never called missing for a region that has one of its senses, or a sense with the
+  translations in its name.
+- Every region in the dictionary is listed once, as some sense spells it. Having no region isn't one.
+- A list has each meaning that the search finds and the filter admits, once, and no other. With no
+  search, it's as long as the filter's count. Which senses a search finds is only tested.
+
+**The file**
+- The program only ever reads files.
 
 ## What's only tested
-- Reading the file, keeping each form's spelling and region, and splitting translations into terms.
-- Counting a term's uses, and finding and ordering all of a word's neighbors.
-- That each sense is in exactly one cluster, that senses which agree do end up together, and that
-  only a pair that's listed first brings them together.
-- That a cluster keeps all the pairs that should fill its gaps, that each meaning gets its own
-  cluster's name and regions, and that real gaps are listed.
-- Searching, the screens and the keys.
+- Reading the table into rows, splitting a cell into regions, translations and terms, and which
+  spellings count as one word or one region.
+- That senses which agree do end up together, and where a sense goes if it fits two meanings. Code
+  that left every sense alone would meet the claims above.
+- Which senses a search finds, the order of the lists, a word's other meanings, and that a score is
+  exactly the sum of its points, or twice that.
+- The keys, and that the screens print the right values in the right places. On drawn dictionaries,
+  src/screens.tests compares the forms, regions, labels, scores, evidence, counts and gaps on the
+  screens with a plain model of the rules. It takes the grouping and the names from the program.
+
+## What's checked as it runs
+Outside grouping, the proofs are about calls that return. A lookup that could only fail through a bug,
+such as that of a term in the index, panics if it does, and never gives a default.
 
 The program is only allowed to read the file that it's given, which is enforced as it runs. A
 dictionary of 100,000 senses loads in about a second and takes about 200 MB.

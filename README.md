@@ -90,7 +90,7 @@ region as they're compared. They end at the values that the screens print.
   search, it's as long as the filter's count. Which senses a search finds is only tested.
 
 **The file**
-- The program only ever reads files.
+- The program never writes, renames or removes a file.
 
 ## What's only tested
 - Reading the table into rows, splitting a cell into regions, translations and terms, and which

@@ -73,3 +73,11 @@ test "a damaged file is refused" {
   expect parse(header + "unu,Cusco,agua,water\n ,Cusco,sol,sun\n") fails Problem.missing_form(3)
   expect parse(header + "unu,Cusco,agua, líquido,water\n") fails csv.ParseError { line: 2, .. }
 }
+
+test "ditto marks are refused, and don't swallow the rows between them" {
+  rows = each(
+    "yaku,\",agua,water\ninti,Puno,sol,sun\npara,\",lluvia,rain\n",
+    "yaku,Puno,agua,\"\ninti,Puno,sol,sun\nrupay,Puno,sol,\"\n",
+  )
+  expect parse(header + "unu,Cusco,agua,water\n" + rows) fails _
+}

@@ -81,3 +81,42 @@ test "ditto marks are refused, and don't swallow the rows between them" {
   )
   expect parse(header + "unu,Cusco,agua,water\n" + rows) fails _
 }
+
+// What someone might type in a cell that stays on its line.
+type Typed = word | ditto | spaced_ditto | aspirated | quoted
+
+fn Typed.text(self, line: Int, separator: Str) -> Text {
+  match self {
+    :word => "unu{line}"
+    :ditto => "\""
+    :spaced_ditto => "\" "
+    :aspirated => "p\"aqcha{line}"
+    :quoted => "\"lago{separator} qucha{line}\""
+  }
+}
+
+// The fifth column isn't read, but its quotes count like any others.
+type Position = Int where 0 <= it < 5
+
+// Most cells are plain words, or nearly every file would be refused for its first stray quote.
+type OddCells = List<(Position, Typed)> where it.size <= 2
+
+test "each line gives its own sense, unless the file is refused for a ditto mark" (
+  rows: List<OddCells>,
+) {
+  separator = each(",", ";", "\t")
+  lines = List.filled_by(rows.size, at => at + 2)
+  var text = ["quechua", "region", "spanish", "english", "source"].join(separator)
+  for at, odd_cells in rows {
+    var cells = List.filled(5, Typed.word)
+    for (position, cell) in odd_cells { cells[position] = cell }
+    text += "\n" + cells.map(cell => cell.text(lines[at], separator)).join(separator)
+  }
+
+  senses = parse(text) catch _ {
+    expect rows.any(row => row.any(((_, cell)) => cell is :ditto | :spaced_ditto))
+    return
+  }
+
+  expect Set.of(senses.map(sense => Int(sense.line))).keys() == lines
+}

@@ -23,6 +23,7 @@ There are none.
   rows are skipped. Spaces around a cell are dropped.
 - A missing or repeated column, a row with no form or the wrong number of cells, or text that isn't
   UTF-8 stops the program with the reason and exit code 1. Nothing is loaded in part.
+- So does a ditto mark (`"` alone in a cell), in any column, since it would hide the rows below it.
 - The headings may also be *runasimi*, *variedad*, *español* and *inglés*, in any case.
 - Region names that differ only in capitals or accents are one region. Regions have no hierarchy,
   and a sense with no region fills no region's gap. A name that's only an accent is still a region.

@@ -11,7 +11,11 @@ pub table Column | other_heading: Str {
   english        | "ingles"
 }
 
-pub type Problem = missing_column(Column) | repeated_column(Column) | missing_form(line: Size)
+pub type Problem =
+  | missing_column(Column)
+  | repeated_column(Column)
+  | missing_form(line: Size)
+  | ditto_mark(line: Size)
 
 Problem is Shown {
   fn text(self) -> Text {
@@ -19,6 +23,7 @@ Problem is Shown {
       :missing_column(column) => "the first row has no column named {column.name}"
       :repeated_column(column) => "the first row has more than one {column.name} column"
       :missing_form(line) => "line {line}: there's no Quechua form"
+      :ditto_mark(line) => "line {line}: a ditto mark would hide the rows below, so write it out"
     }
   }
 }
@@ -110,6 +115,7 @@ fn rows_of(text: Str) -> List<Row> {
 
   var rows = List<Row>()
   while reader.next() {
+    if has_ditto_mark(reader.row, separator) { fail Problem.ditto_mark(reader.line) }
     [form, regions, spanish, english] =
       columns.map(at => unicode.trim(reader.row[at])) else panic("there are four columns")
     if [form, regions, spanish, english].all(cell => cell.is_empty()) { continue }
@@ -119,6 +125,19 @@ fn rows_of(text: Str) -> List<Row> {
 
   rows
 }
+
+// A quote that's alone in its cell opens a quoted cell, which runs on to the next quote and takes
+// in the rows between. Such a cell starts with a separator. In the last column, it starts with a
+// line break instead, and ends with a separator.
+fn has_ditto_mark(cells: [Text], separator: csv.Separator) -> Bool {
+  cells.any(cell => cell.find_in(line_breaks) is not none) and cells.any(cell => {
+    text = cell.trim_chars(" ").bytes
+    first = text.first() else return false
+    first == separator or (line_breaks.has(first) and text.last() == separator)
+  })
+}
+
+const line_breaks = ascii_set("\r\n")
 
 // The guess can be misled by a cell of several lines, so the headings have the last word.
 fn separator_of(text: Str) -> csv.Separator {

@@ -79,7 +79,12 @@ test "ditto marks are refused, and don't swallow the rows between them" {
     "yaku,\",agua,water\ninti,Puno,sol,sun\npara,\",lluvia,rain\n",
     "yaku,Puno,agua,\"\ninti,Puno,sol,sun\nrupay,Puno,sol,\"\n",
   )
-  expect parse(header + "unu,Cusco,agua,water\n" + rows) fails _
+  expect parse(header + "unu,Cusco,agua,water\n" + rows) fails Problem.ditto_mark(3)
+}
+
+test "a stray separator or line break at the edge of a cell isn't taken for a ditto mark" {
+  cell = each(", lago", "\nlago", "lago,\nlaguna,", "lago, laguna, charco, poza\n")
+  expect summary(header + "qucha,Cusco,\"{cell}\",lake") == ["2 qucha|Cusco|{cell.trim()}|lake"]
 }
 
 // What someone might type in a cell that stays on its line.

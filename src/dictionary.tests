@@ -125,3 +125,12 @@ test "each line gives its own sense, unless the file is refused for a ditto mark
 
   expect Set.of(senses.map(sense => Int(sense.line))).keys() == lines
 }
+
+test "a line of spaces, spaces around a quoted cell and two columns of notes make no difference" {
+  text = each(
+    header + "qucha,Cusco,\"lago, laguna\",lake\n \n",
+    header + "qucha, Cusco, \"lago, laguna\" , lake\n",
+    "quechua,region,spanish,notes,english,notes\nqucha,Cusco,\"lago, laguna\",,lake,\n",
+  )
+  expect summary(text) == ["2 qucha|Cusco|lago, laguna|lake"]
+}

@@ -134,3 +134,33 @@ test "a line of spaces, spaces around a quoted cell and two columns of notes mak
   )
   expect summary(text) == ["2 qucha|Cusco|lago, laguna|lake"]
 }
+
+// Ways to write the same table. `blank_row` has the spaces in each of its cells.
+data Layout {
+  before: Spaces,
+  after: Spaces,
+  is_quoted: Bool,
+  other_columns: Few,
+  blank_row: List<Spaces>,
+}
+
+type Spaces = Int where 0 <= it <= 2
+type Few = Int where 0 <= it <= 3
+
+fn Layout.line(self, cells: [Str], separator: Str) -> Text {
+  (List.filled(@other_columns, "notes"[..]) + cells)
+    .map(cell => if @is_quoted { "\"{cell}\"" } else { Text(cell) })
+    .map(cell => " ".repeat(@before) + cell + " ".repeat(@after))
+    .join(separator)
+}
+
+test "the layout of a table never changes its senses" (layout: Layout) {
+  separator = each(",", ";", "\t")
+  text = [
+    layout.line(["quechua", "region", "spanish", "english"], separator),
+    layout.line(["unu", "", "agua", "water"], separator),
+    layout.blank_row.map(spaces => " ".repeat(spaces)).join(separator),
+    layout.line(["mama qucha", "Puno", "mar", ""], separator),
+  ].join("\n")
+  expect summary(text) == ["2 unu||agua|water", "4 mama qucha|Puno|mar|"]
+}

@@ -21,9 +21,9 @@ There are none.
 ## Other rules
 - A row gives one sense for each of its regions. An exact repeat of a sense counts once, and blank
   rows are skipped. Spaces around a cell are dropped.
-- A missing or repeated column, a row with no form or the wrong number of cells, or text that isn't
-  UTF-8 stops the program with the reason and exit code 1. Nothing is loaded in part.
-- So does a ditto mark (`"` alone in a cell), in any column, since it would hide the rows below it.
+- The program stops with the reason and exit code 1 if one of the four columns is missing or repeated,
+  a row has no form or the wrong number of cells, or the text isn't UTF-8. Nothing is loaded in part.
+- It also stops at a ditto mark (`"` alone in a cell) in any column, which would hide the rows below.
 - The headings may also be *runasimi*, *variedad*, *español* and *inglés*, in any case.
 - Region names that differ only in capitals or accents are one region. Regions have no hierarchy,
   and a sense with no region fills no region's gap. A name that's only an accent is still a region.

@@ -28,8 +28,13 @@ Problem is Shown {
   }
 }
 
-// Older spellings mark aspiration with a double quote, as in p"aqcha.
-const leniency = csv.Leniency { quotes: :allow_bare, allow_lone_cr: true }
+// Older spellings mark aspiration with a double quote, as in p"aqcha, and a cell may begin with a
+// quotation.
+const leniency = csv.Leniency {
+  quotes: :allow_stray,
+  trim_around_quotes: true,
+  allow_lone_cr: true,
+}
 
 // A row of the table, without the spaces around its cells. With no region, it has one that's empty.
 data Row { line: Size, form: Text, regions: List<Text>, spanish: Text, english: Text }
@@ -110,12 +115,16 @@ fn senses_of(rows: [Row]) -> List<Frozen<Sense>> {
 fn rows_of(text: Str) -> List<Row> {
   separator = separator_of(text)
   repaired = csv.repair(text, separator, leniency)
-  var reader = csv.named_reader(repaired, separator)
-  columns = Column.all.map(column => position_of(column, reader.names))
+  var reader = csv.reader(repaired, separator)
+  headings = read_headings(edit reader, separator)
+  columns = Column.all.map(column => position_of(column, headings))
 
   var rows = List<Row>()
-  while reader.next() {
-    if has_ditto_mark(reader.row, separator) { fail Problem.ditto_mark(reader.line) }
+  while next_row(edit reader, separator) {
+    if reader.row.size != headings.size {
+      fail csv.ParseError { line: reader.line, kind: :wrong_cell_count }
+    }
+
     [form, regions, spanish, english] =
       columns.map(at => unicode.trim(reader.row[at])) else panic("there are four columns")
     if [form, regions, spanish, english].all(cell => cell.is_empty()) { continue }
@@ -124,6 +133,21 @@ fn rows_of(text: Str) -> List<Row> {
   }
 
   rows
+}
+
+// A `csv.named_reader` would refuse a repeated heading that we don't read, or a line of spaces.
+fn read_headings(edit reader: csv.Reader, separator: csv.Separator) -> List<Text> {
+  if next_row(edit reader, separator) { reader.row } else { [] }
+}
+
+// Moves to the next row that isn't blank, and returns false if there's none.
+fn next_row(edit reader: csv.Reader, separator: csv.Separator) -> Bool {
+  while reader.next() {
+    if has_ditto_mark(reader.row, separator) { fail Problem.ditto_mark(reader.line) }
+    if reader.row.any(cell => not unicode.trim(cell).is_empty()) { return true }
+  }
+
+  false
 }
 
 // A quote that's alone in its cell opens a quoted cell, which runs on to the next quote and takes
@@ -148,7 +172,8 @@ fn separator_of(text: Str) -> csv.Separator {
 
 fn has_quechua_column(text: Str, separator: csv.Separator) -> Bool {
   repaired = csv.repair(text, separator, leniency)
-  _ = position_of(:quechua, csv.named_reader(repaired, separator).names) catch _ { return false }
+  var reader = csv.reader(repaired, separator)
+  _ = position_of(:quechua, read_headings(edit reader, separator)) catch _ { return false }
   true
 }
 

@@ -11,6 +11,11 @@ test "forms and regions are kept as they were recorded" {
     == ["2 Ch’aska|Áncash|lucero|star", "3 p\"aqcha|CUSCO|salto, cascada|"]
 }
 
+test "a quotation at the start of a cell is kept" {
+  expect summary(header + "pukyu,Cusco,{each("", " ")}\"ojo\" de agua,spring")
+    == ["2 pukyu|Cusco|\"ojo\" de agua|spring"]
+}
+
 test "any form and region survive a trip through the file" (form: Text, region: Text) {
   recorded_form = "<{form}>"
   recorded_region = "<{region.replace(";", "")}>"
@@ -71,6 +76,8 @@ test "a damaged file is refused" {
   expect parse("quechua,spanish,english\n") fails Problem.missing_column(:region)
   expect parse("quechua,region,spanish,español,english\n") fails Problem.repeated_column(:spanish)
   expect parse(header + "unu,Cusco,agua,water\n ,Cusco,sol,sun\n") fails Problem.missing_form(3)
+  expect parse("quechua,region,spanish,spanish,english\n") fails Problem.repeated_column(:spanish)
+  expect parse(header + "unu,Cusco,agua\n") fails csv.ParseError { line: 2, .. }
   expect parse(header + "unu,Cusco,agua, líquido,water\n") fails csv.ParseError { line: 2, .. }
 }
 
@@ -88,14 +95,16 @@ test "a stray separator or line break at the edge of a cell isn't taken for a di
 }
 
 // What someone might type in a cell that stays on its line.
-type Typed = word | ditto | spaced_ditto | aspirated | quoted
+type Typed = word | ditto | ditto_and_space | space_and_ditto | aspirated | quotation | quoted
 
 fn Typed.text(self, line: Int, separator: Str) -> Text {
   match self {
     :word => "unu{line}"
     :ditto => "\""
-    :spaced_ditto => "\" "
+    :ditto_and_space => "\" "
+    :space_and_ditto => " \""
     :aspirated => "p\"aqcha{line}"
+    :quotation => "\"ñawi\" pukyu{line}"
     :quoted => "\"lago{separator} qucha{line}\""
   }
 }
@@ -119,7 +128,9 @@ test "each line gives its own sense, unless the file is refused for a ditto mark
   }
 
   senses = parse(text) catch _ {
-    expect rows.any(row => row.any(((_, cell)) => cell is :ditto | :spaced_ditto))
+    expect rows.any(
+      row => row.any(((_, cell)) => cell is :ditto | :ditto_and_space | :space_and_ditto)
+    )
     return
   }
 

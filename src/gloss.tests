@@ -8,6 +8,12 @@ test "a cell is split at semicolons and commas, but not inside a note" {
   expect translations(:spanish, "cría (de llama; bebé") == ["cría de llama", "bebé"]
 }
 
+test "a note may hold another, and one that's never closed doesn't borrow a later one's end" {
+  expect translations(:spanish, "cría (de llama (o alpaca), oveja); bebé")
+    == ["cría de llama o alpaca oveja", "bebé"]
+  expect translations(:spanish, "cría (de llama; bebé (humano)") == ["cría de llama", "bebé humano"]
+}
+
 test "case, punctuation and the way an accent was typed make no difference" {
   expect translations(:spanish, "¿QUÉ?; que\u{301}; 'qué'") == ["qué"]
   expect translations(:english, "Woman’s  brother.") == ["woman's brother"]

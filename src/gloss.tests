@@ -41,3 +41,27 @@ test "no term is empty or repeated" (language: Language, cell: Text) {
   terms = Gloss.new(language, cell).terms
   expect Set.of(terms).size == terms.size and not terms.has("")
 }
+
+table Piece | text: Str {
+  word      | "llama"
+  comma     | ", "
+  semicolon | "; "
+  note      | "(o alpaca, vicuña)"
+}
+
+// A translation, which may have a note made of pieces, and a parenthesis that's left open.
+data Written { is_left_open: Bool, note: List<Piece>? }
+
+fn Written.text(self) -> Text {
+  var text = if @is_left_open { "cría (tierna" } else { "cría" }
+  if @note is some(pieces) { text += " ({pieces.map(piece => piece.text).join("")})" }
+  text
+}
+
+test "a cell is split into the translations that it was written from" (
+  first: Written,
+  others: List<Written>,
+) {
+  parts = [first.text()] + others.map(other => other.text())
+  expect split_translations(parts.join(each(";", ","))).map(part => Text(part)) == parts
+}

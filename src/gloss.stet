@@ -63,14 +63,21 @@ pub fn Gloss.new(language: Language, recorded: Str) -> Gloss {
 
 // Splits at semicolons and commas, except for those inside a note in parentheses.
 pub fn split_translations(cell: Str) -> List<Str> {
-  var parts = List<Str>(), start = 0, note_end = 0
+  // A note's cuts are taken back when it closes, so a parenthesis that never does opens no note.
+  var cuts = List<Size>(), cuts_before_note = List<Size>()
   for at, byte in cell.bytes {
-    // A parenthesis that's never closed doesn't open a note.
-    if byte == '(' and cell.bytes[at..].find(')') is some(length) { note_end = at + length }
-    if byte is ';' | ',' and at >= note_end {
-      parts.push(cell[start..at])
-      start = at + 1
+    match byte {
+      ';' | ',' => cuts.push(at)
+      '(' => cuts_before_note.push(cuts.size)
+      ')' => if cuts_before_note.pop() is some(count) { cuts.truncate(count) }
+      else => {}
     }
+  }
+
+  var parts = List<Str>(), start = 0
+  for cut in cuts {
+    parts.push(cell[start..cut])
+    start = cut + 1
   }
 
   parts.push(cell[start..])

@@ -33,6 +33,16 @@ test "capitals and accents don't make a second region, and a blank isn't one" {
   expect book.regions.map(region => region.name) == ["Áncash", "Puno"]
 }
 
+test "a mark that can't be seen, or a second space, doesn't open a gap" {
+  other = each(
+    "urku,San Martín\u{200b},montaña,mountain",
+    "urku,San  Martín,montaña,mountain",
+    "urku,San Martín,mon\u{ad}taña,mountain",
+  )
+  rows = ["unu,San Martín,agua,water", "urqu,Cusco,montaña,mountain", other]
+  expect missing_for(rows, "San Martín").is_empty()
+}
+
 test "a region that's only a stray accent isn't mixed up with having none" {
   rows = ["unu,,agua,water", "inti,\u{301},sol,sun"]
   expect missing_for(rows, "\u{301}") == ["agua"]

@@ -31,6 +31,10 @@ test "accents and apostrophes are optional, but decide what comes first" {
   expect found(rows, "nawi") == ["ñawi unaccented"]
 }
 
+test "an apostrophe that Unicode calls a letter is optional too" {
+  expect found(["qʻasa,Cusco,abra,pass"], "qasa") == ["qʻasa unaccented"]
+}
+
 test "a form is found by another spelling system" {
   (form, query) = each(
     ("qucha", "ccocha"),

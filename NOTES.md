@@ -25,6 +25,8 @@ There are none.
   a row has no form or the wrong number of cells, or the text isn't UTF-8. Nothing is loaded in part.
 - It also stops at a ditto mark (`"` alone in a cell) in any column, which would hide the rows below.
 - The headings may also be *runasimi*, *variedad*, *español* and *inglés*, in any case.
+- Forms, regions and translations are compared without regard to extra spaces, the shape of an
+  apostrophe, or marks that can't be seen, such as soft hyphens.
 - Region names that differ only in capitals or accents are one region. Regions have no hierarchy,
   and a sense with no region fills no region's gap. A name that's only an accent is still a region.
 - Terms ignore capitals, punctuation and a leading article or *to*. Accents count, and words aren't

@@ -100,15 +100,19 @@ pub fn words_in(text: Str) -> List<Text> {
     .filter(word => not word.is_empty())
 }
 
-// Removes differences of case, and of how an accent or an apostrophe was typed.
+// Removes differences of case, of spacing, and of how an accent or an apostrophe was typed. Marks
+// that can't be seen, such as soft hyphens, are dropped.
 pub fn comparable(text: Str) -> Text {
-  var result = ""
-  for char in unicode.nfc(unicode.lower(text)).chars {
-    result.push_char(if char is '’' | '‘' | 'ʼ' | '´' | '`' { '\'' } else { char })
+  var visible = ""
+  for char in unicode.lower(text).chars {
+    if unicode.is_default_ignorable(char) { continue }
+    visible.push_char(if is_apostrophe(char) { '\'' } else { char })
   }
 
-  result
+  unicode.nfc(unicode.words(visible).join(" "))
 }
+
+fn is_apostrophe(char: Char) -> Bool { char is '’' | '‘' | 'ʼ' | 'ʻ' | 'ʽ' | 'ꞌ' | '′' | '´' | '`' }
 
 fn is_in_word(char: Char) -> Bool {
   char == '\''

@@ -68,7 +68,7 @@ data Query { text: Text, translations: List<Text>, plain: Text, respelled: Text 
 
 fn Query.new(query: Str) -> Query {
   Query {
-    text: gloss.comparable(query.trim()),
+    text: gloss.comparable(query),
     translations: Language.all.map(language => gloss.normal_form(language, query)),
     plain: plain(query),
     respelled: respell(plain(query)),

@@ -39,7 +39,7 @@ pub fn Sense.new(line: Size, form: Str, region: Str, spanish: Str, english: Str)
 
 // Folding leaves nothing of a stray accent, and the empty key is for senses with no region.
 fn region_key(region: Str) -> Text {
-  folded = text_search.fold(region)
+  folded = text_search.fold(gloss.comparable(region))
   if region.is_empty() or folded.is_empty() { region } else { folded }
 }
 

@@ -170,6 +170,12 @@ test "the filter dialog counts each region's gaps, and Escape leaves it" {
   expect screen_after(leaves(), ["\t", down, escape]) == screen_after(leaves(), [])
 }
 
+test "the filter dialog tells apart two regions whose names start alike" {
+  book = fixtures.of_rows(["unu,Áncash (Conchucos Norte); Áncash (Conchucos Sur),agua,water"])
+  dialog = screen_after(book, ["zzz\t"], (140, 24))
+  expect dialog.count("Norte)") == 2 and dialog.count("Sur)") == 2
+}
+
 test "a filter shows a region's gaps, and stays on during a search" {
   gaps = screen_after(leaves(), ["\t", down, "\r"])
   expect gaps.contains("Not yet recorded for Áncash: 3 meanings") and not gaps.contains("rapra")

@@ -176,6 +176,18 @@ test "the filter dialog tells apart two regions whose names start alike" {
   expect dialog.count("Norte)") == 2 and dialog.count("Sur)") == 2
 }
 
+type WordCount = Int where 1 <= it <= 12
+type Width = Int where 40 <= it <= 160
+
+test "every word of a region's name is in both of its filters" (count: WordCount, width: Width) {
+  words = List.filled_by(count, at => "<suyu{at}>")
+  book = fixtures.of_rows(["unu,{words.join(" ")},agua,water"])
+
+  // The search finds nothing, so the name is nowhere but in the dialog.
+  dialog = screen_after(book, ["zzz\t"], (width, 24))
+  expect words.all(word => dialog.count(word) == 2)
+}
+
 test "a filter shows a region's gaps, and stays on during a search" {
   gaps = screen_after(leaves(), ["\t", down, "\r"])
   expect gaps.contains("Not yet recorded for Áncash: 3 meanings") and not gaps.contains("rapra")

@@ -15,7 +15,7 @@ pub fn show(book: Thesaurus, edit state: App) {
       selected,
       height: :at_most(15),
       at => ui.row(() => {
-        ui.label(title_of(filters[at]), width: :fill)
+        ui.text(title_of(filters[at]), width: :fill)
         ui.label(
           " {book.count(filters[at]).with_noun("meaning", "meanings")}",
           style: widgets.muted,

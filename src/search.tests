@@ -47,6 +47,9 @@ test "a form is found by another spelling system" {
     ("qillu", "quellu"),
     ("chhalla", "challa"),
     ("wiñay", "huiñay"),
+    ("tayta", "taita"),
+    ("kawsay", "causay"),
+    ("wayq'u", "huaico"),
   )
   expect found(["{form},Cusco,,"], query) == ["{form} respelled"]
 }

@@ -54,6 +54,39 @@ test "a form is found by another spelling system" {
   expect found(["{form},Cusco,,"], query) == ["{form} respelled"]
 }
 
+// Each part of a syllable, in modern and in Spanish-based letters.
+table Start | modern: Str | spanish: Str {
+  ka        | "ka"        | "ca"
+  ki        | "ki"        | "qui"
+  ku        | "ku"        | "cu"
+  qa        | "q'a"       | "cca"
+  qi        | "qi"        | "que"
+  qu        | "qhu"       | "co"
+  wa        | "wa"        | "hua"
+  wi        | "wi"        | "hui"
+  ha        | "ha"        | "ja"
+  cha       | "chha"      | "cha"
+  ta        | "tha"       | "ta"
+  yu        | "yu"        | "yo"
+}
+
+table End | modern: Str | spanish: Str {
+  open    | ""          | ""
+  n       | "n"         | "n"
+  y       | "y"         | "i"
+  w       | "w"         | "u"
+}
+
+test "a form is found by spelling each of its syllables the Spanish way" (
+  first: (Start, End),
+  others: List<(Start, End)>,
+) {
+  syllables = [first] + others
+  form = syllables.map(((start, end)) => "{start.modern}{end.modern}").join("")
+  query = syllables.map(((start, end)) => "{start.spanish}{end.spanish}").join("")
+  expect found(["{form},Cusco,,"], query).size == 1
+}
+
 test "a translation that's half typed is found" {
   expect found(["mikhuy,Cusco,comer,to eat"], each("to e", "com", "mik")) == ["mikhuy word_start"]
 }

@@ -109,6 +109,8 @@ const respellings: [(Str, Str)] = [
   ("Cua", "Cwa"),
   ("hua", "wa"),
   ("hui", "wi"),
+  ("y", "i"),
+  ("w", "u"),
   ("j", "h"),
   ("q", "k"),
   ("c", "k"),

@@ -1,7 +1,27 @@
 # Notes
 
 ## Open questions
-There are none.
+Each says what the program does today, and then what it could do.
+1. **Should a word with one translation fill a gap?** With `yaku,Puno,agua,water` and
+   `yaku,Áncash,agua,`, "agua · water" is not yet recorded for Áncash, since the link is tentative.
+   Rule 6 can be read against that. The same spelling could be enough to fill the gap.
+2. **Can we trust the order of translations?** One row with `luna; mes,month; moon` makes the meaning
+   "luna · month". It also draws in other regions' `luna; mes,moon; month` and
+   `mes; luna,month; moon`, and shows a gap where *luna* and *mes* have a row each. A pair could need
+   a row that has nothing else, but then fewer true synonyms would join.
+3. **Does the dictionary have cells of several lines?** They're accepted, so a quote that's left open,
+   as in `"ojo de agua`, silently takes in the rows down to a cell that ends in one, such as
+   `tubo de 2"`. If there are no such cells, refusing them would rule that out.
+4. **Do commas or line breaks separate regions?** "Cusco, Puno" is one region, and fills neither's
+   gaps. A line break doesn't separate translations either, while the comma in *1,000* does.
+5. **Are vague translations a meaning?** All the senses with only *especie de planta* and *kind of
+   plant* are "same meaning", and fill each other's gaps. The team could list such phrases to ignore.
+6. **Is a near repeat a second sense?** `unu,Cusco,agua,water` and `unu,Cusco,Agua,water.` give two
+   meanings with one name, by rule 5. They could be one meaning that shows both rows.
+7. **Should "also means" keep to the word's region?** It goes by spelling, so *killa* in Áncash "also
+   means" *mes* even if only Cusco records that. It could name the region.
+8. **Is *to* or an article a translation when a note follows it?** *to (direction)* is read as
+   *direction*, and *un (artículo)* as *artículo*. They could be kept whole.
 
 ## Rules that must always hold
 1. Every form is shown with the spelling and the region that we recorded, and no sense is lost.
@@ -45,6 +65,9 @@ There are none.
   No sense needs to list both of them first. A tentative link doesn't fill its gap.
 - A meaning with one language is recorded wherever a sense has its first translation, whole and in
   that language. One with no translation is recorded wherever its spelling has an untranslated sense.
+- A search only forgives another spelling system in a whole form, so *cocha* finds *qucha* but not
+  *mama qucha*.
+- The line "Not yet recorded for" ends in … if its regions don't fit. The filters have them all.
 - Meanings are listed by their Spanish names, search results by how well they fit, and a region's
   gaps by how many other regions have the meaning.
 - A region filter narrows the list of meanings. An opened meaning still shows every region, and a

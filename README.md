@@ -49,6 +49,7 @@ first. That rule has a limit: it trusts the order, and not the words.
 - `laguna; lago,lake` and `lago,pond; lake` stay two related meanings until some row starts with
   *lago* and *lake*. They still fill each other's gaps, since a gap doesn't need a pair listed first.
 - A row whose lists start differently, as in `luna; mes,month; moon`, makes "luna · month" a meaning.
+  Other rows that list both *luna* and *month* may then join it, and leave their own meanings.
 
 Senses with only the same vague translation, such as *especie de planta* and *kind of plant*, become
 one cluster, since nothing tells them apart. A region that has any of them isn't shown as having a gap.
@@ -75,8 +76,9 @@ region as they're compared. They end at the values that the screens print.
 
 **Meanings**
 - A meaning with both languages is named by a pair that some sense lists first. All its senses have
-  both of those translations, and list at least one of them first. So only such a pair joins senses,
-  and no third sense can bridge two meanings.
+  both of those translations, and list at least one of them first. So any two senses of a
+  meaning agree with each other in both languages, and not just with a third. That the pair is a real
+  meaning rests on the order in the rows, as said above.
 - The senses of any other meaning have the same spelling and translations.
 - Two senses of one word in one region never have the same meaning.
 
@@ -94,7 +96,8 @@ region as they're compared. They end at the values that the screens print.
 
 ## What's only tested
 - Reading the table into rows, splitting a cell into regions, translations and terms, and which
-  spellings count as one word or one region.
+  spellings count as one word or one region. A quote that's left open can still hide rows, if a later
+  cell ends in one (see NOTES.md).
 - That senses which agree do end up together, and where a sense goes if it fits two meanings. Code
   that left every sense alone would meet the claims above.
 - Which senses a search finds, the order of the lists, a word's other meanings, and that a score is

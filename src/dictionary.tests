@@ -137,6 +137,31 @@ test "each line gives its own sense, unless the file is refused for a ditto mark
   expect Set.of(senses.map(sense => Int(sense.line))).keys() == lines
 }
 
+fn is_refused_for_an_open_quote(text: Str, line: Int) -> Bool {
+  _ = parse(text) catch e {
+    return "{e}".starts_with("line {line}: ") and "{e}".contains("a quote may have been left open")
+  }
+
+  false
+}
+
+test "a quote that's left open is refused, and doesn't swallow the rows down to the next one" {
+  between = each("yaku,Puno,agua,water\nnina,Puno,fuego,fire\n", "")
+  text = header + "pukyu,Cusco,\"ojo de agua,spring\n{between}tuqu,Cusco,tubo de 2\",pipe\n"
+  expect is_refused_for_an_open_quote(text.replace(",", each(",", "\t")), 2)
+}
+
+test "a note of several lines loads, unless it has as many separators as a row" {
+  start = "quechua,region,spanish,english,notes\nyaku,Puno,agua,water,"
+  expect summary(start + "\"heard in Juli, Ilave, Acora\ncheck, again\"")
+    == ["2 yaku|Puno|agua|water"]
+  note = each(
+    "\"heard in Juli, Ilave, Acora\ncheck, again, soon\"",
+    "\"old\ntuqu,Cusco,tubo,pipe,about 2\"",
+  )
+  expect is_refused_for_an_open_quote(start + note, 2)
+}
+
 test "a line of spaces, spaces around a quoted cell and two columns of notes make no difference" {
   text = each(
     header + "qucha,Cusco,\"lago, laguna\",lake\n \n",

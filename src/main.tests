@@ -48,10 +48,15 @@ test "a file that can't be loaded is reported with the reason" {
   (contents, reason) = each(
     (copy "quechua,region,spanish,english\n,Cusco,agua,water".bytes, "line 2: there's no Quechua"),
     (copy "quechua,region,spanish,english\nunu,Cusco,agua".bytes, "line 2"),
+    (
+      copy "quechua,region,spanish,english\npukyu,,\"ojo,spring\ntuqu,,tubo de 2\",pipe".bytes,
+      "line 2: a quote may have been left open",
+    ),
     (copy "quechua,region,spanish\n".bytes, "no column named english"),
     (concat(["quechua,region,spanish,english\nwata,Cusco,a", [0xf1], "o,year"]), "UTF-8"),
   )
   Fs.files["senses.csv"] = contents
+  Stdin.after(1s, "\x11")  // If the file did load, the program would wait for a key.
   expect main() == 1 and Log.lines.any(line => line.contains(reason))
 }
 

@@ -162,6 +162,61 @@ test "a note of several lines loads, unless it has as many separators as a row" 
   expect is_refused_for_an_open_quote(start + note, 2)
 }
 
+const six_headings: [Str] = ["quechua", "region", "spanish", "english", "source", "notes"]
+
+// A quote that opens a cell, or one that follows its text, as in 2".
+data Quote { line: Size, column: Size, opens: Bool }
+
+// Returns a table of headings and then `row_count` rows, with these quotes typed into it.
+fn with_quotes(quotes: [Quote], row_count: Int, width: Int) -> Text {
+  var lines = List.filled_by(row_count + 1, at => {
+    six_headings[..width].map(heading => if at == 0 { Text(heading) } else { "unu{at}" })
+  })
+
+  for quote in quotes {
+    edit cell = lines[quote.line][quote.column]
+    cell = if quote.opens { "\"{cell}" } else { "{cell}\"" }
+  }
+
+  separator = each(",", ";", "\t")
+  lines.map(cells => cells.join(separator)).join(each("\n", "\r\n", "\r"))
+}
+
+fn loads_every_row_or_none(text: Str, row_count: Int) -> Bool {
+  senses = parse(text) catch _ { return true }
+  senses.map(sense => Int(sense.line)) == List.filled_by(row_count, at => at + 2)
+}
+
+test "wherever a quote is opened and closed, even in the headings, no row is hidden" {
+  (row_count, width) = (each(1..=3), each(4..=6))
+  opening = Quote { line: each(0..row_count), column: each(0..width), opens: true }
+  closing = Quote { line: each(opening.line..=row_count), column: each(0..width), opens: false }
+  expect loads_every_row_or_none(with_quotes([opening, closing], row_count, width), row_count)
+}
+
+test "nor by two open quotes, where one takes the cells that the other leaves over" {
+  quotes = [
+    Quote { line: 1, column: each(0..4), opens: true },
+    Quote { line: 2, column: each(0..4), opens: false },
+    Quote { line: 2, column: each(0..4), opens: true },
+    Quote { line: 3, column: each(0..4), opens: false },
+  ]
+  expect loads_every_row_or_none(with_quotes(quotes, 3, 4), 3)
+}
+
+test "in any column, a cell is refused just if it has several lines and a row's separators" {
+  (separator, width) = (each(",", ";", "\t"), each(4..=6))
+  (count, line_break) = (each(width - 2..=width), each("", "\n", "\r\n"))
+  var cells = List.filled(width, Text("unu"))
+  cells[each(0..width)] = "\"(a{separator}{line_break}b{separator.repeat(count - 1)}c)\""
+  text = "{six_headings[..width].join(separator)}\n\n{cells.join(separator)}\n"
+  if not line_break.is_empty() and count >= width - 1 {
+    expect is_refused_for_an_open_quote(text, 3)
+  } else {
+    expect parse(text).size == 1
+  }
+}
+
 test "a line of spaces, spaces around a quoted cell and two columns of notes make no difference" {
   text = each(
     header + "qucha,Cusco,\"lago, laguna\",lake\n \n",

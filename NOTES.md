@@ -9,9 +9,6 @@ Each says what the program does today, and then what it could do.
    "luna · month". It also draws in other regions' `luna; mes,moon; month` and
    `mes; luna,month; moon`, and shows a gap where *luna* and *mes* have a row each. A pair could need
    a row that has nothing else, but then fewer true synonyms would join.
-3. **Does the dictionary have cells of several lines?** They're accepted, so a quote that's left open,
-   as in `"ojo de agua`, silently takes in the rows down to a cell that ends in one, such as
-   `tubo de 2"`. If there are no such cells, refusing them would rule that out.
 4. **Do commas or line breaks separate regions?** "Cusco, Puno" is one region, and fills neither's
    gaps. A line break doesn't separate translations either, while the comma in *1,000* does.
 5. **Are vague translations a meaning?** All the senses with only *especie de planta* and *kind of
@@ -37,6 +34,7 @@ Each says what the program does today, and then what it could do.
 7. A meaning with both languages is always named by a pair of translations that some sense lists
    first.
 8. Browsing never changes our dictionary file.
+9. A quote that's left open never hides a row: each row loads, or the file is refused.
 
 ## Other rules
 - A row gives one sense for each of its regions. An exact repeat of a sense counts once, and blank
@@ -44,6 +42,8 @@ Each says what the program does today, and then what it could do.
 - The program stops with the reason and exit code 1 if one of the four columns is missing or repeated,
   a row has no form or the wrong number of cells, or the text isn't UTF-8. Nothing is loaded in part.
 - It also stops at a ditto mark (`"` alone in a cell) in any column, which would hide the rows below.
+- A file with no rows is refused for an open quote if a heading has several lines, and there are three
+  or more separators from that heading on. They may be a row that the quote took in.
 - The headings may also be *runasimi*, *variedad*, *español* and *inglés*, in any case.
 - Forms, regions and translations are compared without regard to extra spaces, the shape of an
   apostrophe, or marks that can't be seen, such as soft hyphens.

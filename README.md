@@ -28,6 +28,15 @@ It's a UTF-8 table, separated by commas, tabs or semicolons, with one sense on e
 Separate regions with semicolons, and translations with semicolons or commas, the main one first.
 Only the Quechua form is required on a row. Other columns are ignored.
 
+A cell in quotes may have several lines. But a quote that's left open, as in `"ojo de agua`, makes such
+a cell too, out of the rows down to the next quote. So in any column, a cell of several lines is refused
+if it holds as many of the table's separators as a row needs (three, with four columns), or more. The
+program gives the line where that row starts, and exits with code 1. That rule has a limit: it only
+counts separators.
+- A real note with that many is refused too. Put it on one line, or use fewer.
+- It relies on each row having all its cells. If an open quote runs into a row that lacks some, the two
+  may pass for one row with a cell of several lines.
+
 ## Links and clusters
 A *term* is a whole translation, or a meaningful word in one. Each term that two senses share is
 worth about 100 / √(the number of senses that have it), and twice that if it's a whole translation
@@ -96,8 +105,8 @@ region as they're compared. They end at the values that the screens print.
 
 ## What's only tested
 - Reading the table into rows, splitting a cell into regions, translations and terms, and which
-  spellings count as one word or one region. A quote that's left open can still hide rows, if a later
-  cell ends in one (see NOTES.md).
+  spellings count as one word or one region. That an open quote hides no row is tried for every place
+  where it can open and close in a small table.
 - That senses which agree do end up together, and where a sense goes if it fits two meanings. Code
   that left every sense alone would meet the claims above.
 - Which senses a search finds, the order of the lists, a word's other meanings, and that a score is

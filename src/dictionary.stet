@@ -16,6 +16,7 @@ pub type Problem =
   | repeated_column(Column)
   | missing_form(line: Size)
   | ditto_mark(line: Size)
+  | open_quote(line: Size)
 
 Problem is Shown {
   fn text(self) -> Text {
@@ -24,6 +25,7 @@ Problem is Shown {
       :repeated_column(column) => "the first row has more than one {column.name} column"
       :missing_form(line) => "line {line}: there's no Quechua form"
       :ditto_mark(line) => "line {line}: a ditto mark would hide the rows below, so write it out"
+      :open_quote(line) => "line {line}: a quote may have been left open, and would hide rows"
     }
   }
 }
@@ -117,10 +119,19 @@ fn rows_of(text: Str) -> List<Row> {
   repaired = csv.repair(text, separator, leniency)
   var reader = csv.reader(repaired, separator)
   headings = read_headings(edit reader, separator)
+  heading_line = reader.line
+  if headings.any(cell => may_hide_a_row(cell, separator, headings.size)) {
+    fail Problem.open_quote(heading_line)
+  }
+
   columns = Column.all.map(column => position_of(column, headings))
 
   var rows = List<Row>()
   while next_row(edit reader, separator) {
+    if reader.row.any(cell => may_hide_a_row(cell, separator, headings.size)) {
+      fail Problem.open_quote(reader.line)
+    }
+
     if reader.row.size != headings.size {
       fail csv.ParseError { line: reader.line, kind: :wrong_cell_count }
     }
@@ -130,6 +141,14 @@ fn rows_of(text: Str) -> List<Row> {
     if [form, regions, spanish, english].all(cell => cell.is_empty()) { continue }
     if form.is_empty() { fail Problem.missing_form(reader.line) }
     rows.push(Row { line: reader.line, form, regions: split_regions(regions), spanish, english })
+  }
+
+  // A quote in the headings that closes in the last row makes the rest of that row more headings,
+  // and leaves no row to have the wrong number of cells.
+  if rows.is_empty()
+      and headings.find_where(cell => has_line_break(cell)) is some(at)
+      and may_hide_a_row(headings[at..].join("{Char(separator)}"), separator, Column.all.size) {
+    fail Problem.open_quote(heading_line)
   }
 
   rows
@@ -154,12 +173,20 @@ fn next_row(edit reader: csv.Reader, separator: csv.Separator) -> Bool {
 // in the rows between. Such a cell starts with a separator. In the last column, it starts with a
 // line break instead, and ends with a separator.
 fn has_ditto_mark(cells: [Text], separator: csv.Separator) -> Bool {
-  cells.any(cell => cell.find_in(line_breaks) is not none) and cells.any(cell => {
+  cells.any(cell => has_line_break(cell)) and cells.any(cell => {
     text = cell.trim_chars(" ").bytes
     first = text.first() else return false
     first == separator or (line_breaks.has(first) and text.last() == separator)
   })
 }
+
+// A quote that's left open takes in the rest of its row and the start of a later one. If that
+// leaves the right number of cells, it has taken in as many separators as a row has.
+fn may_hide_a_row(cell: Str, separator: csv.Separator, column_count: Size) -> Bool {
+  has_line_break(cell) and cell.bytes.count(byte => byte == separator) >= column_count - 1
+}
+
+fn has_line_break(cell: Str) -> Bool { cell.find_in(line_breaks) is not none }
 
 const line_breaks = ascii_set("\r\n")
 

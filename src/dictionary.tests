@@ -21,7 +21,13 @@ test "any form and region survive a trip through the file" (form: Text, region: 
   recorded_region = "<{region.replace(";", "")}>"
   var writer = csv.Writer.for_programs(',')
   writer.write_row([recorded_form, recorded_region, "agua", "water"])
-  [sense] = parse(header + writer.take_text()) else panic("expected one sense")
+  text = header + writer.take_text()
+  if [form, region].any(cell => cell.count(",") >= 3 and (cell.has('\n') or cell.has('\r'))) {
+    expect parse(text) fails Problem.open_quote(2)
+    return
+  }
+
+  [sense] = parse(text) else panic("expected one sense")
   expect sense.form == recorded_form and sense.region == recorded_region
 }
 
@@ -65,10 +71,15 @@ table Piece | text: Str {
 
 test "nothing in a cell hides the file's separator" (lines: List<List<Piece>>) {
   cell = "<{lines.map(line => line.map(piece => piece.text).join("")).join("\n")}>"
-  var writer = csv.Writer.for_programs(each(',', ';', '\t'))
+  separator: csv.Separator = each(',', ';', '\t')
+  var writer = csv.Writer.for_programs(separator)
   writer.write_row(["quechua", "region", "spanish", "english"])
   writer.write_row(["unu", "Cusco", cell, "water"])
-  expect summary(writer.take_text()) == ["2 unu|Cusco|{cell}|water"]
+  if lines.size > 1 and cell.bytes.count(byte => byte == separator) >= 3 {
+    expect parse(writer.take_text()) fails Problem.open_quote(2)
+  } else {
+    expect summary(writer.take_text()) == ["2 unu|Cusco|{cell}|water"]
+  }
 }
 
 test "a damaged file is refused" {
@@ -90,8 +101,11 @@ test "ditto marks are refused, and don't swallow the rows between them" {
 }
 
 test "a stray separator or line break at the edge of a cell isn't taken for a ditto mark" {
-  cell = each(", lago", "\nlago", "lago,\nlaguna,", "lago, laguna, charco, poza\n")
+  cell = each(", lago", "\nlago", "lago,\nlaguna,", "lago, laguna, charco\n")
   expect summary(header + "qucha,Cusco,\"{cell}\",lake") == ["2 qucha|Cusco|{cell.trim()}|lake"]
+  expect parse(
+    header + "qucha,Cusco,\"lago, laguna, charco, poza\n\",lake"
+  ) fails Problem.open_quote(2)
 }
 
 // What someone might type in a cell that stays on its line.
@@ -213,8 +227,23 @@ test "in any column, a cell is refused just if it has several lines and a row's 
   if not line_break.is_empty() and count >= width - 1 {
     expect is_refused_for_an_open_quote(text, 3)
   } else {
-    expect parse(text).size == 1
+    expect Set.of(parse(text).map(sense => sense.line)).keys() == [3]
   }
+}
+
+test "a heading may have several lines, but not a row's separators" {
+  start = "quechua,region,spanish,english,\"notes\n"
+  expect summary(start + "(a, b)\",by,on,at\nunu,Cusco,agua,water,,,,")
+    == ["3 unu|Cusco|agua|water"]
+  expect summary(start + "(a, b)\"\n").is_empty()
+  expect parse(start + "unu,Cusco,agua,water,2\"\nyaku,Puno,agua,water,") fails Problem.open_quote(
+    1
+  )
+  expect parse(start + "unu,Cusco,agua,water\",old") fails Problem.open_quote(1)
+
+  // The quote is the reason, and not the columns that it hides.
+  text = "\"quechua,region,spanish,english\ntuqu 2\",Cusco,tubo,pipe"
+  expect parse(text.replace(",", each(",", ";", "\t"))) fails Problem.open_quote(1)
 }
 
 test "a line of spaces, spaces around a quoted cell and two columns of notes make no difference" {

@@ -130,6 +130,35 @@ test "a pair that nobody lists first fills a gap, but joins nothing until someon
     == ["lago · lake | qucha Cusco, kucha Imbabura, qocha Puno | missing: —"]
 }
 
+test "commas and line breaks separate regions, except in a note" {
+  rows = [
+    "yaku,\"Cusco, Puno\",agua,water",
+    "nina,\"Puno\nCusco\",fuego,fire",
+    "tamya,\"Áncash (Conchucos, norte)\",lluvia,rain",
+  ]
+  expect fixtures.of_rows(rows).regions.map(region => region.name)
+    == ["Áncash (Conchucos, norte)", "Cusco", "Puno"]
+  expect outline(rows) == [
+    "agua · water | yaku Cusco, yaku Puno | missing: Áncash (Conchucos, norte)",
+    "fuego · fire | nina Puno, nina Cusco | missing: Áncash (Conchucos, norte)",
+    "lluvia · rain | tamya Áncash (Conchucos, norte) | missing: Cusco, Puno",
+  ]
+}
+
+test "a line break separates translations, and a comma in a number doesn't" {
+  expect outline([
+    "qucha,Cusco,\"laguna\nlago\",lake",
+    "qucha,Puno,lago,lake",
+    "waranqa,Cusco,mil,\"1,000\"",
+    "huk,Puno,,1",
+  ])
+    == [
+      "lago · lake | qucha Cusco, qucha Puno | missing: —",
+      "mil · 1 000 | waranqa Cusco | missing: Puno",
+      "— · 1 | huk Puno | missing: Cusco",
+    ]
+}
+
 fn gap_counts(book: Thesaurus) -> List<Int> {
   book.regions.map(region => book.count(:missing_for(region)))
 }

@@ -98,6 +98,11 @@ test "a form or a region that the list cuts short is shown whole below it" {
   expect has_line(screen, ["│{form} ({region})"])
 }
 
+test "a line break between translations is shown as a semicolon" {
+  book = fixtures.of_rows(["qucha,Cusco,\"laguna\nlago\",lake", "qucha,Puno,lago,lake"])
+  expect has_line(screen_after(book, [each("", "\r")]), ["qucha", "Cusco", "laguna; lago", "lake"])
+}
+
 test "evidence that doesn't fit can be scrolled to" {
   book = fixtures.of_rows(["a,,b;c;d;f;g;h;i;j;k,last", "z,,b;c;d;f;g;h;i;j;k,last"])
   expect not screen_after(book, ["\r"]).contains("English last")

@@ -36,6 +36,39 @@ test "a row gives a sense for each of its regions, or one with no region" {
     == ["2 unu|Cusco|agua|water", "2 unu|Puno|agua|water", "3 yaku||agua|water"]
 }
 
+// A region or a translation, with its words as they're compared.
+table Item    | text: Str                   | words: Str {
+  plain       | "Puno"                      | "puno"
+  number      | "1,000"                     | "1 000"
+  other_digit | "٢,٥"                       | "٢ ٥"
+  last_digit  | "zona 2"                    | "zona 2"
+  first_digit | "2 de Mayo"                 | "2 de mayo"
+  with_comma  | "Áncash (Huaraz, norte)"    | "áncash huaraz norte"
+  with_both   | "Junín (sur; (alto)\nbajo)" | "junín sur alto bajo"
+}
+
+test "regions and translations are separated alike, whatever is in them" {
+  (first, second) = (each(Item.all), each(Item.all))
+  between = each(";", ",", ", ", " ,", "\n", "\r\n", "\r", ";\n\n")
+  cell = "\"{first.text}{between}{second.text}\""
+  senses = parse("quechua\tregion\tspanish\tenglish\nunu\t{cell}\t{cell}\t{cell}")
+
+  is_one_number = between == ","
+    and first is :number | :other_digit | :last_digit
+    and second is :number | :other_digit | :first_digit
+  (regions, translations): (List<Text>, List<Text>) = if is_one_number {
+    (["{first.text},{second.text}"], ["{first.words} {second.words}"])
+  } else if first == second {
+    ([first.text], [first.words])
+  } else {
+    ([first.text, second.text], [first.words, second.words])
+  }
+
+  expect senses.map(sense => sense.region) == regions
+  expect senses[0].spanish.translations == translations
+  expect senses[0].english.translations == translations
+}
+
 test "blank rows and exact repeats are skipped" {
   expect summary(header + "\n,,,\nunu,Cusco,agua,water\nunu,Cusco,agua,water\nUnu,Cusco,agua,water")
     == ["4 unu|Cusco|agua|water", "6 Unu|Cusco|agua|water"]

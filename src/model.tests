@@ -45,7 +45,15 @@ const the_water = Phrase { text: "the water", whole: "water", words: [] }
 const rain_water = Phrase { text: "rain water", whole: "rain water", words: ["rain", "water"] }
 const foot_alone = Phrase { text: "foot", whole: "foot", words: [] }
 
-pub data Row { form: Form, places: Places, spanish: Ideas, english: Ideas }
+// What's typed between a row's regions and between its translations, and how the screens show that.
+table Between | typed: Str | shown: Str {
+  semicolon   | "; "       | "; "
+  comma       | ","        | ","
+  line_feed   | "\n"       | "; "
+  windows     | "\r\n"     | "; "
+}
+
+pub data Row { form: Form, places: Places, spanish: Ideas, english: Ideas, between: Between }
 
 type Places = List<Place> where it.size <= 2
 type Ideas = List<Idea> where it.size <= 3
@@ -53,15 +61,16 @@ type Ideas = List<Idea> where it.size <= 3
 // Each sense is opened and each of its links is selected, so the work grows quickly with this.
 pub type Rows = List<Row> where it.size <= 6
 
-pub data Cell { recorded: Text, wholes: List<Text>, terms: List<Text> }
+pub data Cell { recorded: Text, shown: Text, wholes: List<Text>, terms: List<Text> }
 
 pub data Entry { line: Int, form: Form, place: Place?, spanish: Cell, english: Cell }
 
-fn cell_of(phrases: [Phrase]) -> Cell {
+fn cell_of(phrases: [Phrase], between: Between) -> Cell {
   wholes = phrases.map(phrase => Text(phrase.whole))
   words = phrases.flat_map(phrase => phrase.words.map(word => Text(word)))
   Cell {
-    recorded: phrases.map(phrase => phrase.text).join("; "),
+    recorded: phrases.map(phrase => phrase.text).join(between.typed),
+    shown: phrases.map(phrase => phrase.text).join(between.shown),
     terms: Set.of(wholes + words).keys(),
     wholes: Set.of(wholes).keys(),
   }
@@ -71,25 +80,29 @@ fn cell_of(phrases: [Phrase]) -> Cell {
 pub fn Row.line(self) -> Text {
   [
     Text(@form.text),
-    @places.map(place => place.text).join("; "),
-    @spanish.map(idea => idea.spanish.text).join("; "),
-    @english.map(idea => idea.english.text).join("; "),
-  ].join(",")
+    @places.map(place => place.text).join(@between.typed),
+    @spanish.map(idea => idea.spanish.text).join(@between.typed),
+    @english.map(idea => idea.english.text).join(@between.typed),
+  ]
+    .map(cell => "\"{cell}\"")
+    .join(",")
 }
 
 // Returns the dictionary's senses, in order.
 pub fn entries_of(rows: [Row]) -> List<Entry> {
-  var entries = List<Entry>()
-  for at, row in rows {
-    spanish = cell_of(row.spanish.map(idea => idea.spanish))
-    english = cell_of(row.english.map(idea => idea.english))
+  var entries = List<Entry>(), line = 2
+  for row in rows {
+    spanish = cell_of(row.spanish.map(idea => idea.spanish), row.between)
+    english = cell_of(row.english.map(idea => idea.english), row.between)
     places: List<Place?> = if row.places.is_empty() { [none] } else { row.places.map(each => each) }
     for place in places {
-      entry = Entry { line: at + 2, form: row.form, place, spanish, english }
+      entry = Entry { line, form: row.form, place, spanish, english }
       if not entries.any(earlier => Entry { ..earlier, line: entry.line } == entry) {
         entries.push(entry)
       }
     }
+
+    line += row.line().lines().size
   }
 
   entries

@@ -68,7 +68,7 @@ fn title_of(meaning: Meaning) -> Text {
 
 fn sense_line(entry: Entry) -> Text {
   region = entry.place?.text else "(no region)"
-  translations = "{or_dash(entry.spanish.recorded)} | {or_dash(entry.english.recorded)}"
+  translations = "{or_dash(entry.spanish.shown)} | {or_dash(entry.english.shown)}"
   "{entry.form.text} | {region} | {translations}"
 }
 
@@ -193,7 +193,7 @@ fn link_cells(evidence: [Shared], is_in_meaning: Bool) -> Text {
 fn name_of(entry: Entry) -> Text { "{entry.form.text} ({entry.place?.text else "no region"})" }
 
 fn source_line(entry: Entry) -> Text {
-  translations = "{or_dash(entry.spanish.recorded)} · {or_dash(entry.english.recorded)}"
+  translations = "{or_dash(entry.spanish.shown)} · {or_dash(entry.english.shown)}"
   "{name_of(entry)} | {translations} | line {entry.line}"
 }
 

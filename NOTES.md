@@ -9,8 +9,6 @@ Each says what the program does today, and then what it could do.
    "luna · month". It also draws in other regions' `luna; mes,moon; month` and
    `mes; luna,month; moon`, and shows a gap where *luna* and *mes* have a row each. A pair could need
    a row that has nothing else, but then fewer true synonyms would join.
-4. **Do commas or line breaks separate regions?** "Cusco, Puno" is one region, and fills neither's
-   gaps. A line break doesn't separate translations either, while the comma in *1,000* does.
 5. **Are vague translations a meaning?** All the senses with only *especie de planta* and *kind of
    plant* are "same meaning", and fill each other's gaps. The team could list such phrases to ignore.
 6. **Is a near repeat a second sense?** `unu,Cusco,agua,water` and `unu,Cusco,Agua,water.` give two
@@ -50,7 +48,8 @@ Each says what the program does today, and then what it could do.
 - Region names that differ only in capitals or accents are one region. Regions have no hierarchy,
   and a sense with no region fills no region's gap. A name that's only an accent is still a region.
 - Terms ignore capitals, punctuation and a leading article or *to*. Accents count, and words aren't
-  stemmed, so *papa*, *papá* and *papas* all differ.
+  stemmed, so *papa*, *papá* and *papas* all differ. The translation *1,000* is compared and named as
+  *1 000*, like *1.000*, so *1* is a word in it, though never a whole translation.
 - A note in parentheses is part of its translation, so *hermano (de mujer)* and *hermano (de varón)*
   are related but separate meanings.
 - Filler words such as *de*, *of* and *kind* are only evidence when they're a whole translation.

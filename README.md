@@ -25,8 +25,12 @@ It's a UTF-8 table, separated by commas, tabs or semicolons, with one sense on e
     killa,Cusco,mes,month
     qucha,Áncash,laguna; lago,lake
 
-Separate regions with semicolons, and translations with semicolons or commas, the main one first.
 Only the Quechua form is required on a row. Other columns are ignored.
+
+Regions and translations are both separated by semicolons, commas and line breaks, except inside a note
+in parentheses. So "Huaraz, Áncash" is two regions, and "Áncash (Huaraz)" is one. A comma with a digit
+directly on each side separates nothing, as in *1,000*. Put the main translation first. A line break in
+a translation cell is shown as "; ".
 
 A cell in quotes may have several lines. But a quote that's left open, as in `"ojo de agua`, makes such
 a cell too, out of the rows down to the next quote. So in any column, a cell of several lines is refused

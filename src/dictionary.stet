@@ -2,6 +2,7 @@
 import csv
 import text_search
 import unicode
+import ./gloss
 import ./sense { Sense }
 
 pub table Column | other_heading: Str {
@@ -214,6 +215,6 @@ fn position_of(column: Column, headings: [Text]) -> Size {
 // A cell with no region still gives one sense, whose region is empty.
 fn split_regions(cell: Str) -> List<Text> {
   regions =
-    cell.split(';').map(part => Text(unicode.trim(part))).filter(part => not part.is_empty())
+    gloss.split_cell(cell).map(part => Text(unicode.trim(part))).filter(part => not part.is_empty())
   if regions.is_empty() { [""] } else { regions }
 }

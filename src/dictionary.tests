@@ -18,11 +18,11 @@ test "a quotation at the start of a cell is kept" {
 
 test "any form and region survive a trip through the file" (form: Text, region: Text) {
   recorded_form = "<{form}>"
-  recorded_region = "<{region.replace(";", "")}>"
+  recorded_region = "<{region.split_in(ascii_set(";,\r\n")).list().join("")}>"
   var writer = csv.Writer.for_programs(',')
   writer.write_row([recorded_form, recorded_region, "agua", "water"])
   text = header + writer.take_text()
-  if [form, region].any(cell => cell.count(",") >= 3 and (cell.has('\n') or cell.has('\r'))) {
+  if form.count(",") >= 3 and (form.has('\n') or form.has('\r')) {
     expect parse(text) fails Problem.open_quote(2)
     return
   }
@@ -88,7 +88,8 @@ test "semicolons between translations aren't taken for the separator" {
 }
 
 test "nor are the tabs or semicolons in a cell of several lines" {
-  expect summary(header + "<>,\"<\t\n\t\n\t>\",agua,water\n") == ["2 <>|<\t\n\t\n\t>|agua|water"]
+  expect summary(header + "<>,\"<\t\n\t\n\t>\",agua,water\n")
+    == ["2 <>|<|agua|water", "2 <>|>|agua|water"]
   expect summary(header + "unu,Cusco,\"a; b\nc; d\ne; f\",water\n")
     == ["2 unu|Cusco|a; b\nc; d\ne; f|water"]
 }
@@ -260,7 +261,7 @@ test "in any column, a cell is refused just if it has several lines and a row's 
   if not line_break.is_empty() and count >= width - 1 {
     expect is_refused_for_an_open_quote(text, 3)
   } else {
-    expect Set.of(parse(text).map(sense => sense.line)).keys() == [3]
+    expect parse(text).map(sense => sense.line) == [3]
   }
 }
 

@@ -44,7 +44,7 @@ pub fn Gloss.new(language: Language, recorded: Str) -> Gloss {
   claim result.recorded == recorded
 
   var translations = List<Text>()
-  for part in split_translations(recorded) {
+  for part in split_cell(recorded) {
     translation = normal_form(language, part)
     if not translation.is_empty() { translations.push_unique(translation) }
   }
@@ -61,13 +61,15 @@ pub fn Gloss.new(language: Language, recorded: Str) -> Gloss {
   Gloss { recorded, terms: translations + inner_words, translations }
 }
 
-// Splits at semicolons and commas, except for those inside a note in parentheses.
-pub fn split_translations(cell: Str) -> List<Str> {
+// Splits regions or translations at semicolons, commas and line breaks, except for those inside a
+// note in parentheses, and a comma inside a number.
+pub fn split_cell(cell: Str) -> List<Str> {
   // A note's cuts are taken back when it closes, so a parenthesis that never does opens no note.
   var cuts = List<Size>(), cuts_before_note = List<Size>()
   for at, byte in cell.bytes {
     match byte {
-      ';' | ',' => cuts.push(at)
+      ';' | '\n' | '\r' => cuts.push(at)
+      ',' => if not is_between_digits(cell, at) { cuts.push(at) }
       '(' => cuts_before_note.push(cuts.size)
       ')' => if cuts_before_note.pop() is some(count) { cuts.truncate(count) }
       else => {}
@@ -82,6 +84,11 @@ pub fn split_translations(cell: Str) -> List<Str> {
 
   parts.push(cell[start..])
   parts
+}
+
+fn is_between_digits(cell: Str, comma: Size) -> Bool {
+  var before = cell[..comma], after = cell[comma + 1..]
+  [before.next_back(), after.next_char()].all(side => side is some(char) and unicode.is_digit(char))
 }
 
 // Accents and notes are kept, since they tell meanings apart: "papa" isn't "papá", and

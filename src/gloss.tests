@@ -63,5 +63,5 @@ test "a cell is split into the translations that it was written from" (
   others: List<Written>,
 ) {
   parts = [first.text()] + others.map(other => other.text())
-  expect split_translations(parts.join(each(";", ","))).map(part => Text(part)) == parts
+  expect split_cell(parts.join(each(";", ","))).map(part => Text(part)) == parts
 }

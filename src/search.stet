@@ -42,7 +42,7 @@ pub fn SearchIndex.new(senses: [Frozen<Sense>]) -> SearchIndex {
 // A translation can be typed with its lead-in or without, as "to eat" or "eat".
 fn searchable(cell: gloss.Gloss) -> List<Text> {
   var texts = copy cell.translations
-  for part in gloss.split_translations(cell.recorded) {
+  for part in gloss.split_cell(cell.recorded) {
     words = gloss.words_in(part)
     if not words.is_empty() { texts.push_unique(words.join(" ")) }
   }

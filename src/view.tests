@@ -99,7 +99,8 @@ test "a form or a region that the list cuts short is shown whole below it" {
 }
 
 test "a line break between translations is shown as a semicolon" {
-  book = fixtures.of_rows(["qucha,Cusco,\"laguna\nlago\",lake", "qucha,Puno,lago,lake"])
+  line_break = each("\n", "\r\n", "\r")
+  book = fixtures.of_rows(["qucha,Cusco,\"laguna{line_break}lago\",lake", "qucha,Puno,lago,lake"])
   expect has_line(screen_after(book, [each("", "\r")]), ["qucha", "Cusco", "laguna; lago", "lake"])
 }
 

@@ -109,8 +109,8 @@ fn evidence_panel(visited: Sense, selected: Sense, current: Visit) {
   ui.panel(title, height: :percent(36), () => ui.scroll("evidence {current.selected}", () => {
     ui.styled_text([
       Run { text: name_of(selected), style: widgets.bold },
-      Run { text: "  {widgets.or_dash(selected.spanish.recorded)}" },
-      Run { text: " · {widgets.or_dash(selected.english.recorded)}" },
+      Run { text: "  {widgets.translations_of(selected.spanish)}" },
+      Run { text: " · {widgets.translations_of(selected.english)}" },
       Run { text: "  line {selected.line}", style: widgets.muted },
     ])
     if found is some(shown) { evidence(shown) }

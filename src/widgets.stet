@@ -1,6 +1,7 @@
 // Pieces that both screens use.
 import extra/term_ui as ui
 import extra/tui { Style }
+import ./gloss { Gloss }
 import ./meaning { Meaning }
 import ./sense { Sense }
 import ./thesaurus { Thesaurus }
@@ -15,14 +16,19 @@ pub const sense_columns = [
   ui.TableColumn { title: "English", width: :weighted(4) },
 ]
 
-// Draws one of `sense_columns`, exactly as it was recorded.
+// Draws one of `sense_columns`, as it was recorded.
 pub fn sense_cell(sense: Sense, column: Size) {
   match column {
     0 => ui.label(sense.form, style: bold)
     1 => ui.label(sense.region_label())
-    2 => ui.label(or_dash(sense.spanish.recorded))
-    else => ui.label(or_dash(sense.english.recorded))
+    2 => ui.label(translations_of(sense.spanish))
+    else => ui.label(translations_of(sense.english))
   }
+}
+
+// Returns the cell as it was recorded, but on one line.
+pub fn translations_of(cell: Gloss) -> Text {
+  or_dash(cell.recorded).replace("\r\n", "\n").replace("\r", "\n").replace("\n", "; ")
 }
 
 // Draws one line that names the regions with no word for this meaning.

@@ -106,6 +106,41 @@ test "a meaning with one language is recorded wherever its first translation is,
     ]
 }
 
+test "a word with one language fills the gap of the same word with both, but doesn't join it" {
+  expect outline([
+    "yaku,Puno,agua,water",
+    "Yaku,Áncash,el agua,",
+    "yaku,Junín,,water",
+    "unu,Cusco,agua,",
+    "yaku,Pasco,agua de lluvia,",
+  ])
+    == [
+      "agua · — | Yaku Áncash | missing: Junín, Pasco",
+      "agua · — | unu Cusco | missing: Junín, Pasco",
+      "agua · water | yaku Puno | missing: Cusco, Pasco",
+      "agua de lluvia · — | yaku Pasco | missing: Áncash, Cusco, Junín, Puno",
+      "— · water | yaku Junín | missing: Áncash, Cusco, Pasco",
+    ]
+}
+
+test "it takes any member's spelling and the meaning's name, and nothing less" {
+  rows = ["qucha,Cusco,laguna; lago,lake", "kucha,Imbabura,lago; laguna,lake; pond"]
+  (row, fills_the_gap) = each(
+    ("qucha,Puno,laguna,", true),
+    ("KUCHA,Puno,charco; laguna,?", true),
+    ("kucha,Puno,,pond; lake", true),
+    ("qucha,Puno,lago,", false),    // Both senses have it, but it isn't the name.
+    ("qocha,Puno,laguna,", false),  // Only a search takes this for qucha.
+    ("qucha,Puno,laguna,lagoon", false),
+    ("qucha,Puno,,laguna", false),
+    ("qucha,Puno,,", false),
+  )
+  book = fixtures.of_rows(rows + [row])
+  at = book.meaning_of[0]
+  expect book.meanings[at].name == Pair { spanish: "laguna", english: "lake" }
+  expect book.meanings[at].ids == [0, 1] and book.gaps(at).is_empty() == fills_the_gap
+}
+
 test "a region's repeat of an untranslated word stays apart, but opens no gap" {
   expect outline(["chaski,Cusco; Puno,,", "Chaski,Cusco,?,"])
     == ["— · — | chaski Cusco, chaski Puno | missing: —", "— · — | Chaski Cusco | missing: —"]

@@ -147,6 +147,19 @@ test "a link inside a meaning with one language is tentative" {
   expect has_line(dialog, ["Not yet recorded for Puno", " 0 meanings"])
 }
 
+test "a word with one language that fills a gap is still a tentative link" {
+  book = fixtures.of_rows([
+    "yaku,Puno,agua,water",
+    "Yaku,Áncash,el agua,",
+    "yaku,Junín,,water",
+    "unu,Cusco,agua,",
+    "yaku,Pasco,agua de lluvia,",
+  ])
+  opened = screen_after(book, [down, down, "\r"])
+  expect has_line(opened, ["agua · water", "1 sense"]) and opened.count("tentative") == 4
+  expect opened.lines()[1].trim() == "Not yet recorded for Cusco, Pasco"
+}
+
 test "senses that only share a pair that nobody lists first are related" {
   book = fixtures.of_rows(["qucha,Cusco,laguna; lago,lake", "kucha,Imbabura,lago,pond; lake"])
   expect has_line(screen_after(book, ["qucha\r"]), ["kucha", "Imbabura", "related"])

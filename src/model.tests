@@ -146,9 +146,20 @@ pub fn score(evidence: [Shared]) -> Int {
   evidence.sum(item => item.points) * if only_language(evidence) is none { 2 } else { 1 }
 }
 
-// Reports whether the meaning that these members have is recorded for a region.
-pub fn is_recorded(entries: [Entry], members: [Entry], place: Place) -> Bool {
-  entries.any(entry => entry.place?.key == place.key and records(entry, members))
+// Reports whether the meaning that has these members and this name is recorded for a region.
+pub fn is_recorded(entries: [Entry], members: [Entry], name: (Str, Str), place: Place) -> Bool {
+  entries.any(entry => {
+    entry.place?.key == place.key
+      and (records(entry, members) or records_in_one_language(entry, members, name))
+  })
+}
+
+fn records_in_one_language(entry: Entry, members: [Entry], name: (Str, Str)) -> Bool {
+  (spanish, english) = name
+  entry.spanish.wholes.is_empty() != entry.english.wholes.is_empty()
+    and not (spanish.is_empty() or english.is_empty())
+    and members.any(member => member.form.key == entry.form.key)
+    and (entry.spanish.wholes.has(spanish) or entry.english.wholes.has(english))
 }
 
 fn records(entry: Entry, members: [Entry]) -> Bool {

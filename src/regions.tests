@@ -220,11 +220,15 @@ test "a filter narrows a search" {
 }
 
 // Reports whether this sense records the meaning that the members have.
-fn model_records(one: Sense, members: [Frozen<Sense>]) -> Bool {
+fn model_records(one: Sense, members: [Frozen<Sense>], name: Pair) -> Bool {
   match (members[0].spanish.translations.first(), members[0].english.translations.first()) {
     (none, none) => fixtures.read_alike(one, members[0])
     (some(spanish), none) => one.spanish.translations.has(spanish)
     (none, some(english)) => one.english.translations.has(english)
+    (some(_), some(_)) if one.spanish.terms.is_empty() or one.english.terms.is_empty() =>
+      members.any(member => member.word.spelling == one.word.spelling)
+        and (one.spanish.translations.has(name.spanish)
+          or one.english.translations.has(name.english))
     (some(_), some(_)) => one.spanish.translations.any(spanish => {
       one.english.translations.any(english => members.all(member => {
         in_spanish = member.spanish.translations.find(spanish) else return false
@@ -249,7 +253,7 @@ test "a region's gaps are exactly the meanings that no sense from there records"
 
     for at, meaning in book.meanings {
       members = meaning.ids.map(id => book.senses[id])
-      expect recorded.has(at) == local.any(each => model_records(each, members))
+      expect recorded.has(at) == local.any(each => model_records(each, members, meaning.name))
 
       has_member = members.any(member => member.region == region.name)
       has_name = meaning.name != Pair { spanish: "", english: "" } and local.any(each => {
@@ -259,5 +263,23 @@ test "a region's gaps are exactly the meanings that no sense from there records"
 
       if has_member or has_name { expect not gaps.has(at) }
     }
+  }
+}
+
+test "a region that has a meaning's word in just one language has no gap" (
+  rows: List<fixtures.Row>,
+  lacks_english: Bool,
+) {
+  book = fixtures.of_drawn(rows)
+  halves = book.senses.map(whole => {
+    (spanish, english) = (whole.spanish.recorded[..], whole.english.recorded[..])
+    kept = if lacks_english { (spanish, "") } else { ("", english) }
+    Frozen.of(Sense.new(whole.line, whole.form, "Puno", kept.0, kept.1))
+  })
+
+  with_puno = Thesaurus(book.senses + halves)
+  for id, whole in book.senses {
+    if whole.spanish.terms.is_empty() or whole.english.terms.is_empty() { continue }
+    expect with_puno.gaps(with_puno.meaning_of[id]).all(region => region.name != "Puno")
   }
 }

@@ -73,7 +73,8 @@ fn sense_line(entry: Entry) -> Text {
 }
 
 fn is_recorded(entries: [Entry], meaning: Meaning, place: Place) -> Bool {
-  model.is_recorded(entries, meaning.ids.map(id => entries[id]), place)
+  name = (meaning.name.spanish[..], meaning.name.english[..])
+  model.is_recorded(entries, meaning.ids.map(id => entries[id]), name, place)
 }
 
 // There's no such line if the dictionary has no regions.

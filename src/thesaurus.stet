@@ -262,7 +262,7 @@ fn Thesaurus.count_recorded(self, region: Region) -> Int {
 }
 
 // Whatever the rule for gaps is, it never sends an editor to collect a word that's on file: one of
-// the meaning's own, or one with the translations in its name.
+// the meaning's own, one with the translations in its name, or one that's only half translated.
 pub proof fn a_word_on_file_is_never_asked_for(
   book: Thesaurus,
   at: Size,
@@ -271,7 +271,13 @@ pub proof fn a_word_on_file_is_never_asked_for(
 ) {
   require at < book.meanings.size, id < book.senses.size
   require book.senses[id].word.region == region.key
-  require book.meanings[at].ids.has(id) or has_name(book.senses[id], book.meanings[at].name)
+  require book.meanings[at].ids.has(id)
+    or has_name(book.senses[id], book.meanings[at].name)
+    or any member in book.meanings[at].ids {
+      book.senses[member].word.spelling == book.senses[id].word.spelling
+        and has_name_so_far(book.senses[id], book.meanings[at].name)
+    }
+
   claim not book.gaps(at).has(region)
   claim every query: Text {
     if book.find(query, :missing_for(region)) returns hits {
@@ -287,4 +293,12 @@ spec fn has_name(each: Sense, name: Pair) -> Bool {
   not (name.spanish.is_empty() and name.english.is_empty())
     and (name.spanish.is_empty() or each.spanish.translations.has(name.spanish))
     and (name.english.is_empty() or each.english.translations.has(name.english))
+}
+
+// The sense has been translated, and has the name in each language that it's been translated into.
+spec fn has_name_so_far(each: Sense, name: Pair) -> Bool {
+  (spanish, english) = (each.spanish.translations, each.english.translations)
+  not (spanish.is_empty() and english.is_empty())
+    and (spanish.is_empty() or spanish.has(name.spanish))
+    and (english.is_empty() or english.has(name.english))
 }

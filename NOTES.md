@@ -2,9 +2,6 @@
 
 ## Open questions
 Each says what the program does today, and then what it could do.
-1. **Should a word with one translation fill a gap?** With `yaku,Puno,agua,water` and
-   `yaku,Áncash,agua,`, "agua · water" is not yet recorded for Áncash, since the link is tentative.
-   Rule 6 can be read against that. The same spelling could be enough to fill the gap.
 2. **Can we trust the order of translations?** One row with `luna; mes,month; moon` makes the meaning
    "luna · month". It also draws in other regions' `luna; mes,moon; month` and
    `mes; luna,month; moon`, and shows a gap where *luna* and *mes* have a row each. A pair could need
@@ -61,7 +58,11 @@ Each says what the program does today, and then what it could do.
   senses of one word fit a cluster, the one with the fewest other translations gets the first try.
 - A meaning with both languages is recorded for a region if a sense from there has a Spanish and an
   English translation that all the meaning's senses share, each listing at least one of them first.
-  No sense needs to list both of them first. A tentative link doesn't fill its gap.
+  No sense needs to list both of them first.
+- A sense with only one language also fills that gap, if it's spelled like one of the meaning's senses,
+  and has the meaning's name in that language as a whole translation. Spellings are compared as for one
+  word, not as the search does. It doesn't join the meaning, and its link stays tentative. No other
+  tentative link fills such a gap.
 - A meaning with one language is recorded wherever a sense has its first translation, whole and in
   that language. One with no translation is recorded wherever its spelling has an untranslated sense.
 - A search only forgives another spelling system in a whole form, so *cocha* finds *qucha* but not

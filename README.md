@@ -99,7 +99,8 @@ region as they're compared. They end at the values that the screens print.
 - A meaning is recorded for a region exactly when a sense from there records it, by the rules in
   NOTES.md. The filters, their counts and the regions in "Not yet recorded for" all go by that.
 - So a meaning is never called missing for a region that has one of its senses, or a sense with the
-  translations in its name.
+  translations in its name. Nor is it if the region has a sense with only one language that's spelled
+  like one of the meaning's, and has the meaning's name in that language.
 - Every region in the dictionary is listed once, as some sense spells it. Having no region isn't one.
 - A list has each meaning that the search finds and the filter admits, once, and no other. With no
   search, it's as long as the filter's count. Which senses a search finds is only tested.

@@ -37,19 +37,22 @@ pub spec fn Meaning.is_named_fairly(self, senses: [Frozen<Sense>]) -> Bool {
 
 pub spec fn Meaning.has_exact_regions(self, senses: [Frozen<Sense>]) -> Bool {
   every key: Text {
-    @coverage.keys.has(key)
-      == any each in senses { each.word.region == key and records(each, @ids, senses) }
+    @coverage.keys.has(key) == any each in senses {
+      each.word.region == key and records(each, @ids, @name, senses)
+    }
   }
 }
 
-// Says whether `witness` records the meaning that the senses with these ids have.
-pub spec fn records(witness: Sense, ids: [Size], senses: [Frozen<Sense>]) -> Bool {
+// Says whether `witness` records the meaning that has this name and the senses with these ids.
+pub spec fn records(witness: Sense, ids: [Size], name: Pair, senses: [Frozen<Sense>]) -> Bool {
   if ids.is_empty() or ids.any(id => id >= senses.size) { return false }
   first = senses[ids[0]]
   match (first.spanish.translations.first(), first.english.translations.first()) {
-    (some(_), some(_)) => any pair: Pair {
+    (some(_), some(_)) => (any pair: Pair {
       witness.has_pair(pair) and every id in ids { senses[id].has_main_pair(pair) }
-    }
+    })
+      or (witness.has_half_of(name)
+        and any id in ids { senses[id].word.spelling == witness.word.spelling })
     (some(spanish), none) => witness.spanish.translations.has(spanish)
     (none, some(english)) => witness.english.translations.has(english)
     (none, none) => witness.wording() == first.wording()
@@ -74,7 +77,8 @@ pub fn meanings_of(senses: [Frozen<Sense>]) -> List<Meaning> {
 
   listed_first = sense.pairs_listed_first(senses)
   groups = cluster.group(senses, listed_first)
-  coverages = regions.coverages(groups, senses)
+  names = groups.map(group => name_of(group, listed_first))
+  coverages = regions.coverages(groups, names, senses)
 
   var meanings = List<Meaning>()
   for at, group in groups {
@@ -83,12 +87,7 @@ pub fn meanings_of(senses: [Frozen<Sense>]) -> List<Meaning> {
       meaning.is_of(senses) and has_members(meaning.ids, groups[i])
     }
 
-    meaning = Meaning {
-      name: name_of(group, listed_first),
-      ids: group.ids(),
-      coverage: coverages[at],
-    }
-
+    meaning = Meaning { name: names[at], ids: group.ids(), coverage: coverages[at] }
     proof a_cluster_gives_its_senses(meaning, group, senses)
     proof the_same_senses_record_both(meaning, group, senses)
     proof a_clusters_name_is_fair(meaning, group, senses, listed_first)
@@ -129,7 +128,7 @@ proof fn a_clusters_name_is_fair(
 proof fn the_same_senses_record_both(meaning: Meaning, group: Cluster, senses: [Frozen<Sense>]) {
   require group.is_from(senses), has_members(meaning.ids, group), meaning.has_senses_of(senses)
   claim every each: Sense {
-    records(each, meaning.ids, senses) == regions.records(each, group)
+    records(each, meaning.ids, meaning.name, senses) == regions.records(each, group, meaning.name)
   }
 
   // The cluster keeps just the pairs that the rule asks about.

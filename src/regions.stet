@@ -1,7 +1,7 @@
 // Works out which regions have a word for a meaning, and filters meanings by that.
 import ./cluster { Cluster }
 import ./gloss { Language }
-import ./sense { Sense }
+import ./sense { Pair, Sense }
 
 // `key` is as in a sense's Word, and `name` is the first spelling of it in the dictionary.
 pub data Region { key: Text, name: Text }
@@ -43,10 +43,12 @@ pub fn all_in(senses: [Frozen<Sense>]) -> List<Region> {
 
 // A sense outside the cluster can record its meaning too, as a row that lumps two meanings together
 // does. Otherwise an editor would be sent to collect a word that's on file.
-pub spec fn records(sense: Sense, group: Cluster) -> Bool {
+pub spec fn records(sense: Sense, group: Cluster, name: Pair) -> Bool {
   member = group.members[0].sense
   match (member.spanish.translations.first(), member.english.translations.first()) {
-    (some(_), some(_)) => any pair in group.pairs { sense.has_pair(pair) }
+    (some(_), some(_)) => (any pair in group.pairs { sense.has_pair(pair) })
+      or (sense.has_half_of(name)
+        and any each in group.members { each.sense.word.spelling == sense.word.spelling })
     (some(spanish), none) => sense.spanish.translations.has(spanish)
     (none, some(english)) => sense.english.translations.has(english)
     (none, none) => sense.word.spelling == member.word.spelling
@@ -55,16 +57,22 @@ pub spec fn records(sense: Sense, group: Cluster) -> Bool {
   }
 }
 
-pub spec fn is_recorded_in(key: Text, group: Cluster, senses: [Frozen<Sense>]) -> Bool {
-  any sense in senses { sense.word.region == key and records(sense, group) }
+pub spec fn is_recorded_in(key: Text, group: Cluster, name: Pair, senses: [Frozen<Sense>]) -> Bool {
+  any sense in senses { sense.word.region == key and records(sense, group, name) }
 }
 
 // Something that a sense has, which may show that a meaning is recorded for its region.
-type Sign = pair(spanish: Str, english: Str) | translation(Language, Str) | untranslated(Str)
+type Sign =
+  | pair(spanish: Str, english: Str)
+  | translation(Language, Str)
+  | only_spanish(spelling: Str, translation: Str)
+  | only_english(spelling: Str, translation: Str)
+  | untranslated(Str)
 
 // Returns the coverage of each cluster. Thousands of clusters may seek the same sign, so the senses
 // are only gone through once, for all of them.
-pub fn coverages(groups: [Cluster], senses: [Frozen<Sense>]) -> List<Coverage> {
+pub fn coverages(groups: [Cluster], names: [Pair], senses: [Frozen<Sense>]) -> List<Coverage> {
+  require names.size == groups.size
   claim result.size == groups.size
   claim every at in 0..groups.size {
     every member in groups[at].members { result[at].keys.has(member.sense.word.region) }
@@ -72,20 +80,20 @@ pub fn coverages(groups: [Cluster], senses: [Frozen<Sense>]) -> List<Coverage> {
 
   claim every at in 0..groups.size {
     every sense in senses {
-      if records(sense, groups[at]) { result[at].keys.has(sense.word.region) }
+      if records(sense, groups[at], names[at]) { result[at].keys.has(sense.word.region) }
     }
   }
 
   // Nothing else hides a gap.
   claim every at in 0..groups.size {
     if groups[at].is_from(senses) {
-      every key in result[at].keys { is_recorded_in(key, groups[at], senses) }
+      every key in result[at].keys { is_recorded_in(key, groups[at], names[at], senses) }
     }
   }
 
   var sightings = Sightings()
-  for group in groups {
-    for sign in signs_sought(group) { sightings[sign] = [] }
+  for at, group in groups {
+    for sign in signs_sought(group, names[at]) { sightings[sign] = [] }
   }
 
   for at, sense in senses {
@@ -95,7 +103,7 @@ pub fn coverages(groups: [Cluster], senses: [Frozen<Sense>]) -> List<Coverage> {
     note(edit sightings, sense)
   }
 
-  groups.map(group => Coverage.of(group, sightings))
+  List.filled_by(groups.size, at => Coverage.of(groups[at], names[at], sightings))
 }
 
 // The keys of the regions where each sign that's sought has been seen.
@@ -106,6 +114,12 @@ spec fn shows(sense: Sense, sign: Sign) -> Bool {
     :pair(spanish, english) =>
       sense.spanish.translations.has(spanish) and sense.english.translations.has(english)
     :translation(language, text) => sense.gloss(language).translations.has(text)
+    :only_spanish(spelling, text) => sense.word.spelling == spelling
+      and sense.spanish.translations.has(text)
+      and sense.english.translations.is_empty()
+    :only_english(spelling, text) => sense.word.spelling == spelling
+      and sense.english.translations.has(text)
+      and sense.spanish.translations.is_empty()
     :untranslated(spelling) => sense.word.spelling == spelling
       and sense.spanish.translations.is_empty()
       and sense.english.translations.is_empty()
@@ -159,53 +173,57 @@ fn note(edit sightings: Sightings, sense: Sense) {
 }
 
 // Any sense that's behind one of this key's sightings would record the cluster's meaning.
-spec fn is_sighted(key: Text, group: Cluster, sightings: Sightings) -> Bool {
+spec fn is_sighted(key: Text, group: Cluster, name: Pair, sightings: Sightings) -> Bool {
   any sign, keys in sightings {
     keys.has(key) and every sense: Sense {
-      if shows(sense, sign) { records(sense, group) }
+      if shows(sense, sign) { records(sense, group, name) }
     }
   }
 }
 
-fn Coverage.of(group: Cluster, sightings: Sightings) -> Coverage {
+fn Coverage.of(group: Cluster, name: Pair, sightings: Sightings) -> Coverage {
   claim every key in result.keys {
-    is_sighted(key, group, sightings) or any member in group.members {
-      member.sense.word.region == key and records(member.sense, group)
+    is_sighted(key, group, name, sightings) or any member in group.members {
+      member.sense.word.region == key and records(member.sense, group, name)
     }
   }
 
   claim every member in group.members { result.keys.has(member.sense.word.region) }
   claim every sense: Sense {
-    if is_noted(sense, sightings) and records(sense, group) { result.keys.has(sense.word.region) }
+    if is_noted(sense, sightings) and records(sense, group, name) {
+      result.keys.has(sense.word.region)
+    }
   }
 
   var keys = Set<Text>()
-  signs = signs_sought(group)
+  signs = signs_sought(group, name)
   for at, sign in signs {
     invariant every done in signs[..at] {
       sightings.get(done) is some(seen) and every key in seen { keys.has(key) }
     }
 
-    invariant every key in keys { is_sighted(key, group, sightings) }
+    invariant every key in keys { is_sighted(key, group, name, sightings) }
 
     seen_in = sightings.get(sign) else panic("every sign that's sought has an entry")
     for key in seen_in { keys.add(key) }
   }
 
-  prove every member in group.members { records(member.sense, group) }
+  prove every member in group.members { records(member.sense, group, name) }
   for member in group.members { keys.add(member.sense.word.region) }
   Coverage { keys }
 }
 
 // Any one of these records the cluster's meaning.
-fn signs_sought(group: Cluster) -> List<Sign> {
+fn signs_sought(group: Cluster, name: Pair) -> List<Sign> {
   claim every sense: Sense {
-    records(sense, group) == any sign in result { shows(sense, sign) }
+    records(sense, group, name) == any sign in result { shows(sense, sign) }
   }
 
   member = group.members[0].sense
   if not group.pairs.is_empty() {
     group.pairs.map(pair => Sign.pair(pair.spanish, pair.english))
+      + group.members.map(each => Sign.only_spanish(each.sense.word.spelling, name.spanish))
+      + group.members.map(each => Sign.only_english(each.sense.word.spelling, name.english))
   } else if member.spanish.translations.first() is some(spanish) {
     [:translation(:spanish, spanish)]
   } else if member.english.translations.first() is some(english) {
@@ -221,9 +239,17 @@ fn signs_shown(sense: Sense) -> List<Sign> {
   spanish = sense.spanish.translations
   english = sense.english.translations
   if spanish.is_empty() and english.is_empty() { return [:untranslated(sense.word.spelling)] }
+  for_both_languages = if english.is_empty() {
+    spanish.map(text => Sign.only_spanish(sense.word.spelling, text))
+  } else if spanish.is_empty() {
+    english.map(text => Sign.only_english(sense.word.spelling, text))
+  } else {
+    spanish.flat_map(first => english.map(second => Sign.pair(first, second)))
+  }
+
   spanish.map(text => Sign.translation(:spanish, text))
     + english.map(text => Sign.translation(:english, text))
-    + spanish.flat_map(first => english.map(second => Sign.pair(first, second)))
+    + for_both_languages
 }
 
 pub fn Coverage.has(self, region: Region) -> Bool { @keys.has(region.key) }
@@ -240,17 +266,18 @@ pub fn Filter.admits(self, coverage: Coverage) -> Bool {
 
 pub proof fn a_recorded_meaning_is_never_missing(
   groups: [Cluster],
+  names: [Pair],
   senses: [Frozen<Sense>],
   at: Size,
   region: Region,
 ) {
-  require at < groups.size
+  require at < groups.size, names.size == groups.size
   require (any member in groups[at].members { member.sense.word.region == region.key })
     or (any sense in senses {
-      sense.word.region == region.key and records(sense, groups[at])
+      sense.word.region == region.key and records(sense, groups[at], names[at])
     })
 
-  claim if coverages(groups, senses) returns all {
+  claim if coverages(groups, names, senses) returns all {
     not Filter.missing_for(region).admits(all[at]) and Filter.recorded_for(region).admits(all[at])
   }
 }

@@ -89,7 +89,7 @@ test "a meaning with one language is recorded wherever its first translation is,
     == [
       "agua · — | unu Cusco | missing: Junín",
       "agua · — | yaku Áncash | missing: Junín",
-      "agua · water | yaku Puno | missing: Áncash, Cusco, Junín",
+      "agua · water | yaku Puno | missing: Cusco, Junín",
       "agua de lluvia · rain water | para Junín | missing: Áncash, Cusco, Puno",
     ]
 

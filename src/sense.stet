@@ -66,6 +66,12 @@ pub fn Sense.has_pair(self, pair: Pair) -> Bool {
   @spanish.translations.has(pair.spanish) and @english.translations.has(pair.english)
 }
 
+// The sense has only one language, and the pair's translation in that one.
+pub spec fn Sense.has_half_of(self, pair: Pair) -> Bool {
+  (@spanish.translations.has(pair.spanish) and @english.translations.is_empty())
+    or (@english.translations.has(pair.english) and @spanish.translations.is_empty())
+}
+
 pub spec fn Sense.lacks_a_language(self) -> Bool {
   @spanish.translations.is_empty() or @english.translations.is_empty()
 }

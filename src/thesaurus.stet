@@ -116,7 +116,7 @@ fn count_by_region(meanings: [Meaning]) -> Map<Text, Int> {
 // Some sense from the region records the meaning. This goes by the senses, and not by a coverage.
 pub spec fn Thesaurus.is_recorded(self, meaning: Meaning, region: Region) -> Bool {
   any each in @senses {
-    each.word.region == region.key and records(each, meaning.ids, @senses)
+    each.word.region == region.key and records(each, meaning.ids, meaning.name, @senses)
   }
 }
 
@@ -285,7 +285,7 @@ pub proof fn a_word_on_file_is_never_asked_for(
     }
   }
 
-  prove records(book.senses[id], book.meanings[at].ids, book.senses)
+  prove records(book.senses[id], book.meanings[at].ids, book.meanings[at].name, book.senses)
   prove book.is_recorded(book.meanings[at], region)
 }
 

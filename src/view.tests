@@ -136,6 +136,31 @@ test "a word's other meaning isn't linked to it, but o leads there" {
   expect screen_after(book, ["moon\r", "o", "o"]) == moon
 }
 
+fn also_means(screen: Str) -> Text { screen.lines()[2].trim() }
+
+test "another region's meaning comes with the regions that have it" {
+  book = fixtures.of_rows([
+    "killa,Cusco; Áncash,luna,moon",
+    "killa,Puno; Cusco,mes,month",
+    "killa,,mes,month",
+    "quilla,Junín,mes,month",
+  ])
+  expect also_means(screen_after(book, ["moon\r"])) == "killa also means: mes · month"
+  expect also_means(screen_after(book, ["moon\r", "\r"]))
+    == "killa also means: mes · month (Cusco, Puno, no region)"
+
+  (keys, word) = each(("", "killa (Puno)"), ("{down}\r"[..], "killa (no region)"))
+  month = screen_after(book, ["month\r", keys])
+  expect month.contains("Linked to {word}")
+  expect also_means(month) == "killa also means: luna · moon (Áncash, Cusco)"
+}
+
+test "rupay only means to burn in Ayacucho" {
+  screen = screen_after(fixtures.sample(), ["calor del sol\r"])
+  expect screen.contains("Linked to rupay (Áncash)")
+  expect also_means(screen) == "rupay also means: quemar · burn (Ayacucho)"
+}
+
 test "a link inside a meaning with one language is tentative" {
   book = fixtures.of_rows(["laqhi,Cochabamba; Puno,hoja,"])
   opened = screen_after(book, ["\r"])

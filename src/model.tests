@@ -120,6 +120,15 @@ pub fn places_of(entries: [Entry]) -> List<Place> {
   places
 }
 
+// Returns the regions to name with a meaning that has these members, when `entry` also means it.
+pub fn regions_to_name(entries: [Entry], members: [Entry], entry: Entry) -> List<Str> {
+  keys = members.filter(each => each.form.key == entry.form.key).map(each => each.place?.key)
+  if keys.has(entry.place?.key) { return [] }
+  var names = places_of(entries).filter(place => keys.has(place.key)).map(place => place.text)
+  if keys.has(none) { names.push("no region") }
+  names
+}
+
 pub data Shared { language: Text, term: Text, is_whole: Bool, uses: Int, points: Int }
 
 pub fn shared(entries: [Entry], a: Entry, b: Entry) -> List<Shared> {

@@ -210,12 +210,28 @@ fn evidence_lines(evidence: [Shared]) -> List<Text> {
   })
 }
 
+// The other meanings start after this sense's own, and wrap around.
+fn also_means(entries: [Entry], meanings: [Meaning], id: Size) -> Text {
+  home = meanings.find_where(meaning => meaning.ids.has(id)) else panic("it has no meaning")
+  var titles = List<Text>()
+  for meaning in meanings[home + 1..] + meanings[..home] {
+    members = meaning.ids.map(member => entries[member])
+    if not members.any(member => member.form.key == entries[id].form.key) { continue }
+    regions = model.regions_to_name(entries, members, entries[id])
+    titles.push(title_of(meaning) + if regions.is_empty() { "" } else { " ({regions.join(", ")})" })
+  }
+
+  if titles.is_empty() { "" } else { "{entries[id].form.text} also means: {titles.join("; ")}" }
+}
+
 // Checks the screen of a sense that has just been opened, and the evidence for each of its links.
 fn check_visit(edit browser: Browser, entries: [Entry], meaning: Meaning, id: Size) {
   entry = entries[id]
   heading =
     ["{title_of(meaning)} | {counted(meaning.ids.size, "sense")}"] + gap_lines(entries, meaning)
-  expect browser.screen.lines()[..heading.size].map(cells_of) == heading
+  above_list = browser.screen.cut_text("╭").0.lines().map(cells_of)
+  expect above_list[..heading.size] == heading
+  expect above_list[heading.size..].join(" ") == also_means(entries, browser.book.meanings, id)
 
   others = listed_with(entries, meaning, id)[1..]
   expect browser.panel("Linked to {name_of(entry)}")[1..]

@@ -161,6 +161,28 @@ test "rupay only means to burn in Ayacucho" {
   expect also_means(screen) == "rupay also means: quemar · burn (Ayacucho)"
 }
 
+// The number of regions for each of a spelling's other meanings. With 0, it's the word's own.
+type RegionCounts = List<RegionCount> where it.size <= 8
+type RegionCount = Int where 0 <= it <= 6
+type Height = Int where 1 <= it <= 40
+
+test "a screen of any size never names another region's meaning without all its regions" (
+  counts: RegionCounts,
+  width: Width,
+  height: Height,
+) {
+  regions = List.filled_by(counts.size, at => List.filled_by(counts[at], i => "suyu{at}x{i}"))
+  rows = List.filled_by(counts.size, at => {
+    "killa,{if counts[at] == 0 { "Cusco" } else { regions[at].join("; ") }},mes{at},month{at}"
+  })
+
+  book = fixtures.of_rows(["killa,Cusco,luna,moon"[..]] + rows.map(row => row[..]))
+  below_gaps = screen_after(book, ["moon\r"], (width, height)).cut_text("also means:").1 else ""
+  for at, names in regions {
+    if below_gaps.contains("mes{at}") { expect names.all(name => below_gaps.contains(name)) }
+  }
+}
+
 test "a link inside a meaning with one language is tentative" {
   book = fixtures.of_rows(["laqhi,Cochabamba; Puno,hoja,"])
   opened = screen_after(book, ["\r"])

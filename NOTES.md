@@ -10,8 +10,6 @@ Each says what the program does today, and then what it could do.
    plant* are "same meaning", and fill each other's gaps. The team could list such phrases to ignore.
 6. **Is a near repeat a second sense?** `unu,Cusco,agua,water` and `unu,Cusco,Agua,water.` give two
    meanings with one name, by rule 5. They could be one meaning that shows both rows.
-7. **Should "also means" keep to the word's region?** It goes by spelling, so *killa* in Áncash "also
-   means" *mes* even if only Cusco records that. It could name the region.
 8. **Is *to* or an article a translation when a note follows it?** *to (direction)* is read as
    *direction*, and *un (artículo)* as *artículo*. They could be kept whole.
 
@@ -30,6 +28,7 @@ Each says what the program does today, and then what it could do.
    first.
 8. Browsing never changes our dictionary file.
 9. A quote that's left open never hides a row: each row loads, or the file is refused.
+10. "Also means" never gives a word another region's meaning without naming that region.
 
 ## Other rules
 - A row gives one sense for each of its regions. An exact repeat of a sense counts once, and blank
@@ -68,6 +67,11 @@ Each says what the program does today, and then what it could do.
 - A search only forgives another spelling system in a whole form, so *cocha* finds *qucha* but not
   *mama qucha*.
 - The line "Not yet recorded for" ends in … if its regions don't fit. The filters have them all.
+- In "also means", a meaning that has no sense with this spelling in the word's own region is followed,
+  in parentheses, by the regions where it does have one. They're named and ordered as in the filters,
+  with "no region" last. Having no region counts as a region of its own.
+- An "also means" that has such a meaning wraps, to at most a sixth of the screen. If that isn't enough,
+  it ends in … after the last meaning that fits with all its regions. `o` still visits them all.
 - Meanings are listed by their Spanish names, search results by how well they fit, and a region's
   gaps by how many other regions have the meaning.
 - A region filter narrows the list of meanings. An opened meaning still shows every region, and a

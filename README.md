@@ -105,6 +105,11 @@ region as they're compared. They end at the values that the screens print.
 - A list has each meaning that the search finds and the filter admits, once, and no other. With no
   search, it's as long as the filter's count. Which senses a search finds is only tested.
 
+**"Also means"**
+- Another meaning comes with no regions if it has a sense with the word's spelling and region.
+  Otherwise it comes with exactly the regions where it has that spelling, counting "no region" as one.
+  Finding the other meanings, the regions' order and fitting them on the screen are only tested.
+
 **The file**
 - The program never writes, renames or removes a file.
 
@@ -117,8 +122,9 @@ region as they're compared. They end at the values that the screens print.
 - Which senses a search finds, the order of the lists, a word's other meanings, and that a score is
   exactly the sum of its points, or twice that.
 - The keys, and that the screens print the right values in the right places. On drawn dictionaries,
-  src/screens.tests compares the forms, regions, labels, scores, evidence, counts and gaps on the
-  screens with a plain model of the rules. It takes the grouping and the names from the program.
+  src/screens.tests compares the forms, regions, labels, scores, evidence, counts, gaps and other
+  meanings on the screens with a plain model of the rules. It takes the grouping and the names from
+  the program.
 
 ## What's checked as it runs
 Outside grouping, the proofs are about calls that return. A lookup that could only fail through a bug,

@@ -6,6 +6,9 @@ import ./sense { Pair, Sense }
 // `key` is as in a sense's Word, and `name` is the first spelling of it in the dictionary.
 pub data Region { key: Text, name: Text }
 
+// This has the key of the senses that have none. It's never among the dictionary's regions.
+pub const no_region = Region { key: "", name: "no region" }
+
 pub type Filter = all | missing_for(Region) | recorded_for(Region)
 
 // The keys of the regions where a meaning is recorded.

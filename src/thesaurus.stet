@@ -3,7 +3,7 @@ import ./link { Neighbor }
 import ./meaning { Meaning, are_meanings_of, in_order, meanings_of, records }
 import ./regions { Filter, Region }
 import ./search { Match, SearchIndex }
-import ./sense { Pair, Sense }
+import ./sense { Pair, Sense, Word }
 import ./term_index { TermIndex }
 
 // A meaning that a search found, and the best match in it. An empty search has no match to show.
@@ -164,6 +164,32 @@ pub fn Thesaurus.other_meanings(self, id: Size) -> List<Size> {
   )
   others.dedup_by(other => @meaning_of[other])
   others
+}
+
+spec fn Thesaurus.has_word(self, at: Size, spelling: Text, region: Text) -> Bool {
+  any id in @meanings[at].ids {
+    @senses[id].word.spelling == spelling and @senses[id].word.region == region
+  }
+}
+
+// Returns the regions to name when a word "also means" the meaning at this place. There are none if
+// its own region has that meaning for it. Otherwise they're those that do, in the filters' order.
+pub fn Thesaurus.regions_to_name(self, word: Word, at: Size) -> List<Region> {
+  require at < @meanings.size
+  claim if @has_word(at, word.spelling, word.region) {
+    result.is_empty()
+  } else {
+    every key: Text {
+      @has_word(at, word.spelling, key) == any region in result { region.key == key }
+    }
+  }
+
+  claim every region in result { @regions.has(region) or region == regions.no_region }
+
+  alike = @meanings[at].ids.filter(id => @senses[id].word.spelling == word.spelling)
+  keys = Set.of(alike.map(id => @senses[id].word.region))
+  if keys.has(word.region) { return [] }
+  (@regions + [regions.no_region]).filter(region => keys.has(region.key))
 }
 
 // No meaning comes twice, and the sense that was found is one of its own.

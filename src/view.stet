@@ -10,8 +10,17 @@ import ./widgets
 
 // This runs again after every key, so change the state only inside a handler.
 pub fn show(book: Thesaurus, edit state: App) {
+  ui.with_size((_, rows) => current_screen(book, edit state, rows))
+  filter_view.show(book, edit state)
+}
+
+fn current_screen(book: Thesaurus, edit state: App, rows: Size) {
   is_searching = state.visit is none
-  if is_searching { search_view.show(book, edit state) } else { visit_view.show(book, edit state) }
+  if is_searching {
+    search_view.show(book, edit state)
+  } else {
+    visit_view.show(book, edit state, rows)
+  }
 
   // A plain q can't quit while the editor is typing.
   if ui.is_pressed(:char('q'), mods: :ctrl, help: if is_searching { "quit" } else { "" }) {
@@ -29,6 +38,4 @@ pub fn show(book: Thesaurus, edit state: App) {
 
     ui.key_help()
   })
-
-  filter_view.show(book, edit state)
 }

@@ -161,6 +161,18 @@ test "rupay only means to burn in Ayacucho" {
   expect also_means(screen) == "rupay also means: quemar · burn (Ayacucho)"
 }
 
+test "a long list of other regions' meanings wraps, and then ends after a whole one" {
+  book = fixtures.of_rows([
+    "pacha,Puno,lugar,place",
+    "pacha,Ayacucho; Cochabamba; Cusco,mundo,world",
+    "pacha,Ayacucho; Cusco; Imbabura,tiempo,time",
+  ])
+  start = "pacha also means: mundo · world (Ayacucho, Cochabamba, Cusco);"
+  expect screen_after(book, ["lugar\r"]).lines()[2..4].map(line => line.trim())
+    == ["{start} tiempo · time"[..], "(Ayacucho, Cusco, Imbabura)"]
+  expect also_means(screen_after(book, ["lugar\r"], (80, 11))) == "{start} …"
+}
+
 // The number of regions for each of a spelling's other meanings. With 0, it's the word's own.
 type RegionCounts = List<RegionCount> where it.size <= 8
 type RegionCount = Int where 0 <= it <= 6

@@ -21,9 +21,9 @@ const link_columns = [
   ui.TableColumn { title: "Score", width: :fixed(5), align: :right },
 ]
 
-pub fn show(book: Thesaurus, edit state: App) {
+pub fn show(book: Thesaurus, edit state: App, screen_rows: Size) {
   edit current = state.visit else return
-  ui.column(padding: (1, 0), () => heading(book, current))
+  ui.column(padding: (1, 0), () => heading(book, current, screen_rows))
 
   // Each word starts with its own scroll position, and with the focus on the list.
   ui.component("{current.id}", () => {
@@ -42,7 +42,7 @@ pub fn show(book: Thesaurus, edit state: App) {
   if ui.is_pressed(:char('q'), help: "quit") { ui.quit() }
 }
 
-fn heading(book: Thesaurus, current: Visit) {
+fn heading(book: Thesaurus, current: Visit, screen_rows: Size) {
   meaning = book.meanings[book.meaning_of[current.id]]
   runs: List<Run> = [
     Run { text: widgets.title_of(meaning), style: Standing.visited.style },
@@ -52,9 +52,37 @@ fn heading(book: Thesaurus, current: Visit) {
   widgets.gaps(book, book.meaning_of[current.id])
 
   if not current.other_meanings.is_empty() {
-    titles = current.other_meanings.map(id => widgets.title_of(book.meanings[book.meaning_of[id]]))
-    ui.label("{book.senses[current.id].form} also means: {titles.join("; ")}")
+    max_rows = max(screen_rows / 6, 1)
+    ui.with_size(height: :fit, (columns, _) => also_means(book, current, columns, max_rows))
   }
+}
+
+// A line that's cut short could keep a meaning's name and lose its regions. So one that names any
+// regions wraps, and if it would still be too long, it ends after a whole meaning.
+fn also_means(book: Thesaurus, current: Visit, columns: Size, max_rows: Int) {
+  visited = book.senses[current.id]
+  others = current.other_meanings
+  var line = "{visited.form} also means: "
+  if others.all(id => book.senses[id].word == visited.word) {
+    titles = others.map(id => widgets.title_of(book.meanings[book.meaning_of[id]]))
+    return ui.label(line + titles.join("; "))
+  }
+
+  for at, id in others {
+    title = title_with_regions(book, visited, book.meaning_of[id])
+    is_last = at == others.size - 1
+    with_end = if is_last { "{line}{title}" } else { "{line}{title}; …" }
+    if tui.wrap([Run { text: with_end }], columns).size > max_rows { return ui.text("{line}…") }
+    line += if is_last { title } else { "{title}; " }
+  }
+
+  ui.text(line)
+}
+
+fn title_with_regions(book: Thesaurus, visited: Sense, meaning: Size) -> Text {
+  title = widgets.title_of(book.meanings[meaning])
+  names = book.regions_to_name(visited.word, meaning).map(region => region.name)
+  if names.is_empty() { title } else { "{title} ({names.join(", ")})" }
 }
 
 fn word_list(book: Thesaurus, edit current: Visit) {

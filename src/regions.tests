@@ -194,6 +194,20 @@ test "a line break separates translations, and a comma in a number doesn't" {
     ]
 }
 
+test "a little word with a note doesn't fill the gap for its note" {
+  expect outline([
+    "man,Cusco,,to (direction)",
+    "ñiqi,Puno,,direction",
+    "mikuy,Cusco,comer,to eat",
+    "mikhuy,Puno,comer,(to) eat",
+  ])
+    == [
+      "comer · eat | mikuy Cusco, mikhuy Puno | missing: —",
+      "— · direction | ñiqi Puno | missing: Cusco",
+      "— · to direction | man Cusco | missing: Puno",
+    ]
+}
+
 fn gap_counts(book: Thesaurus) -> List<Int> {
   book.regions.map(region => book.count(:missing_for(region)))
 }

@@ -219,6 +219,13 @@ test "a word with one language that fills a gap is still a tentative link" {
   expect opened.lines()[1].trim() == "Not yet recorded for Cusco, Pasco"
 }
 
+test "a little word's note is only part of its translation" {
+  book = fixtures.of_rows(["man,Cusco,,to (direction)", "ñiqi,Puno,,direction"])
+  opened = screen_after(book, ["man\r"])
+  expect has_line(opened, ["ñiqi", "Puno", "tentative", " 70"])
+  expect has_line(opened, ["+70 English direction", "part of a translation, in 2 senses"])
+}
+
 test "senses that only share a pair that nobody lists first are related" {
   book = fixtures.of_rows(["qucha,Cusco,laguna; lago,lake", "kucha,Imbabura,lago,pond; lake"])
   expect has_line(screen_after(book, ["qucha\r"]), ["kucha", "Imbabura", "related"])

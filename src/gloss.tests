@@ -65,3 +65,28 @@ test "a cell is split into the translations that it was written from" (
   parts = [first.text()] + others.map(other => other.text())
   expect split_cell(parts.join(each(";", ","))).map(part => Text(part)) == parts
 }
+
+// What may follow a leading word. A parenthesis that's never closed opens no note.
+table Tail    | text: Str           | words: Str     | is_outside_notes: Bool {
+  word        | " born"             | " born"        | true
+  number      | " 2"                | " 2"           | true
+  left_open   | " (be"              | " be"          | true
+  note        | " (direction)"      | " direction"   | false
+  close_note  | "(be)"              | " be"          | false
+  nested_note | " (in (or at), on)" | " in or at on" | false
+  punctuation | " ¡'!"              | ""             | false
+}
+
+test "a leading article or to is kept just if nothing but notes follows it" (tails: List<Tail>) {
+  language = each(Language.all)
+  lead_in = language.lead_ins[each(0..language.lead_ins.size)]
+  start = each(Text(lead_in), "({lead_in})", " ¿{lead_in.upper_ascii()}\u{200b}")
+  words = tails.map(tail => tail.words).join("")
+  expected = if tails.any(tail => tail.is_outside_notes) {
+    Text(words.trim())
+  } else {
+    "{lead_in}{words}"
+  }
+
+  expect translations(language, start + tails.map(tail => tail.text).join("")) == [expected]
+}

@@ -10,8 +10,6 @@ Each says what the program does today, and then what it could do.
    plant* are "same meaning", and fill each other's gaps. The team could list such phrases to ignore.
 6. **Is a near repeat a second sense?** `unu,Cusco,agua,water` and `unu,Cusco,Agua,water.` give two
    meanings with one name, by rule 5. They could be one meaning that shows both rows.
-8. **Is *to* or an article a translation when a note follows it?** *to (direction)* is read as
-   *direction*, and *un (artículo)* as *artículo*. They could be kept whole.
 
 ## Rules that must always hold
 1. Every form is shown with the spelling and the region that we recorded, and no sense is lost.
@@ -46,6 +44,8 @@ Each says what the program does today, and then what it could do.
 - Terms ignore capitals, punctuation and a leading article or *to*. Accents count, and words aren't
   stemmed, so *papa*, *papá* and *papas* all differ. The translation *1,000* is compared and named as
   *1 000*, like *1.000*, so *1* is a word in it, though never a whole translation.
+- A leading article or *to* is kept when nothing but notes follows it, as in *to (direction)*. *to (be)
+  born*, *(to) eat* and *(the sun)* lose theirs.
 - A note in parentheses is part of its translation, so *hermano (de mujer)* and *hermano (de varón)*
   are related but separate meanings.
 - Filler words such as *de*, *of* and *kind* are only evidence when they're a whole translation.

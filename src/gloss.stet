@@ -64,17 +64,9 @@ pub fn Gloss.new(language: Language, recorded: Str) -> Gloss {
 // Splits regions or translations at semicolons, commas and line breaks, except for those inside a
 // note in parentheses, and a comma inside a number.
 pub fn split_cell(cell: Str) -> List<Str> {
-  // A note's cuts are taken back when it closes, so a parenthesis that never does opens no note.
-  var cuts = List<Size>(), cuts_before_note = List<Size>()
-  for at, byte in cell.bytes {
-    match byte {
-      ';' | '\n' | '\r' => cuts.push(at)
-      ',' => if not is_between_digits(cell, at) { cuts.push(at) }
-      '(' => cuts_before_note.push(cuts.size)
-      ')' => if cuts_before_note.pop() is some(count) { cuts.truncate(count) }
-      else => {}
-    }
-  }
+  cuts = find_outside_notes(cell, (at, char) => {
+    char is ';' | '\n' | '\r' or (char == ',' and not is_between_digits(cell, at))
+  })
 
   var parts = List<Str>(), start = 0
   for cut in cuts {
@@ -86,6 +78,21 @@ pub fn split_cell(cell: Str) -> List<Str> {
   parts
 }
 
+// Returns the offsets of the characters that are wanted, and aren't in parentheses.
+fn find_outside_notes(text: Str, is_wanted: fn(Size, Char) -> Bool) -> List<Size> {
+  // A note's finds are taken back when it closes, so a parenthesis that never does opens no note.
+  var found = List<Size>(), found_before_note = List<Size>()
+  for (at, char) in unicode.char_indices(text) {
+    match char {
+      '(' => found_before_note.push(found.size)
+      ')' => if found_before_note.pop() is some(count) { found.truncate(count) }
+      else => if is_wanted(at, char) { found.push(at) }
+    }
+  }
+
+  found
+}
+
 fn is_between_digits(cell: Str, comma: Size) -> Bool {
   var before = cell[..comma], after = cell[comma + 1..]
   [before.next_back(), after.next_char()].all(side => side is some(char) and unicode.is_digit(char))
@@ -95,8 +102,18 @@ fn is_between_digits(cell: Str, comma: Size) -> Bool {
 // "hermano (de mujer)" isn't "hermano (de varón)".
 pub fn normal_form(language: Language, translation: Str) -> Text {
   words = words_in(translation)
-  has_lead_in = words.size > 1 and language.lead_ins.has(words[0])
+  has_lead_in = words.size > 1
+    and language.lead_ins.has(words[0])
+    and not has_only_notes_after(words[0], translation)
   words[if has_lead_in { 1 } else { 0 }..].join(" ")
+}
+
+// In "to (direction)", the little word is the translation, and the note only explains it.
+fn has_only_notes_after(first_word: Str, translation: Str) -> Bool {
+  if not translation.has('(') { return false }
+  text = comparable(translation)
+  rest = text.cut_text(first_word).1 else panic("a translation has its own first word")
+  find_outside_notes(rest, (_, char) => char != '\'' and is_in_word(char)).is_empty()
 }
 
 // Returns the words in lower case, without the punctuation around them.

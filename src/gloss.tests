@@ -28,6 +28,12 @@ test "an article or a leading to is dropped, unless it's the whole translation" 
   expect translations(:spanish, "el sol; a pie; la") == ["sol", "a pie", "la"]
 }
 
+test "it's also kept if only notes follow it" {
+  expect translations(:english, "to (direction); to (be) born; (to) eat; (the sun)")
+    == ["to direction", "be born", "eat", "sun"]
+  expect translations(:spanish, "un (artículo)") == ["un artículo"]
+}
+
 test "the terms are the translations and their meaningful words" {
   expect Gloss.new(:spanish, "ojo de agua; agua; de").terms == ["ojo de agua", "agua", "de", "ojo"]
   expect Gloss.new(:english, "a kind of potato").terms == ["kind of potato", "potato"]

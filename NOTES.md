@@ -1,15 +1,7 @@
 # Notes
 
 ## Open questions
-Each says what the program does today, and then what it could do.
-2. **Can we trust the order of translations?** One row with `luna; mes,month; moon` makes the meaning
-   "luna · month". It also draws in other regions' `luna; mes,moon; month` and
-   `mes; luna,month; moon`, and shows a gap where *luna* and *mes* have a row each. A pair could need
-   a row that has nothing else, but then fewer true synonyms would join.
-5. **Are vague translations a meaning?** All the senses with only *especie de planta* and *kind of
-   plant* are "same meaning", and fill each other's gaps. The team could list such phrases to ignore.
-6. **Is a near repeat a second sense?** `unu,Cusco,agua,water` and `unu,Cusco,Agua,water.` give two
-   meanings with one name, by rule 5. They could be one meaning that shows both rows.
+None.
 
 ## Rules that must always hold
 1. Every form is shown with the spelling and the region that we recorded, and no sense is lost.

@@ -62,10 +62,14 @@ first. That rule has a limit: it trusts the order, and not the words.
 - `laguna; lago,lake` and `lago,pond; lake` stay two related meanings until some row starts with
   *lago* and *lake*. They still fill each other's gaps, since a gap doesn't need a pair listed first.
 - A row whose lists start differently, as in `luna; mes,month; moon`, makes "luna · month" a meaning.
-  Other rows that list both *luna* and *month* may then join it, and leave their own meanings.
+  Other rows that list both *luna* and *month* may then join it, and leave their own meanings. It can then
+  be shown as missing for a region that has *luna* and *mes* on a row each.
 
 Senses with only the same vague translation, such as *especie de planta* and *kind of plant*, become
 one cluster, since nothing tells them apart. A region that has any of them isn't shown as having a gap.
+
+Only an exact repeat counts once, so a near repeat is a second sense. `unu,Cusco,agua,water` and
+`unu,Cusco,Agua,water.` give two meanings with one name, since a word's senses always stay apart.
 
 ## What's proved
 The proofs start at the table's rows, once they've been read, and at each sense's terms, spelling and

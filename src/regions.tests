@@ -208,6 +208,30 @@ test "a little word with a note doesn't fill the gap for its note" {
     ]
 }
 
+test "the order of translations is trusted, even where it's wrong" {
+  expect outline([
+    "killa,Puno,luna; mes,month; moon",
+    "killa,Junín,luna; mes,moon; month",
+    "killa,Pasco,mes; luna,month; moon",
+    "killa,Cusco,luna,moon",
+    "killa,Cusco,mes,month",
+  ])
+    == [
+      "luna · month | killa Puno, killa Junín, killa Pasco | missing: Cusco",
+      "luna · moon | killa Cusco | missing: —",
+      "mes · month | killa Cusco | missing: —",
+    ]
+}
+
+test "vague translations are one meaning, and a near repeat is a second sense" {
+  expect outline([
+    "kisa,Cusco,especie de planta,kind of plant",
+    "muña,Puno,especie de planta,kind of plant",
+  ]) == ["especie de planta · kind of plant | kisa Cusco, muña Puno | missing: —"]
+  expect outline(["unu,Cusco,agua,water", "unu,Cusco,Agua,water."])
+    == List.filled(2, Text("agua · water | unu Cusco | missing: —"))
+}
+
 fn gap_counts(book: Thesaurus) -> List<Int> {
   book.regions.map(region => book.count(:missing_for(region)))
 }

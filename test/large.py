@@ -34,6 +34,10 @@ def write_dictionary(path):
     rows += [f"{word()},Imbabura,hierba," for _ in range(10_000)]
     rows += [f"{word()},Cusco,{word()}; arbusto,shrub" for _ in range(10_000)]
     rows += ["qura,Cusco; Ayacucho; Áncash,maleza; hierba,weed"]
+    # One spelling with a great many meanings, whose gaps its half-translated senses fill.
+    for spanish, english in vocabulary[:2_000]:
+        rows += [f"kamay,Cusco,{spanish},{english}", f"kamay,Imbabura,{spanish},"]
+    rows += ['kamay,Cusco,"crear\nanimar",to (create)', 'kamay,"Áncash, Ayacucho",crear,']
     contents = "\n".join(rows).encode()
     with open(path, "wb") as file:
         file.write(contents)
@@ -65,6 +69,8 @@ step(terminal, "\r", "Linked to yaku (Áncash)")
 step(terminal, "/\x15planta", "planta · plant")
 step(terminal, "\r", "whole translation, in 9,")
 step(terminal, "/\x15ruray\r", "ruray also means")
+step(terminal, "/\x15animar\r", "Not yet recorded for Cochabamba, Imbabura")
+step(terminal, "o", "(Cusco); ")
 step(terminal, "/\x15hierba\r", "Not yet recorded for Cochabamba")
 step(terminal, "/\x15\t\x1b[B\r", "Not yet recorded for Áncash: ")
 step(terminal, "a\r", "Linked to")

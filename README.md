@@ -39,7 +39,8 @@ program gives the line where that row starts, and exits with code 1. That rule h
 counts separators.
 - A real note with that many is refused too. Put it on one line, or use fewer.
 - It relies on each row having all its cells. If an open quote runs into a row that lacks some, the two
-  may pass for one row with a cell of several lines.
+  may pass for one row with a cell of several lines. So may every two rows, if the headings have an open
+  quote as well, and each of the quotes adds the same number of cells.
 
 ## Links and clusters
 A *term* is a whole translation, or a meaningful word in one. Each term that two senses share is

@@ -1,7 +1,12 @@
 # Notes
 
 ## Open questions
-None.
+1. Should a joined meaning gain anything that filled neither part's gap? It doesn't now. After *yaku*
+   (agua · water) and *unu* (agua · —) are joined, `unu,Junín,,water` leaves the gap for Junín open
+   until it's decided to be the same too, though it's now spelled like one of the meaning's senses.
+2. Should a sense fill a gap again once the word that it's different from has left the meaning? It
+   doesn't now, since the rest keep just what filled their gaps. Once *qiwa* and then *ichu* are taken
+   out of *uqsha*'s meaning, *qiwa* doesn't fill its gaps, though it was only compared with *ichu*.
 
 ## Rules that must always hold
 1. Every form is shown with the spelling and the region that we recorded, and no sense is lost.
@@ -13,12 +18,15 @@ None.
 5. A word with two meanings never fuses their clusters. A word is one spelling in one region, and its
    senses stay apart even if their translations overlap.
 6. A meaning is never reported as missing for a region where we recorded it, however many languages
-   it was translated into.
+   it was translated into. An editor's "different" outranks this, but never for the meaning's own senses.
 7. A meaning with both languages is always named by a pair of translations that some sense lists
    first.
-8. Browsing never changes our dictionary file.
+8. Our dictionary file is never changed, and browsing alone writes no file.
 9. A quote that's left open never hides a row: each row loads, or the file is refused.
 10. "Also means" never gives a word another region's meaning without naming that region.
+11. Every decision that isn't set aside holds: "same" senses are in one meaning, and "different" ones
+    never are. Twins always stay together.
+12. A decision that was shown is never lost until it's withdrawn, even if the program is killed.
 
 ## Other rules
 - A row gives one sense for each of its regions. An exact repeat of a sense counts once, and blank
@@ -44,7 +52,7 @@ None.
 - Senses in different regions with the same spelling and the same translations, in the same order,
   are one meaning. Having no region counts as a region of its own. If a region repeats such a sense,
   as with *unu* and *Unu*, its first goes with the other regions' first, and its second with their
-  second. Otherwise a tentative link joins no cluster.
+  second. Otherwise a tentative link joins no cluster, unless an editor decides so.
 - A sense that fits two clusters joins the one whose pair of translations is rarer. If several
   senses of one word fit a cluster, the one with the fewest other translations gets the first try.
 - A meaning with both languages is recorded for a region if a sense from there has a Spanish and an
@@ -68,3 +76,33 @@ None.
   gaps by how many other regions have the meaning.
 - A region filter narrows the list of meanings. An opened meaning still shows every region, and a
   gap opens on the closest word from its region, if one is linked.
+
+### Decisions
+- The rules above group, name and fill the gaps of the meanings that decisions start from. They aren't
+  applied again to a meaning that a decision has joined or split.
+- "Same" joins two meanings, under the opened word's meaning's name unless the other name has more
+  languages. Whatever filled a gap of either fills it for the whole.
+- "Different", within one meaning, takes out the selected sense and its twins. They're named by their
+  first translations, and recorded only for their own regions. The rest keep their name, and what
+  filled their gaps.
+- After any "different", neither sense nor its twins fills a gap of the meaning that the other is in.
+- Twins' spellings and translations are compared as they are for grouping, so the order counts.
+- A decision is refused if it would break an earlier one, part twins or give a meaning two senses of
+  one word. The reason stays on the screen until the selection moves.
+- A decision is about its own two senses. The same one about a twin is a new decision, and only the
+  two senses' rows are marked.
+- Two senses that were decided to be different stay in each other's lists even if they share no term.
+  They're then listed last, as "different" and with no score.
+- If a withdrawal takes the selected word out of the list, the first link is selected. The search stays
+  on the meaning that has the same sense, or else at the same place in its list.
+- At the start, and after a withdrawal, the decisions are applied in order. One whose sense is gone, or
+  that would be refused, is set aside and stays in the file.
+- Cells in the file of decisions are compared exactly, spaces and all. A byte-order mark, CR LF and
+  blank lines are accepted, and a save writes the whole table again without them.
+- A row that repeats an earlier one is listed, and has to be withdrawn too. A "different" that names
+  one sense twice is set aside.
+- A cell of several lines in that file is refused as an open quote if it has eight commas or more, and
+  a later line of it starts with `same,` or `different,`. A decision with such a cell can't be saved.
+- The file has changed if its bytes have, or if it has appeared or gone. Nothing more can then be
+  decided or withdrawn until the program is started again, or the file is put back.
+- A save waits up to five seconds for another program's save to finish, and then says that it can't.

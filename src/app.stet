@@ -4,11 +4,12 @@ import ./regions { Filter }
 import ./thesaurus { Hit, Thesaurus }
 import ./visit { Visit }
 
-// An earlier visit, to go back to.
-data Step { id: Size, selected: Size }
+// An earlier visit, to go back to: the sense that was open, and the one that was selected.
+data Step { id: Size, selected_id: Size }
 
-// The state is copied for every key, so its long lists are Frozen.
+// The state is copied for every key, so its large parts are Frozen.
 pub type App {
+  pub readonly book: Frozen<Thesaurus>,
   pub readonly query: Text = "",
   pub readonly filter: Filter = :all,
   pub selected_filter: Size? = none,  // This is none unless the filter dialog is open.
@@ -18,66 +19,65 @@ pub type App {
   trail: List<Step> = [],
 }
 
-pub fn App.new(book: Thesaurus) -> App {
-  claim result.hits.value == book.find(result.query, result.filter)
+pub fn App.new(take book: Thesaurus) -> App {
+  claim result.hits.value == result.book.find(result.query, result.filter)
 
-  App { hits: Frozen.of(book.find("")) }
+  App { hits: Frozen.of(book.find("")), book: Frozen.of(book) }
 }
 
-pub fn App.search(edit self, book: Thesaurus, query: Str) {
-  claim @query == query and @filter == old @filter and @hits.value == book.find(query, @filter)
+pub fn App.search(edit self, query: Str) {
+  claim @query == query and @filter == old @filter and @hits.value == @book.find(query, @filter)
 
   @query = query
-  @hits = Frozen.of(book.find(query, @filter))
+  @hits = Frozen.of(@book.find(query, @filter))
   @selected_hit = 0
 }
 
-pub fn App.open_filters(edit self, book: Thesaurus) {
-  @selected_filter = book.filters().find(@filter)
-}
+pub fn App.open_filters(edit self) { @selected_filter = @book.filters().find(@filter) }
 
-pub fn App.choose_filter(edit self, book: Thesaurus) {
-  claim if old @selected_filter is not none { @hits.value == book.find(@query, @filter) }
+pub fn App.choose_filter(edit self) {
+  claim if old @selected_filter is not none { @hits.value == @book.find(@query, @filter) }
 
   chosen = @selected_filter.take() else return
-  @filter = book.filters()[chosen]
-  @search(book, @query)
+  @filter = @book.filters()[chosen]
+  @search(@query)
 }
 
 // Opens the selected meaning, at the word that the search found. If it's a region's gap, the
 // selection starts on that region's closest word, which may turn out to fill it.
-pub fn App.open_hit(edit self, book: Thesaurus) {
+pub fn App.open_hit(edit self) {
   hit = @hits.get(@selected_hit) else return
-  var opened = Visit.new(book, hit.best?.id else book.meanings[hit.meaning].ids[0])
+  var opened = Visit.new(@book, hit.best?.id else @book.meanings[hit.meaning].ids[0])
   if @filter is :missing_for(region)
-      and opened.rows.find_where(row => book.senses[row.id].word.region == region.key) is some(at) {
+      and opened.rows.find_where(row => @book.senses[row.id].word.region == region.key)
+        is some(at) {
     opened.selected = at
   }
 
   @visit = opened
 }
 
-pub fn App.follow_link(edit self, book: Thesaurus) {
+pub fn App.follow_link(edit self) {
   current = @visit else return
-  @move_to(book, current.selected_row().id)
+  @move_to(current.selected_row().id)
 }
 
-pub fn App.visit_other_meaning(edit self, book: Thesaurus) {
+pub fn App.visit_other_meaning(edit self) {
   current = @visit else return
-  if current.other_meanings.first() is some(id) { @move_to(book, id) }
+  if current.other_meanings.first() is some(id) { @move_to(id) }
 }
 
-fn App.move_to(edit self, book: Thesaurus, id: Size) {
+fn App.move_to(edit self, id: Size) {
   current = @visit else return
   if id == current.id { return }
-  @trail.push(Step { id: current.id, selected: current.selected })
-  @visit = Visit.new(book, id)
+  @trail.push(Step { id: current.id, selected_id: current.selected_row().id })
+  @visit = Visit.new(@book, id)
 }
 
-pub fn App.go_back(edit self, book: Thesaurus) {
+pub fn App.go_back(edit self) {
   step = @trail.pop() else return @close_visit()
-  var earlier = Visit.new(book, step.id)
-  earlier.selected = step.selected
+  var earlier = Visit.new(@book, step.id)
+  earlier.select(step.selected_id)
   @visit = earlier
 }
 

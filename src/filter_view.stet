@@ -23,7 +23,7 @@ pub fn show(book: Thesaurus, edit state: App) {
       }),
     )
 
-    if ui.is_pressed(:enter, help: "choose") { state.choose_filter(book) }
+    if ui.is_pressed(:enter, help: "choose") { state.choose_filter() }
     if ui.is_pressed(:escape, help: "cancel") { state.selected_filter = none }
     if ui.is_pressed(:char('q'), mods: :ctrl) { ui.quit() }
   })

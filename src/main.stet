@@ -26,11 +26,11 @@ claim never uses files except [files.read]
 const time_to_stop = 5s
 
 // Takes over the terminal, runs the view until it ends, and then puts the terminal back.
-fn run_on_screen(book: Thesaurus) -> ui.Ending {
+fn run_on_screen(take book: Thesaurus) -> ui.Ending {
   var state = App.new(book)
   (ending, received) = terminal.full_screen(time_to_stop, screen => with ScreenIo = screen.io() {
     ui.run(edit state, (edit draft, edit provider) => with ui.View = edit provider {
-      view.show(book, edit draft)
+      view.show(edit draft)
     })
   })
 

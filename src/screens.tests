@@ -6,28 +6,26 @@ import ./app { App }
 import ./fixtures
 import ./meaning { Meaning }
 import ./model { Entry, Place, Shared }
-import ./thesaurus { Thesaurus }
 import ./view
 
 const down = "\x1b[B"
 const left = "\x1b[D"
 
 // A terminal that's large enough for nothing to be cut short.
-type Browser { book: Thesaurus, state: App, session: ui.Session, screen: Text = "" }
+type Browser { state: App, session: ui.Session, screen: Text = "" }
 
 fn Browser.new(rows: [model.Row]) -> Browser {
   lines = rows.map(row => row.line())
   book = fixtures.of_rows(lines.map(line => line[..]))
-  var browser = Browser { state: App.new(book), book, session: ui.Session.new((230, 42)) }
+  var browser = Browser { state: App.new(book), session: ui.Session.new((230, 42)) }
   browser.press("")
   browser
 }
 
 fn Browser.press(edit self, keys: Str) {
   @session.send_keys(keys)
-  frame = @session.render((edit provider) => with ui.View = edit provider {
-    view.show(@book, edit @state)
-  })
+  frame =
+    @session.render((edit provider) => with ui.View = edit provider { view.show(edit @state) })
 
   @screen = frame.text()
 }
@@ -131,7 +129,7 @@ fn check_list(edit browser: Browser, entries: [Entry], title: Str, meanings: [Me
 test "the lists, counts and gaps on the screen are those that the rules give" (rows: model.Rows) {
   entries = model.entries_of(rows)
   var browser = Browser.new(rows)
-  meanings = browser.book.meanings
+  meanings = browser.state.book.meanings
   expect meanings.flat_map(meaning => meaning.ids).sorted()
     == List.filled_by(entries.size, id => Size(id))
 
@@ -152,7 +150,8 @@ test "a search lists the meanings with that word or translation, if the filter a
   query = each("killa", "lluvia", "water", "pie")
   var browser = Browser.new(rows)
   browser.press(query)
-  found = browser.book.meanings.filter(meaning => meaning.ids.any(id => entries[id].has(query)))
+  found =
+    browser.state.book.meanings.filter(meaning => meaning.ids.any(id => entries[id].has(query)))
 
   for (title, listed) in choices_of(entries, found) {
     shown = browser.panel("{title}: {counted(listed.size, "meaning")}")
@@ -231,7 +230,8 @@ fn check_visit(edit browser: Browser, entries: [Entry], meaning: Meaning, id: Si
     ["{title_of(meaning)} | {counted(meaning.ids.size, "sense")}"] + gap_lines(entries, meaning)
   above_list = browser.screen.cut_text("╭").0.lines().map(cells_of)
   expect above_list[..heading.size] == heading
-  expect above_list[heading.size..].join(" ") == also_means(entries, browser.book.meanings, id)
+  expect above_list[heading.size..].join(" ")
+    == also_means(entries, browser.state.book.meanings, id)
 
   others = listed_with(entries, meaning, id)[1..]
   expect browser.panel("Linked to {name_of(entry)}")[1..]
@@ -264,7 +264,7 @@ test "every sense can be opened, and shows the links and evidence that the rules
 ) {
   entries = model.entries_of(rows)
   var browser = Browser.new(rows)
-  for meaning in copy browser.book.meanings {
+  for meaning in copy browser.state.book.meanings {
     browser.press("\r")
     first = meaning.ids[0]
     check_visit(edit browser, entries, meaning, first)

@@ -23,8 +23,8 @@ pub fn show(book: Thesaurus, edit state: App) {
   ui.panel("Search", () => {
     var query = copy state.query
     is_entered = ui.text_input("query", edit query, placeholder: "Quechua, Spanish or English")
-    if query != state.query { state.search(book, query) }
-    if is_entered { state.open_hit(book) }
+    if query != state.query { state.search(query) }
+    if is_entered { state.open_hit() }
   })
 
   ui.with_size((_, rows) => {
@@ -34,8 +34,8 @@ pub fn show(book: Thesaurus, edit state: App) {
     }
   })
 
-  if ui.is_pressed(:tab, help: "filter by region") { state.open_filters(book) }
-  if not state.query.is_empty() and ui.is_pressed(:escape, help: "clear") { state.search(book, "") }
+  if ui.is_pressed(:tab, help: "filter by region") { state.open_filters() }
+  if not state.query.is_empty() and ui.is_pressed(:escape, help: "clear") { state.search("") }
 }
 
 fn hit_list(book: Thesaurus, edit state: App) {

@@ -9,7 +9,8 @@ import ./visit_view
 import ./widgets
 
 // This runs again after every key, so change the state only inside a handler.
-pub fn show(book: Thesaurus, edit state: App) {
+pub fn show(edit state: App) {
+  book = state.book
   ui.with_size((_, rows) => current_screen(book, edit state, rows))
   filter_view.show(book, edit state)
 }

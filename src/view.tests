@@ -12,8 +12,7 @@ fn screen_after(book: Thesaurus, groups: [Str], size: (Int, Int) = (80, 24)) -> 
   var state = App.new(book), session = ui.Session.new(size), screen = ""
   for keys in [""] + groups {
     session.send_keys(keys)
-    frame =
-      session.render((edit provider) => with ui.View = edit provider { show(book, edit state) })
+    frame = session.render((edit provider) => with ui.View = edit provider { show(edit state) })
     screen = frame.text()
   }
 
@@ -324,7 +323,7 @@ test "no keys break the screen, and Escape always leads back to a working search
   var state = App.new(book), session = ui.Session.new((columns % 100, rows % 30))
   for keys in [""] + presses.map(press => press.keys) + [escape, escape, "x"] {
     session.send_keys(keys)
-    _ = session.render((edit provider) => with ui.View = edit provider { show(book, edit state) })
+    _ = session.render((edit provider) => with ui.View = edit provider { show(edit state) })
   }
 
   expect state.visit is none and state.selected_filter is none and state.query == "x"

@@ -128,3 +128,8 @@ proof fn a_meanings_senses_are_linked_if_they_can_be(book: Thesaurus, id: Size) 
 }
 
 pub fn Visit.selected_row(self) -> read Row { @rows[@selected] }
+
+// Selects this sense's row, if it has one.
+pub fn Visit.select(edit self, id: Size) {
+  if @rows.find_where(row => row.id == id) is some(at) { @selected = at }
+}

@@ -32,10 +32,10 @@ pub fn show(book: Thesaurus, edit state: App, screen_rows: Size) {
   })
 
   has_other_meanings = not current.other_meanings.is_empty()
-  if ui.is_pressed(:enter, help: "go to word") or ui.is_pressed(:right) { state.follow_link(book) }
-  if ui.is_pressed(:left, help: "back") or ui.is_pressed(:backspace) { state.go_back(book) }
+  if ui.is_pressed(:enter, help: "go to word") or ui.is_pressed(:right) { state.follow_link() }
+  if ui.is_pressed(:left, help: "back") or ui.is_pressed(:backspace) { state.go_back() }
   if has_other_meanings and ui.is_pressed(:char('o'), help: "other meaning") {
-    state.visit_other_meaning(book)
+    state.visit_other_meaning()
   }
 
   if ui.is_pressed(:escape, help: "search") or ui.is_pressed(:char('/')) { state.close_visit() }

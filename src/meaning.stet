@@ -5,7 +5,11 @@ import ./regions { Coverage }
 import ./sense { Pair, Sense }
 
 // A cluster as the editor sees it. `ids` are its senses, in the dictionary's order.
-pub data Meaning { name: Pair, ids: List<Size>, coverage: Coverage }
+//
+// `sources` is none unless a decision is about one of its senses. Its gaps are then filled by its
+// own senses, and by what filled those of the meanings that were at these places before any
+// decision.
+pub data Meaning { name: Pair, ids: List<Size>, coverage: Coverage, sources: List<Size>? = none }
 
 // What a meaning has to be, said of the dictionary alone.
 pub spec fn Meaning.is_of(self, senses: [Frozen<Sense>]) -> Bool {
@@ -70,6 +74,34 @@ pub spec fn are_meanings_of(meanings: [Meaning], senses: [Frozen<Sense>]) -> Boo
         every id in meanings[i].ids { not meanings[j].ids.has(id) }
       }
     }
+}
+
+// Each sense points to the meaning that has it, and to no other.
+pub spec fn are_places_in(meaning_of: [Size], meanings: [Meaning]) -> Bool {
+  (every id, at in meaning_of { at < meanings.size and meanings[at].ids.has(id) })
+    and every at, meaning in meanings {
+      every id in meaning.ids { id < meaning_of.size and meaning_of[id] == at }
+    }
+}
+
+pub fn places_in(meanings: [Meaning], senses: [Frozen<Sense>]) -> List<Size> {
+  proved require are_meanings_of(meanings, senses)
+  claim result.size == senses.size and are_places_in(result, meanings)
+
+  var meaning_of = List.filled(senses.size, Size(0))
+  for at, meaning in meanings {
+    for i, id in meaning.ids {
+      invariant every done in 0..at {
+        every each in meanings[done].ids { meaning_of[each] == done }
+      }
+
+      invariant every each in meaning.ids[..i] { meaning_of[each] == at }
+
+      meaning_of[id] = at
+    }
+  }
+
+  meaning_of
 }
 
 pub fn meanings_of(senses: [Frozen<Sense>]) -> List<Meaning> {

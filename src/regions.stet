@@ -255,6 +255,15 @@ fn signs_shown(sense: Sense) -> List<Sign> {
     + for_both_languages
 }
 
+// Returns just the regions of the senses that have these ids.
+pub fn Coverage.of_senses(ids: [Size], senses: [Frozen<Sense>]) -> Coverage {
+  var keys = Set<Text>()
+  for id in ids { keys.add(senses[id].word.region) }
+  Coverage { keys }
+}
+
+pub fn Coverage.add_all(edit self, other: Coverage) { @keys.add_all(other.keys) }
+
 pub fn Coverage.has(self, region: Region) -> Bool { @keys.has(region.key) }
 
 pub fn Coverage.region_count(self) -> Int { @keys.count(key => not key.is_empty()) }

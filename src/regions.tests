@@ -315,7 +315,7 @@ test "a region that has a meaning's word in just one language has no gap" (
     Frozen.of(Sense.new(whole.line, whole.form, "Puno", kept.0, kept.1))
   })
 
-  with_puno = Thesaurus(book.senses + halves)
+  with_puno = Thesaurus(book.senses.value + halves)
   for id, whole in book.senses {
     if whole.spanish.terms.is_empty() or whole.english.terms.is_empty() { continue }
     expect with_puno.gaps(with_puno.meaning_of[id]).all(region => region.name != "Puno")

@@ -1,24 +1,34 @@
-// The dictionary, arranged by meaning. It's built once, and never changes.
+// The dictionary, arranged by meaning. It never changes, so a decision gives a new one.
+import ./decision { Decision, Outcome }
 import ./link { Neighbor }
-import ./meaning { Meaning, are_meanings_of, in_order, meanings_of, records }
+import ./meaning {
+  Meaning, are_meanings_of, are_places_in, in_order, meanings_of, places_in, records,
+}
 import ./regions { Filter, Region }
+import ./regrouping { Regrouping }
 import ./search { Match, SearchIndex }
 import ./sense { Pair, Sense, Word }
+import ./spelling_index { SpellingIndex }
 import ./term_index { TermIndex }
 
 // A meaning that a search found, and the best match in it. An empty search has no match to show.
 pub data Hit { meaning: Size, best: Match? = none }
 
 // `meanings` are in order of their Spanish names, and `meaning_of` gives each sense's place there.
+// `decisions` are oldest first, each with its outcome at the same place, and `grouped` are the
+// meanings before any of them. What's Frozen is shared with the thesaurus that a decision gives.
 pub type Thesaurus {
-  pub readonly senses: List<Frozen<Sense>>,
-  pub readonly meanings: List<Meaning>,
+  pub readonly senses: Frozen<List<Frozen<Sense>>>,
+  pub readonly meanings: Frozen<List<Meaning>>,
   pub readonly meaning_of: List<Size>,
   pub readonly regions: List<Region>,
+  pub readonly decisions: List<Decision> = [],
+  pub readonly outcomes: List<Outcome> = [],
+  grouped: Frozen<List<Meaning>>,
   meanings_by_region: Map<Text, Int>,
-  index: TermIndex,
-  search_index: SearchIndex,
-  by_spelling: Map<Text, List<Size>>,
+  index: Frozen<TermIndex>,
+  search_index: Frozen<SearchIndex>,
+  spellings: Frozen<SpellingIndex>,
 }
   claim @index.senses == @senses
   claim are_meanings_of(@meanings, @senses)
@@ -33,56 +43,40 @@ pub type Thesaurus {
   }
 
 pub fn Thesaurus.new(take senses: List<Frozen<Sense>>) -> Thesaurus {
-  claim result.senses == senses
+  claim result.senses.value == senses
 
-  index = TermIndex.new(senses)
-  meanings = in_order(meanings_of(senses))
-
+  index = Frozen.of(TermIndex.new(senses))
+  meanings = Frozen.of(in_order(meanings_of(senses)))
   meaning_of = places_in(meanings, senses)
-
-  var by_spelling = Map<Text, List<Size>>()
-  for id, each in senses { by_spelling.get_or_insert(each.word.spelling, []).push(id) }
-
+  spellings = Frozen.of(SpellingIndex.new(senses))
   meanings_by_region = count_by_region(meanings)
-  search_index = SearchIndex.new(senses)
+  search_index = Frozen.of(SearchIndex.new(senses))
   Thesaurus {
     regions: regions.all_in(senses),
-    senses,
+    senses: Frozen.of(senses),
+    grouped: meanings,
     meanings,
     meaning_of,
     meanings_by_region,
     index,
     search_index,
-    by_spelling,
+    spellings,
   }
 }
 
-// Each sense points to the meaning that has it, and to no other.
-spec fn are_places_in(meaning_of: [Size], meanings: [Meaning]) -> Bool {
-  (every id, at in meaning_of { at < meanings.size and meanings[at].ids.has(id) })
-    and every at, meaning in meanings {
-      every id in meaning.ids { id < meaning_of.size and meaning_of[id] == at }
-    }
-}
-
-fn places_in(meanings: [Meaning], senses: [Frozen<Sense>]) -> List<Size> {
-  proved require are_meanings_of(meanings, senses)
-  claim result.size == senses.size and are_places_in(result, meanings)
-
-  var meaning_of = List.filled(senses.size, Size(0))
-  for at, meaning in meanings {
-    for i, id in meaning.ids {
-      invariant every done in 0..at {
-        every each in meanings[done].ids { meaning_of[each] == done }
-      }
-
-      invariant every each in meaning.ids[..i] { meaning_of[each] == at }
-
-      meaning_of[id] = at
-    }
+// Returns the thesaurus that these decisions give, in place of any that it has.
+pub fn Thesaurus.with_decisions(self, take decisions: List<Decision>) -> Thesaurus {
+  var regrouping = Regrouping.new(@grouped, @senses, @spellings)
+  outcomes = decisions.map(each => regrouping.apply(each))
+  meanings = in_order(regrouping.meanings())
+  Thesaurus {
+    ..self,
+    meaning_of: places_in(meanings, @senses),
+    meanings_by_region: count_by_region(meanings),
+    meanings: Frozen.of(meanings),
+    decisions,
+    outcomes,
   }
-
-  meaning_of
 }
 
 spec fn are_counts_of(counts: Map<Text, Int>, meanings: [Meaning]) -> Bool {
@@ -153,8 +147,7 @@ pub fn Thesaurus.neighbors(self, id: Size) -> List<Neighbor> {
 pub fn Thesaurus.other_meanings(self, id: Size) -> List<Size> {
   word = @senses[id].word
   home = @meaning_of[id]
-  alike = @by_spelling.get(word.spelling) else panic("every spelling is indexed")
-  var others = alike.filter(other => @meaning_of[other] != home)
+  var others = @spellings.senses_with(word.spelling).filter(other => @meaning_of[other] != home)
   others.sort_by(
     other => (
       @meaning_of[other] < home,

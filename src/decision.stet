@@ -1,0 +1,35 @@
+// What an editor has decided about two senses, and what became of that.
+import ./sense { Sense }
+
+pub type Verdict = same
+
+// A sense as it was recorded. Unlike an id, this still finds it after the dictionary's rows move.
+pub data Citation { form: Text, region: Text, spanish: Text, english: Text }
+
+pub data Decision { verdict: Verdict, opened: Citation, selected: Citation }
+
+// A decision whose senses have been found in the dictionary.
+pub data Ruling { verdict: Verdict, opened: Size, selected: Size }
+
+// `repeats_word` has one of the word's senses.
+pub type Refusal = no_such_sense(Citation) | repeats_word(Size)
+
+pub type Outcome = in_force(Ruling) | set_aside(Refusal)
+
+pub fn Citation.of(sense: Sense) -> Citation {
+  claim result.cites(sense)
+
+  Citation {
+    form: sense.form,
+    region: sense.region,
+    spanish: sense.spanish.recorded,
+    english: sense.english.recorded,
+  }
+}
+
+pub fn Citation.cites(self, sense: Sense) -> Bool {
+  @form == sense.form
+    and @region == sense.region
+    and @spanish == sense.spanish.recorded
+    and @english == sense.english.recorded
+}

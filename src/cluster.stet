@@ -66,6 +66,17 @@ fn Cluster.of(id: Size, sense: Frozen<Sense>) -> Cluster {
   }
 }
 
+// Returns the cluster that these senses were grouped into. Clusters are too large to keep.
+pub fn Cluster.again(ids: [Size], senses: [Frozen<Sense>]) -> Cluster {
+  members = ids.map(id => Member { id, sense: senses[id] })
+  Cluster {
+    pairs: members[0].sense.main_pairs()
+      .filter(pair => members.all(member => member.sense.has_main_pair(pair))),
+    words: Set.of(members.map(member => member.sense.word)),
+    members,
+  }
+}
+
 // A cluster with both languages is held together by a pair that's listed first.
 pub spec fn Cluster.is_trusted(self, listed_first: Set<Pair>) -> Bool {
   @pairs.is_empty() or any pair in @pairs { listed_first.has(pair) }

@@ -1,7 +1,7 @@
 // What an editor has decided about two senses, and what became of that.
 import ./sense { Sense }
 
-pub type Verdict = same
+pub type Verdict = same | different
 
 // A sense as it was recorded. Unlike an id, this still finds it after the dictionary's rows move.
 pub data Citation { form: Text, region: Text, spanish: Text, english: Text }
@@ -11,8 +11,8 @@ pub data Decision { verdict: Verdict, opened: Citation, selected: Citation }
 // A decision whose senses have been found in the dictionary.
 pub data Ruling { verdict: Verdict, opened: Size, selected: Size }
 
-// `repeats_word` has one of the word's senses.
-pub type Refusal = no_such_sense(Citation) | repeats_word(Size)
+// `breaks` has the earlier decision, and `repeats_word` has one of the word's senses.
+pub type Refusal = no_such_sense(Citation) | breaks(Ruling) | parts_twins | repeats_word(Size)
 
 pub type Outcome = in_force(Ruling) | set_aside(Refusal)
 
@@ -32,4 +32,9 @@ pub fn Citation.cites(self, sense: Sense) -> Bool {
     and @region == sense.region
     and @spanish == sense.spanish.recorded
     and @english == sense.english.recorded
+}
+
+// Returns the other sense, if the ruling is about this one.
+pub fn Ruling.partner_of(self, id: Size) -> Size? {
+  if id == @opened { @selected } else if id == @selected { @opened } else { none }
 }

@@ -63,3 +63,11 @@ pub fn decided(book: Thesaurus, steps: [(Verdict, Str, Str)]) -> Thesaurus {
 pub fn waters() -> Thesaurus {
   of_rows(["yaku,Puno,agua,water", "unu,Cusco,agua,", "yacu,Junín,,water"])
 }
+
+pub fn plants() -> Thesaurus {
+  of_rows([
+    "qiwa,Cusco; Puno,especie de planta,kind of plant",
+    "ichu,Áncash,especie de planta,kind of plant",
+    "uqsha,Junín,especie de planta,kind of plant",
+  ])
+}

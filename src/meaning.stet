@@ -8,7 +8,7 @@ import ./sense { Pair, Sense }
 //
 // `sources` is none unless a decision is about one of its senses. Its gaps are then filled by its
 // own senses, and by what filled those of the meanings that were at these places before any
-// decision.
+// decision, apart from the senses that a "different" has barred.
 pub data Meaning { name: Pair, ids: List<Size>, coverage: Coverage, sources: List<Size>? = none }
 
 // What a meaning has to be, said of the dictionary alone.
@@ -193,11 +193,7 @@ fn name_of(group: Cluster, listed_first: Set<Pair>) -> Pair {
   }
 
   // Only senses that lack a language have no pair, and then they all have the same translations.
-  member = group.members[0].sense
-  Pair {
-    spanish: member.spanish.translations.first() else "",
-    english: member.english.translations.first() else "",
-  }
+  group.members[0].sense.first_translations()
 }
 
 // Meanings with no Spanish name go last.

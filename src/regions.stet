@@ -255,6 +255,52 @@ fn signs_shown(sense: Sense) -> List<Sign> {
     + for_both_languages
 }
 
+// Like `coverages`, but each cluster has senses that are barred from recording it, even if they're
+// its members.
+pub fn coverages_without(
+  barred: [Set<Size>],
+  groups: [Cluster],
+  names: [Pair],
+  senses: [Frozen<Sense>],
+) -> List<Coverage> {
+  require barred.size == groups.size, names.size == groups.size
+
+  var witnesses = Witnesses()
+  for at, group in groups {
+    for sign in signs_sought(group, names[at]) { witnesses[sign] = Map() }
+  }
+
+  for id, sense in senses {
+    for sign in signs_shown(sense) {
+      if edit witnesses.get(sign) is some(by_region) {
+        by_region.get_or_insert(sense.word.region, []).push(id)
+      }
+    }
+  }
+
+  List.filled_by(groups.size, at => Coverage.without(barred[at], groups[at], names[at], witnesses))
+}
+
+// The senses that show each sign that's sought, by the keys of their regions.
+type Witnesses = Map<Sign, Map<Str, List<Size>>>
+
+fn Coverage.without(
+  barred: Set<Size>,
+  group: Cluster,
+  name: Pair,
+  witnesses: Witnesses,
+) -> Coverage {
+  var keys = Set<Text>()
+  for sign in signs_sought(group, name) {
+    by_region = witnesses.get(sign) else panic("every sign that's sought has an entry")
+    for key, ids in by_region {
+      if ids.any(id => not barred.has(id)) { keys.add(key) }
+    }
+  }
+
+  Coverage { keys }
+}
+
 // Returns just the regions of the senses that have these ids.
 pub fn Coverage.of_senses(ids: [Size], senses: [Frozen<Sense>]) -> Coverage {
   var keys = Set<Text>()

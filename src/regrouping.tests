@@ -85,3 +85,75 @@ test "a decision is set aside if any of a sense's four values has changed" {
   book = Thesaurus(dictionary.parse(text)).with_decisions([decision])
   expect book.meanings.size == 59 and refusals(book) == [:no_such_sense(decision.selected)]
 }
+
+const plant = "especie de planta · kind of plant"
+
+test "a sense is taken out with its twins, and neither side fills the other's gaps" {
+  expect outline(fixtures.plants()) == ["{plant} | 4 | missing: —"]
+  book = decided(fixtures.plants(), [(:different, "ichu Áncash", "qiwa Cusco")])
+  expect book.meanings.size == 2
+  expect summary_of(book, "qiwa Puno") == "{plant} | 2 | missing: Áncash, Junín"
+  expect summary_of(book, "uqsha Junín") == "{plant} | 2 | missing: Cusco, Puno"
+}
+
+test "what's taken out has its first translations, and the rest keep their name and their gaps" {
+  book = fixtures.of_rows([
+    "kucha,Imbabura,lago,lake",
+    "qucha,Cusco,laguna; lago,lake",
+    "qucha,Puno,lago,",
+  ])
+  expect outline(decided(book, [(:different, "kucha Imbabura", "qucha Cusco")])) == [
+    "lago · — | 1 | missing: —",
+    "lago · lake | 1 | missing: Cusco",
+    "laguna · lake | 1 | missing: Imbabura, Puno",
+  ]
+}
+
+test "a decision can't break an earlier one or part twins" {
+  plants = decided(fixtures.plants(), [
+    (:different, "ichu Áncash", "qiwa Cusco"),
+    (:same, "uqsha Junín", "qiwa Puno"),
+    (:different, "qiwa Cusco", "qiwa Puno"),
+    (:different, "ichu Áncash", "ichu Áncash"),
+  ])
+  expect refusals(plants) is [none, some(:breaks(_)), some(:parts_twins), some(:parts_twins)]
+  expect plants.meanings.size == 2
+
+  waters = decided(fixtures.waters(), [
+    (:same, "yaku Puno", "unu Cusco"),
+    (:same, "yaku Puno", "yacu Junín"),
+    (:different, "unu Cusco", "yacu Junín"),
+  ])
+  expect refusals(waters) is [none, none, some(:breaks(earlier))]
+    and waters.outcomes[1] == :in_force(earlier)
+  expect outline(waters) == ["agua · water | 3 | missing: —"]
+}
+
+test "senses that were never one meaning stop filling each other's gaps" {
+  book = fixtures.of_rows(["raphi,Cusco,hoja,leaf", "p'anqa,Puno,hoja,"])
+  expect outline(book) == ["hoja · — | 1 | missing: —", "hoja · leaf | 1 | missing: Puno"]
+  expect outline(decided(book, [(:different, "p'anqa Puno", "raphi Cusco")]))
+    == ["hoja · — | 1 | missing: Cusco", "hoja · leaf | 1 | missing: Puno"]
+}
+
+test "another sense from a barred one's region still fills the gap" {
+  book = fixtures.of_rows(["raphi,Cusco,hoja,leaf", "p'anqa,Puno,hoja,", "panka,Cusco,hoja,page"])
+  expect summary_of(decided(book, [(:different, "p'anqa Puno", "raphi Cusco")]), "p'anqa Puno")
+    == "hoja · — | 1 | missing: —"
+}
+
+test "a later join doesn't let a different sense fill the gap" {
+  book = decided(
+    fixtures.of_rows(["raphi,Cusco,hoja,leaf", "p'anqa,Puno,hoja,", "laqhi,Pasco,hoja,"]),
+    [(:different, "p'anqa Puno", "raphi Cusco"), (:same, "laqhi Pasco", "p'anqa Puno")],
+  )
+  expect summary_of(book, "laqhi Pasco") == "hoja · — | 2 | missing: Cusco"
+}
+
+test "taking out a second word doesn't close the gaps that the first one opened" {
+  book = decided(fixtures.plants(), [
+    (:different, "ichu Áncash", "qiwa Cusco"),
+    (:different, "uqsha Junín", "ichu Áncash"),
+  ])
+  expect summary_of(book, "uqsha Junín") == "{plant} | 1 | missing: Áncash, Cusco, Puno"
+}

@@ -62,6 +62,14 @@ pub fn Sense.wording(self) -> Wording {
   }
 }
 
+// The half for a language that the sense lacks is empty.
+pub fn Sense.first_translations(self) -> Pair {
+  Pair {
+    spanish: @spanish.translations.first() else "",
+    english: @english.translations.first() else "",
+  }
+}
+
 pub fn Sense.has_pair(self, pair: Pair) -> Bool {
   @spanish.translations.has(pair.spanish) and @english.translations.has(pair.english)
 }
@@ -80,7 +88,7 @@ pub spec fn Sense.lists_first(self, pair: Pair) -> Bool {
   @spanish.translations.first() == pair.spanish and @english.translations.first() == pair.english
 }
 
-pub spec fn Sense.has_main_pair(self, pair: Pair) -> Bool {
+pub fn Sense.has_main_pair(self, pair: Pair) -> Bool {
   @has_pair(pair)
     and (@spanish.translations[0] == pair.spanish or @english.translations[0] == pair.english)
 }

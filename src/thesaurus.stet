@@ -68,7 +68,7 @@ pub fn Thesaurus.new(take senses: List<Frozen<Sense>>) -> Thesaurus {
 pub fn Thesaurus.with_decisions(self, take decisions: List<Decision>) -> Thesaurus {
   var regrouping = Regrouping.new(@grouped, @senses, @spellings)
   outcomes = decisions.map(each => regrouping.apply(each))
-  meanings = in_order(regrouping.meanings())
+  meanings = in_order(regrouping.finish())
   Thesaurus {
     ..self,
     meaning_of: places_in(meanings, @senses),

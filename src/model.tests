@@ -61,6 +61,22 @@ type Ideas = List<Idea> where it.size <= 3
 // Each sense is opened and each of its links is selected, so the work grows quickly with this.
 pub type Rows = List<Row> where it.size <= 6
 
+// Nearly all of these have "agua" or "water".
+pub fn crowded_rows() -> List<Row> {
+  [
+    row_of(:unu, [:cusco, :puno], [:water], [:water]),
+    row_of(:killa, [:ancash], [:rain, :water], [:water]),
+    row_of(:qucha, [:puno], [:article], [:water]),
+    row_of(:killa, [:cusco], [:water], []),
+    row_of(:qucha, [:cusco], [], [:water]),
+    row_of(:unu, [:cusco], [:rain], [:rain]),
+  ]
+}
+
+fn row_of(form: Form, take places: Places, take spanish: Ideas, take english: Ideas) -> Row {
+  Row { form, places, spanish, english, between: :semicolon }
+}
+
 pub data Cell { recorded: Text, shown: Text, wholes: List<Text>, terms: List<Text> }
 
 pub data Entry { line: Int, form: Form, place: Place?, spanish: Cell, english: Cell }
@@ -157,10 +173,11 @@ pub fn score(evidence: [Shared]) -> Int {
 
 // Reports whether the meaning that has these members and this name is recorded for a region.
 pub fn is_recorded(entries: [Entry], members: [Entry], name: (Str, Str), place: Place) -> Bool {
-  entries.any(entry => {
-    entry.place?.key == place.key
-      and (records(entry, members) or records_in_one_language(entry, members, name))
-  })
+  entries.any(entry => entry.place?.key == place.key and fills(entry, members, name))
+}
+
+fn fills(entry: Entry, members: [Entry], name: (Str, Str)) -> Bool {
+  records(entry, members) or records_in_one_language(entry, members, name)
 }
 
 fn records_in_one_language(entry: Entry, members: [Entry], name: (Str, Str)) -> Bool {
@@ -186,4 +203,80 @@ fn records(entry: Entry, members: [Entry]) -> Bool {
       }))
     })
   }
+}
+
+// A meaning, with every sense that fills its gaps. Senses are named by their places in `entries`.
+pub data Group { name: (Text, Text), members: List<Size>, fillers: List<Size> }
+
+pub data Choice { is_same: Bool, opened: Size, selected: Size }
+
+// Returns the meaning that has these members and this name, before any decision.
+pub fn group_of(entries: [Entry], members: [Size], name: (Str, Str)) -> Group {
+  fillers = List
+    .filled_by(entries.size, id => Size(id))
+    .filter(id => fills(entries[id], members.map(member => entries[member]), name))
+  Group { name: (name.0, name.1), members, fillers }
+}
+
+fn home_of(groups: [Group], id: Size) -> Size {
+  groups.find_where(group => group.members.has(id)) else panic("a sense has no meaning")
+}
+
+fn twins_of(entries: [Entry], groups: [Group], id: Size) -> List<Size> {
+  groups[home_of(groups, id)].members.filter(other => {
+    entries[other].form.key == entries[id].form.key
+      and entries[other].spanish.wholes == entries[id].spanish.wholes
+      and entries[other].english.wholes == entries[id].english.wholes
+  })
+}
+
+fn repeats_a_word(entries: [Entry], group: Group) -> Bool {
+  words = group.members.map(id => (entries[id].form.key, entries[id].place?.key else ""))
+  words.any(word => words.count(other => other == word) > 1)
+}
+
+fn languages_in(name: (Text, Text)) -> Int { [name.0, name.1].count(half => not half.is_empty()) }
+
+// Returns the meanings after one more choice, or none if it's refused. It's simply carried out, and
+// then every choice has to hold.
+pub fn after(entries: [Entry], before: [Group], earlier: [Choice], choice: Choice) -> List<Group>? {
+  var groups = copy before
+  (ours, theirs) = (home_of(before, choice.opened), home_of(before, choice.selected))
+  if choice.is_same and ours != theirs {
+    (a, b) = (before[ours], before[theirs])
+    groups[ours] = Group {
+      name: if languages_in(b.name) > languages_in(a.name) { b.name } else { a.name },
+      members: (a.members + b.members).sorted(),
+      fillers: a.fillers + b.fillers,
+    }
+
+    _ = groups.remove(theirs)
+  } else if not choice.is_same and ours == theirs {
+    twins = twins_of(entries, before, choice.selected)
+    entry = entries[choice.selected]
+    name = (Text(entry.spanish.wholes.first() else ""), Text(entry.english.wholes.first() else ""))
+    groups[ours].members.retain(id => not twins.has(id))
+    groups.push(Group { name, members: twins, fillers: twins })
+  }
+
+  if groups.any(group => repeats_a_word(entries, group)) { return none }
+  for each in earlier + [choice] {
+    if each.is_same != (home_of(groups, each.opened) == home_of(groups, each.selected)) {
+      return none
+    }
+
+    if each.is_same { continue }
+    for (one, other) in [(each.opened, each.selected), (each.selected, each.opened)] {
+      twins = twins_of(entries, groups, one)
+      home = home_of(groups, other)
+      groups[home].fillers.retain(id => not twins.has(id))
+    }
+  }
+
+  groups
+}
+
+// Returns the regions that no filler is from.
+pub fn Group.gaps(self, entries: [Entry]) -> List<Place> {
+  places_of(entries).filter(place => not @fillers.any(id => entries[id].place?.key == place.key))
 }

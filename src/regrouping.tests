@@ -1,5 +1,6 @@
 import ./dictionary
 import ./fixtures { decided, id_of }
+import ./model
 import ./thesaurus { Thesaurus }
 import ./widgets
 
@@ -156,4 +157,67 @@ test "taking out a second word doesn't close the gaps that the first one opened"
     (:different, "uqsha Junín", "ichu Áncash"),
   ])
   expect summary_of(book, "uqsha Junín") == "{plant} | 1 | missing: Áncash, Cusco, Puno"
+}
+
+// The two numbers choose among the dictionary's senses.
+data Pick { verdict: decision.Verdict, opened: u8, selected: u8 }
+
+type Picks = List<Pick> where it.size <= 12
+
+// The meanings before any decision come from the program, as in screens.tests.
+fn compare_with_model(rows: [model.Row], picks: [Pick]) {
+  entries = model.entries_of(rows)
+  if entries.is_empty() { return }
+  lines = rows.map(row => row.line())
+  var book = fixtures.of_rows(lines.map(line => line[..])), in_force = List<model.Choice>()
+  var groups = book.meanings.map(
+    each => model.group_of(entries, each.ids, (each.name.spanish, each.name.english))
+  )
+
+  for pick in picks {
+    (opened, selected) = (Size(pick.opened % entries.size), Size(pick.selected % entries.size))
+    book = book.with_decisions(
+      book.decisions + [
+        Decision {
+          verdict: pick.verdict,
+          opened: Citation.of(book.senses[opened]),
+          selected: Citation.of(book.senses[selected]),
+        },
+      ]
+    )
+
+    choice = model.Choice { is_same: pick.verdict is :same, opened, selected }
+    expected = model.after(entries, groups, in_force, choice)
+    expect (book.outcomes.last() is some(:in_force(_))) == (expected is not none)
+    if expected is some(changed) {
+      groups = changed
+      in_force.push(choice)
+    }
+
+    expect book.meanings.size == groups.size
+    for group in groups {
+      at = book.meaning_of[group.members[0]]
+      found = book.meanings[at]
+      expect found.ids == group.members and (found.name.spanish, found.name.english) == group.name
+      expect book.gaps(at).map(region => region.key)
+        == group.gaps(entries).map(place => Text(place.key))
+    }
+
+    for region in book.regions {
+      expect book.count(:missing_for(region))
+        == groups.count(group => group.gaps(entries).any(place => place.key == region.key))
+    }
+  }
+}
+
+test "any decisions give the meanings, gaps and refusals that the rules do" (
+  rows: model.Rows,
+  picks: Picks,
+) {
+  compare_with_model(rows, picks)
+}
+
+// Drawn rows seldom make a meaning that has several words to take out.
+test "so they do where most senses mean the same, or fill each other's gaps" (picks: Picks) {
+  compare_with_model(model.crowded_rows(), picks)
 }

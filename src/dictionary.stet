@@ -183,7 +183,7 @@ fn has_ditto_mark(cells: [Text], separator: csv.Separator) -> Bool {
 
 // A quote that's left open takes in the rest of its row and the start of a later one. If that
 // leaves the right number of cells, it has taken in as many separators as a row has.
-fn may_hide_a_row(cell: Str, separator: csv.Separator, column_count: Size) -> Bool {
+pub fn may_hide_a_row(cell: Str, separator: csv.Separator, column_count: Size) -> Bool {
   has_line_break(cell) and cell.bytes.count(byte => byte == separator) >= column_count - 1
 }
 

@@ -1,0 +1,120 @@
+// Reads and saves the table of decisions, which has one on each row, the oldest first.
+import csv
+import io
+import ./decision { Citation, Decision, Verdict }
+import ./dictionary
+
+const headings: List<Text> = [
+  "decision", "form_1", "region_1", "spanish_1", "english_1", "form_2", "region_2", "spanish_2",
+  "english_2",
+]
+
+pub type Problem =
+  | not_utf8(line: Size)
+  | wrong_headings(line: Size)
+  | unknown_verdict(line: Size)
+  | open_quote(line: Size)
+
+Problem is Shown {
+  fn text(self) -> Text {
+    match self {
+      :not_utf8(line) => "line {line}: the text isn't UTF-8"
+      :wrong_headings(line) => "line {line}: the headings have to be {headings.join(",")}"
+      :unknown_verdict(line) => "line {line}: a row has to start with same or different"
+      :open_quote(line) => "line {line}: a quote may have been left open, and would hide rows"
+    }
+  }
+}
+
+pub type SaveError = changed | would_not_load
+
+SaveError is Shown {
+  fn text(self) -> Text {
+    match self {
+      :changed => "the file has changed since it was last read or saved, so restart to load it"
+      :would_not_load => "a cell of several lines would be taken for an open quote"
+    }
+  }
+}
+
+// `contents` are what we last read or saved, and are none if the file was missing.
+pub type DecisionFile { path: Path, contents: Frozen<List<u8>?> }
+
+pub fn load(take path: Path) -> (DecisionFile, List<Decision>) {
+  contents: List<u8>? = io.read(path) catch io.Error { reason: :missing, .. } { none }
+  decisions = parse(contents else [])
+  (DecisionFile { path, contents: Frozen.of(contents) }, decisions)
+}
+
+// The screen is frozen during a save, so it can't wait for ever on a program that's been suspended.
+const time_to_wait = 5s
+
+// Replaces all the file's decisions at once, and only returns when they're safely on the disk.
+pub fn DecisionFile.save(edit self, decisions: [Decision]) {
+  contents = format(decisions).into_bytes()
+  if not loads_as(contents, decisions) { fail SaveError.would_not_load }
+  io.update(@path, wait: time_to_wait, found => {
+    if found != @contents.value { fail SaveError.changed }
+    copy contents
+  })
+
+  @contents = Frozen.of(some(contents))
+}
+
+fn loads_as(contents: [u8], decisions: [Decision]) -> Bool {
+  loaded = parse(contents) catch _ { return false }
+  loaded == decisions
+}
+
+fn format(decisions: [Decision]) -> Text {
+  var writer = csv.Writer.for_programs(',', line_ending: :lf)
+  writer.write_row(headings)
+  for each in decisions {
+    writer.write_row([Text(each.verdict.name)] + cells_of(each.opened) + cells_of(each.selected))
+  }
+
+  writer.take_text()
+}
+
+fn cells_of(citation: Citation) -> List<Text> {
+  [citation.form, citation.region, citation.spanish, citation.english]
+}
+
+fn parse(contents: [u8]) -> List<Decision> {
+  text = contents.utf8() else fail Problem.not_utf8(first_line_not_utf8(contents))
+  var reader = csv.reader(text, ','), decisions = List<Decision>()
+  if reader.next() and reader.row != headings { fail Problem.wrong_headings(reader.line) }
+  while reader.next() {
+    cells = reader.row
+    verdict = Verdict.from_name(cells[0]) else fail Problem.unknown_verdict(reader.line)
+    if cells.any(cell => hides_a_decision(cell)) { fail Problem.open_quote(reader.line) }
+    if cells.size != headings.size {
+      fail csv.ParseError { line: reader.line, kind: :wrong_cell_count }
+    }
+
+    decisions.push(Decision {
+      verdict,
+      opened: citation_in(cells[1..5]),
+      selected: citation_in(cells[5..]),
+    })
+  }
+
+  decisions
+}
+
+fn citation_in(cells: [Text]) -> Citation {
+  Citation { form: cells[0], region: cells[1], spanish: cells[2], english: cells[3] }
+}
+
+// The dictionary's rule alone is too strict here, since one that's separated by tabs can have any
+// number of commas in a cell.
+fn hides_a_decision(cell: Str) -> Bool {
+  dictionary.may_hide_a_row(cell, ',', headings.size)
+    and Verdict.all.any(verdict => cell.contains("\n{verdict.name},"))
+}
+
+fn first_line_not_utf8(contents: [u8]) -> Size {
+  at = contents.split('\n').list().find_where(line => line.utf8() is none)
+    else panic("a line feed is never part of another character")
+  at + 1
+}

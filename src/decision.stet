@@ -1,7 +1,10 @@
 // What an editor has decided about two senses, and what became of that.
 import ./sense { Sense }
 
-pub type Verdict = same | different
+pub table Verdict | mark: Str | in_words: Str {
+  same            | "✓"       | "the same"
+  different       | "✗"       | "different"
+}
 
 // A sense as it was recorded. Unlike an id, this still finds it after the dictionary's rows move.
 pub data Citation { form: Text, region: Text, spanish: Text, english: Text }

@@ -1,5 +1,5 @@
 // The dictionary, arranged by meaning. It never changes, so a decision gives a new one.
-import ./decision { Decision, Outcome }
+import ./decision { Decision, Outcome, Verdict }
 import ./link { Neighbor }
 import ./meaning {
   Meaning, are_meanings_of, are_places_in, in_order, meanings_of, places_in, records,
@@ -134,6 +134,24 @@ pub fn Thesaurus.gaps(self, at: Size) -> List<Region> {
   claim result == @regions.filter(region => not @is_recorded(@meanings[at], region))
 
   @regions.filter(region => not @meanings[at].coverage.has(region))
+}
+
+pub spec fn Thesaurus.has_ruling_on(self, id: Size, other: Size) -> Bool {
+  any outcome in @outcomes {
+    outcome is :in_force(ruling) and ruling.partner_of(id) == other
+  }
+}
+
+// Returns the senses that this one has a decision in force with, each with the verdict.
+pub fn Thesaurus.verdicts_on(self, id: Size) -> Map<Size, Verdict> {
+  var verdicts = Map<Size, Verdict>()
+  for outcome in @outcomes {
+    if outcome is :in_force(ruling) and ruling.partner_of(id) is some(other) {
+      verdicts[other] = ruling.verdict
+    }
+  }
+
+  verdicts
 }
 
 pub fn Thesaurus.neighbors(self, id: Size) -> List<Neighbor> {

@@ -1,4 +1,5 @@
 // A Session runs the view with no terminal.
+import ./decision
 import ./fixtures
 
 const escape = "\x1b"
@@ -327,4 +328,46 @@ test "no keys break the screen, and Escape always leads back to a working search
   }
 
   expect state.visit is none and state.selected_filter is none and state.query == "x"
+}
+
+test "a decided link is marked from both sides, and keeps its score and its evidence" {
+  book = fixtures.decided(fixtures.sample(), [(:same, "pukyu Cusco", "pukyu Áncash")])
+  from_cusco = screen_after(book, ["pukyu\r", down])
+  expect has_line(from_cusco, ["pukyu", "Áncash", "same meaning", "342", "✓"])
+  from_ancash = screen_after(book, ["pukyu\r", down, "\r"])
+  expect has_line(from_ancash, ["pukyu", "Cusco", "same meaning", "342", "✓"])
+  for screen in [from_cusco, from_ancash] {
+    expect screen.count("✓") == 1 and screen.contains("decided that these two are the same.")
+    expect screen.contains("Both languages agree") and not screen.contains("also means")
+  }
+
+  expect not screen_after(book, ["pukyu\r"]).contains("decided")
+}
+
+test "a tentative link stays tentative, whatever is decided" {
+  verdict = each(decision.Verdict.all)
+  book = fixtures.decided(fixtures.of_rows(["raphi,Cusco,hoja,leaf", "p'anqa,Puno,hoja,"]), [
+    (verdict, "p'anqa Puno", "raphi Cusco"),
+  ])
+  screen = screen_after(book, ["p'anqa\r"])
+  expect has_line(screen, ["tentative", "140", if verdict is :same { "✓" } else { "✗" }])
+  expect screen.contains("Tentative: only Spanish supports it.")
+}
+
+test "senses of one meaning that share no term are listed with no score" {
+  book = fixtures.decided(fixtures.waters(), [
+    (:same, "yaku Puno", "unu Cusco"),
+    (:same, "yaku Puno", "yacu Junín"),
+  ])
+  screen = screen_after(book, ["unu\r", end])
+  expect screen.lines()[6].replace("│", "").words().list().join(" ")
+    == "yacu Junín — water same meaning"
+  expect screen.contains("No term is shared with unu") and not screen.contains("no translation")
+}
+
+test "a sense that was decided to be different is listed even if it shares no term" {
+  book = fixtures.decided(fixtures.waters(), [(:different, "unu Cusco", "yacu Junín")])
+  screen = screen_after(book, [each("unu\r", "yacu\r"), end])
+  expect screen.lines()[6].replace("│", "").words().list()[4..] == ["different", "✗"]
+  expect screen.contains("decided that these two are different.")
 }

@@ -1,8 +1,9 @@
 // One word, seen with the rest of its cluster and its neighbors beyond it.
+import ./decision { Verdict }
 import ./link { Link, are_linked }
 import ./thesaurus { Thesaurus }
 
-// There's no link to the visited word itself, or between senses that have no translation.
+// There's no link to the visited word itself, or between senses that share no term.
 pub data Row { id: Size, link: Link?, is_in_cluster: Bool }
 
 // The rows are the word, the rest of its cluster and then other neighbors, each by strength.
@@ -10,6 +11,7 @@ pub type Visit {
   pub readonly id: Size,
   pub readonly rows: Frozen<List<Row>>,
   pub readonly other_meanings: List<Size>,
+  pub readonly verdicts: Map<Size, Verdict>,
   pub selected: Size = 0,
 }
 
@@ -20,18 +22,19 @@ spec fn Row.is_true(self, book: Thesaurus, visited: Size) -> Bool {
     and match @link {
       some(found) =>
         @id != visited and found.joins(book.senses[visited], book.senses[@id], book.senses)
-      none => @is_in_cluster
-        and (@id == visited or not are_linked(book.senses[visited], book.senses[@id]))
+      none => @id == visited or not are_linked(book.senses[visited], book.senses[@id])
     }
 }
 
-// There's one row for each sense that has the same meaning or shares a term, and no other.
+// There's one row for each sense that has the same meaning, shares a term or has a decision with
+// it, and no other.
 spec fn are_rows_of(rows: [Row], book: Thesaurus, id: Size) -> Bool {
   (every row in rows { row.is_true(book, id) })
     and (every other in 0..book.senses.size {
       (any row in rows { row.id == other })
         == (book.meaning_of[other] == book.meaning_of[id]
-          or are_linked(book.senses[id], book.senses[other]))
+          or are_linked(book.senses[id], book.senses[other])
+          or book.has_ruling_on(id, other))
     })
     and every i in 0..rows.size {
       every j in 0..i { rows[i].id != rows[j].id }
@@ -44,21 +47,14 @@ pub fn Visit.new(book: Thesaurus, id: Size) -> Visit {
   claim are_rows_of(result.rows, book, id)
 
   linked = linked_rows(book, id)
-  var rows: List<Row> = [Row { id, link: none, is_in_cluster: true }]
-  proof a_meanings_senses_are_linked_if_they_can_be(book, id)
-  if linked.is_empty() {
-    // Senses with no translation can be one meaning, though nothing links them.
-    rows.append(unlinked_rows(book, id))
-  } else {
-    rows.append(linked)
-
-    // By the lemma above, the neighbors include the rest of the meaning.
-    prove are_rows_of(rows, book, id)
-  }
+  verdicts = book.verdicts_on(id)
+  others = linked + unlinked_rows(book, id, linked, verdicts)
+  rows =
+    [Row { id, link: none, is_in_cluster: true }] + others.sorted_by(row => not row.is_in_cluster)
 
   // Start on the first link, so that there's evidence to see.
   selected = min(1, rows.size - 1)
-  Visit { id, rows: Frozen.of(rows), other_meanings: book.other_meanings(id), selected }
+  Visit { id, rows: Frozen.of(rows), other_meanings: book.other_meanings(id), verdicts, selected }
 }
 
 fn linked_rows(book: Thesaurus, id: Size) -> List<Row> {
@@ -81,50 +77,24 @@ fn linked_rows(book: Thesaurus, id: Size) -> List<Row> {
   })
 
   prove every at, neighbor in neighbors { rows[at].id == neighbor.id }
-  rows.sorted_by(row => not row.is_in_cluster)
-}
-
-fn unlinked_rows(book: Thesaurus, id: Size) -> List<Row> {
-  require id < book.senses.size
-  claim every row in result {
-    row.id != id and row.id < book.senses.size and row.link is none and row.is_in_cluster
-  }
-
-  claim every other in 0..book.senses.size {
-    (any row in result { row.id == other })
-      == (other != id and book.meaning_of[other] == book.meaning_of[id])
-  }
-
-  claim every i in 0..result.size {
-    every j in 0..i { result[i].id != result[j].id }
-  }
-
-  others = book.meanings[book.meaning_of[id]].ids.filter(other => other != id)
-  rows = others.map(other => Row { id: other, link: none, is_in_cluster: true })
-  prove every at, other in others { rows[at].id == other }
   rows
 }
 
-// So a sense with any link at all finds the rest of its meaning among its neighbors.
-proof fn a_meanings_senses_are_linked_if_they_can_be(book: Thesaurus, id: Size) {
-  require id < book.senses.size
-
-  spec visited = book.senses[id].value
-  spec meaning = book.meanings[book.meaning_of[id]]
-  claim if visited.spanish.terms.is_empty() and visited.english.terms.is_empty() {
-    every other in book.senses { not are_linked(visited, other) }
-  } else {
-    every other in meaning.ids { are_linked(visited, book.senses[other]) }
-  }
-
-  prove meaning.is_of(book.senses) and meaning.ids.has(id)
-  prove every other in meaning.ids {
-    book.senses[other].wording() == visited.wording()
-      or (book.senses[other].has_pair(meaning.name) and visited.has_pair(meaning.name))
-  }
-
-  prove if visited.spanish.translations.first() is some(term) { visited.spanish.terms.has(term) }
-  prove if visited.english.translations.first() is some(term) { visited.english.terms.has(term) }
+// A sense that was decided to be different keeps its row, so that the decision can be seen.
+fn unlinked_rows(
+  book: Thesaurus,
+  id: Size,
+  linked: [Row],
+  verdicts: Map<Size, Verdict>,
+) -> List<Row> {
+  var others = Set.of(book.meanings[book.meaning_of[id]].ids)
+  others.extend(verdicts.keys())
+  listed = Set.of(linked.map(row => row.id))
+  others.keys().filter(other => other != id and not listed.has(other)).map(other => Row {
+    id: other,
+    link: none,
+    is_in_cluster: book.meaning_of[other] == book.meaning_of[id],
+  })
 }
 
 pub fn Visit.selected_row(self) -> read Row { @rows[@selected] }

@@ -14,12 +14,16 @@ table Standing | label: Str     | style: Style {
   same_meaning | "same meaning" | Style { color: :green }
   related      | "related"      | Style {}
   tentative    | "tentative"    | Style { color: :yellow }
+  different    | "different"    | Style {}
 }
 
 const link_columns = [
   ui.TableColumn { title: "Link", width: :fixed(12) },
   ui.TableColumn { title: "Score", width: :fixed(5), align: :right },
 ]
+
+// This is only there once there's a decision.
+const mark_column = ui.TableColumn { title: "", width: :fixed(1) }
 
 pub fn show(book: Thesaurus, edit state: App, screen_rows: Size) {
   edit current = state.visit else return
@@ -87,7 +91,8 @@ fn title_with_regions(book: Thesaurus, visited: Sense, meaning: Size) -> Text {
 
 fn word_list(book: Thesaurus, edit current: Visit) {
   rows = current.rows
-  columns = widgets.sense_columns[..] + link_columns[..]
+  var columns = widgets.sense_columns[..] + link_columns[..]
+  if not book.decisions.is_empty() { columns.push(mark_column) }
   ui.panel("Linked to {name_of(book.senses[current.id])}", () => {
     current.selected = ui.table_list(
       "words",
@@ -100,6 +105,7 @@ fn word_list(book: Thesaurus, edit current: Visit) {
         match column - widgets.sense_columns.size {
           0 => ui.label(standing.label, style: standing.style)
           1 => if row.link is some(found) { ui.label("{found.strength()}", align: :right) }
+          2 => if current.verdicts.get(row.id) is some(verdict) { ui.label(verdict.mark) }
           else => widgets.sense_cell(book.senses[row.id], column)
         }
       },
@@ -110,7 +116,8 @@ fn word_list(book: Thesaurus, edit current: Visit) {
 fn standing_of(row: Row, visited_id: Size) -> Standing {
   claim (result is :tentative) == (row.link is some(found) and found.is_tentative())
   claim if result is :same_meaning { row.is_in_cluster }
-  claim if result is :related { not row.is_in_cluster }
+  claim if result is :related | :different { not row.is_in_cluster }
+  claim if result is :related { row.link is not none }
 
   if row.link is some(found) and found.is_tentative() {
     :tentative
@@ -118,6 +125,8 @@ fn standing_of(row: Row, visited_id: Size) -> Standing {
     :visited
   } else if row.is_in_cluster {
     :same_meaning
+  } else if row.link is none {
+    :different
   } else {
     :related
   }
@@ -130,8 +139,10 @@ fn evidence_panel(visited: Sense, selected: Sense, current: Visit) {
     "Evidence for the link to {visited.form}"
   } else if current.selected_row().id == current.id {
     "This word"
-  } else {
+  } else if selected.wording() == visited.wording() {
     "The same spelling, with no translation"
+  } else {
+    "No term is shared with {visited.form}"
   }
 
   ui.panel(title, height: :percent(36), () => ui.scroll("evidence {current.selected}", () => {
@@ -141,6 +152,10 @@ fn evidence_panel(visited: Sense, selected: Sense, current: Visit) {
       Run { text: " · {widgets.translations_of(selected.english)}" },
       Run { text: "  line {selected.line}", style: widgets.muted },
     ])
+    if current.verdicts.get(current.selected_row().id) is some(verdict) {
+      ui.text("An editor decided that these two are {verdict.in_words}.", style: widgets.bold)
+    }
+
     if found is some(shown) { evidence(shown) }
     if current.rows.size == 1 { ui.text("No other sense shares a term with it.") }
   }))

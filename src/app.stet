@@ -1,5 +1,7 @@
 // The state of the interface, and what the editor can do to it. This knows nothing about the
 // screen.
+import ./decision { Citation, Decision, Setback, Verdict }
+import ./decision_file { DecisionFile }
 import ./regions { Filter }
 import ./thesaurus { Hit, Thesaurus }
 import ./visit { Visit }
@@ -10,6 +12,7 @@ data Step { id: Size, selected_id: Size }
 // The state is copied for every key, so its large parts are Frozen.
 pub type App {
   pub readonly book: Frozen<Thesaurus>,
+  pub readonly file: DecisionFile? = none,  // Without one, nothing can be decided.
   pub readonly query: Text = "",
   pub readonly filter: Filter = :all,
   pub selected_filter: Size? = none,  // This is none unless the filter dialog is open.
@@ -23,6 +26,13 @@ pub fn App.new(take book: Thesaurus) -> App {
   claim result.hits.value == result.book.find(result.query, result.filter)
 
   App { hits: Frozen.of(book.find("")), book: Frozen.of(book) }
+}
+
+// Starts with the file's decisions, and saves new ones there.
+pub fn App.with_file(book: Thesaurus, take file: DecisionFile) -> App {
+  claim result.hits.value == result.book.find(result.query, result.filter)
+
+  App { ..App.new(book.with_decisions(file.decisions.value)), file }
 }
 
 pub fn App.search(edit self, query: Str) {
@@ -47,15 +57,18 @@ pub fn App.choose_filter(edit self) {
 // selection starts on that region's closest word, which may turn out to fill it.
 pub fn App.open_hit(edit self) {
   hit = @hits.get(@selected_hit) else return
-  var opened = Visit.new(@book, hit.best?.id else @book.meanings[hit.meaning].ids[0])
+  var opened = Visit.new(@book, @sense_found(hit))
   if @filter is :missing_for(region)
-      and opened.rows.find_where(row => @book.senses[row.id].word.region == region.key)
-        is some(at) {
+      and opened.rows.find_where(
+        row => row.link is not none and @book.senses[row.id].word.region == region.key
+      ) is some(at) {
     opened.selected = at
   }
 
   @visit = opened
 }
+
+fn App.sense_found(self, hit: Hit) -> Size { hit.best?.id else @book.meanings[hit.meaning].ids[0] }
 
 pub fn App.follow_link(edit self) {
   current = @visit else return
@@ -84,4 +97,51 @@ pub fn App.go_back(edit self) {
 pub fn App.close_visit(edit self) {
   @visit = none
   @trail.clear()
+}
+
+// Decides about the opened word and the selected one.
+pub fn App.decide(edit self, verdict: Verdict) {
+  current = @visit else return
+  selected = current.selected_row().id
+  if selected == current.id or current.verdicts.get(selected) == verdict { return }
+  decided = @book.with_decisions(
+    @book.decisions + [
+      Decision {
+        verdict,
+        opened: Citation.of(@book.senses[current.id]),
+        selected: Citation.of(@book.senses[selected]),
+      },
+    ]
+  )
+
+  setback: Setback? = if decided.outcomes.last() is some(:set_aside(refusal)) {
+    :refused(refusal)
+  } else {
+    @save_and_show(decided)
+  }
+
+  if edit @visit is some(shown) { shown.setback = setback }
+}
+
+// Nothing changes unless the decisions are saved. The editor stays with the same senses, as far as
+// they're still listed.
+fn App.save_and_show(edit self, take decided: Thesaurus) -> Setback? {
+  edit file = @file else panic("the keys are only offered with a file")
+  file.save(decided.decisions) catch e { return :not_saved("{e}") }
+
+  found = @hits.get(@selected_hit).map(hit => @sense_found(hit))
+  @hits = Frozen.of(decided.find(@query, @filter))
+  if found is some(id)
+      and @hits.find_where(hit => hit.meaning == decided.meaning_of[id]) is some(at) {
+    @selected_hit = at
+  }
+
+  if @visit is some(current) {
+    var again = Visit.new(decided, current.id)
+    again.select(current.selected_row().id)
+    @visit = again
+  }
+
+  @book = Frozen.of(decided)
+  none
 }

@@ -19,6 +19,9 @@ pub type Refusal = no_such_sense(Citation) | breaks(Ruling) | parts_twins | repe
 
 pub type Outcome = in_force(Ruling) | set_aside(Refusal)
 
+// Why a key changed nothing.
+pub type Setback = refused(Refusal) | not_saved(reason: Text)
+
 pub fn Citation.of(sense: Sense) -> Citation {
   claim result.cites(sense)
 

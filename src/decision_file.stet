@@ -37,13 +37,17 @@ SaveError is Shown {
   }
 }
 
-// `contents` are what we last read or saved, and are none if the file was missing.
-pub type DecisionFile { path: Path, contents: Frozen<List<u8>?> }
+// The file as we last read or saved it. `contents` are none if it was missing.
+pub type DecisionFile {
+  path: Path,
+  contents: Frozen<List<u8>?>,
+  pub readonly decisions: Frozen<List<Decision>>,
+}
 
-pub fn load(take path: Path) -> (DecisionFile, List<Decision>) {
+pub fn load(take path: Path) -> DecisionFile {
   contents: List<u8>? = io.read(path) catch io.Error { reason: :missing, .. } { none }
   decisions = parse(contents else [])
-  (DecisionFile { path, contents: Frozen.of(contents) }, decisions)
+  DecisionFile { path, contents: Frozen.of(contents), decisions: Frozen.of(decisions) }
 }
 
 // The screen is frozen during a save, so it can't wait for ever on a program that's been suspended.
@@ -59,6 +63,7 @@ pub fn DecisionFile.save(edit self, decisions: [Decision]) {
   })
 
   @contents = Frozen.of(some(contents))
+  @decisions = Frozen.of(copy decisions)
 }
 
 fn loads_as(contents: [u8], decisions: [Decision]) -> Bool {

@@ -22,14 +22,14 @@ fn problem_in(contents: [u8]) -> Text {
 
 test "a missing or empty file has no decisions, and loading doesn't make one" {
   run_as_written()
-  expect load("decisions.csv").1.is_empty() and not io.exists("decisions.csv")
+  expect load("decisions.csv").decisions.is_empty() and not io.exists("decisions.csv")
   io.save("decisions.csv", each("", "\n", "\u{feff}", top))
-  expect load("decisions.csv").1.is_empty()
+  expect load("decisions.csv").decisions.is_empty()
 }
 
 test "each decision is a row under the headings" {
   run_as_written()
-  var file = load("decisions.csv").0
+  var file = load("decisions.csv")
   file.save([water(), water(:different, "water, rain")])
   expect saved() == "{top}\n{row}\ndifferent,unu,Cusco,agua,,yaku,,agua,\"water, rain\"\n"
   file.save([])
@@ -70,7 +70,7 @@ test "an open quote never hides a row, wherever it opens and closes" {
 
 test "what couldn't be loaded again isn't saved" {
   run_as_written()
-  var file = load("decisions.csv").0
+  var file = load("decisions.csv")
   expect file.save([water(:same, "a,b,c,d,e,f,g,h\nsame,i")]) fails SaveError.would_not_load
   expect not io.exists("decisions.csv")
 }
@@ -79,7 +79,7 @@ test "someone else's change is never saved over" {
   run_as_written()
   before: Str? = each(none, "{top}\n{row}\n"[..])
   if before is some(text) { io.save("decisions.csv", text) }
-  var file = load("decisions.csv").0
+  var file = load("decisions.csv")
   theirs = "{top}\n{row.replace("unu", "uno")}\n"
   io.save("decisions.csv", theirs)
   expect file.save([water(:different)]) fails SaveError.changed
@@ -88,7 +88,7 @@ test "someone else's change is never saved over" {
 
 test "a file that has gone has changed too" {
   run_as_written()
-  var file = load("decisions.csv").0
+  var file = load("decisions.csv")
   file.save([water()])
   io.remove("decisions.csv")
   expect file.save([]) fails SaveError.changed

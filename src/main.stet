@@ -1,6 +1,6 @@
-// thesaurus FILE
+// thesaurus FILE [DECISIONS]
 //
-// Loads a Quechua dictionary, and lets an editor browse it by meaning.
+// Loads a Quechua dictionary, and lets an editor browse it by meaning and correct its grouping.
 import cli
 import io
 import screen_io { ScreenIo }
@@ -8,6 +8,7 @@ import system
 import terminal
 import extra/term_ui as ui
 import ./app { App }
+import ./decision_file
 import ./dictionary
 import ./thesaurus { Thesaurus }
 import ./view
@@ -15,19 +16,21 @@ import ./view
 // Browses a Quechua dictionary by meaning.
 data Options {
   file: cli.File,  // a CSV or TSV table with the columns quechua, region, spanish and english
+  // a CSV table that keeps what the editor decides, which is made if it's missing
+  decisions: cli.File?,
 }
 
-Options is cli.Cli { file as "FILE" }
+Options is cli.Cli { file as "FILE", decisions as "DECISIONS" }
 
-// Browsing never changes the dictionary, or any other file.
-claim never uses files except [files.read]
+// Nothing but a save of the decisions changes a file.
+claim never uses files except [files.read, decision_file.DecisionFile.save]
 
 // How long the program has to finish after a signal such as SIGTERM.
 const time_to_stop = 5s
 
 // Takes over the terminal, runs the view until it ends, and then puts the terminal back.
-fn run_on_screen(take book: Thesaurus) -> ui.Ending {
-  var state = App.new(book)
+fn run_on_screen(take start: App) -> ui.Ending {
+  var state = start
   (ending, received) = terminal.full_screen(time_to_stop, screen => with ScreenIo = screen.io() {
     ui.run(edit state, (edit draft, edit provider) => with ui.View = edit provider {
       view.show(edit draft)
@@ -45,7 +48,13 @@ fn main() -> u8 {
     return io.report(1, "thesaurus: can't load the dictionary: {system.unquoted_line("{e}")}")
   }
 
-  ending = run_on_screen(Thesaurus(senses)) catch e {
+  file = options.decisions.map(named => decision_file.load(named.path())) catch e {
+    return io.report(1, "thesaurus: can't load the decisions: {system.unquoted_line("{e}")}")
+  }
+
+  book = Thesaurus(senses)
+  start = if file is some(loaded) { App.with_file(book, loaded) } else { App.new(book) }
+  ending = run_on_screen(start) catch e {
     return io.report(1, "thesaurus: can't use the terminal: {e}")
   }
 

@@ -1,5 +1,5 @@
 // One word, seen with the rest of its cluster and its neighbors beyond it.
-import ./decision { Verdict }
+import ./decision { Setback, Verdict }
 import ./link { Link, are_linked }
 import ./thesaurus { Thesaurus }
 
@@ -13,6 +13,7 @@ pub type Visit {
   pub readonly other_meanings: List<Size>,
   pub readonly verdicts: Map<Size, Verdict>,
   pub selected: Size = 0,
+  pub setback: Setback? = none,
 }
 
 // The row says what the dictionary says about its sense and the visited one.

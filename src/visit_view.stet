@@ -7,7 +7,7 @@ import ./link { Evidence, Link }
 import ./sense { Sense }
 import ./thesaurus { Thesaurus }
 import ./visit { Row, Visit }
-import ./widgets
+import ./widgets { name_of }
 
 table Standing | label: Str     | style: Style {
   visited      | "this word"    | Style { color: :cyan, bold: true }
@@ -35,11 +35,18 @@ pub fn show(book: Thesaurus, edit state: App, screen_rows: Size) {
     evidence_panel(book.senses[current.id], book.senses[current.selected_row().id], current)
   })
 
+  if current.setback is some(setback) { widgets.setback(book, setback) }
+
   has_other_meanings = not current.other_meanings.is_empty()
   if ui.is_pressed(:enter, help: "go to word") or ui.is_pressed(:right) { state.follow_link() }
   if ui.is_pressed(:left, help: "back") or ui.is_pressed(:backspace) { state.go_back() }
   if has_other_meanings and ui.is_pressed(:char('o'), help: "other meaning") {
     state.visit_other_meaning()
+  }
+
+  if state.file is not none {
+    if ui.is_pressed(:char('j'), help: "same") { state.decide(:same) }
+    if ui.is_pressed(:char('x'), help: "different") { state.decide(:different) }
   }
 
   if ui.is_pressed(:escape, help: "search") or ui.is_pressed(:char('/')) { state.close_visit() }
@@ -94,22 +101,18 @@ fn word_list(book: Thesaurus, edit current: Visit) {
   var columns = widgets.sense_columns[..] + link_columns[..]
   if not book.decisions.is_empty() { columns.push(mark_column) }
   ui.panel("Linked to {name_of(book.senses[current.id])}", () => {
-    current.selected = ui.table_list(
-      "words",
-      columns,
-      rows.size,
-      current.selected,
-      (at, column) => {
-        row = rows[at]
-        standing = standing_of(row, current.id)
-        match column - widgets.sense_columns.size {
-          0 => ui.label(standing.label, style: standing.style)
-          1 => if row.link is some(found) { ui.label("{found.strength()}", align: :right) }
-          2 => if current.verdicts.get(row.id) is some(verdict) { ui.label(verdict.mark) }
-          else => widgets.sense_cell(book.senses[row.id], column)
-        }
-      },
-    )
+    selected = ui.table_list("words", columns, rows.size, current.selected, (at, column) => {
+      row = rows[at]
+      standing = standing_of(row, current.id)
+      match column - widgets.sense_columns.size {
+        0 => ui.label(standing.label, style: standing.style)
+        1 => if row.link is some(found) { ui.label("{found.strength()}", align: :right) }
+        2 => if current.verdicts.get(row.id) is some(verdict) { ui.label(verdict.mark) }
+        else => widgets.sense_cell(book.senses[row.id], column)
+      }
+    })
+
+    if selected != current.selected { (current.selected, current.setback) = (selected, none) }
   })
 }
 
@@ -181,8 +184,4 @@ fn evidence_line(language: Language, item: Evidence) {
     Run { text: item.term, style: widgets.bold },
     Run { text: "  {extent}, in {item.uses.with_commas()} senses", style: widgets.muted },
   ])
-}
-
-fn name_of(word: Sense) -> Text {
-  if word.region.is_empty() { "{word.form} (no region)" } else { "{word.form} ({word.region})" }
 }

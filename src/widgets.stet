@@ -1,6 +1,7 @@
 // Pieces that both screens use.
 import extra/term_ui as ui
 import extra/tui { Style }
+import ./decision { Refusal, Setback }
 import ./gloss { Gloss }
 import ./meaning { Meaning }
 import ./sense { Sense }
@@ -8,6 +9,7 @@ import ./thesaurus { Thesaurus }
 
 pub const bold = Style { bold: true }
 pub const muted = Style { dim: true }
+pub const warning = Style { color: :red }
 
 pub const sense_columns = [
   ui.TableColumn { title: "Quechua", width: :weighted(4) },
@@ -44,6 +46,34 @@ pub fn gaps(book: Thesaurus, meaning: Size) {
 
 pub fn title_of(meaning: Meaning) -> Text {
   "{or_dash(meaning.name.spanish)} · {or_dash(meaning.name.english)}"
+}
+
+pub fn name_of(word: Sense) -> Text { with_region(word.form, word.region) }
+
+fn with_region(form: Str, region: Str) -> Text {
+  if region.is_empty() { "{form} (no region)" } else { "{form} ({region})" }
+}
+
+pub fn setback(book: Thesaurus, shown: Setback) {
+  message = match shown {
+    :refused(refusal) => "Refused: {reason_for(book, refusal)}."
+    :not_saved(reason) => "Not saved: {reason}."
+  }
+
+  ui.text(message, style: warning)
+}
+
+fn reason_for(book: Thesaurus, refusal: Refusal) -> Text {
+  match refusal {
+    :no_such_sense(cited) =>
+      "the dictionary no longer has this sense of {with_region(cited.form, cited.region)}"
+    :breaks(earlier) => {
+      both = "{name_of(book.senses[earlier.opened])} and {name_of(book.senses[earlier.selected])}"
+      "it would break the earlier decision that {both} are {earlier.verdict.in_words}"
+    }
+    :parts_twins => "it would part twins, which have the same spelling and translations"
+    :repeats_word(id) => "the meaning would have two senses of {name_of(book.senses[id])}"
+  }
 }
 
 pub fn or_dash(text: Str) -> Str {

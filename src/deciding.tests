@@ -1,0 +1,231 @@
+// An editor at the keys, with a file of decisions on a fake disk.
+import io
+import system { FakeDisk }
+import extra/term_ui as ui
+import ./app { App }
+import ./decision_file
+import ./fixtures
+import ./thesaurus { Thesaurus }
+import ./view
+
+with Fs, Disk, FileInfo, FileControl = FakeDisk.new()
+
+const escape = "\x1b"
+const down = "\x1b[B"
+const left = "\x1b[D"
+const home = "\x1b[H"
+const top = "decision,form_1,region_1,spanish_1,english_1,form_2,region_2,spanish_2,english_2"
+
+const pukyu_row =
+  "same,pukyu,Cusco,manantial; ojo de agua,spring (of water),pukyu,Áncash,manantial,spring"
+
+const laqhi_row = "same,laqhi,Cochabamba,hoja,,raphi,Cusco,hoja,leaf"
+
+type Editor { state: App, session: ui.Session, screen: Text = "" }
+
+fn Editor.new(book: Thesaurus, size: (Int, Int) = (130, 40)) -> Editor {
+  Editor.of(App.with_file(book, decision_file.load("decisions.csv")), size)
+}
+
+fn Editor.of(take state: App, size: (Int, Int) = (130, 40)) -> Editor {
+  var editor = Editor { state, session: ui.Session.new(size) }
+  editor.press("")
+  editor
+}
+
+fn Editor.press(edit self, keys: Str) {
+  @session.send_keys(keys)
+  frame =
+    @session.render((edit provider) => with ui.View = edit provider { view.show(edit @state) })
+  @screen = frame.text()
+}
+
+// Returns the screen's lines, without borders and with single spaces.
+fn Editor.lines(self) -> List<Text> {
+  @screen.lines().map(line => line.replace("│", " ").words().list().join(" "))
+}
+
+fn Editor.shows(self, line: Str) -> Bool { @lines().has(line) }
+
+// Returns to the search, and clears it.
+fn Editor.start_over(edit self) {
+  for _ in 0..3 { @press(escape) }
+}
+
+fn Editor.count_meanings(edit self) -> Int {
+  @start_over()
+  title = @screen.cut_text("All regions: ").1 else panic("there's no list in\n{@screen}")
+  title.cut(' ').0.to_int() else panic("there's no count in\n{@screen}")
+}
+
+// Moves down the opened word's list to the row that starts like this.
+fn Editor.select(edit self, start: Str) {
+  above = @lines().find_where(line => line.ends_with("this word")) else panic("no word is open")
+  at = @lines()[above..].find_where(line => line.starts_with(start))
+    else panic("there's no {start} in\n{@screen}")
+  @press(home + down.repeat(at))
+}
+
+// Opens a word, given as its form and region.
+fn Editor.open(edit self, word: Str) {
+  @start_over()
+  @press("{word.cut(' ').0}\r")
+  @select(word)
+  @press("\r")
+}
+
+fn Editor.decide(edit self, opened: Str, key: Str, selected: Str) {
+  @open(opened)
+  @select(selected)
+  @press(key)
+}
+
+fn saved_rows() -> List<Text> {
+  lines = io.read_text("decisions.csv").lines().map(line => Text(line))
+  expect lines[0] == top
+  copy lines[1..]
+}
+
+fn check_pukyu_is_joined(edit editor: Editor) {
+  expect editor.lines()[..2]
+    == ["manantial · spring of water 3 senses", "Not yet recorded for Cochabamba, Imbabura"]
+  expect editor.shows("pukyu Áncash manantial spring same meaning 342 ✓")
+  expect editor.screen.contains("Linked to pukyu (Cusco)")
+    and not editor.screen.contains("also means")
+  expect editor.shows("pukyu (Áncash) manantial · spring line 11")
+  expect editor.shows("An editor decided that these two are the same.")
+
+  expect editor.count_meanings() == 58
+  editor.press("\t")
+  gaps = [("Áncash", 20), ("Ayacucho", 14), ("Cochabamba", 35), ("Cusco", 4), ("Imbabura", 28)]
+  for (region, count) in gaps {
+    expect editor.lines()
+      .any(line => line.contains("Not yet recorded for {region} {count} meanings"))
+  }
+}
+
+test "j joins two meanings at once, and they're still joined after a restart" {
+  run_as_written()
+  var editor = Editor(fixtures.sample())
+  editor.decide("pukyu Cusco", "j", "pukyu Áncash")
+  check_pukyu_is_joined(edit editor)
+  expect saved_rows() == [pukyu_row]
+
+  editor = Editor(fixtures.sample())
+  editor.decide("pukyu Áncash", "j", "pukyu Cusco")
+  editor.decide("pukyu Cusco", "j", "pukyu Áncash")
+  check_pukyu_is_joined(edit editor)
+  expect saved_rows() == [pukyu_row]
+}
+
+test "a tentative link can be joined, but not a word's second sense" {
+  run_as_written()
+  var editor = Editor(fixtures.sample())
+  editor.decide("laqhi Cochabamba", "j", "raphi Cusco")
+  expect editor.lines()[..2] == ["hoja · leaf 4 senses", "Not yet recorded for Ayacucho"]
+  expect editor.shows("raphi Cusco hoja leaf tentative 80 ✓")
+
+  editor.select("panka Imbabura página; hoja")
+  editor.press("j")
+  expect editor.shows("Refused: the meaning would have two senses of panka (Imbabura).")
+  editor.press(home)
+  expect not editor.screen.contains("Refused")
+  expect editor.count_meanings() == 58 and saved_rows() == [laqhi_row]
+}
+
+test "x takes a word out with its twins, which no later decision can undo or part" {
+  run_as_written()
+  var editor = Editor(fixtures.plants())
+  editor.decide("ichu Áncash", "x", "qiwa Cusco")
+  heading = "especie de planta · kind of plant 2 senses"
+  expect editor.lines()[..2] == [heading, "Not yet recorded for Cusco, Puno"]
+  expect editor.shows("qiwa Cusco especie de planta kind of plant related 600 ✗")
+  editor.press("\r")
+  expect editor.screen.contains("Linked to qiwa (Cusco)")
+  expect editor.lines()[..2] == [heading, "Not yet recorded for Áncash, Junín"]
+
+  editor.decide("uqsha Junín", "j", "qiwa Puno")
+  expect editor.shows(
+    "Refused: it would break the earlier decision that ichu (Áncash) and qiwa (Cusco) are different."
+  )
+  editor.decide("qiwa Cusco", "x", "qiwa Puno")
+  expect editor.screen.contains("Refused: it would part twins")
+  expect editor.count_meanings() == 2 and saved_rows().size == 1
+}
+
+test "x opens a gap that a tentative link had filled" {
+  run_as_written()
+  var editor = Editor(fixtures.of_rows(["raphi,Cusco,hoja,leaf", "p'anqa,Puno,hoja,"]))
+  editor.open("p'anqa Puno")
+  expect editor.lines()[..2] == ["hoja · — 1 sense", "Recorded for every region"]
+  editor.select("raphi Cusco")
+  editor.press("x")
+  expect editor.lines()[..2] == ["hoja · — 1 sense", "Not yet recorded for Cusco"]
+  expect editor.shows("raphi Cusco hoja leaf tentative 140 ✗")
+  editor.press("\r")
+  expect editor.lines()[..2] == ["hoja · leaf 1 sense", "Not yet recorded for Puno"]
+}
+
+test "browsing, a refusal and deciding on the opened word itself write nothing" {
+  run_as_written()
+  var editor = Editor(fixtures.plants())
+  editor.decide("ichu Áncash", each("j", "x"), "ichu Áncash")
+  expect not editor.screen.contains("Refused")
+  editor.decide("qiwa Cusco", "x", "qiwa Puno")
+  expect Fs.files.is_empty()
+}
+
+test "going back and the search stay with their senses when a decision moves them" {
+  run_as_written()
+  var editor = Editor(fixtures.waters())
+  editor.press("{down}\r")
+  editor.select("yacu Junín")
+  editor.press("\rj{left}")
+  expect editor.screen.contains("Linked to yaku (Puno)")
+  expect editor.shows("yacu (Junín) — · water line 4")
+
+  editor.select("unu Cusco")
+  editor.press("j/")
+  expect editor.screen.contains("All regions: 1 meaning")
+    and editor.shows("agua water yaku, unu, yacu")
+}
+
+test "a second program doesn't save over the first one's decision" {
+  run_as_written()
+  var first = Editor(fixtures.sample()), second = Editor(fixtures.sample())
+  first.decide("pukyu Cusco", "j", "pukyu Áncash")
+  second.decide("laqhi Cochabamba", "j", "raphi Cusco")
+  expect second.screen.contains("Not saved: the file has changed")
+    and not second.screen.contains("✓")
+  expect second.count_meanings() == 59 and saved_rows() == [pukyu_row]
+}
+
+test "a decision that can't be saved changes nothing, and can be tried again" {
+  run_as_written()
+  var editor = Editor.of(App.with_file(fixtures.sample(), decision_file.load("new/decisions.csv")))
+  editor.decide("pukyu Cusco", "j", "pukyu Áncash")
+  expect editor.screen.contains("Not saved: ") and editor.screen.contains("no such file")
+  expect editor.lines()[0].ends_with("2 senses") and not editor.screen.contains("✓")
+
+  io.make_folders("new")
+  editor.press("j")
+  expect not editor.screen.contains("Not saved")
+  check_pukyu_is_joined(edit editor)
+}
+
+test "without a file, the new keys aren't offered and do nothing" {
+  var editor = Editor.of(App.new(fixtures.sample()))
+  editor.open("pukyu Cusco")
+  before = copy editor.screen
+  editor.press("jx")
+  expect editor.screen == before and not before.contains("j same")
+}
+
+test "the help has every key, even in 80 columns" {
+  run_as_written()
+  var editor = Editor(fixtures.sample(), (80, 24))
+  editor.press("pukyu\rj")
+  expect ["o other meaning", "j same", "x different", "q quit"].all(
+    key => editor.screen.contains(key)
+  )
+}

@@ -9,6 +9,9 @@ import ./visit { Visit }
 // An earlier visit, to go back to: the sense that was open, and the one that was selected.
 data Step { id: Size, selected_id: Size }
 
+// The list of decisions, in which `selected` counts from the newest.
+pub data Review { selected: Size = 0, setback: Setback? = none }
+
 // The state is copied for every key, so its large parts are Frozen.
 pub type App {
   pub readonly book: Frozen<Thesaurus>,
@@ -18,7 +21,8 @@ pub type App {
   pub selected_filter: Size? = none,  // This is none unless the filter dialog is open.
   pub readonly hits: Frozen<List<Hit>>,
   pub selected_hit: Size = 0,
-  pub visit: Visit? = none,  // This is none on the search screen.
+  pub visit: Visit? = none,    // This is none on the search screen.
+  pub review: Review? = none,  // While there's one, it covers the search or the visit.
   trail: List<Step> = [],
 }
 
@@ -121,6 +125,15 @@ pub fn App.decide(edit self, verdict: Verdict) {
   }
 
   if edit @visit is some(shown) { shown.setback = setback }
+}
+
+// Withdraws the decision that's selected in the review, and applies the rest afresh.
+pub fn App.withdraw(edit self) {
+  review = @review else return
+  var rest = copy @book.decisions
+  _ = rest.remove(rest.size - 1 - review.selected)
+  setback = @save_and_show(@book.with_decisions(rest))
+  @review = Review { selected: review.selected, setback }
 }
 
 // Nothing changes unless the decisions are saved. The editor stays with the same senses, as far as

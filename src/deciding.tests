@@ -4,6 +4,7 @@ import system { FakeDisk }
 import extra/term_ui as ui
 import ./app { App }
 import ./decision_file
+import ./dictionary
 import ./fixtures
 import ./thesaurus { Thesaurus }
 import ./view
@@ -14,6 +15,7 @@ const escape = "\x1b"
 const down = "\x1b[B"
 const left = "\x1b[D"
 const home = "\x1b[H"
+const review = "\x12"
 const top = "decision,form_1,region_1,spanish_1,english_1,form_2,region_2,spanish_2,english_2"
 
 const pukyu_row =
@@ -217,15 +219,149 @@ test "without a file, the new keys aren't offered and do nothing" {
   var editor = Editor.of(App.new(fixtures.sample()))
   editor.open("pukyu Cusco")
   before = copy editor.screen
-  editor.press("jx")
-  expect editor.screen == before and not before.contains("j same")
+  editor.press("jx{review}u")
+  expect editor.screen == before and not before.contains("j same") and not before.contains("ctrl+r")
 }
 
 test "the help has every key, even in 80 columns" {
   run_as_written()
   var editor = Editor(fixtures.sample(), (80, 24))
   editor.press("pukyu\rj")
-  expect ["o other meaning", "j same", "x different", "q quit"].all(
+  expect ["o other meaning", "j same", "x different", "q quit", "ctrl+r decisions"].all(
     key => editor.screen.contains(key)
   )
+}
+
+test "withdrawing a decision brings back the meanings, and leaves no row" {
+  run_as_written()
+  io.save("decisions.csv", "{top}\n{pukyu_row}\n")
+  var editor = Editor(fixtures.sample())
+  editor.press(review)
+  expect editor.lines()[1..3] == [
+    "✓ same pukyu (Cusco) manantial; ojo de agua · spring (of water)",
+    "pukyu (Áncash) manantial · spring",
+  ]
+
+  editor.press(each("u", "uu"))
+  expect editor.shows("Nothing has been decided.")
+  expect editor.count_meanings() == 59 and saved_rows().is_empty()
+}
+
+test "Escape goes back from the review to the same screen, with the same selection" {
+  run_as_written()
+  var editor = Editor(fixtures.sample())
+  editor.press(each("pa{down}", "pukyu\r{down}j"))
+  before = copy editor.screen
+  editor.press(review)
+  expect editor.screen.contains("the newest first")
+  editor.press(escape)
+  expect editor.screen == before
+}
+
+test "the older of two decisions can be withdrawn" {
+  run_as_written()
+  var editor = Editor(fixtures.waters())
+  editor.press("{down}\r")
+  for word in ["unu Cusco", "yacu Junín"] {
+    editor.select(word)
+    editor.press("j")
+  }
+
+  expect editor.lines()[..2] == ["agua · water 3 senses", "Recorded for every region"]
+  editor.decide("unu Cusco", "x", "yacu Junín")
+  expect editor.shows("yacu Junín — water same meaning")
+  expect editor.screen.contains(
+    "Refused: it would break the earlier decision that yaku (Puno) and yacu"
+  )
+
+  editor.press(review)
+  expect editor.lines()[1..5].map(line => line.cut('(').0.trim())
+    == ["✓ same yaku", "yacu", "✓ same yaku", "unu"]
+  editor.press("{down}u")
+  editor.press(escape)
+
+  // The word that was selected is no longer listed.
+  expect editor.lines()[..2] == ["agua · — 1 sense", "Not yet recorded for Junín"]
+  expect editor.shows("yaku (Puno) agua · water line 2")
+  editor.press("\r")
+  expect editor.lines()[..2] == ["agua · water 2 senses", "Not yet recorded for Cusco"]
+  expect saved_rows() == ["same,yaku,Puno,agua,water,yacu,Junín,,water"]
+}
+
+test "a decision whose sense has changed stays in the file, and applies again when it's back" {
+  run_as_written()
+  io.save("decisions.csv", "{top}\n{pukyu_row}\n")
+  text = fixtures.sample_text().replace("manantial,spring\n", "manantial,spring; well\n")
+  var editor = Editor(Thesaurus(dictionary.parse(text)))
+  expect editor.count_meanings() == 59 and editor.screen.contains("1 decision is set aside")
+  editor.press(review)
+  expect editor.shows("Set aside: the dictionary no longer has this sense of pukyu (Áncash).")
+
+  editor.decide("laqhi Cochabamba", "j", "raphi Cusco")
+  expect editor.count_meanings() == 58 and saved_rows() == [pukyu_row, laqhi_row]
+
+  editor = Editor(fixtures.sample())
+  expect editor.count_meanings() == 57 and not editor.screen.contains("set aside")
+}
+
+test "a decision that was set aside applies once the one in its way is withdrawn" {
+  run_as_written()
+  plant = "especie de planta,kind of plant"
+  rows = [
+    "different,ichu,Áncash,{plant},qiwa,Cusco,{plant}",
+    "same,uqsha,Junín,{plant},qiwa,Puno,{plant}",
+  ]
+  io.save("decisions.csv", "{top}\n{rows.join("\n")}\n")
+  var editor = Editor(fixtures.plants())
+  expect editor.count_meanings() == 2 and editor.screen.contains("1 decision is set aside")
+  editor.open("uqsha Junín")
+  expect not editor.screen.contains("✓")
+
+  editor.press(review)
+  expect editor.lines()[1].starts_with("✓ same uqsha")
+  expect editor.lines()[3].starts_with("Set aside: it would break the earlier decision that ichu")
+  editor.press("{down}u")
+  expect not editor.screen.contains("Set aside")
+  editor.press(escape)
+  expect editor.lines()[0] == "especie de planta · kind of plant 4 senses"
+  expect editor.count_meanings() == 1 and not editor.screen.contains("set aside")
+  expect saved_rows() == rows[1..]
+}
+
+test "nothing is withdrawn if the file has changed" {
+  run_as_written()
+  io.save("decisions.csv", "{top}\n{pukyu_row}\n")
+  var editor = Editor(fixtures.sample())
+  io.save("decisions.csv", "{top}\n{pukyu_row}\n{laqhi_row}\n")
+  editor.press("{review}u")
+  expect editor.screen.contains("Not saved: the file has changed")
+    and editor.screen.contains("pukyu")
+  expect editor.count_meanings() == 58 and saved_rows() == [pukyu_row, laqhi_row]
+}
+
+table Press       | keys: Str {
+  same            | "j"
+  different       | "x"
+  withdraw_newest | "\x12u"
+  withdraw_oldest | "\x12\x1b[Fuu"
+  open_first      | "/\x15\r"
+  filter          | "\t\x1b[B\r"
+  enter           | "\r"
+  cancel          | escape
+  next            | down
+  last            | "\x1b[F"
+  back            | left
+}
+
+type Presses = List<Press> where it.size <= 40
+
+test "after any keys, a restart has the same decisions and meanings" (presses: Presses) {
+  run_as_written()
+  book = each(fixtures.plants(), fixtures.waters())
+  var editor = Editor(book, (80, 24))
+  editor.press("\r")
+  for press in presses { editor.press(press.keys) }
+  restarted = Editor(book).state.book
+  expect restarted.decisions == editor.state.book.decisions
+  expect restarted.meanings == editor.state.book.meanings
 }

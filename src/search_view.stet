@@ -27,6 +27,14 @@ pub fn show(book: Thesaurus, edit state: App) {
     if is_entered { state.open_hit() }
   })
 
+  set_aside = book.outcomes.count(outcome => outcome is :set_aside(_))
+  if set_aside > 0 {
+    ui.label(
+      " {set_aside.with_noun("decision is", "decisions are")} set aside. Ctrl-R says why.",
+      style: widgets.warning,
+    )
+  }
+
   ui.with_size((_, rows) => {
     hit_list(book, edit state)
     if rows >= rows_for_preview and state.hits.get(state.selected_hit) is some(hit) {

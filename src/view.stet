@@ -1,8 +1,9 @@
 // Chooses the screen, and handles the keys that work on all of them.
 import extra/term_ui as ui
 import extra/tui { Run }
-import ./app { App }
+import ./app { App, Review }
 import ./filter_view
+import ./review_view
 import ./search_view
 import ./thesaurus { Thesaurus }
 import ./visit_view
@@ -16,15 +17,27 @@ pub fn show(edit state: App) {
 }
 
 fn current_screen(book: Thesaurus, edit state: App, rows: Size) {
-  is_searching = state.visit is none
-  if is_searching {
+  is_reviewing = state.review is not none
+  is_searching = state.visit is none and not is_reviewing
+  if is_reviewing {
+    review_view.show(book, edit state)
+  } else if is_searching {
     search_view.show(book, edit state)
   } else {
     visit_view.show(book, edit state, rows)
   }
 
+  can_review = state.file is not none and not is_reviewing
+  if can_review and ui.is_pressed(:char('r'), mods: :ctrl, help: "decisions") {
+    state.review = Review {}
+  }
+
   // A plain q can't quit while the editor is typing.
-  if ui.is_pressed(:char('q'), mods: :ctrl, help: if is_searching { "quit" } else { "" }) {
+  if ui.is_pressed(
+    :char('q'),
+    mods: :ctrl,
+    help: if is_searching or is_reviewing { "quit" } else { "" },
+  ) {
     ui.quit()
   }
 

@@ -1,4 +1,4 @@
-// Pieces that both screens use.
+// Pieces that several screens use.
 import extra/term_ui as ui
 import extra/tui { Style }
 import ./decision { Refusal, Setback }
@@ -29,8 +29,10 @@ pub fn sense_cell(sense: Sense, column: Size) {
 }
 
 // Returns the cell as it was recorded, but on one line.
-pub fn translations_of(cell: Gloss) -> Text {
-  or_dash(cell.recorded).replace("\r\n", "\n").replace("\r", "\n").replace("\n", "; ")
+pub fn translations_of(cell: Gloss) -> Text { on_one_line(cell.recorded) }
+
+pub fn on_one_line(recorded: Str) -> Text {
+  or_dash(recorded).replace("\r\n", "\n").replace("\r", "\n").replace("\n", "; ")
 }
 
 // Draws one line that names the regions with no word for this meaning.
@@ -50,7 +52,7 @@ pub fn title_of(meaning: Meaning) -> Text {
 
 pub fn name_of(word: Sense) -> Text { with_region(word.form, word.region) }
 
-fn with_region(form: Str, region: Str) -> Text {
+pub fn with_region(form: Str, region: Str) -> Text {
   if region.is_empty() { "{form} (no region)" } else { "{form} ({region})" }
 }
 
@@ -63,7 +65,7 @@ pub fn setback(book: Thesaurus, shown: Setback) {
   ui.text(message, style: warning)
 }
 
-fn reason_for(book: Thesaurus, refusal: Refusal) -> Text {
+pub fn reason_for(book: Thesaurus, refusal: Refusal) -> Text {
   match refusal {
     :no_such_sense(cited) =>
       "the dictionary no longer has this sense of {with_region(cited.form, cited.region)}"

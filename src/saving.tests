@@ -1,0 +1,155 @@
+// Runs the real main with a file of decisions, on a simulated machine that can fail.
+import sim
+import extra/tui
+import server/scenarios {
+  HostProcess, becomes_true, read_file, run_command, start_command, write_file,
+}
+import ./fixtures
+import ./main
+
+const top = "decision,form_1,region_1,spanish_1,english_1,form_2,region_2,spanish_2,english_2\n"
+
+const pukyu_row =
+  "same,pukyu,Cusco,manantial; ojo de agua,spring (of water),pukyu,Áncash,manantial,spring\n"
+
+const laqhi_row = "same,laqhi,Cochabamba,hoja,,raphi,Cusco,hoja,leaf\n"
+const join_pukyu = "pukyu\r\x1b[Bj"
+const join_laqhi = "laqhi\rj"
+
+fn screen(app: HostProcess) -> Text {
+  var pane = tui.Pane.new(80, 24, 0)
+  _ = pane.push(app.terminal_output().bytes)
+  pane.frame(0).text()
+}
+
+// Types the keys, and waits for the screen to show the text.
+fn press(app: HostProcess, keys: Str, expected: Str) {
+  app.type_text(keys)
+  expect becomes_true(1s, () => screen(app).contains(expected))
+}
+
+fn start(expected: Str) -> HostProcess {
+  app = start_command("senses.csv decisions.csv", has_terminal: true)
+  press(app, "", expected)
+  app
+}
+
+fn quit(app: HostProcess) {
+  app.type_text("\x11")
+  expect app.wait_for_exit(1s) == 0
+}
+
+// Runs the scene with the sample as its dictionary, which has to stay as it is.
+fn with_sample(scene: fn()) {
+  scenarios.run(main.main, autostart: false, () => {
+    write_file("senses.csv", fixtures.sample_text())
+    scene()
+    expect read_file("senses.csv") == fixtures.sample_text()
+  })
+}
+
+test "a file that isn't a table of decisions stops the program, and is left as it was"
+    with scenarios {
+  (name, reason) = each(("senses.csv", "line 1: the headings"), ("maybe.csv", "line 2: a row"))
+  with_sample(() => {
+    contents = top + pukyu_row.replace("same", "maybe")
+    write_file("maybe.csv", contents)
+    result = run_command("senses.csv {name}")
+    expect result.exit_code == 1 and result.stderr.contains("can't load the decisions: {reason}")
+    expect read_file("maybe.csv") == contents
+  })
+}
+
+test "browsing alone makes no file" with scenarios {
+  with_sample(() => {
+    app = start("59 meanings")
+    press(app, "pukyu\r\x12", "Nothing has been decided")
+    quit(app)
+    expect read_file("decisions.csv") is none
+  })
+}
+
+test "a decision that was shown outlasts a kill or a power cut" with scenarios {
+  is_power_cut = each(false, true)
+  with_sample(() => {
+    app = start("59 meanings")
+    press(app, join_pukyu, "✓")
+    if is_power_cut { scenarios.power_loss() } else { app.signal(:kill) }
+    expect read_file("decisions.csv") == top + pukyu_row
+    quit(start("58 meanings"))
+  })
+}
+
+const most_operations = 40
+
+test "a kill at any point in a save loses no decision that was shown" with scenarios {
+  operation = each(1..=most_operations)
+  with_sample(() => {
+    write_file("decisions.csv", top + pukyu_row)
+    app = start("58 meanings")
+    (was_shown, killed) = sim.pause_at_file_operation(
+      operation,
+      1m,
+      () => {
+        app.type_text(join_laqhi)
+        becomes_true(1s, () => screen(app).contains("✓"))
+      },
+      _ => app.signal(:kill),
+    )
+
+    if operation == most_operations { expect killed is none }  // So no operation was left out.
+    if killed is none { quit(app) }
+    is_saved = read_file("decisions.csv") == top + pukyu_row + laqhi_row
+    expect is_saved or (not was_shown and read_file("decisions.csv") == top + pukyu_row)
+
+    // Nothing that the kill left behind gets in the next run's way.
+    again = start(if is_saved { "57 meanings" } else { "58 meanings" })
+    press(again, join_laqhi, "✓")
+    expect read_file("decisions.csv") == top + pukyu_row + laqhi_row
+    quit(again)
+  })
+}
+
+test "a full or failing disk changes nothing, and the screen says so" with scenarios {
+  fault: scenarios.DiskFault = each(:full, :error)
+  with_sample(() => {
+    write_file("decisions.csv", top + pukyu_row)
+    app = start("58 meanings")
+    scenarios.set_disk_fault(fault)
+    press(app, join_laqhi, "Not saved")
+    expect not screen(app).contains("✓")
+    scenarios.set_disk_fault(:ok)
+    expect read_file("decisions.csv") == top + pukyu_row
+    press(app, "j", "✓")
+    quit(app)
+  })
+}
+
+test "of two programs that decide at once, one is told that the file has changed" with scenarios {
+  operation = each(1..=most_operations)
+  with_sample(() => {
+    (first, second) = (start("59 meanings"), start("59 meanings"))
+    _ = sim.pause_at_file_operation(
+      operation,
+      1m,
+      () => {
+        first.type_text(join_pukyu)
+        scenarios.wait(100ms)
+      },
+      _ => second.type_text(join_laqhi),
+    )
+
+    second.type_text("/\x15{join_laqhi}")
+    scenarios.wait(1s)
+    (winner, loser, row) = if screen(first).contains("✓") {
+      (first, second, pukyu_row)
+    } else {
+      (second, first, laqhi_row)
+    }
+
+    expect screen(winner).contains("✓") and read_file("decisions.csv") == top + row
+    expect screen(loser).contains("the file has changed") and not screen(loser).contains("✓")
+    press(loser, "/\x15", "59 meanings")
+    for app in [first, second] { quit(app) }
+  })
+}

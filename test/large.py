@@ -1,6 +1,8 @@
 #!/usr/bin/env python3
-"""Browses a dictionary of over 100,000 senses in the built program, and times each step."""
+"""Browses and corrects a dictionary of over 100,000 senses in the built program, and times each step."""
+import csv
 import fcntl
+import io
 import os
 import pty
 import random
@@ -44,6 +46,28 @@ def write_dictionary(path):
     return contents
 
 
+def write_decisions(path, dictionary):
+    """Writes 1,000 decisions, mostly about the largest meaning and the commonest translations."""
+    rows = list(csv.reader(io.StringIO(dictionary.decode())))
+    plants = [row for row in rows if row[2] == "planta"]
+    herbs = [row for row in rows if row[2] == "hierba"]
+    kamay = [row for row in rows if row[0] == "kamay"]
+    others = [[form, regions.split("; ")[0], es, en] for form, regions, es, en in rows[3:30_000]]
+    weed = ["qura", "Cusco", "maleza; hierba", "weed"]
+    decisions = []
+    for at in range(200):
+        decisions += [
+            ["same", *others[at], *plants[at]],
+            ["different", *plants[at], *plants[-1 - at]],
+            ["different", *herbs[at], *weed],
+            ["same" if at % 2 else "different", *kamay[-3 - 2 * at], *kamay[-4 - 2 * at]],
+            ["same", *others[-1 - at], *herbs[-1 - at]],
+        ]
+    headings = "decision,form_1,region_1,spanish_1,english_1,form_2,region_2,spanish_2,english_2"
+    with open(path, "w", encoding="utf-8", newline="") as file:
+        csv.writer(file).writerows([headings.split(","), *decisions])
+
+
 def step(terminal, keys, expected):
     """Types the keys, then Ctrl-L so that the whole screen is sent, and waits for the text."""
     start, output = time.monotonic(), b""
@@ -53,15 +77,36 @@ def step(terminal, keys, expected):
         ready, _, _ = select.select([terminal], [], [], 40)
         assert ready, f"it didn't show {expected!r}, but {output[-3000:]!r}"
         output += os.read(terminal, 65536)
-    print(f"{time.monotonic() - start:6.3f} s  {keys!r}: {expected}")
+    seconds = time.monotonic() - start
+    print(f"{seconds:6.3f} s  {keys!r}: {expected}")
+    return seconds
+
+
+def start(*arguments):
+    child, terminal = pty.fork()
+    if child == 0:
+        fcntl.ioctl(0, termios.TIOCSWINSZ, struct.pack("HHHH", 24, 100, 0, 0))
+        os.execv(os.environ["PROGRAM"], ["thesaurus", *arguments])
+    return child, terminal
+
+
+def stop(child, terminal):
+    os.write(terminal, b"\x11")
+
+    # Read to the end, since the program can't exit while the terminal's buffer is full.
+    try:
+        while os.read(terminal, 65536):
+            pass
+    except OSError:
+        pass
+
+    _, status, usage = os.wait4(child, 0)
+    print(f"peak memory: {usage.ru_maxrss // 1024} MB")
+    assert status == 0, status
 
 
 contents = write_dictionary("large.csv")
-child, terminal = pty.fork()
-if child == 0:
-    fcntl.ioctl(0, termios.TIOCSWINSZ, struct.pack("HHHH", 24, 100, 0, 0))
-    os.execv(os.environ["PROGRAM"], ["thesaurus", "large.csv"])
-
+child, terminal = start("large.csv")
 step(terminal, "", "All regions")
 step(terminal, "water", "unu, yaku")
 step(terminal, "\r", "Linked to unu (Cusco)")
@@ -74,17 +119,20 @@ step(terminal, "o", "(Cusco); ")
 step(terminal, "/\x15hierba\r", "Not yet recorded for Cochabamba")
 step(terminal, "/\x15\t\x1b[B\r", "Not yet recorded for Áncash: ")
 step(terminal, "a\r", "Linked to")
-os.write(terminal, b"q")
+stop(child, terminal)
 
-# Read to the end, since the program can't exit while the terminal's buffer is full.
-try:
-    while os.read(terminal, 65536):
-        pass
-except OSError:
-    pass
+write_decisions("decisions.csv", contents)
+child, terminal = start("large.csv", "decisions.csv")
+step(terminal, "", "All regions")
+step(terminal, "unu\r", "Linked to unu (Cusco)")
+times = [step(terminal, "x", "these two are different")]
+step(terminal, "/\x15planta\r", "whole translation")
+times.append(step(terminal, "j", "these two are the same"))
+step(terminal, "\x12", "1,002 decisions")
+times.append(step(terminal, "u", "1,001 decisions"))
+times.append(step(terminal, "\x1b[Fu", "1,000 decisions"))
+stop(child, terminal)
+assert max(times) < 1, "deciding or withdrawing took a second or more"
 
-_, status, usage = os.wait4(child, 0)
-print(f"peak memory: {usage.ru_maxrss // 1024} MB")
-assert status == 0, status
 with open("large.csv", "rb") as file:
-    assert file.read() == contents, "browsing changed the dictionary"
+    assert file.read() == contents, "the dictionary was changed"

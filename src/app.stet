@@ -25,6 +25,8 @@ pub type App {
   pub review: Review? = none,  // While there's one, it covers the search or the visit.
   trail: List<Step> = [],
 }
+  // The decisions that are shown are always those that were last read or saved.
+  claim if @file is some(file) { @book.decisions == file.decisions.value }
 
 pub fn App.new(take book: Thesaurus) -> App {
   claim result.hits.value == result.book.find(result.query, result.filter)
@@ -139,22 +141,28 @@ pub fn App.withdraw(edit self) {
 // Nothing changes unless the decisions are saved. The editor stays with the same senses, as far as
 // they're still listed.
 fn App.save_and_show(edit self, take decided: Thesaurus) -> Setback? {
-  edit file = @file else panic("the keys are only offered with a file")
-  file.save(decided.decisions) catch e { return :not_saved("{e}") }
+  claim if result is none {
+    identical(@book.value, decided) and @hits.value == @book.find(@query, @filter)
+  } else {
+    identical(self, old self)
+  }
 
   found = @hits.get(@selected_hit).map(hit => @sense_found(hit))
-  @hits = Frozen.of(decided.find(@query, @filter))
+  edit file = @file else panic("the keys are only offered with a file")
+  file.save(decided.decisions) catch e { return :not_saved("{e}") }
+  @book = Frozen.of(decided)
+
+  @hits = Frozen.of(@book.find(@query, @filter))
   if found is some(id)
-      and @hits.find_where(hit => hit.meaning == decided.meaning_of[id]) is some(at) {
+      and @hits.find_where(hit => hit.meaning == @book.meaning_of[id]) is some(at) {
     @selected_hit = at
   }
 
   if @visit is some(current) {
-    var again = Visit.new(decided, current.id)
+    var again = Visit.new(@book, current.id)
     again.select(current.selected_row().id)
     @visit = again
   }
 
-  @book = Frozen.of(decided)
   none
 }

@@ -68,6 +68,21 @@ fn Cluster.of(id: Size, sense: Frozen<Sense>) -> Cluster {
 
 // Returns the cluster that these senses were grouped into. Clusters are too large to keep.
 pub fn Cluster.again(ids: [Size], senses: [Frozen<Sense>]) -> Cluster {
+  proved require not ids.is_empty() and every id in ids { id < senses.size }
+  proved require every i in 0..ids.size {
+    every j in 0..i { senses[ids[i]].word != senses[ids[j]].word }
+  }
+
+  proved require if senses[ids[0]].lacks_a_language() {
+    every id in ids { senses[id].wording() == senses[ids[0]].wording() }
+  } else {
+    any pair: Pair {
+      every id in ids { senses[id].has_main_pair(pair) }
+    }
+  }
+
+  claim result.is_from(senses) and every id: Size { result.holds(id) == ids.has(id) }
+
   members = ids.map(id => Member { id, sense: senses[id] })
   Cluster {
     pairs: members[0].sense.main_pairs()

@@ -44,3 +44,11 @@ pub fn Citation.cites(self, sense: Sense) -> Bool {
 pub fn Ruling.partner_of(self, id: Size) -> Size? {
   if id == @opened { @selected } else if id == @selected { @opened } else { none }
 }
+
+pub spec fn Ruling.is_for(self, decision: Decision, senses: [Frozen<Sense>]) -> Bool {
+  @verdict == decision.verdict
+    and @opened < senses.size
+    and decision.opened.cites(senses[@opened])
+    and @selected < senses.size
+    and decision.selected.cites(senses[@selected])
+}

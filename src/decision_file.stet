@@ -55,6 +55,12 @@ const time_to_wait = 5s
 
 // Replaces all the file's decisions at once, and only returns when they're safely on the disk.
 pub fn DecisionFile.save(edit self, decisions: [Decision]) {
+  claim if succeeds {
+    @decisions.value == decisions and io.update returned _
+  } else {
+    identical(self, old self)
+  }
+
   contents = format(decisions).into_bytes()
   if not loads_as(contents, decisions) { fail SaveError.would_not_load }
   io.update(@path, wait: time_to_wait, found => {

@@ -22,8 +22,9 @@ data Options {
 
 Options is cli.Cli { file as "FILE", decisions as "DECISIONS" }
 
-// Nothing but a save of the decisions changes a file.
+// Nothing but a save of the decisions changes a file, and browsing never saves.
 claim never uses files except [files.read, decision_file.DecisionFile.save]
+claim never uses decision_file.DecisionFile.save except [App.decide, App.withdraw]
 
 // How long the program has to finish after a signal such as SIGTERM.
 const time_to_stop = 5s

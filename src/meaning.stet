@@ -13,7 +13,10 @@ pub data Meaning { name: Pair, ids: List<Size>, coverage: Coverage, sources: Lis
 
 // What a meaning has to be, said of the dictionary alone.
 pub spec fn Meaning.is_of(self, senses: [Frozen<Sense>]) -> Bool {
-  @has_senses_of(senses) and @is_named_fairly(senses) and @has_exact_regions(senses)
+  @sources is none
+    and @has_senses_of(senses)
+    and @is_named_fairly(senses)
+    and @has_exact_regions(senses)
 }
 
 // It has some of the dictionary's senses, in order, and no two are meanings of one word.
@@ -63,9 +66,15 @@ pub spec fn records(witness: Sense, ids: [Size], name: Pair, senses: [Frozen<Sen
   }
 }
 
-// Each sense is in exactly one of these.
 pub spec fn are_meanings_of(meanings: [Meaning], senses: [Frozen<Sense>]) -> Bool {
-  (every meaning in meanings { meaning.is_of(senses) })
+  (every meaning in meanings { meaning.is_of(senses) }) and divide(meanings, senses)
+}
+
+// Each sense is in exactly one of these.
+pub spec fn divide(meanings: [Meaning], senses: [Frozen<Sense>]) -> Bool {
+  (every meaning in meanings {
+    every id in meaning.ids { id < senses.size }
+  })
     and (every id in 0..senses.size {
       any meaning in meanings { meaning.ids.has(id) }
     })
@@ -85,7 +94,7 @@ pub spec fn are_places_in(meaning_of: [Size], meanings: [Meaning]) -> Bool {
 }
 
 pub fn places_in(meanings: [Meaning], senses: [Frozen<Sense>]) -> List<Size> {
-  proved require are_meanings_of(meanings, senses)
+  proved require divide(meanings, senses)
   claim result.size == senses.size and are_places_in(result, meanings)
 
   var meaning_of = List.filled(senses.size, Size(0))
@@ -127,6 +136,18 @@ pub fn meanings_of(senses: [Frozen<Sense>]) -> List<Meaning> {
   }
 
   meanings
+}
+
+// Returns the cluster that a meaning was made from.
+pub fn Meaning.cluster(self, senses: [Frozen<Sense>]) -> Cluster {
+  proved require @is_of(senses)
+  claim every each: Sense {
+    regions.records(each, result, @name) == records(each, @ids, @name, senses)
+  }
+
+  group = Cluster.again(@ids, senses)
+  proof the_same_senses_record_both(self, group, senses)
+  group
 }
 
 spec fn has_members(ids: [Size], group: Cluster) -> Bool {

@@ -255,6 +255,18 @@ fn signs_shown(sense: Sense) -> List<Sign> {
     + for_both_languages
 }
 
+pub spec fn is_recorded_without(
+  barred: Set<Size>,
+  key: Text,
+  group: Cluster,
+  name: Pair,
+  senses: [Frozen<Sense>],
+) -> Bool {
+  any id in 0..senses.size {
+    senses[id].word.region == key and records(senses[id], group, name) and not barred.has(id)
+  }
+}
+
 // Like `coverages`, but each cluster has senses that are barred from recording it, even if they're
 // its members.
 pub fn coverages_without(
@@ -264,6 +276,13 @@ pub fn coverages_without(
   senses: [Frozen<Sense>],
 ) -> List<Coverage> {
   require barred.size == groups.size, names.size == groups.size
+  claim result.size == groups.size
+  claim every at in 0..groups.size {
+    every key: Text {
+      result[at].keys.has(key)
+        == is_recorded_without(barred[at], key, groups[at], names[at], senses)
+    }
+  }
 
   var witnesses = Witnesses()
   for at, group in groups {
@@ -271,30 +290,115 @@ pub fn coverages_without(
   }
 
   for id, sense in senses {
-    for sign in signs_shown(sense) {
-      if edit witnesses.get(sign) is some(by_region) {
-        by_region.get_or_insert(sense.word.region, []).push(id)
-      }
-    }
+    invariant are_witnesses(witnesses, senses[..id])
+
+    add_witness(edit witnesses, signs_shown(sense), sense.word.region, id)
   }
 
-  List.filled_by(groups.size, at => Coverage.without(barred[at], groups[at], names[at], witnesses))
+  dictionary: ProofOnly<List<Frozen<Sense>>> = proof_only(senses)
+  List.filled_by(
+    groups.size,
+    at => Coverage.without(barred[at], groups[at], names[at], witnesses, dictionary),
+  )
 }
 
 // The senses that show each sign that's sought, by the keys of their regions.
 type Witnesses = Map<Sign, Map<Str, List<Size>>>
+
+spec fn is_listed(witnesses: Witnesses, sign: Sign, key: Str, id: Size) -> Bool {
+  witnesses.get(sign) is some(by_region) and by_region.get(key) is some(ids) and ids.has(id)
+}
+
+spec fn are_witnesses(witnesses: Witnesses, senses: [Frozen<Sense>]) -> Bool {
+  every sign: Sign {
+    every key: Str {
+      every id: Size {
+        is_listed(witnesses, sign, key, id)
+          == (witnesses.has(sign)
+            and id < senses.size
+            and senses[id].word.region == key
+            and shows(senses[id], sign))
+      }
+    }
+  }
+}
+
+// Says that the witnesses have gained just this sense, for those of these signs that are sought.
+spec fn has_gained(
+  before: Witnesses,
+  after: Witnesses,
+  signs: [Sign],
+  region: Str,
+  added: Size,
+) -> Bool {
+  every sign: Sign {
+    after.has(sign) == before.has(sign) and every key: Str {
+      every id: Size {
+        is_listed(after, sign, key, id)
+          == (is_listed(before, sign, key, id)
+            or (before.has(sign) and signs.has(sign) and key == region and id == added))
+      }
+    }
+  }
+}
+
+fn add_witness(edit witnesses: Witnesses, signs: [Sign], region: Str, id: Size) {
+  from region
+
+  claim has_gained(old witnesses, witnesses, signs, region, id)
+
+  for at, sign in signs {
+    invariant has_gained(old witnesses, witnesses, signs[..at], region, id)
+
+    if edit witnesses.get(sign) is some(by_region) { by_region.get_or_insert(region, []).push(id) }
+  }
+}
+
+spec fn is_witnessed(key: Text, signs: [Sign], barred: Set<Size>, witnesses: Witnesses) -> Bool {
+  any sign in signs { is_witnessed_by(sign, key, barred, witnesses) }
+}
+
+spec fn is_witnessed_by(sign: Sign, key: Text, barred: Set<Size>, witnesses: Witnesses) -> Bool {
+  any id: Size { is_listed(witnesses, sign, key, id) and not barred.has(id) }
+}
 
 fn Coverage.without(
   barred: Set<Size>,
   group: Cluster,
   name: Pair,
   witnesses: Witnesses,
+  senses: ProofOnly<List<Frozen<Sense>>>,
 ) -> Coverage {
+  proved require senses.size <= 1 << 56 and are_witnesses(witnesses, senses)
+  claim every key: Text {
+    result.keys.has(key) == is_recorded_without(barred, key, group, name, senses)
+  }
+
   var keys = Set<Text>()
-  for sign in signs_sought(group, name) {
+  signs = signs_sought(group, name)
+  for at, sign in signs {
+    invariant every key: Text {
+      keys.has(key) == is_witnessed(key, signs[..at], barred, witnesses)
+    }
+
+    invariant every done in signs[..at] { witnesses.has(done) }
+
     by_region = witnesses.get(sign) else panic("every sign that's sought has an entry")
+    spec before = keys
     for key, ids in by_region {
+      invariant every each: Text {
+        keys.has(each)
+          == (before.has(each)
+            or (not _rest.has(each) and is_witnessed_by(sign, each, barred, witnesses)))
+      }
+
       if ids.any(id => not barred.has(id)) { keys.add(key) }
+    }
+  }
+
+  prove every id in 0..senses.size {
+    every sign in signs {
+      if shows(senses[id], sign) { is_listed(witnesses, sign, senses[id].word.region, id) }
     }
   }
 
@@ -303,6 +407,10 @@ fn Coverage.without(
 
 // Returns just the regions of the senses that have these ids.
 pub fn Coverage.of_senses(ids: [Size], senses: [Frozen<Sense>]) -> Coverage {
+  claim every key: Text {
+    result.keys.has(key) == any id in ids { senses[id].word.region == key }
+  }
+
   var keys = Set<Text>()
   for id in ids { keys.add(senses[id].word.region) }
   Coverage { keys }

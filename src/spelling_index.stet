@@ -7,6 +7,13 @@ pub type SpellingIndex {
   pub readonly senses: ProofOnly<List<Frozen<Sense>>>,
 }
   claim is_index(@by_spelling, @senses)
+  claim every _, ids in @by_spelling { is_rising(ids) }
+
+spec fn is_rising(ids: [Size]) -> Bool {
+  every i in 0..ids.size {
+    every j in 0..i { ids[j] < ids[i] }
+  }
+}
 
 spec fn is_index(by_spelling: Map<Text, List<Size>>, senses: [Frozen<Sense>]) -> Bool {
   every spelling: Text {
@@ -23,6 +30,7 @@ pub fn SpellingIndex.new(senses: [Frozen<Sense>]) -> SpellingIndex {
   var by_spelling = Map<Text, List<Size>>()
   for id, each in senses {
     invariant is_index(by_spelling, senses[..id])
+    invariant every _, ids in by_spelling { is_rising(ids) }
 
     by_spelling.get_or_insert(each.word.spelling, []).push(id)
   }
@@ -34,6 +42,7 @@ pub fn SpellingIndex.new(senses: [Frozen<Sense>]) -> SpellingIndex {
 pub fn SpellingIndex.senses_with(self, spelling: Text) -> [Size] {
   from self
 
+  claim is_rising(result)
   claim every id: Size {
     result.has(id) == (id < @senses.size and @senses[id].word.spelling == spelling)
   }

@@ -1,9 +1,8 @@
 // The dictionary, arranged by meaning. It never changes, so a decision gives a new one.
-import ./decision { Decision, Outcome, Verdict }
+import ./basis { Basis }
+import ./decision { Decision, Outcome, Ruling, Verdict }
 import ./link { Neighbor }
-import ./meaning {
-  Meaning, are_meanings_of, are_places_in, in_order, meanings_of, places_in, records,
-}
+import ./meaning { Meaning, are_places_in, divide, in_order, meanings_of, places_in, records }
 import ./regions { Filter, Region }
 import ./regrouping { Regrouping }
 import ./search { Match, SearchIndex }
@@ -25,13 +24,16 @@ pub type Thesaurus {
   pub readonly decisions: List<Decision> = [],
   pub readonly outcomes: List<Outcome> = [],
   grouped: Frozen<List<Meaning>>,
+  rulings: ProofOnly<List<Ruling>>,
+  barred: ProofOnly<Map<Size, Set<Size>>>,
   meanings_by_region: Map<Text, Int>,
   index: Frozen<TermIndex>,
   search_index: Frozen<SearchIndex>,
   spellings: Frozen<SpellingIndex>,
 }
-  claim @index.senses == @senses
-  claim are_meanings_of(@meanings, @senses)
+  claim @index.senses == @senses.value and @spellings.senses == @senses.value
+  claim @basis().is_sound() and are_outcomes_of(@outcomes, @decisions, @rulings, @senses)
+  claim divide(@meanings, @senses) and every meaning in @meanings { @basis().allows(meaning) }
   claim are_places_in(@meaning_of, @meanings) and @meaning_of.size == @senses.size
   claim regions.are_regions_of(@regions, @senses)
   claim are_counts_of(@meanings_by_region, @meanings)
@@ -42,8 +44,26 @@ pub type Thesaurus {
       or any each in @senses { each.lists_first(meaning.name) }
   }
 
+pub spec fn Thesaurus.basis(self) -> Basis {
+  Basis { senses: @senses, grouped: @grouped, rulings: @rulings, barred: @barred }
+}
+
+// The rulings are those in force, and each is about the senses that its decision cites.
+spec fn are_outcomes_of(
+  outcomes: [Outcome],
+  decisions: [Decision],
+  rulings: [Ruling],
+  senses: [Frozen<Sense>],
+) -> Bool {
+  outcomes.size == decisions.size
+    and (every ruling: Ruling { rulings.has(ruling) == outcomes.has(:in_force(ruling)) })
+    and every at, outcome in outcomes {
+      if outcome is :in_force(ruling) { ruling.is_for(decisions[at], senses) }
+    }
+}
+
 pub fn Thesaurus.new(take senses: List<Frozen<Sense>>) -> Thesaurus {
-  claim result.senses.value == senses
+  claim result.senses.value == senses and result.decisions.is_empty()
 
   index = Frozen.of(TermIndex.new(senses))
   meanings = Frozen.of(in_order(meanings_of(senses)))
@@ -55,6 +75,8 @@ pub fn Thesaurus.new(take senses: List<Frozen<Sense>>) -> Thesaurus {
     regions: regions.all_in(senses),
     senses: Frozen.of(senses),
     grouped: meanings,
+    rulings: proof_only([]),
+    barred: proof_only(Map()),
     meanings,
     meaning_of,
     meanings_by_region,
@@ -66,8 +88,16 @@ pub fn Thesaurus.new(take senses: List<Frozen<Sense>>) -> Thesaurus {
 
 // Returns the thesaurus that these decisions give, in place of any that it has.
 pub fn Thesaurus.with_decisions(self, take decisions: List<Decision>) -> Thesaurus {
-  var regrouping = Regrouping.new(@grouped, @senses, @spellings)
-  outcomes = decisions.map(each => regrouping.apply(each))
+  claim result.senses == @senses and result.decisions == decisions
+
+  var regrouping = Regrouping.new(@grouped, @senses, @spellings), outcomes = List<Outcome>()
+  for at, each in decisions {
+    invariant regrouping.senses == @senses.value and identical(regrouping.grouped, @grouped.value)
+    invariant are_outcomes_of(outcomes, decisions[..at], regrouping.in_force, @senses)
+
+    outcomes.push(regrouping.apply(each))
+  }
+
   meanings = in_order(regrouping.finish())
   Thesaurus {
     ..self,
@@ -76,6 +106,8 @@ pub fn Thesaurus.with_decisions(self, take decisions: List<Decision>) -> Thesaur
     meanings: Frozen.of(meanings),
     decisions,
     outcomes,
+    rulings: proof_only(regrouping.in_force),
+    barred: proof_only(regrouping.barred),
   }
 }
 
@@ -107,11 +139,10 @@ fn count_by_region(meanings: [Meaning]) -> Map<Text, Int> {
   counts
 }
 
-// Some sense from the region records the meaning. This goes by the senses, and not by a coverage.
+// Some sense from the region fills the meaning's gap. This goes by the senses, and not by a
+// coverage.
 pub spec fn Thesaurus.is_recorded(self, meaning: Meaning, region: Region) -> Bool {
-  any each in @senses {
-    each.word.region == region.key and records(each, meaning.ids, meaning.name, @senses)
-  }
+  @basis().is_recorded(meaning, region.key)
 }
 
 pub spec fn Thesaurus.passes(self, meaning: Meaning, filter: Filter) -> Bool {
@@ -144,9 +175,19 @@ pub spec fn Thesaurus.has_ruling_on(self, id: Size, other: Size) -> Bool {
 
 // Returns the senses that this one has a decision in force with, each with the verdict.
 pub fn Thesaurus.verdicts_on(self, id: Size) -> Map<Size, Verdict> {
+  claim every other: Size { result.has(other) == @has_ruling_on(id, other) }
+  claim every other, verdict in result {
+    other < @senses.size and (verdict is :same) == (@meaning_of[id] == @meaning_of[other])
+  }
+
   var verdicts = Map<Size, Verdict>()
   for outcome in @outcomes {
+    invariant every other, verdict in verdicts {
+      other < @senses.size and (verdict is :same) == (@meaning_of[id] == @meaning_of[other])
+    }
+
     if outcome is :in_force(ruling) and ruling.partner_of(id) is some(other) {
+      proof a_ruling_holds(self, ruling)
       verdicts[other] = ruling.verdict
     }
   }
@@ -300,6 +341,7 @@ fn Thesaurus.count_recorded(self, region: Region) -> Int {
 
 // Whatever the rule for gaps is, it never sends an editor to collect a word that's on file: one of
 // the meaning's own, one with the translations in its name, or one that's only half translated.
+// Once a decision is about the meaning, that's said of its own senses, and the next proof goes on.
 pub proof fn a_word_on_file_is_never_asked_for(
   book: Thesaurus,
   at: Size,
@@ -309,11 +351,8 @@ pub proof fn a_word_on_file_is_never_asked_for(
   require at < book.meanings.size, id < book.senses.size
   require book.senses[id].word.region == region.key
   require book.meanings[at].ids.has(id)
-    or has_name(book.senses[id], book.meanings[at].name)
-    or any member in book.meanings[at].ids {
-      book.senses[member].word.spelling == book.senses[id].word.spelling
-        and has_name_so_far(book.senses[id], book.meanings[at].name)
-    }
+    or (not book.basis().is_decided(book.meanings[at].ids)
+      and book.says_the_same(id, book.meanings[at]))
 
   claim not book.gaps(at).has(region)
   claim every query: Text {
@@ -322,8 +361,77 @@ pub proof fn a_word_on_file_is_never_asked_for(
     }
   }
 
-  prove records(book.senses[id], book.meanings[at].ids, book.meanings[at].name, book.senses)
+  prove book.basis().fills(id, book.meanings[at])
   prove book.is_recorded(book.meanings[at], region)
+}
+
+// A decision only opens a gap if a "different" is about the sense that filled it, or about the word
+// that it was filled for.
+pub proof fn only_a_different_opens_a_gap(
+  book: Thesaurus,
+  source: Size,
+  member: Size,
+  id: Size,
+  region: Region,
+) {
+  spec basis = book.basis()
+
+  require source < basis.grouped.size, basis.grouped[source].ids.has(member)
+  require id < book.senses.size, book.senses[id].word.region == region.key
+  require records(
+    book.senses[id],
+    basis.grouped[source].ids,
+    basis.grouped[source].name,
+    book.senses,
+  ) or book.says_the_same(id, basis.grouped[source])
+  require not basis.is_contested(member), not basis.is_contested(id)
+
+  claim not book.gaps(book.meaning_of[member]).has(region)
+
+  spec grouped = basis.grouped[source]
+  spec now = book.meanings[book.meaning_of[member]]
+  prove grouped.is_of(book.senses) and basis.allows(now) and now.ids.has(member)
+  prove records(book.senses[id], grouped.ids, grouped.name, book.senses)
+  prove basis.still_fills(id, source)
+  prove if now.sources is none { now.ids == grouped.ids and now.name == grouped.name }
+  prove basis.fills(id, now)
+  prove book.is_recorded(now, region)
+}
+
+// This goes by the decision's own words, and by the meanings that the screens show.
+pub proof fn a_decision_that_is_not_set_aside_holds(book: Thesaurus, at: Size) {
+  require at < book.decisions.size, book.outcomes[at] is not :set_aside(_)
+
+  spec decided = book.decisions[at]
+  claim any a in 0..book.senses.size {
+    any b in 0..book.senses.size {
+      decided.opened.cites(book.senses[a])
+        and decided.selected.cites(book.senses[b])
+        and (decided.verdict is :same) == (book.meaning_of[a] == book.meaning_of[b])
+    }
+  }
+
+  if book.outcomes[at] is :in_force(ruling) {
+    a_ruling_holds(book, ruling)
+    prove ruling.is_for(decided, book.senses)
+  }
+}
+
+proof fn a_ruling_holds(book: Thesaurus, ruling: Ruling) {
+  require book.outcomes.has(:in_force(ruling))
+  claim ruling.opened < book.senses.size and ruling.selected < book.senses.size
+  claim (ruling.verdict is :same)
+    == (book.meaning_of[ruling.opened] == book.meaning_of[ruling.selected])
+
+  prove book.rulings.has(ruling)
+  prove book.basis().obeys(book.meanings[book.meaning_of[ruling.opened]], ruling)
+}
+
+spec fn Thesaurus.says_the_same(self, id: Size, meaning: Meaning) -> Bool {
+  has_name(@senses[id], meaning.name) or any member in meaning.ids {
+    @senses[member].word.spelling == @senses[id].word.spelling
+      and has_name_so_far(@senses[id], meaning.name)
+  }
 }
 
 spec fn has_name(each: Sense, name: Pair) -> Bool {

@@ -49,9 +49,12 @@ pub fn Visit.new(book: Thesaurus, id: Size) -> Visit {
 
   linked = linked_rows(book, id)
   verdicts = book.verdicts_on(id)
-  others = linked + unlinked_rows(book, id, linked, verdicts)
-  rows =
-    [Row { id, link: none, is_in_cluster: true }] + others.sorted_by(row => not row.is_in_cluster)
+  unsorted = [Row { id, link: none, is_in_cluster: true }]
+    + linked
+    + unlinked_rows(book, id, linked, verdicts)
+  prove are_rows_of(unsorted, book, id)
+  rows = unsorted[..1] + unsorted[1..].sorted_by(row => not row.is_in_cluster)
+  prove is_permutation(rows, unsorted)
 
   // Start on the first link, so that there's evidence to see.
   selected = min(1, rows.size - 1)
@@ -88,14 +91,49 @@ fn unlinked_rows(
   linked: [Row],
   verdicts: Map<Size, Verdict>,
 ) -> List<Row> {
+  require id < book.senses.size
+  proved require every other, _ in verdicts { other < book.senses.size }
+  claim every row in result {
+    row.id < book.senses.size
+      and row.link is none
+      and row.is_in_cluster == (book.meaning_of[row.id] == book.meaning_of[id])
+  }
+
+  claim every other in 0..book.senses.size {
+    (any row in result { row.id == other })
+      == (other != id
+        and (book.meaning_of[other] == book.meaning_of[id] or verdicts.has(other))
+        and not any row in linked { row.id == other })
+  }
+
+  claim every i in 0..result.size {
+    every j in 0..i { result[i].id != result[j].id }
+  }
+
   var others = Set.of(book.meanings[book.meaning_of[id]].ids)
   others.extend(verdicts.keys())
   listed = Set.of(linked.map(row => row.id))
-  others.keys().filter(other => other != id and not listed.has(other)).map(other => Row {
+  prove every other: Size {
+    listed.has(other) == any row in linked { row.id == other }
+  }
+
+  prove every other in 0..book.senses.size {
+    others.has(other) == (book.meaning_of[other] == book.meaning_of[id] or verdicts.has(other))
+  }
+
+  unlinked = others.keys().filter(other => other != id and not listed.has(other))
+  prove every other: Size {
+    unlinked.has(other) == (others.has(other) and other != id and not listed.has(other))
+  }
+
+  rows = unlinked.map(other => Row {
     id: other,
     link: none,
     is_in_cluster: book.meaning_of[other] == book.meaning_of[id],
   })
+
+  prove every at, other in unlinked { rows[at].id == other }
+  rows
 }
 
 pub fn Visit.selected_row(self) -> read Row { @rows[@selected] }

@@ -99,12 +99,10 @@ pub fn places_in(meanings: [Meaning], senses: [Frozen<Sense>]) -> List<Size> {
 
   var meaning_of = List.filled(senses.size, Size(0))
   for at, meaning in meanings {
-    for i, id in meaning.ids {
+    for id in meaning.ids {
       invariant every done in 0..at {
         every each in meanings[done].ids { meaning_of[each] == done }
       }
-
-      invariant every each in meaning.ids[..i] { meaning_of[each] == at }
 
       meaning_of[id] = at
     }

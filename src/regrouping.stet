@@ -314,7 +314,6 @@ fn Regrouping.bar(edit self, id: Size, other: Size) {
   claim @only_bars_more(old self) and @bars(id, other)
 
   twins = @twins_of(id)
-  prove every twin in twins { @basis().is_contested(twin) }
   spec before = @basis()
   add_to_each(edit @barred, @drafts[@draft_of[other]].sources, twins)
   prove every _, ids in @barred {
@@ -461,10 +460,4 @@ proof fn a_draft_obeys(regrouping: Regrouping, at: Size, made: Meaning, ruling: 
   require every id: Size { made.ids.has(id) == regrouping.is_in(id, at) }
   require regrouping.in_force.has(ruling), regrouping.enforces(regrouping.in_force)
   claim regrouping.basis().obeys(made, ruling)
-
-  prove every id: Size {
-    every twin: Size {
-      if regrouping.basis().are_twins(twin, id) { regrouping.is_twin(twin, id) }
-    }
-  }
 }

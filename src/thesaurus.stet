@@ -182,10 +182,6 @@ pub fn Thesaurus.verdicts_on(self, id: Size) -> Map<Size, Verdict> {
 
   var verdicts = Map<Size, Verdict>()
   for outcome in @outcomes {
-    invariant every other, verdict in verdicts {
-      other < @senses.size and (verdict is :same) == (@meaning_of[id] == @meaning_of[other])
-    }
-
     if outcome is :in_force(ruling) and ruling.partner_of(id) is some(other) {
       proof a_ruling_holds(self, ruling)
       verdicts[other] = ruling.verdict
@@ -395,7 +391,6 @@ pub proof fn only_a_different_opens_a_gap(
   prove basis.still_fills(id, source)
   prove if now.sources is none { now.ids == grouped.ids and now.name == grouped.name }
   prove basis.fills(id, now)
-  prove book.is_recorded(now, region)
 }
 
 // This goes by the decision's own words, and by the meanings that the screens show.
@@ -411,10 +406,7 @@ pub proof fn a_decision_that_is_not_set_aside_holds(book: Thesaurus, at: Size) {
     }
   }
 
-  if book.outcomes[at] is :in_force(ruling) {
-    a_ruling_holds(book, ruling)
-    prove ruling.is_for(decided, book.senses)
-  }
+  if book.outcomes[at] is :in_force(ruling) { a_ruling_holds(book, ruling) }
 }
 
 proof fn a_ruling_holds(book: Thesaurus, ruling: Ruling) {
@@ -423,7 +415,6 @@ proof fn a_ruling_holds(book: Thesaurus, ruling: Ruling) {
   claim (ruling.verdict is :same)
     == (book.meaning_of[ruling.opened] == book.meaning_of[ruling.selected])
 
-  prove book.rulings.has(ruling)
   prove book.basis().obeys(book.meanings[book.meaning_of[ruling.opened]], ruling)
 }
 

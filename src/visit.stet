@@ -80,7 +80,6 @@ fn linked_rows(book: Thesaurus, id: Size) -> List<Row> {
     is_in_cluster: book.meaning_of[neighbor.id] == book.meaning_of[id],
   })
 
-  prove every at, neighbor in neighbors { rows[at].id == neighbor.id }
   rows
 }
 

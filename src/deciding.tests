@@ -192,6 +192,25 @@ test "going back and the search stay with their senses when a decision moves the
     and editor.shows("agua water yaku, unu, yacu")
 }
 
+test "the search keeps its meaning selected when the list above it gets shorter" {
+  run_as_written()
+  var editor =
+    Editor(fixtures.of_rows(["unu,Cusco,agua,", "yaku,Puno,agua,water", "inti,Puno,sol,sun"]))
+  editor.press("{down}\rj/")
+  expect editor.screen.contains("All regions: 2 meanings")
+    and editor.screen.contains("╭ agua · water")
+}
+
+test "a gap that a decision closes leaves its region's list at once" {
+  run_as_written()
+  var editor = Editor(fixtures.sample())
+  editor.press("manantial\t{down}\r")
+  expect editor.screen.contains("Not yet recorded for Áncash: 1 meaning")
+  editor.press("\rj/")
+  expect editor.screen.contains("Not yet recorded for Áncash: 0 meanings")
+  expect saved_rows() == [pukyu_row]
+}
+
 test "a second program doesn't save over the first one's decision" {
   run_as_written()
   var first = Editor(fixtures.sample()), second = Editor(fixtures.sample())

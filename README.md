@@ -2,10 +2,11 @@
 
 A full-screen terminal program for browsing a Quechua dictionary by meaning. It links senses whose
 Spanish and English translations overlap, groups those that mean the same thing, and shows which
-meanings haven't been recorded for a region.
+meanings haven't been recorded for a region. An editor can correct the grouping.
 
     stet build
     tmp/main sample/senses.csv
+    tmp/main sample/senses.csv decisions.csv
 
 Type `killa`, `luna` or `moon`, and press Enter. The sample is only an illustration, and no speaker
 has checked it.
@@ -14,6 +15,14 @@ has checked it.
 |-|-|
 | Search | Type in any of the three languages. ↑ ↓ choose a meaning, Enter opens it, Tab filters by region, Esc clears the search and Ctrl-Q quits. |
 | A meaning | ↑ ↓ choose a link and show its evidence, Enter or → goes to that word, and ← goes back. `o` goes to another meaning with the same spelling. Tab moves to the evidence, to scroll it, and back. Esc or `/` returns to the search, and `q` quits. |
+
+With a file of decisions, there are more:
+
+| Screen | Keys |
+|-|-|
+| A meaning | `j` decides that the opened word and the selected one are the same, and `x` that they're different. |
+| Either of those | Ctrl-R lists the decisions, the newest first. |
+| Decisions | ↑ ↓ choose one, `u` withdraws it and Esc goes back. |
 
 A search forgives accents, apostrophes and other spelling systems, so `huasi` finds *wasi*.
 
@@ -49,11 +58,12 @@ of both. A link's score is the sum, doubled if both languages contribute.
 
 | Link | What it says |
 |-|-|
-| same meaning | The senses are in one cluster. If they have no translation, there's no score or evidence. |
+| same meaning | The senses are in one cluster. If they share no term, there's no score or evidence. |
 | related | Both languages support the link, but the senses are in different clusters. |
 | tentative | Only one language supports it, even if the senses are in one cluster. |
+| different | They share no term, and are only listed because an editor decided that they differ. |
 
-Senses in different regions with the same spelling and the same translations, in the same order, are
+Until an editor decides otherwise, senses in different regions with the same spelling and the same translations, in the same order, are
 one cluster, whichever languages they have. Any others have to share one Spanish and one English
 translation, and each has to list at least one of those first.
 
@@ -72,6 +82,29 @@ one cluster, since nothing tells them apart. A region that has any of them isn't
 Only an exact repeat counts once, so a near repeat is a second sense. `unu,Cusco,agua,water` and
 `unu,Cusco,Agua,water.` give two meanings with one name, since a word's senses always stay apart.
 
+## Decisions
+*Same* joins two meanings, or confirms that they're one. *Different* takes the selected sense out of the
+opened word's meaning, with its *twins*, which are the senses there with the same spelling and
+translations. It also stops each side from filling the other's gaps, even if they weren't one meaning.
+A decision that would break an earlier one, part twins or give a meaning two senses of one word is
+refused. The two senses' rows are marked ✓ or ✗, and no score changes. NOTES.md has the exact rules.
+
+Each decision is saved before it's shown, in a UTF-8 table with the oldest first:
+
+    decision,form_1,region_1,spanish_1,english_1,form_2,region_2,spanish_2,english_2
+    same,laqhi,Cochabamba,hoja,,raphi,Cusco,hoja,leaf
+
+A missing or empty file has none. One that isn't such a table stops the program, with the reason, the
+line and exit code 1. If the dictionary no longer has a sense with exactly those four values, or the
+decision would now be refused, it's *set aside*. It stays in the file, and Ctrl-R says why.
+
+If the file can't be saved, or someone else has changed it, the screen says so and nothing changes.
+That rule has two limits:
+- Copies of this program on one machine take turns to save. A change that anything else makes in the
+  instant before a save can be lost.
+- If the disk fails just after the file was replaced, the screen says "Not saved", though the file may
+  have the change. The next try then says that the file has changed, and a restart shows what it has.
+
 ## What's proved
 The proofs start at the table's rows, once they've been read, and at each sense's terms, spelling and
 region as they're compared. They end at the values that the screens print.
@@ -79,7 +112,8 @@ region as they're compared. They end at the values that the screens print.
 **Senses**
 - Every row gives a sense for each of its regions, with the form, region and translations that were
   read from it, and there are no other senses. An exact repeat may count once.
-- Each sense is in exactly one meaning, and grouping them never panics.
+- Each sense is in exactly one meaning, whatever is decided. Grouping them by their translations never
+  panics.
 
 **Links**
 - Two senses are linked exactly when they share a term. The evidence has every term that they share,
@@ -88,24 +122,35 @@ region as they're compared. They end at the values that the screens print.
   that's a whole translation of both, and is worth the points given above, rounded down but never to 0.
 - A term that fewer senses use never scores less than a commoner one that's shared in the same way.
   Evidence from both languages scores more than the same evidence from one.
-- An opened word lists itself first, and then every sense that has its meaning or shares a term with
-  it, once each and with its own link. Only senses of its meaning are called "same meaning", and
-  none of them is called "related".
+- An opened word lists itself first, and then every sense that has its meaning, shares a term with it
+  or has a decision in force with it, once each and with its own link. Only senses of its meaning are
+  called "same meaning", and none of them is called "related" or "different".
 
 **Meanings**
-- A meaning with both languages is named by a pair that some sense lists first. All its senses have
-  both of those translations, and list at least one of them first. So any two senses of a
-  meaning agree with each other in both languages, and not just with a third. That the pair is a real
-  meaning rests on the order in the rows, as said above.
-- The senses of any other meaning have the same spelling and translations.
+- A name with both languages is a pair that some sense lists first. That the pair is a real meaning
+  rests on the order in the rows, as said above.
 - Two senses of one word in one region never have the same meaning.
+- A meaning that no decision is about is just as the translations make it. If it has both languages,
+  all its senses have both of the translations in its name, and list at least one of them first. So
+  any two agree with each other in both languages, and not just with a third. Otherwise its senses
+  have the same spelling and translations.
+
+**Decisions**
+- Every decision that isn't set aside holds, for senses with exactly the values that it gives. "Same"
+  senses are in one meaning, and "different" ones aren't. Twins that were grouped together stay so.
+- After a "different", neither sense nor its twins fills a gap of the meaning that the other is in.
+- A decision that's set aside changes nothing. That no other is refused or set aside is only tested.
 
 **Gaps**
-- A meaning is recorded for a region exactly when a sense from there records it, by the rules in
-  NOTES.md. The filters, their counts and the regions in "Not yet recorded for" all go by that.
-- So a meaning is never called missing for a region that has one of its senses, or a sense with the
+- A meaning that no decision is about is recorded for a region exactly when a sense from there records
+  it, by the rules in NOTES.md. So it's never called missing for a region that has a sense with the
   translations in its name. Nor is it if the region has a sense with only one language that's spelled
   like one of the meaning's, and has the meaning's name in that language.
+- No meaning is ever called missing for a region that has one of its senses.
+- A sense that filled a gap of a word's meaning before any decision still does, unless a "different" is
+  about one of the two, or about a sense with the same spelling and translations. Exactly which gaps a
+  joined or split meaning has is only tested.
+- The filters, their counts and the regions in "Not yet recorded for" all go by the same gaps.
 - Every region in the dictionary is listed once, as some sense spells it. Having no region isn't one.
 - A list has each meaning that the search finds and the filter admits, once, and no other. With no
   search, it's as long as the filter's count. Which senses a search finds is only tested.
@@ -115,8 +160,10 @@ region as they're compared. They end at the values that the screens print.
   Otherwise it comes with exactly the regions where it has that spelling, counting "no region" as one.
   Finding the other meanings, the regions' order and fitting them on the screen are only tested.
 
-**The file**
-- The program never writes, renames or removes a file.
+**The files**
+- The program never writes, renames or removes a file, except to save a decision or a withdrawal.
+- The decisions that it shows are always those that it last read or saved, and a save that fails
+  changes nothing on the screens but the message. What reaches the disk is only tested.
 
 ## What's only tested
 - Reading the table into rows, splitting a cell into regions, translations and terms, and which
@@ -124,16 +171,25 @@ region as they're compared. They end at the values that the screens print.
   where it can open and close in a small table.
 - That senses which agree do end up together, and where a sense goes if it fits two meanings. Code
   that left every sense alone would meet the claims above.
+- Which decisions are refused, and the senses, names and gaps of the meanings that they leave.
+  src/regrouping.tests compares those with a plain model, on drawn decisions.
+- Reading and writing the file of decisions. src/saving.tests kills the program before each step of a
+  save, starts a second program's save at each step, cuts the power and fills the disk.
 - Which senses a search finds, the order of the lists, a word's other meanings, and that a score is
   exactly the sum of its points, or twice that.
 - The keys, and that the screens print the right values in the right places. On drawn dictionaries,
   src/screens.tests compares the forms, regions, labels, scores, evidence, counts, gaps and other
   meanings on the screens with a plain model of the rules. It takes the grouping and the names from
-  the program.
+  the program, and makes no decisions. The screens with decisions are tested on examples.
 
 ## What's checked as it runs
 Outside grouping, the proofs are about calls that return. A lookup that could only fail through a bug,
 such as that of a term in the index, panics if it does, and never gives a default.
 
-The program is only allowed to read the file that it's given, which is enforced as it runs. A
-dictionary of 100,000 senses loads in about a second and takes about 200 MB.
+Before each save, the new table is read back, and it's only saved if that gives the same decisions.
+
+The program is only allowed to read the dictionary and to edit the file of decisions, which is enforced
+as it runs. A dictionary of 100,000 senses loads in about a second and takes about 200 MB. With 1,000
+decisions, deciding or withdrawing takes about a tenth of a second. Two contrived files took up to a
+second and a half: 1,000 decisions set aside between two meanings of 50,000 senses each, and 1,000
+about one meaning whose words are each in 50 regions.

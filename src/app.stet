@@ -135,7 +135,10 @@ pub fn App.withdraw(edit self) {
   var rest = copy @book.decisions
   _ = rest.remove(rest.size - 1 - review.selected)
   setback = @save_and_show(@book.with_decisions(rest))
-  @review = Review { selected: review.selected, setback }
+
+  // After the oldest has gone, the selection moves up to the one that's now last.
+  last = max(@book.decisions.size - 1, 0)
+  @review = Review { selected: min(review.selected, last), setback }
 }
 
 // Nothing changes unless the decisions are saved. The editor stays with the same senses, as far as

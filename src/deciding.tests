@@ -347,6 +347,17 @@ test "a decision that was set aside applies once the one in its way is withdrawn
   expect saved_rows() == rows[1..]
 }
 
+test "withdrawing the oldest selects the next, without waiting for the list to be drawn" {
+  run_as_written()
+  io.save("decisions.csv", "{top}\n{pukyu_row}\n{laqhi_row}\n")
+  var editor = Editor(fixtures.sample())
+  editor.state.review = app.Review { selected: 1 }
+  editor.state.withdraw()
+  expect saved_rows() == [laqhi_row]
+  editor.state.withdraw()
+  expect saved_rows().is_empty()
+}
+
 test "nothing is withdrawn if the file has changed" {
   run_as_written()
   io.save("decisions.csv", "{top}\n{pukyu_row}\n")

@@ -139,7 +139,7 @@ region as they're compared. They end at the values that the screens print.
 - Every decision that isn't set aside holds, for senses with exactly the values that it gives. "Same"
   senses are in one meaning, and "different" ones aren't. Twins that were grouped together stay so.
 - After a "different", neither sense nor its twins fills a gap of the meaning that the other is in.
-- A decision that's set aside changes nothing. That no other is refused or set aside is only tested.
+- A decision that's set aside changes nothing. Which ones are set aside is only tested.
 
 **Gaps**
 - A meaning that no decision is about is recorded for a region exactly when a sense from there records

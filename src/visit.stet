@@ -49,11 +49,13 @@ pub fn Visit.new(book: Thesaurus, id: Size) -> Visit {
 
   linked = linked_rows(book, id)
   verdicts = book.verdicts_on(id)
-  unsorted = [Row { id, link: none, is_in_cluster: true }]
-    + linked
-    + unlinked_rows(book, id, linked, verdicts)
-  prove are_rows_of(unsorted, book, id)
-  rows = unsorted[..1] + unsorted[1..].sorted_by(row => not row.is_in_cluster)
+  unlinked = unlinked_rows(book, id, linked, verdicts)
+  var rows: List<Row> = [Row { id, link: none, is_in_cluster: true }]
+  rows.append(linked)
+  rows.append(unlinked)
+  prove are_rows_of(rows, book, id)
+  spec unsorted = rows
+  rows[1..].sort_by(row => not row.is_in_cluster)
   prove is_permutation(rows, unsorted)
 
   // Start on the first link, so that there's evidence to see.

@@ -102,7 +102,8 @@
 - A row that repeats an earlier one is listed, and has to be withdrawn too. A "different" that names
   one sense twice is set aside.
 - A cell of several lines in that file is refused as an open quote if it has eight commas or more, and
-  a later line of it starts with `same,` or `different,`. A decision with such a cell can't be saved.
+  a later line of it starts with `same,` or `different,`. It loads if every cell of its row is in
+  quotes, which is how the program saves such a row.
 - The file has changed if its bytes have, or if it has appeared or gone. Nothing more can then be
   decided or withdrawn until the program is started again, or the file is put back.
 - A save waits up to five seconds for another program's save to finish, and then says that it can't.

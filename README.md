@@ -186,8 +186,6 @@ region as they're compared. They end at the values that the screens print.
 Outside grouping, the proofs are about calls that return. A lookup that could only fail through a bug,
 such as that of a term in the index, panics if it does, and never gives a default.
 
-Before each save, the new table is read back, and it's only saved if that gives the same decisions.
-
 The program is only allowed to read the dictionary and to edit the file of decisions, which is enforced
 as it runs. A dictionary of 100,000 senses loads in about a second and takes about 200 MB. With 1,000
 decisions, deciding or withdrawing takes about a tenth of a second. Two contrived files took up to a

@@ -26,14 +26,11 @@ Problem is Shown {
   }
 }
 
-pub type SaveError = changed | would_not_load
+pub data Changed {}
 
-SaveError is Shown {
+Changed is Shown {
   fn text(self) -> Text {
-    match self {
-      :changed => "the file has changed since it was last read or saved, so restart to load it"
-      :would_not_load => "a cell of several lines would be taken for an open quote"
-    }
+    "the file has changed since it was last read or saved, so restart to load it"
   }
 }
 
@@ -62,9 +59,8 @@ pub fn DecisionFile.save(edit self, decisions: [Decision]) {
   }
 
   contents = format(decisions).into_bytes()
-  if not loads_as(contents, decisions) { fail SaveError.would_not_load }
   io.update(@path, wait: time_to_wait, found => {
-    if found != @contents.value { fail SaveError.changed }
+    if found != @contents.value { fail Changed {} }
     copy contents
   })
 
@@ -72,19 +68,25 @@ pub fn DecisionFile.save(edit self, decisions: [Decision]) {
   @decisions = Frozen.of(copy decisions)
 }
 
-fn loads_as(contents: [u8], decisions: [Decision]) -> Bool {
-  loaded = parse(contents) catch _ { return false }
-  loaded == decisions
-}
-
 fn format(decisions: [Decision]) -> Text {
-  var writer = csv.Writer.for_programs(',', line_ending: :lf)
-  writer.write_row(headings)
+  var text = line_of(headings)
   for each in decisions {
-    writer.write_row([Text(each.verdict.name)] + cells_of(each.opened) + cells_of(each.selected))
+    cells = [Text(each.verdict.name)] + cells_of(each.opened) + cells_of(each.selected)
+    text.add(if may_hide_a_decision(cells) { "{all_in_quotes(cells)}\n" } else { line_of(cells) })
   }
 
+  text
+}
+
+fn line_of(cells: [Text]) -> Text {
+  var writer = csv.Writer.for_programs(',', line_ending: :lf)
+  writer.write_row(cells)
   writer.take_text()
+}
+
+// A quote that's left open can't give a row like this, so it shows that a cell is what it seems.
+fn all_in_quotes(cells: [Text]) -> Text {
+  cells.map(cell => "\"{cell.replace("\"", "\"\"")}\"").join(",")
 }
 
 fn cells_of(citation: Citation) -> List<Text> {
@@ -98,7 +100,10 @@ fn parse(contents: [u8]) -> List<Decision> {
   while reader.next() {
     cells = reader.row
     verdict = Verdict.from_name(cells[0]) else fail Problem.unknown_verdict(reader.line)
-    if cells.any(cell => hides_a_decision(cell)) { fail Problem.open_quote(reader.line) }
+    if may_hide_a_decision(cells) and not text.contains(all_in_quotes(cells)) {
+      fail Problem.open_quote(reader.line)
+    }
+
     if cells.size != headings.size {
       fail csv.ParseError { line: reader.line, kind: :wrong_cell_count }
     }
@@ -119,9 +124,11 @@ fn citation_in(cells: [Text]) -> Citation {
 
 // The dictionary's rule alone is too strict here, since one that's separated by tabs can have any
 // number of commas in a cell.
-fn hides_a_decision(cell: Str) -> Bool {
-  dictionary.may_hide_a_row(cell, ',', headings.size)
-    and Verdict.all.any(verdict => cell.contains("\n{verdict.name},"))
+fn may_hide_a_decision(cells: [Text]) -> Bool {
+  cells.any(cell => {
+    dictionary.may_hide_a_row(cell, ',', headings.size)
+      and Verdict.all.any(verdict => cell.contains("\n{verdict.name},"))
+  })
 }
 
 fn first_line_not_utf8(contents: [u8]) -> Size {

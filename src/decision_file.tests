@@ -68,11 +68,12 @@ test "an open quote never hides a row, wherever it opens and closes" {
   expect problem_in("{top}\n{first.join(",")}\n{second.join(",")}\n").contains("line 2")
 }
 
-test "what couldn't be loaded again isn't saved" {
+test "a cell that looks like an open quote is saved, and loads again" {
   run_as_written()
   var file = load("decisions.csv")
-  expect file.save([water(:same, "a,b,c,d,e,f,g,h\nsame,i")]) fails SaveError.would_not_load
-  expect not io.exists("decisions.csv")
+  odd = water(:same, each("a,b,c,\"d\",e,f,g,h\nsame,i", ",,\ndifferent,,,,,,"))
+  file.save([odd, water()])
+  expect load("decisions.csv").decisions.value == [odd, water()]
 }
 
 test "someone else's change is never saved over" {
@@ -82,7 +83,7 @@ test "someone else's change is never saved over" {
   var file = load("decisions.csv")
   theirs = "{top}\n{row.replace("unu", "uno")}\n"
   io.save("decisions.csv", theirs)
-  expect file.save([water(:different)]) fails SaveError.changed
+  expect file.save([water(:different)]) fails Changed {}
   expect saved() == theirs
 }
 
@@ -91,5 +92,5 @@ test "a file that has gone has changed too" {
   var file = load("decisions.csv")
   file.save([water()])
   io.remove("decisions.csv")
-  expect file.save([]) fails SaveError.changed
+  expect file.save([]) fails Changed {}
 }

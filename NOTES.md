@@ -1,12 +1,7 @@
 # Notes
 
 ## Open questions
-1. Should a joined meaning gain anything that filled neither part's gap? It doesn't now. After *yaku*
-   (agua · water) and *unu* (agua · —) are joined, `unu,Junín,,water` leaves the gap for Junín open
-   until it's decided to be the same too, though it's now spelled like one of the meaning's senses.
-2. Should a sense fill a gap again once the word that it's different from has left the meaning? It
-   doesn't now, since the rest keep just what filled their gaps. Once *qiwa* and then *ichu* are taken
-   out of *uqsha*'s meaning, *qiwa* doesn't fill its gaps, though it was only compared with *ichu*.
+None.
 
 ## Rules that must always hold
 1. Every form is shown with the spelling and the region that we recorded, and no sense is lost.
@@ -27,6 +22,8 @@
 11. Every decision that isn't set aside holds: "same" senses are in one meaning, and "different" ones
     never are. Twins always stay together.
 12. A decision that was shown is never lost until it's withdrawn, even if the program is killed.
+13. A saved list has exactly the meanings that the screen lists, in the same order.
+14. Every form in a saved list has the spelling and the region that we recorded.
 
 ## Other rules
 - A row gives one sense for each of its regions. An exact repeat of a sense counts once, and blank
@@ -82,10 +79,16 @@
   applied again to a meaning that a decision has joined or split.
 - "Same" joins two meanings, under the opened word's meaning's name unless the other name has more
   languages. Whatever filled a gap of either fills it for the whole.
+- A joined meaning gains nothing that filled neither part's gap. After *yaku* (agua · water) and *unu*
+  (agua · —) are joined, `unu,Junín,,water` leaves the gap for Junín open until it's decided to be the
+  same too, though it's now spelled like one of the meaning's senses.
 - "Different", within one meaning, takes out the selected sense and its twins. They're named by their
   first translations, and recorded only for their own regions. The rest keep their name, and what
   filled their gaps.
 - After any "different", neither sense nor its twins fills a gap of the meaning that the other is in.
+- A sense doesn't fill a gap again when the word that it's different from leaves the meaning. Once
+  *qiwa* and then *ichu* are taken out of *uqsha*'s meaning, *qiwa* doesn't fill its gaps, though it was
+  only compared with *ichu*.
 - Twins' spellings and translations are compared as they are for grouping, so the order counts.
 - A decision is refused if it would break an earlier one, part twins or give a meaning two senses of
   one word. The reason stays on the screen until the selection moves.
@@ -107,3 +110,14 @@
 - The file has changed if its bytes have, or if it has appeared or gone. Nothing more can then be
   decided or withdrawn until the program is started again, or the file is put back.
 - A save waits up to five seconds for another program's save to finish, and then says that it can't.
+
+### Saved lists
+- Ctrl-S saves the list on the search screen, under "Not yet recorded for" a region. It does nothing
+  anywhere else, or while the filters are open.
+- A list replaces any file with its name, even one that isn't a list, so *Junín/Pasco* and *Junín-Pasco*
+  share one. But it's refused if that's the dictionary or the file of decisions in use (rules 8 and 12),
+  even one that hasn't been made yet, or if it's a symbolic link.
+- Cells are written as they are, with nothing added for a spreadsheet (rule 14). There's no byte-order
+  mark, and rows end in LF.
+- What the screen says of a save stays until the search, filter or selection changes, or a decision is
+  made or withdrawn, since that may change the list. It's still there after a look at a meaning.

@@ -3,6 +3,7 @@ import extra/term_ui as ui
 import extra/tui { Run }
 import ./app { App }
 import ./decision { Citation, Decision, Outcome }
+import ./sense
 import ./thesaurus { Thesaurus }
 import ./widgets
 
@@ -43,7 +44,7 @@ fn item(book: Thesaurus, shown: Decision, outcome: Outcome) {
 
 fn sense_line(cited: Citation) {
   ui.styled_text([
-    Run { text: widgets.with_region(cited.form, cited.region), style: widgets.bold },
+    Run { text: sense.with_region(cited.form, cited.region), style: widgets.bold },
     Run { text: "  {widgets.on_one_line(cited.spanish)} · {widgets.on_one_line(cited.english)}" },
   ])
 }

@@ -54,6 +54,12 @@ pub fn Sense.region_label(self) -> Str {
   if @region.is_empty() { "(no region)" } else { @region }
 }
 
+pub fn name_of(word: Sense) -> Text { with_region(word.form, word.region) }
+
+pub fn with_region(form: Str, region: Str) -> Text {
+  if region.is_empty() { "{form} (no region)" } else { "{form} ({region})" }
+}
+
 pub fn Sense.wording(self) -> Wording {
   Wording {
     spelling: @word.spelling,

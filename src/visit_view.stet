@@ -4,10 +4,10 @@ import extra/tui { Run, Style }
 import ./app { App }
 import ./gloss { Language }
 import ./link { Evidence, Link }
-import ./sense { Sense }
+import ./sense { Sense, name_of }
 import ./thesaurus { Thesaurus }
 import ./visit { Row, Visit }
-import ./widgets { name_of }
+import ./widgets
 
 table Standing | label: Str     | style: Style {
   visited      | "this word"    | Style { color: :cyan, bold: true }

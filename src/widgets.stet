@@ -4,7 +4,7 @@ import extra/tui { Style }
 import ./decision { Refusal, Setback }
 import ./gloss { Gloss }
 import ./meaning { Meaning }
-import ./sense { Sense }
+import ./sense { Sense, name_of, with_region }
 import ./thesaurus { Thesaurus }
 
 pub const bold = Style { bold: true }
@@ -48,12 +48,6 @@ pub fn gaps(book: Thesaurus, meaning: Size) {
 
 pub fn title_of(meaning: Meaning) -> Text {
   "{or_dash(meaning.name.spanish)} · {or_dash(meaning.name.english)}"
-}
-
-pub fn name_of(word: Sense) -> Text { with_region(word.form, word.region) }
-
-pub fn with_region(form: Str, region: Str) -> Text {
-  if region.is_empty() { "{form} (no region)" } else { "{form} ({region})" }
 }
 
 pub fn setback(book: Thesaurus, shown: Setback) {

@@ -1,12 +1,53 @@
-// The table of a region's gaps, to print for a field trip.
+// Saves a region's gaps as a table, to print for a field trip.
 import csv
+import io
 import ./meaning { Meaning }
+import ./regions { Region }
 import ./sense
 import ./thesaurus { Hit, Thesaurus }
 
 const headings: List<Text> = ["spanish", "english", "recorded_as"]
 
-pub fn format(book: Thesaurus, hits: [Hit]) -> Text {
+// The files that the program was started with, which a list must never replace.
+pub data Inputs { dictionary: Path, decisions: Path? }
+
+pub table Obstacle | in_words: Str {
+  dictionary       | "the dictionary"
+  decisions        | "the file of decisions"
+  link             | "a link"
+}
+
+pub data InTheWay { file_name: Text, obstacle: Obstacle }
+
+InTheWay is Shown {
+  fn text(self) -> Text {
+    "{@file_name} is {@obstacle.in_words}, so it can't be replaced"
+  }
+}
+
+// Replaces the region's list in the current folder all at once, and returns the file's name.
+pub fn save(book: Thesaurus, hits: [Hit], region: Region, inputs: Inputs) -> Text {
+  name = region.name.replace("/", "-")
+  file_name = "{name}.csv"
+  path: Path = "./{name}.csv"
+  if obstacle_at(path, inputs) is some(obstacle) { fail InTheWay { file_name, obstacle } }
+  io.save(path, format(book, hits))
+  file_name
+}
+
+// A save would refuse a link too, but would only say that access is denied.
+fn obstacle_at(path: Path, inputs: Inputs) -> Obstacle? {
+  if io.stat_no_follow(path)?.kind == :link { return :link }
+  if are_one_file(path, inputs.dictionary) { return :dictionary }
+  if inputs.decisions is some(decisions) and are_one_file(path, decisions) { return :decisions }
+  none
+}
+
+// Only `is_same_file` knows that a disk ignores capitals, and only `is_within` can compare files
+// that haven't been made yet.
+fn are_one_file(a: Path, b: Path) -> Bool { io.is_same_file(a, b) or io.is_within(a, b) }
+
+fn format(book: Thesaurus, hits: [Hit]) -> Text {
   // `for_people` would put an apostrophe before a suffix such as -kuna, and so respell it.
   var writer = csv.Writer.for_programs(',', line_ending: :lf)
   writer.write_row(headings)

@@ -1,4 +1,8 @@
+import file_details
+import system { FakeDisk }
 import ./fixtures
+
+with Fs, Disk, FileInfo, FileControl = FakeDisk.new()
 
 const top = "spanish,english,recorded_as\n"
 
@@ -25,4 +29,70 @@ test "a form keeps its spelling, whatever it means to a table or a spreadsheet" 
   form = each("-kuna", "=mi", "+ta", "@", "'ama", "p\"aqcha", "ari, arí", "mama\nqucha", "q’ucha")
   table = table_of(["\"{form.replace("\"", "\"\"")}\",\"Áncash (Huaraz, Yungay)\",uno,one"])
   expect csv.rows(table, ',')[1..] == [["uno", "one", "{form} (Áncash (Huaraz, Yungay))"]]
+}
+
+const unu_list = top + "agua,water,unu (no region)\n"
+const usual = Inputs { dictionary: "senses.csv", decisions: "decisions.csv" }
+
+fn save_for(region: Str, inputs: Inputs = usual) -> Text {
+  book = fixtures.of_rows(["unu,,agua,water", "killa,{region},luna,moon"])
+  save(book, book.find("", :missing_for(book.regions[0])), book.regions[0], inputs)
+}
+
+test "a list is named for its region, and stays in the current folder" {
+  run_as_written()
+  (region, name) = each(
+    ("Áncash", "Áncash.csv"),
+    ("Junín/Pasco/Lima", "Junín-Pasco-Lima.csv"),
+    ("../Puno", "..-Puno.csv"),
+    ("..", "...csv"),
+  )
+  expect save_for(region) == name and io.list_names(".") == [name]
+  expect io.read_text("./{name}") == unu_list
+}
+
+test "a list never replaces the dictionary or the decisions, however they were named" {
+  run_as_written()
+  io.make_folders("data")
+  io.save("Cusco.csv", "ours")
+  file_details.make_symlink("Cusco.csv", "linked.csv")
+  path: Path = each("Cusco.csv", "./Cusco.csv", "data/../Cusco.csv", "linked.csv")
+  expect save_for("Cusco", Inputs { ..usual, dictionary: path }) fails InTheWay {
+    obstacle: :dictionary,
+    ..,
+  }
+
+  expect save_for("Cusco", Inputs { ..usual, decisions: path }) fails InTheWay {
+    obstacle: :decisions,
+    ..,
+  }
+
+  expect io.read_text("Cusco.csv") == "ours"
+}
+
+test "a list doesn't take the name of a file of decisions that hasn't been made yet" {
+  run_as_written()
+  expect save_for("Cusco", Inputs { ..usual, decisions: "Cusco.csv" }) fails InTheWay {
+    obstacle: :decisions,
+    ..,
+  }
+
+  expect not io.exists("Cusco.csv")
+}
+
+test "a list isn't saved through a link" {
+  run_as_written()
+  io.save("senses.csv", "ours")
+  file_details.make_symlink(each("senses.csv", "missing.csv"), "Cusco.csv")
+  expect save_for("Cusco") fails InTheWay { obstacle: :link, .. }
+  expect io.read_text("senses.csv") == "ours" and not io.exists("missing.csv")
+}
+
+test "a dictionary with the same name in another folder isn't in the way" {
+  run_as_written()
+  io.make_folders("data")
+  io.save("data/Cusco.csv", "ours")
+  expect save_for("Cusco", Inputs { dictionary: "data/Cusco.csv", decisions: "new/Cusco.csv" })
+    == "Cusco.csv"
+  expect io.read_text("data/Cusco.csv") == "ours" and io.read_text("Cusco.csv") == unu_list
 }

@@ -2,6 +2,7 @@
 // screen.
 import ./decision { Citation, Decision, Setback, Verdict }
 import ./decision_file { DecisionFile }
+import ./gap_list { Inputs }
 import ./regions { Filter }
 import ./thesaurus { Hit, Thesaurus }
 import ./visit { Visit }
@@ -12,15 +13,20 @@ data Step { id: Size, selected_id: Size }
 // The list of decisions, in which `selected` counts from the newest.
 pub data Review { selected: Size = 0, setback: Setback? = none }
 
+// What came of saving the list.
+pub type Notice = saved(count: Size, file_name: Text) | not_saved(reason: Text)
+
 // The state is copied for every key, so its large parts are Frozen.
 pub type App {
   pub readonly book: Frozen<Thesaurus>,
+  dictionary: Path,
   pub readonly file: DecisionFile? = none,  // Without one, nothing can be decided.
   pub readonly query: Text = "",
   pub readonly filter: Filter = :all,
   pub selected_filter: Size? = none,  // This is none unless the filter dialog is open.
   pub readonly hits: Frozen<List<Hit>>,
-  pub selected_hit: Size = 0,
+  pub readonly selected_hit: Size = 0,
+  pub readonly notice: Notice? = none,
   pub visit: Visit? = none,    // This is none on the search screen.
   pub review: Review? = none,  // While there's one, it covers the search or the visit.
   trail: List<Step> = [],
@@ -28,25 +34,31 @@ pub type App {
   // The decisions that are shown are always those that were last read or saved.
   claim if @file is some(file) { @book.decisions == file.decisions.value }
 
-pub fn App.new(take book: Thesaurus) -> App {
+pub fn App.new(take book: Thesaurus, take dictionary: Path) -> App {
   claim result.hits.value == result.book.find(result.query, result.filter)
 
-  App { hits: Frozen.of(book.find("")), book: Frozen.of(book) }
+  App { hits: Frozen.of(book.find("")), book: Frozen.of(book), dictionary }
 }
 
 // Starts with the file's decisions, and saves new ones there.
-pub fn App.with_file(book: Thesaurus, take file: DecisionFile) -> App {
+pub fn App.with_file(book: Thesaurus, take dictionary: Path, take file: DecisionFile) -> App {
   claim result.hits.value == result.book.find(result.query, result.filter)
 
-  App { ..App.new(book.with_decisions(file.decisions.value)), file }
+  App { ..App.new(book.with_decisions(file.decisions.value), dictionary), file }
 }
 
 pub fn App.search(edit self, query: Str) {
   claim @query == query and @filter == old @filter and @hits.value == @book.find(query, @filter)
 
+  if query != @query { @notice = none }
   @query = query
   @hits = Frozen.of(@book.find(query, @filter))
-  @selected_hit = 0
+  @select_hit(0)
+}
+
+pub fn App.select_hit(edit self, at: Size) {
+  if at != @selected_hit { @notice = none }
+  @selected_hit = at
 }
 
 pub fn App.open_filters(edit self) { @selected_filter = @book.filters().find(@filter) }
@@ -55,8 +67,21 @@ pub fn App.choose_filter(edit self) {
   claim if old @selected_filter is not none { @hits.value == @book.find(@query, @filter) }
 
   chosen = @selected_filter.take() else return
-  @filter = @book.filters()[chosen]
+  filter = @book.filters()[chosen]
+  if filter != @filter { @notice = none }
+  @filter = filter
   @search(@query)
+}
+
+pub fn App.save_list(edit self) {
+  :missing_for(region) = @filter else panic("the key is only offered for a region's gaps")
+  inputs = Inputs { dictionary: @dictionary, decisions: @file?.path }
+  file_name = gap_list.save(@book, @hits, region, inputs) catch e {
+    @notice = :not_saved("{e}")
+    return
+  }
+
+  @notice = :saved(@hits.size, file_name)
 }
 
 // Opens the selected meaning, at the word that the search found. If it's a region's gap, the
@@ -154,6 +179,7 @@ fn App.save_and_show(edit self, take decided: Thesaurus) -> Setback? {
   edit file = @file else panic("the keys are only offered with a file")
   file.save(decided.decisions) catch e { return :not_saved("{e}") }
   @book = Frozen.of(decided)
+  @notice = none  // A list that was saved may no longer be the one on the screen.
 
   @hits = Frozen.of(@book.find(@query, @filter))
   if found is some(id)

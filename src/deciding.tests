@@ -26,7 +26,7 @@ const laqhi_row = "same,laqhi,Cochabamba,hoja,,raphi,Cusco,hoja,leaf"
 type Editor { state: App, session: ui.Session, screen: Text = "" }
 
 fn Editor.new(book: Thesaurus, size: (Int, Int) = (130, 40)) -> Editor {
-  Editor.of(App.with_file(book, decision_file.load("decisions.csv")), size)
+  Editor.of(App.with_file(book, "senses.csv", decision_file.load("decisions.csv")), size)
 }
 
 fn Editor.of(take state: App, size: (Int, Int) = (130, 40)) -> Editor {
@@ -223,7 +223,9 @@ test "a second program doesn't save over the first one's decision" {
 
 test "a decision that can't be saved changes nothing, and can be tried again" {
   run_as_written()
-  var editor = Editor.of(App.with_file(fixtures.sample(), decision_file.load("new/decisions.csv")))
+  var editor = Editor.of(
+    App.with_file(fixtures.sample(), "senses.csv", decision_file.load("new/decisions.csv"))
+  )
   editor.decide("pukyu Cusco", "j", "pukyu Áncash")
   expect editor.screen.contains("Not saved: ") and editor.screen.contains("no such file")
   expect editor.lines()[0].ends_with("2 senses") and not editor.screen.contains("✓")
@@ -235,7 +237,7 @@ test "a decision that can't be saved changes nothing, and can be tried again" {
 }
 
 test "without a file, the new keys aren't offered and do nothing" {
-  var editor = Editor.of(App.new(fixtures.sample()))
+  var editor = Editor.of(App.new(fixtures.sample(), "senses.csv"))
   editor.open("pukyu Cusco")
   before = copy editor.screen
   editor.press("jx{review}u")

@@ -36,7 +36,7 @@ Changed is Shown {
 
 // The file as we last read or saved it. `contents` are none if it was missing.
 pub type DecisionFile {
-  path: Path,
+  pub readonly path: Path,
   contents: Frozen<List<u8>?>,
   pub readonly decisions: Frozen<List<Decision>>,
 }

@@ -10,6 +10,7 @@ import extra/term_ui as ui
 import ./app { App }
 import ./decision_file
 import ./dictionary
+import ./gap_list
 import ./thesaurus { Thesaurus }
 import ./view
 
@@ -22,9 +23,10 @@ data Options {
 
 Options is cli.Cli { file as "FILE", decisions as "DECISIONS" }
 
-// Nothing but a save of the decisions changes a file, and browsing never saves.
-claim never uses files except [files.read, decision_file.DecisionFile.save]
+// Nothing but a save of the decisions or of a list changes a file, and browsing never saves.
+claim never uses files except [files.read, decision_file.DecisionFile.save, gap_list.save]
 claim never uses decision_file.DecisionFile.save except [App.decide, App.withdraw]
+claim never uses gap_list.save except [App.save_list]
 
 // How long the program has to finish after a signal such as SIGTERM.
 const time_to_stop = 5s
@@ -45,7 +47,8 @@ fn run_on_screen(take start: App) -> ui.Ending {
 
 fn main() -> u8 {
   options = cli.read<Options>("thesaurus") catch e { return cli.report(e) }
-  senses = dictionary.parse(io.read_text(options.file.path())) catch e {
+  path = options.file.path()
+  senses = dictionary.parse(io.read_text(path)) catch e {
     return io.report(1, "thesaurus: can't load the dictionary: {system.unquoted_line("{e}")}")
   }
 
@@ -54,7 +57,7 @@ fn main() -> u8 {
   }
 
   book = Thesaurus(senses)
-  start = if file is some(loaded) { App.with_file(book, loaded) } else { App.new(book) }
+  start = if file is some(loaded) { App.with_file(book, path, loaded) } else { App.new(book, path) }
   ending = run_on_screen(start) catch e {
     return io.report(1, "thesaurus: can't use the terminal: {e}")
   }

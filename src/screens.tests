@@ -17,7 +17,7 @@ type Browser { state: App, session: ui.Session, screen: Text = "" }
 fn Browser.new(rows: [model.Row]) -> Browser {
   lines = rows.map(row => row.line())
   book = fixtures.of_rows(lines.map(line => line[..]))
-  var browser = Browser { state: App.new(book), session: ui.Session.new((230, 42)) }
+  var browser = Browser { state: App.new(book, "senses.csv"), session: ui.Session.new((230, 42)) }
   browser.press("")
   browser
 }

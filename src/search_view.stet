@@ -1,6 +1,6 @@
 // The first screen: a search box, the meanings that it finds, and a preview of the selected one.
 import extra/term_ui as ui
-import ./app { App }
+import ./app { App, Notice }
 import ./filter_view
 import ./meaning { Meaning }
 import ./search { Match }
@@ -35,6 +35,7 @@ pub fn show(book: Thesaurus, edit state: App) {
     )
   }
 
+  if state.notice is some(shown) { notice(book, shown) }
   ui.with_size((_, rows) => {
     hit_list(book, edit state)
     if rows >= rows_for_preview and state.hits.get(state.selected_hit) is some(hit) {
@@ -44,6 +45,17 @@ pub fn show(book: Thesaurus, edit state: App) {
 
   if ui.is_pressed(:tab, help: "filter by region") { state.open_filters() }
   if not state.query.is_empty() and ui.is_pressed(:escape, help: "clear") { state.search("") }
+  if state.filter is :missing_for(_) and ui.is_pressed(:char('s'), mods: :ctrl, help: "save") {
+    state.save_list()
+  }
+}
+
+fn notice(book: Thesaurus, shown: Notice) {
+  match shown {
+    :saved(count, file_name) =>
+      ui.text("{count.with_noun("meaning was", "meanings were")} saved to {file_name}")
+    :not_saved(reason) => widgets.setback(book, :not_saved(reason))
+  }
 }
 
 fn hit_list(book: Thesaurus, edit state: App) {
@@ -51,7 +63,7 @@ fn hit_list(book: Thesaurus, edit state: App) {
   title = "{filter_view.title_of(state.filter)}: {hits.size.with_noun("meaning", "meanings")}"
   ui.panel(title, height: :fill, () => {
     if hits.is_empty() { return ui.label("Nothing was found.", style: widgets.muted) }
-    state.selected_hit = ui.table_list(
+    selected = ui.table_list(
       "meanings",
       columns,
       hits.size,
@@ -59,6 +71,8 @@ fn hit_list(book: Thesaurus, edit state: App) {
       takes_focus: false,
       (row, column) => hit_cell(book, hits[row], column),
     )
+
+    state.select_hit(selected)
   })
 }
 

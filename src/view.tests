@@ -10,7 +10,7 @@ const end = "\x1b[F"
 
 // Returns the text on the screen after each group of keys is typed.
 fn screen_after(book: Thesaurus, groups: [Str], size: (Int, Int) = (80, 24)) -> Text {
-  var state = App.new(book), session = ui.Session.new(size), screen = ""
+  var state = App.new(book, "senses.csv"), session = ui.Session.new(size), screen = ""
   for keys in [""] + groups {
     session.send_keys(keys)
     frame = session.render((edit provider) => with ui.View = edit provider { show(edit state) })
@@ -321,7 +321,7 @@ test "no keys break the screen, and Escape always leads back to a working search
       ["pacha,Cusco; Puno,tiempo,time", "pacha,Cusco,tierra,earth", "allpa,,tierra,"]
     }
   )
-  var state = App.new(book), session = ui.Session.new((columns % 100, rows % 30))
+  var state = App.new(book, "senses.csv"), session = ui.Session.new((columns % 100, rows % 30))
   for keys in [""] + presses.map(press => press.keys) + [escape, escape, "x"] {
     session.send_keys(keys)
     _ = session.render((edit provider) => with ui.View = edit provider { show(edit state) })

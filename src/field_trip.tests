@@ -1,0 +1,202 @@
+// An editor saves a region's gaps with Ctrl-S, on a fake disk.
+import io
+import system { FakeDisk }
+import extra/term_ui as ui
+import ./app { App }
+import ./decision_file
+import ./filter_view
+import ./fixtures
+import ./thesaurus { Thesaurus }
+import ./view
+
+with Fs, Disk, FileInfo, FileControl = FakeDisk.new()
+
+const escape = "\x1b"
+const up = "\x1b[A"
+const down = "\x1b[B"
+const home = "\x1b[H"
+const save = "\x13"
+const review = "\x12"
+
+const cusco_rows: List<Text> = [
+  "amar,love,kuyay (Ayacucho); kuyay (Áncash)",
+  "comida,food,mikuna (Ayacucho); mikuna (Imbabura)",
+  "manantial,spring,pukyu (Áncash)",
+  "nevado,snowy mountain,rahu (Áncash)",
+  "página,page,panka (Imbabura)",
+]
+
+type Editor { state: App, session: ui.Session, screen: Text = "" }
+
+fn Editor.new(book: Thesaurus, has_decisions: Bool = false) -> Editor {
+  run_as_written()
+  state = if has_decisions {
+    App.with_file(book, "senses.csv", decision_file.load("decisions.csv"))
+  } else {
+    App.new(book, "senses.csv")
+  }
+
+  var editor = Editor { state, session: ui.Session.new((80, 24)) }
+  editor.press("")
+  editor
+}
+
+fn Editor.press(edit self, keys: Str) {
+  @session.send_keys(keys)
+  frame =
+    @session.render((edit provider) => with ui.View = edit provider { view.show(edit @state) })
+  @screen = frame.text()
+}
+
+fn Editor.choose(edit self, title: Str) {
+  at = @state.book.filters().find_where(filter => filter_view.title_of(filter) == title)
+    else panic("there's no {title}")
+  @press("\t{home}{down.repeat(at)}\r")
+}
+
+fn Editor.save_gaps(edit self, region: Str) {
+  @choose("Not yet recorded for {region}")
+  @press(save)
+}
+
+fn rows_in(file_name: Str) -> List<Text> {
+  lines = io.read_text("./{file_name}").lines().map(line => Text(line))
+  expect lines[0] == "spanish,english,recorded_as"
+  copy lines[1..]
+}
+
+test "Ctrl-S saves a region's gaps, with or without a file of decisions" {
+  var editor = Editor(fixtures.sample(), has_decisions: each(false, true))
+  editor.choose("Not yet recorded for Cusco")
+  expect editor.screen.contains("ctrl+s save") and io.list_names(".").is_empty()
+  editor.press(save)
+  expect editor.screen.contains("5 meanings were saved to Cusco.csv")
+  expect io.list_names(".") == ["Cusco.csv"] and rows_in("Cusco.csv") == cusco_rows
+}
+
+test "the list has what's scrolled out of view, and a search narrows it" {
+  var editor = Editor(fixtures.sample())
+  editor.save_gaps("Áncash")
+  rows = rows_in("Áncash.csv")
+  expect rows.size == 21 and not editor.screen.contains("página")
+  expect rows[0]
+    == "padre,father,tayta (Cusco); tayta (Ayacucho); tayta (Imbabura); tata (Cochabamba)"
+  expect rows[20] == "página,page,panka (Imbabura)"
+
+  editor.press("luna{save}")
+  expect rows_in("Áncash.csv") == ["luna llena,full moon,hunt'a killa (Cusco)"]
+  expect editor.screen.contains("1 meaning was saved to Áncash.csv")
+
+  editor.press(escape)
+  editor.press("zzz{save}")
+  expect rows_in("Áncash.csv").is_empty() and editor.screen.contains("0 meanings were saved")
+}
+
+test "the list follows a decision" {
+  var editor = Editor(fixtures.sample(), has_decisions: true)
+  editor.press("pukyu\r{down}j/")
+  editor.press(escape)
+  editor.save_gaps("Cusco")
+  expect rows_in("Cusco.csv") == cusco_rows.filter(row => not row.starts_with("manantial"))
+
+  editor.save_gaps("Cochabamba")
+  rows = rows_in("Cochabamba.csv")
+  expect rows.size == 35
+  expect rows.filter(row => row.contains("manantial"))
+    == ["manantial,spring of water,pukyu (Cusco); pukyu (Ayacucho); pukyu (Áncash)"]
+}
+
+test "a slash in the region's name, a suffix, a missing language and a missing region" {
+  var editor = Editor(fixtures.of_rows([
+    "-kuna,Cusco; Puno,plural,plural",
+    "p'anqa,Puno,hoja,",
+    "unu,,agua,water",
+    "killa,Junín/Pasco,luna,moon",
+  ]))
+  editor.save_gaps("Junín/Pasco")
+  expect editor.screen.contains("3 meanings were saved to Junín-Pasco.csv")
+  expect rows_in("Junín-Pasco.csv") == [
+    "plural,plural,-kuna (Cusco); -kuna (Puno)",
+    "hoja,,p'anqa (Puno)",
+    "agua,water,unu (no region)",
+  ]
+}
+
+test "anywhere else, Ctrl-S isn't offered and does nothing" {
+  (title, keys) = each(
+    ("All regions", ""),
+    ("Recorded for Cusco", ""),
+    ("Not yet recorded for Cusco", "\r"),
+    ("Not yet recorded for Cusco", "\t"),
+    ("Not yet recorded for Cusco", review),
+  )
+  var editor = Editor(fixtures.sample(), has_decisions: true)
+  editor.choose(title)
+  editor.press(keys)
+  before = copy editor.screen
+  editor.press(save)
+  expect editor.screen == before and not before.contains("ctrl+s")
+  expect io.list_names(".").is_empty()
+}
+
+test "a save leaves the search, filter and selection as they were, even if it fails" {
+  is_blocked = each(false, true)
+  if is_blocked { io.make_folders("Cusco.csv") }
+  var editor = Editor(fixtures.sample())
+  editor.choose("Not yet recorded for Cusco")
+  editor.press("{each("", "a")}{down}{down}")
+  before = copy editor.state
+  editor.press(save)
+  expect editor.screen.contains("Not saved: \"./Cusco.csv\": it's a folder.") == is_blocked
+  expect editor.screen.contains("were saved") == not is_blocked
+  expect editor.screen.contains("Not yet recorded for Cusco: 5 meanings")
+  expect editor.state.query == before.query and editor.state.hits == before.hits
+  expect editor.state.selected_hit == 2
+}
+
+test "what came of a save is shown until the search, filter or selection changes" {
+  if each(false, true) { io.make_folders("Cusco.csv") }
+  var editor = Editor(fixtures.sample(), has_decisions: true)
+  editor.choose("Not yet recorded for Cusco")
+  before = copy editor.screen
+  editor.press(save)
+  after = copy editor.screen
+  expect after != before
+
+  // Each of these ends with none of the three having changed.
+  for keys in [up, "\t", escape, "\t\r", "\r/", review, escape] { editor.press(keys) }
+  expect editor.screen == after
+
+  // The message doesn't come back when the change is undone.
+  (change, undo) = each(("a", "\x7f"), (down, up), ("\t{down}\r", "\t{up}\r"))
+  editor.press(change)
+  expect not editor.screen.contains("saved")
+  editor.press(undo)
+  expect editor.screen == before
+}
+
+test "the screen doesn't say that a list was saved once a decision or a withdrawal has changed it" {
+  var editor = Editor(fixtures.sample(), has_decisions: true)
+  editor.choose("Not yet recorded for Cusco")
+  editor.press("{down}{down}{save}\rj/")
+  expect editor.screen.contains("Cusco: 4 meanings") and not editor.screen.contains("saved")
+  editor.press("{save}{review}u")
+  editor.press(escape)
+  expect editor.screen.contains("Cusco: 5 meanings") and not editor.screen.contains("saved")
+}
+
+test "the help has every key, even in 80 columns" {
+  var editor = Editor(fixtures.sample(), has_decisions: true)
+  editor.choose("Not yet recorded for Cusco")
+  editor.press("a")
+  for key in [
+    "enter open",
+    "tab filter by region",
+    "escape clear",
+    "ctrl+s save",
+    "ctrl+r decisions",
+    "ctrl+q quit",
+  ] {
+    expect editor.screen.contains(key)
+  }
+}

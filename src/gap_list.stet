@@ -38,14 +38,16 @@ pub fn save(book: Thesaurus, hits: [Hit], region: Region, inputs: Inputs) -> Tex
 // A save would refuse a link too, but would only say that access is denied.
 fn obstacle_at(path: Path, inputs: Inputs) -> Obstacle? {
   if io.stat_no_follow(path)?.kind == :link { return :link }
-  if are_one_file(path, inputs.dictionary) { return :dictionary }
-  if inputs.decisions is some(decisions) and are_one_file(path, decisions) { return :decisions }
+  if is_input(path, inputs.dictionary) { return :dictionary }
+  if inputs.decisions is some(decisions) and is_input(path, decisions) { return :decisions }
   none
 }
 
-// Only `is_same_file` knows that a disk ignores capitals, and only `is_within` can compare files
-// that haven't been made yet.
-fn are_one_file(a: Path, b: Path) -> Bool { io.is_same_file(a, b) or io.is_within(a, b) }
+// A file that hasn't been made yet can only be compared by its full path. One that exists may have
+// no such path, if it's a pipe, or several, if the disk ignores capitals.
+fn is_input(path: Path, input: Path) -> Bool {
+  if io.exists(input) { io.is_same_file(path, input) } else { io.is_within(path, input) }
+}
 
 fn format(book: Thesaurus, hits: [Hit]) -> Text {
   // `for_people` would put an apostrophe before a suffix such as -kuna, and so respell it.

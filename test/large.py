@@ -68,6 +68,13 @@ def write_decisions(path, dictionary):
         csv.writer(file).writerows([headings.split(","), *decisions])
 
 
+def rows_in(path):
+    with open(path, encoding="utf-8", newline="") as file:
+        headings, *rows = csv.reader(file)
+    assert headings == ["spanish", "english", "recorded_as"]
+    return rows
+
+
 def step(terminal, keys, expected):
     """Types the keys, then Ctrl-L so that the whole screen is sent, and waits for the text."""
     start, output = time.monotonic(), b""
@@ -136,3 +143,14 @@ assert max(times) < 1, "deciding or withdrawing took a second or more"
 
 with open("large.csv", "rb") as file:
     assert file.read() == contents, "the dictionary was changed"
+
+# A dictionary that comes through a pipe has no path that a list's could be compared with.
+reader, writer = os.pipe()
+os.write(writer, b"quechua,region,spanish,english\nunu,,agua,water\nkilla,Puno,luna,moon\n")
+os.close(writer)
+os.set_inheritable(reader, True)
+child, terminal = start(f"/dev/fd/{reader}")
+step(terminal, "", "All regions")
+step(terminal, "\t\x1b[B\r\x13", "Puno.csv")
+stop(child, terminal)
+assert rows_in("Puno.csv") == [["agua", "water", "unu (no region)"]]

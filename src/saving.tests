@@ -1,4 +1,4 @@
-// Runs the real main with a file of decisions, on a simulated machine that can fail.
+// Runs the real main and saves decisions and lists, on a simulated machine that can fail.
 import sim
 import extra/tui
 import server/scenarios {
@@ -150,6 +150,101 @@ test "of two programs that decide at once, one is told that the file has changed
     expect screen(winner).contains("✓") and read_file("decisions.csv") == top + row
     expect screen(loser).contains("the file has changed") and not screen(loser).contains("✓")
     press(loser, "/\x15", "59 meanings")
+    for app in [first, second] { quit(app) }
+  })
+}
+
+const save_list = "\x13"
+const list_top = "spanish,english,recorded_as\n"
+const love_list = list_top + "amar,love,kuyay (Ayacucho); kuyay (Áncash)\n"
+const page_list = list_top + "página,page,panka (Imbabura)\n"
+
+fn search_gaps_of_cusco(app: HostProcess, query: Str) {
+  press(app, "\t{"\x1b[B".repeat(4)}\r{query}", "Not yet recorded for Cusco: 1 meaning")
+}
+
+test "a list doesn't replace a file that the program was started with" with scenarios {
+  (arguments, contents, reason) = each(
+    ("Cusco.csv", fixtures.sample_text(), "Cusco.csv is the dictionary"),
+    ("Cusco.csv decisions.csv", fixtures.sample_text(), "Cusco.csv is the dictionary"),
+    ("senses.csv Cusco.csv", top + pukyu_row, "Cusco.csv is the file of decisions"),
+  )
+  with_sample(() => {
+    write_file("Cusco.csv", contents)
+    app = start_command(arguments, has_terminal: true)
+    press(app, "", "All regions")
+    search_gaps_of_cusco(app, "page")
+    press(app, save_list, "Not saved: {reason}")
+    quit(app)
+    expect read_file("Cusco.csv") == contents
+  })
+}
+
+test "a kill or a power cut at any point in a save leaves a whole list" with scenarios {
+  operation = each(1..=most_operations)
+  is_power_cut = each(false, true)
+  with_sample(() => {
+    write_file("Cusco.csv", love_list)
+    app = start("59 meanings")
+    search_gaps_of_cusco(app, "page")
+    (was_shown, killed) = sim.pause_at_file_operation(
+      operation,
+      1m,
+      () => {
+        app.type_text(save_list)
+        becomes_true(1s, () => screen(app).contains("was saved"))
+      },
+      _ => app.signal(:kill),
+    )
+
+    if operation == most_operations { expect killed is none }  // So no operation was left out.
+    if is_power_cut { scenarios.power_loss() } else if killed is none { quit(app) }
+    expect read_file("Cusco.csv") == page_list
+      or (not was_shown and read_file("Cusco.csv") == love_list)
+
+    again = start("59 meanings")
+    search_gaps_of_cusco(again, "page")
+    press(again, save_list, "was saved")
+    expect read_file("Cusco.csv") == page_list
+    quit(again)
+  })
+}
+
+test "a full or failing disk leaves the earlier list whole, and the screen says so" with scenarios {
+  fault: scenarios.DiskFault = each(:full, :error)
+  with_sample(() => {
+    write_file("Cusco.csv", love_list)
+    app = start("59 meanings")
+    search_gaps_of_cusco(app, "page")
+    scenarios.set_disk_fault(fault)
+    press(app, save_list, "Not saved")
+    scenarios.set_disk_fault(:ok)
+    expect read_file("Cusco.csv") == love_list
+    press(app, save_list, "was saved")
+    expect read_file("Cusco.csv") == page_list and not screen(app).contains("Not saved")
+    quit(app)
+  })
+}
+
+test "two programs that save a list at once leave one of the two, whole" with scenarios {
+  operation = each(1..=most_operations)
+  with_sample(() => {
+    (first, second) = (start("59 meanings"), start("59 meanings"))
+    search_gaps_of_cusco(first, "love")
+    search_gaps_of_cusco(second, "page")
+    (_, overlapped) = sim.pause_at_file_operation(
+      operation,
+      1m,
+      () => {
+        first.type_text(save_list)
+        scenarios.wait(100ms)
+      },
+      _ => second.type_text(save_list),
+    )
+
+    if overlapped is none { second.type_text(save_list) }
+    for app in [first, second] { press(app, "", "was saved") }
+    expect read_file("Cusco.csv") == love_list or read_file("Cusco.csv") == page_list
     for app in [first, second] { quit(app) }
   })
 }

@@ -1,12 +1,17 @@
 // Reads the screens of drawn dictionaries, and compares them with what the model says. The rules
 // leave some ties open, so the grouping and the names come from the program. cluster.tests and
 // thesaurus.tests check those.
+import csv
+import io
+import system { FakeDisk }
 import extra/term_ui as ui
 import ./app { App }
 import ./fixtures
 import ./meaning { Meaning }
 import ./model { Entry, Place, Shared }
 import ./view
+
+with Fs, Disk, FileInfo, FileControl = FakeDisk.new()
 
 const down = "\x1b[B"
 const left = "\x1b[D"
@@ -161,6 +166,31 @@ test "a search lists the meanings with that word or translation, if the filter a
       == listed.map(meaning => meaning_line(entries, meaning)).sorted()
     browser.press("\t{down}\r")
   }
+}
+
+test "a saved list has the meanings on the screen, in order, with their senses as recorded" (
+  rows: model.Rows,
+) {
+  run_as_written()
+  entries = model.entries_of(rows)
+  var browser = Browser.new(rows)
+  browser.press(each("", "killa", "agua", "pie"))
+  meanings = browser.state.book.meanings
+  for place in model.places_of(entries) {
+    browser.press("\t{down}\r\x13")
+    listed = browser.state.hits.map(hit => meanings[hit.meaning])
+    shown = browser.panel("Not yet recorded for {place.text}: {counted(listed.size, "meaning")}")
+    expect shown[1..].map(line => line.split_text(" | ").list()[..3].join(" | "))
+      == listed.map(meaning => meaning_line(entries, meaning))
+
+    saved = csv.rows(io.read_text("./{place.text}.csv"), ',')
+    expect saved[1..] == listed.map(meaning => saved_row(entries, meaning))
+  }
+}
+
+fn saved_row(entries: [Entry], meaning: Meaning) -> List<Text> {
+  senses = meaning.ids.sorted().map(id => name_of(entries[id]))
+  [meaning.name.spanish, meaning.name.english, senses.join("; ")]
 }
 
 // Returns the senses that are listed when this one is open: itself, the rest of its meaning and

@@ -69,6 +69,7 @@ def write_decisions(path, dictionary):
 
 
 def rows_in(path):
+    csv.field_size_limit(1 << 20)  # One meaning has 10,000 senses.
     with open(path, encoding="utf-8", newline="") as file:
         headings, *rows = csv.reader(file)
     assert headings == ["spanish", "english", "recorded_as"]
@@ -125,8 +126,13 @@ step(terminal, "/\x15animar\r", "Not yet recorded for Cochabamba, Imbabura")
 step(terminal, "o", "(Cusco); ")
 step(terminal, "/\x15hierba\r", "Not yet recorded for Cochabamba")
 step(terminal, "/\x15\t\x1b[B\r", "Not yet recorded for Áncash: ")
+step(terminal, "\x13", "Áncash.csv")
 step(terminal, "a\r", "Linked to")
 stop(child, terminal)
+plants = [row for row in rows_in("Áncash.csv") if row[:2] == ["planta", "plant"]]
+assert {sense for row in plants for sense in row[2].split("; ")} == {
+    f"{row[0]} (Cusco)" for row in csv.reader(io.StringIO(contents.decode())) if row[2] == "planta"
+}
 
 write_decisions("decisions.csv", contents)
 child, terminal = start("large.csv", "decisions.csv")

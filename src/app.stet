@@ -74,6 +74,15 @@ pub fn App.choose_filter(edit self) {
 }
 
 pub fn App.save_list(edit self) {
+  claim before gap_list.save(book, hits, region, _) {
+    identical(book, old @book.value)
+      and hits == old @hits.value
+      and old @filter == :missing_for(region)
+  }
+
+  claim if @notice is some(:saved(count, _)) { count == @hits.size and gap_list.save returned _ }
+  claim identical(self, App { ..old self, notice: @notice })
+
   :missing_for(region) = @filter else panic("the key is only offered for a region's gaps")
   inputs = Inputs { dictionary: @dictionary, decisions: @file?.path }
   file_name = gap_list.save(@book, @hits, region, inputs) catch e {

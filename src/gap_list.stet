@@ -3,10 +3,12 @@ import csv
 import io
 import ./meaning { Meaning }
 import ./regions { Region }
-import ./sense
+import ./sense { Pair, Sense }
 import ./thesaurus { Hit, Thesaurus }
 
 const headings: List<Text> = ["spanish", "english", "recorded_as"]
+
+data Row { name: Pair, recorded_as: List<Text> }
 
 // The files that the program was started with, which a list must never replace.
 pub data Inputs { dictionary: Path, decisions: Path? }
@@ -27,11 +29,18 @@ InTheWay is Shown {
 
 // Replaces the region's list in the current folder all at once, and returns the file's name.
 pub fn save(book: Thesaurus, hits: [Hit], region: Region, inputs: Inputs) -> Text {
+  claim if succeeds { io.save returned _ }
+  claim before io.save(path, contents, _) {
+    contents == table_of(rows_of(book, hits)).bytes and last obstacle_at(path, inputs) returned none
+  }
+
+  claim never uses files except [files.read, io.save]
+
   name = region.name.replace("/", "-")
   file_name = "{name}.csv"
   path: Path = "./{name}.csv"
   if obstacle_at(path, inputs) is some(obstacle) { fail InTheWay { file_name, obstacle } }
-  io.save(path, format(book, hits))
+  io.save(path, table_of(rows_of(book, hits)))
   file_name
 }
 
@@ -49,15 +58,35 @@ fn is_input(path: Path, input: Path) -> Bool {
   if io.exists(input) { io.is_same_file(path, input) } else { io.is_within(path, input) }
 }
 
-fn format(book: Thesaurus, hits: [Hit]) -> Text {
+// There's a row for each hit, in order, with its meaning's name and each of its senses as recorded.
+fn rows_of(book: Thesaurus, hits: [Hit]) -> List<Row> {
+  claim result.size == hits.size
+  claim every at, row in result { row.is_for(book.meanings[hits[at].meaning], book.senses) }
+
+  hits.map(hit => {
+    meaning = book.meanings[hit.meaning]
+    Row { name: meaning.name, recorded_as: meaning.ids.map(id => sense.name_of(book.senses[id])) }
+  })
+}
+
+spec fn Row.is_for(self, meaning: Meaning, senses: [Frozen<Sense>]) -> Bool {
+  @name == meaning.name and @recorded_as.size == meaning.ids.size and every at, id in meaning.ids {
+    (form, region) = (senses[id].form.bytes, senses[id].region.bytes)
+    @recorded_as[at].bytes
+      == form
+        + " (".bytes
+        + (if region.is_empty() { "no region".bytes } else { region })
+        + ")".bytes
+  }
+}
+
+fn table_of(rows: [Row]) -> Text {
   // `for_people` would put an apostrophe before a suffix such as -kuna, and so respell it.
   var writer = csv.Writer.for_programs(',', line_ending: :lf)
   writer.write_row(headings)
-  for hit in hits { writer.write_row(cells_of(book, book.meanings[hit.meaning])) }
-  writer.take_text()
-}
+  for row in rows {
+    writer.write_row([row.name.spanish, row.name.english, row.recorded_as.join("; ")])
+  }
 
-fn cells_of(book: Thesaurus, meaning: Meaning) -> List<Text> {
-  recorded_as = meaning.ids.map(id => sense.name_of(book.senses[id])).join("; ")
-  [meaning.name.spanish, meaning.name.english, recorded_as]
+  writer.take_text()
 }

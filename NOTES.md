@@ -1,7 +1,9 @@
 # Notes
 
 ## Open questions
-None.
+1. Does anyone start the program on a `.csv` in the current folder that's a symbolic link to another
+   folder? That's refused now that the program may write lists there, so the real path has to be given.
+   `may edit anything` in package.stet would allow it again, but would end the limit on what it can write.
 
 ## Rules that must always hold
 1. Every form is shown with the spelling and the region that we recorded, and no sense is lost.

@@ -2,7 +2,8 @@
 
 A full-screen terminal program for browsing a Quechua dictionary by meaning. It links senses whose
 Spanish and English translations overlap, groups those that mean the same thing, and shows which
-meanings haven't been recorded for a region. An editor can correct the grouping.
+meanings haven't been recorded for a region. An editor can correct the grouping, and save a region's
+gaps for a field trip.
 
     stet build
     tmp/main sample/senses.csv
@@ -13,7 +14,7 @@ has checked it.
 
 | Screen | Keys |
 |-|-|
-| Search | Type in any of the three languages. ↑ ↓ choose a meaning, Enter opens it, Tab filters by region, Esc clears the search and Ctrl-Q quits. |
+| Search | Type in any of the three languages. ↑ ↓ choose a meaning, Enter opens it, Tab filters by region, Esc clears the search and Ctrl-Q quits. Under "Not yet recorded for" a region, Ctrl-S saves the list. |
 | A meaning | ↑ ↓ choose a link and show its evidence, Enter or → goes to that word, and ← goes back. `o` goes to another meaning with the same spelling. Tab moves to the evidence, to scroll it, and back. Esc or `/` returns to the search, and `q` quits. |
 
 With a file of decisions, there are more:
@@ -105,6 +106,22 @@ That rule has two limits:
 - If the disk fails just after the file was replaced, the screen says "Not saved", though the file may
   have the change. The next try then says that the file has changed, and a restart shows what it has.
 
+## A list for a field trip
+Under "Not yet recorded for" a region, Ctrl-S saves every meaning in the list, in its order, and a search
+narrows it. It's a UTF-8 table in the current folder, named for the region, such as `Cusco.csv`, with
+`-` for any `/`:
+
+    spanish,english,recorded_as
+    amar,love,kuyay (Ayacucho); kuyay (Áncash)
+    manantial,spring,pukyu (Áncash)
+
+Forms are written just as they were recorded. So import the file into a spreadsheet as UTF-8 text, or
+it may garble the accents and take a cell such as `-kuna (Cusco)` for a formula.
+
+Saving replaces any file with that name, unless it's the dictionary, the file of decisions or a symbolic
+link. If the list can't be saved, the screen says why, and any earlier list stays whole. But if the disk
+fails just after the file was replaced, the screen says "Not saved", though the file may be the new list.
+
 ## What's proved
 The proofs start at the table's rows, once they've been read, and at each sense's terms, spelling and
 region as they're compared. They end at the values that the screens print.
@@ -160,8 +177,17 @@ region as they're compared. They end at the values that the screens print.
   Otherwise it comes with exactly the regions where it has that spelling, counting "no region" as one.
   Finding the other meanings, the regions' order and fitting them on the screen are only tested.
 
+**Saved lists**
+- A list that's saved has a row for each meaning that's listed, in the same order, and no other. The row
+  has the meaning's name and each of its senses, in the dictionary's order, with the form and region as
+  recorded. Joining the senses with "; " and writing the rows as a table are only tested.
+- A list is only said to be saved once the write has succeeded, and then with that number of meanings.
+  Whether or not it succeeds, a save changes nothing on the screens but the message.
+
 **The files**
-- The program never writes, renames or removes a file, except to save a decision or a withdrawal.
+- The program never writes, renames or removes a file, except to save a decision, a withdrawal or a list.
+- A list is only written after a check has found nothing in its way. That the check recognizes the
+  dictionary and the file of decisions is only tested.
 - The decisions that it shows are always those that it last read or saved, and a save that fails
   changes nothing on the screens but the message. What reaches the disk is only tested.
 
@@ -175,6 +201,9 @@ region as they're compared. They end at the values that the screens print.
   src/regrouping.tests compares those with a plain model, on drawn decisions.
 - Reading and writing the file of decisions. src/saving.tests kills the program before each step of a
   save, starts a second program's save at each step, cuts the power and fills the disk.
+- A list's file name, when Ctrl-S is offered, and how long its message stays. src/saving.tests puts a
+  list's save through those failures too, and src/screens.tests compares saved lists with the screen on
+  drawn dictionaries.
 - Which senses a search finds, the order of the lists, a word's other meanings, and that a score is
   exactly the sum of its points, or twice that.
 - The keys, and that the screens print the right values in the right places. On drawn dictionaries,
@@ -186,8 +215,12 @@ region as they're compared. They end at the values that the screens print.
 Outside grouping, the proofs are about calls that return. A lookup that could only fail through a bug,
 such as that of a term in the index, panics if it does, and never gives a default.
 
-The program is only allowed to read the dictionary and to edit the file of decisions, which is enforced
-as it runs. A dictionary of 100,000 senses loads in about a second and takes about 200 MB. With 1,000
-decisions, deciding or withdrawing takes about a tenth of a second. Two contrived files took up to a
-second and a half: 1,000 decisions set aside between two meanings of 50,000 senses each, and 1,000
-about one meaning whose words are each in 50 regions.
+The program is only allowed to read the dictionary, and to edit the file of decisions and the current
+folder's `.csv` files, which is enforced as it runs. So a `.csv` there that's a symbolic link to another
+folder is refused, even as the dictionary or the file of decisions. Give the path that it leads to.
+
+A dictionary of 100,000 senses loads in about a second and takes about 200 MB. Saving a list of 16,000
+of its meanings takes a few hundredths of a second. With 1,000 decisions, deciding or withdrawing takes
+about a tenth of a second. Two contrived files took up to a second and a half: 1,000 decisions set aside
+between two meanings of 50,000 senses each, and 1,000 about one meaning whose words are each in 50
+regions.

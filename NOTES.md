@@ -1,8 +1,8 @@
 # Notes
 
 ## Open questions
-1. Does anyone start the program on a `.csv` in the current folder that's a symbolic link to another
-   folder? That's refused now that the program may write lists there, so the real path has to be given.
+1. Does anyone start the program on a `.csv` in the current folder that's a symbolic link to somewhere
+   else? That's refused now that the program may write lists there, so the real path has to be given.
    `may edit anything` in package.stet would allow it again, but would end the limit on what it can write.
 
 ## Rules that must always hold

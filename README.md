@@ -216,8 +216,8 @@ Outside grouping, the proofs are about calls that return. A lookup that could on
 such as that of a term in the index, panics if it does, and never gives a default.
 
 The program is only allowed to read the dictionary, and to edit the file of decisions and the current
-folder's `.csv` files, which is enforced as it runs. So a `.csv` there that's a symbolic link to another
-folder is refused, even as the dictionary or the file of decisions. Give the path that it leads to.
+folder's `.csv` files, which is enforced as it runs. So a `.csv` there that's a symbolic link to anything
+but another of them is refused, even as the dictionary or the file of decisions. Give the real path.
 
 A dictionary of 100,000 senses loads in about a second and takes about 200 MB. Saving a list of 16,000
 of its meanings takes a few hundredths of a second. With 1,000 decisions, deciding or withdrawing takes

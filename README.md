@@ -124,7 +124,7 @@ fails just after the file was replaced, the screen says "Not saved", though the 
 
 ## What's proved
 The proofs start at the table's rows, once they've been read, and at each sense's terms, spelling and
-region as they're compared. They end at the values that the screens print.
+region as they're compared. They end at the values that the screens print and a list saves.
 
 **Senses**
 - Every row gives a sense for each of its regions, with the form, region and translations that were
@@ -157,6 +157,8 @@ region as they're compared. They end at the values that the screens print.
   senses are in one meaning, and "different" ones aren't. Twins that were grouped together stay so.
 - After a "different", neither sense nor its twins fills a gap of the meaning that the other is in.
 - A decision that's set aside changes nothing. Which ones are set aside is only tested.
+- That's all about the decisions that the program has. It's only tested that deciding keeps the earlier
+  ones, that withdrawing removes just the selected one, and that an opened word's list follows both.
 
 **Gaps**
 - A meaning that no decision is about is recorded for a region exactly when a sense from there records
@@ -164,13 +166,13 @@ region as they're compared. They end at the values that the screens print.
   translations in its name. Nor is it if the region has a sense with only one language that's spelled
   like one of the meaning's, and has the meaning's name in that language.
 - No meaning is ever called missing for a region that has one of its senses.
-- A sense that filled a gap of a word's meaning before any decision still does, unless a "different" is
-  about one of the two, or about a sense with the same spelling and translations. Exactly which gaps a
-  joined or split meaning has is only tested.
+- Only a "different" can open a gap in a word's meaning. It has to be about that word or the sense that
+  filled the gap, or about a sense with the same spelling and translations as either. Exactly which gaps
+  a joined or split meaning has is only tested.
 - The filters, their counts and the regions in "Not yet recorded for" all go by the same gaps.
 - Every region in the dictionary is listed once, as some sense spells it. Having no region isn't one.
-- A list has each meaning that the search finds and the filter admits, once, and no other. With no
-  search, it's as long as the filter's count. Which senses a search finds is only tested.
+- The search screen lists each meaning that the search finds and the filter admits, once, and no other.
+  With no search, the list is as long as the filter's count. Which senses a search finds is only tested.
 
 **"Also means"**
 - Another meaning comes with no regions if it has a sense with the word's spelling and region.
@@ -178,7 +180,7 @@ region as they're compared. They end at the values that the screens print.
   Finding the other meanings, the regions' order and fitting them on the screen are only tested.
 
 **Saved lists**
-- A list that's saved has a row for each meaning that's listed, in the same order, and no other. The row
+- A saved list has a row for each meaning that the screen lists, in the same order, and no other. The row
   has the meaning's name and each of its senses, in the dictionary's order, with the form and region as
   recorded. Joining the senses with "; " and writing the rows as a table are only tested.
 - A list is only said to be saved once the write has succeeded, and then with that number of meanings.
@@ -186,10 +188,11 @@ region as they're compared. They end at the values that the screens print.
 
 **The files**
 - The program never writes, renames or removes a file, except to save a decision, a withdrawal or a list.
-- A list is only written after a check has found nothing in its way. That the check recognizes the
-  dictionary and the file of decisions is only tested.
-- The decisions that it shows are always those that it last read or saved, and a save that fails
-  changes nothing on the screens but the message. What reaches the disk is only tested.
+- A list must never replace the dictionary or the file of decisions. It's proved that a check for them
+  comes before every write of a list. That the check recognizes them is only tested, and it can miss
+  them, as REVIEWS.md shows.
+- The decisions that the program shows are always those that it last read or saved. If they can't be
+  saved, no decision, meaning or gap changes. What reaches the disk is only tested.
 
 ## What's only tested
 - Reading the table into rows, splitting a cell into regions, translations and terms, and which
@@ -215,9 +218,12 @@ region as they're compared. They end at the values that the screens print.
 Outside grouping, the proofs are about calls that return. A lookup that could only fail through a bug,
 such as that of a term in the index, panics if it does, and never gives a default.
 
-The program is only allowed to read the dictionary, and to edit the file of decisions and the current
-folder's `.csv` files, which is enforced as it runs. So a `.csv` there that's a symbolic link to anything
-but another of them is refused, even as the dictionary or the file of decisions. Give the real path.
+The program can write only the file of decisions and the current folder's `.csv` files, and the only other
+file that it can read is the dictionary. That's enforced as it runs. It doesn't protect a dictionary that's
+one of those `.csv` files, so keep yours in another folder to be sure that no list replaces it.
+
+A `.csv` in the current folder that's a symbolic link to anything but another `.csv` there is refused, even
+as the dictionary or the file of decisions. Give the real path.
 
 A dictionary of 100,000 senses loads in about a second and takes about 200 MB. Saving a list of 16,000
 of its meanings takes a few hundredths of a second. With 1,000 decisions, deciding or withdrawing takes

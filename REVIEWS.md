@@ -58,3 +58,74 @@ README.md or NOTES.md names each of these, and each could hurt a user.
    change package.stet, and not to give the real path.
 4. **Is the limit on open quotes still acceptable?** The rows `pukyu,Cusco,"ojo de agua` and
    `tuqu,Puno,tubo de 2",pipe` load as one, with no warning. *tuqu* is lost, and *pukyu* means "pipe".
+
+## 2027-01-09, at b332b9f
+A second look at the same code, where the first didn't go, again in the built program. These found nothing:
+- 400 runs of 60 random keys and pastes, half of them with clicks and the wheel. Each gave the same screen
+  and files whether it was typed slowly or all at once. None had a panic, even one that the screen recovers from.
+- Resizing, and four signals. A file of decisions that's behind links, has an odd name, loses its folder or
+  meets a limit on file size. A dictionary that's replaced or removed while in use.
+- Dictionaries that are cut short inside a quote, in UTF-16 or Latin-1, or have mixed line endings, stray
+  quotes or terminal escapes.
+- 100,000 senses with 20,000 decisions, where deciding took 1.2 seconds. A note that 100,000 senses share, a
+  form with 50,000 meanings, 40 translations in each cell, and a paste of 160 KB. Each load took under 3 seconds.
+
+Files that the user may not write weren't tried, since this ran as root. Dictionaries below have the headings
+`quechua,region,spanish,english`.
+
+### Bugs, worst first
+**1. Translations that differ by a symbol become one meaning, which hides gaps.** Kin terms may mark the
+speaker's sex with ♂ and ♀:
+
+    wawqi,Cusco,hermano (♂),brother (♂)
+    turi,Puno,hermano (♀),brother (♀)
+
+- Right: two related meanings, each missing for one region, as with `(m)` and `(f)`. NOTES.md says that a
+  note is part of its translation, with these very brothers as its example. It lets terms ignore capitals,
+  punctuation and a leading article, and these signs are none of those.
+- Seen: one meaning, "hermano · brother", that's "Recorded for every region". The link says "same meaning",
+  with *hermano* as a whole translation of both. With `wawqi` in `Cusco; Puno` and `turi` in Cusco alone,
+  `Puno.csv` has no rows, so nobody is sent to collect *turi*.
+- Likewise `kuskan pacha,Cusco,½ hora,½ hour` joins `uras,Puno,hora,hour`, and `kuskan,Cusco,½,½` is "— · —".
+
+**2. A region that's only an invisible mark becomes a region with no name.** Here `<U+200B>` is a zero-width
+space, as text that's pasted from a web page can have:
+
+    unu,Cusco,agua,water
+    nina,<U+200B>,fuego,fire
+
+- Right: *nina* has no region, and "agua · water" is recorded for every region. NOTES.md compares regions
+  without regard to marks that can't be seen. Its exception is an accent, which can be.
+- Seen: "agua · water" is "Not yet recorded for", and then nothing. The filters have a blank region, whose
+  list is "saved to .csv". `Cusco;<U+200B>` gives an extra sense in that region, and a soft hyphen gives a
+  second blank region. A row with only that mark, as its form, loads as a blank word.
+
+**3. A line break in a form is shown as a question mark.** The row is `"unu⏎yaku",Cusco,agua,water`, where ⏎
+is a line break, as when two variants are typed in one cell.
+- Right: both lines, with a break or a separator between them, as for a translation. README.md allows a cell
+  of several lines, and rule 1 says that every form is shown as it was recorded.
+- Seen: `unu?yaku` in the list, the preview, the table of links and the panels' titles, which reads as one
+  word with a doubtful letter. A saved list has it right. The region `"Puno (norte⏎sur)"` gets a `?` too.
+
+**4. A search forgives a missing accent or an added article, but not both.** In the sample, type `el rio`.
+- Right: "río · river", which `rio` and `el río` each find. README.md says that a search forgives accents.
+- Seen: "Nothing was found." So too for `el maiz`, `la montana` and `el oceano`.
+
+**5. The reason for setting a long decision aside can't be reached.** At 80 by 24, take a decision between two
+senses that each have about 750 characters of translations. Respell one's form in the dictionary, start, and
+press Ctrl-R.
+- Right: some way to read why it's set aside. The search screen and README.md both say that Ctrl-R says why.
+- Seen: the panel ends partway through the second sense, with no "Set aside". ↓, Page Down, End, Tab and the
+  wheel don't bring it into view. With about 500 characters each, it fits.
+
+### For the owner to decide
+1. **Should a withdrawal ask first, or be undoable?** Each `u` removes a decision from the file at once, and
+   nothing says which one went. Typing `unu` after Ctrl-R, as if in the search, lost two of three decisions.
+   Likewise, typing `ojo` in an opened meaning saved a "same".
+2. **Should a second row of headings be refused?** Two dictionaries joined by `cat` load with no warning. They
+   gain a word *quechua* and a region named *region*, which every real meaning is then missing for.
+3. **Should a meaning's name be the translation as it was written?** It's the compared form, as NOTES.md says
+   of *1,000*, and it's all that a printed list gives to ask a speaker about. *1/2* is named "1 2", *una vez*
+   "vez", *to and fro* "and fro", and *La Paz* "paz".
+4. **Should a search take *j* for *q* at the end of a syllable?** README.md says that it forgives other spelling
+   systems, but `llajta`, as it's often written in Bolivia, doesn't find *llaqta*.

@@ -92,6 +92,29 @@ test "the list has what's scrolled out of view, and a search narrows it" {
   expect rows_in("Áncash.csv").is_empty() and editor.screen.contains("0 meanings were saved")
 }
 
+test "a file that isn't a list stays as it is, and the screen says why" {
+  contents = each(fixtures.sample_text(), "", "spanish,english,recorded_as,collected\n")
+  var editor = Editor(fixtures.sample())
+  io.save("Cusco.csv", contents)
+  editor.save_gaps("Cusco")
+  expect io.read_text("Cusco.csv") == contents
+  expect editor.screen.contains("Not saved: Cusco.csv isn't a list, so it can't be replaced.")
+  expect editor.screen.contains("Not yet recorded for Cusco: 5 meanings")
+}
+
+test "a list from an earlier session is replaced, even if it has no rows" {
+  var earlier = Editor(fixtures.sample())
+  earlier.save_gaps("Cusco")
+
+  var editor = Editor(fixtures.sample())
+  editor.press("zzz")
+  editor.save_gaps("Cusco")
+  expect rows_in("Cusco.csv").is_empty()
+  editor.press(escape)
+  editor.press(save)
+  expect rows_in("Cusco.csv") == cusco_rows
+}
+
 test "the list follows a decision" {
   var editor = Editor(fixtures.sample(), has_decisions: true)
   editor.press("pukyu\r{down}j/")

@@ -180,6 +180,22 @@ test "a list doesn't replace a file that the program was started with" with scen
   })
 }
 
+test "a list doesn't replace the decisions of an earlier session" with scenarios {
+  with_sample(() => {
+    earlier = start_command("senses.csv Cusco.csv", has_terminal: true)
+    press(earlier, "", "59 meanings")
+    press(earlier, join_laqhi, "✓")
+    quit(earlier)
+
+    app = start_command("senses.csv", has_terminal: true)
+    press(app, "", "59 meanings")
+    search_gaps_of_cusco(app, "page")
+    press(app, save_list, "Not saved: Cusco.csv isn't a list")
+    quit(app)
+    expect read_file("Cusco.csv") == top + laqhi_row
+  })
+}
+
 test "a kill or a power cut at any point in a save leaves a whole list" with scenarios {
   operation = each(1..=most_operations)
   is_power_cut = each(false, true)

@@ -51,6 +51,33 @@ test "a list is named for its region, and stays in the current folder" {
   expect io.read_text("./{name}") == unu_list
 }
 
+// Pieces of a file that's nearly a list.
+table Piece     | bytes: [u8] {
+  list_headings | "spanish,english,recorded_as"
+  two_headings  | "spanish,english"
+  capitals      | "Spanish,English,Recorded_as"
+  quoted        | "\"spanish\",english,recorded_as"
+  semicolons    | "spanish;english;recorded_as"
+  other_heading | ",collected"
+  byte_order    | "\u{feff}"
+  space         | " "
+  line_feed     | "\n"
+  windows       | "\r\n"
+  not_utf8      | [0xf1]
+}
+
+test "a file is replaced just if its first line is a list's headings" (rest: List<Piece>) {
+  run_as_written()
+  pieces = [each(Piece.all)] + List.filled(each(0, 1), Piece.line_feed) + rest
+  contents = pieces.flat_map(piece => copy piece.bytes)
+  io.save("Cusco.csv", contents)
+  is_saved = (save_for("Cusco") catch InTheWay(_) { "" }) == "Cusco.csv"
+
+  expect is_saved == (pieces is [:list_headings] | [:list_headings, :line_feed, ..])
+  expect io.read("Cusco.csv") == if is_saved { unu_list.bytes } else { contents }
+  expect io.list_names(".") == ["Cusco.csv"]
+}
+
 test "a list never replaces the dictionary or the decisions, however they were named" {
   run_as_written()
   io.make_folders("data")

@@ -264,3 +264,35 @@ test "two programs that save a list at once leave one of the two, whole" with sc
     for app in [first, second] { quit(app) }
   })
 }
+
+test "a list and a decision that are saved to one file at once never replace each other"
+    with scenarios {
+  operation = each(1..=most_operations)
+  is_list_first = each(false, true)
+  with_sample(() => {
+    (lister, decider) =
+      (start("59 meanings"), start_command("senses.csv Cusco.csv", has_terminal: true))
+    press(decider, "", "59 meanings")
+    search_gaps_of_cusco(lister, "page")
+    var turns = [(lister, save_list), (decider, join_laqhi)]
+    if not is_list_first { turns.reverse() }
+    [(first, first_keys), (second, second_keys)] = turns
+    (_, overlapped) = sim.pause_at_file_operation(
+      operation,
+      1m,
+      () => {
+        first.type_text(first_keys)
+        scenarios.wait(100ms)
+      },
+      _ => second.type_text(second_keys),
+    )
+
+    if operation == most_operations { expect overlapped is none }  // So no operation was left out.
+    if overlapped is none { second.type_text(second_keys) }
+    scenarios.wait(1s)
+    is_decided = screen(decider).contains("✓")
+    expect read_file("Cusco.csv") == if is_decided { top + laqhi_row } else { page_list }
+    expect screen(lister).contains(if is_decided { "Not saved" } else { "was saved" })
+    for app in [lister, decider] { quit(app) }
+  })
+}

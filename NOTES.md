@@ -26,6 +26,7 @@
 12. A decision that was shown is never lost until it's withdrawn, even if the program is killed.
 13. A saved list has exactly the meanings that the screen lists, in the same order.
 14. Every form in a saved list has the spelling and the region that we recorded.
+15. Saving a list never changes a file that isn't a list.
 
 ## Other rules
 - A row gives one sense for each of its regions. An exact repeat of a sense counts once, and blank
@@ -116,9 +117,11 @@
 ### Saved lists
 - Ctrl-S saves the list on the search screen, under "Not yet recorded for" a region. It does nothing
   anywhere else, or while the filters are open.
-- A list replaces any file with its name, even one that isn't a list, so *Junín/Pasco* and *Junín-Pasco*
-  share one. But it's refused if that's the dictionary or the file of decisions in use (rules 8 and 12),
-  even one that hasn't been made yet, or if it's a symbolic link.
+- A file is an earlier list if its bytes, up to the first LF or its end, are exactly the headings. So one
+  that a spreadsheet has given a byte-order mark or CR LF isn't, and stays as it is.
+- A list is also refused if its name is that of the dictionary or the file of decisions in use (rules 8
+  and 12), even one that hasn't been made yet, or if it's a symbolic link.
+- A list waits for another program's save of that file, as a decision does.
 - Cells are written as they are, with nothing added for a spreadsheet (rule 14). There's no byte-order
   mark, and rows end in LF.
 - What the screen says of a save stays until the search, filter or selection changes, or a decision is

@@ -118,9 +118,15 @@ narrows it. It's a UTF-8 table in the current folder, named for the region, such
 Forms are written just as they were recorded. So import the file into a spreadsheet as UTF-8 text, or
 it may garble the accents and take a cell such as `-kuna (Cusco)` for a formula.
 
-Saving replaces any file with that name, unless it's the dictionary, the file of decisions or a symbolic
-link. If the list can't be saved, the screen says why, and any earlier list stays whole. But if the disk
-fails just after the file was replaced, the screen says "Not saved", though the file may be the new list.
+A list only replaces an earlier list, which is a file whose first line is exactly those headings. Any other
+file stays as it is, even an empty one, and so does a symbolic link. Nor does a list take the name of the
+file of decisions. If it can't be saved, the screen says why, and any earlier list stays whole. That rule
+has limits:
+- A list that you've edited is still replaced if it keeps that line. Rename it to keep your notes.
+- Copies of this program on one machine take turns to save. A file that anything else puts there in the
+  instant before a save can be lost.
+- If the disk fails just after the file was replaced, the screen says "Not saved", though the file may be
+  the new list.
 
 ## What's proved
 The proofs start at the table's rows, once they've been read, and at each sense's terms, spelling and
@@ -188,9 +194,10 @@ region as they're compared. They end at the values that the screens print and a 
 
 **The files**
 - The program never writes, renames or removes a file, except to save a decision, a withdrawal or a list.
-- A list must never replace the dictionary or the file of decisions. It's proved that a check for them
-  comes before every write of a list. That the check recognizes them is only tested, and it can miss
-  them, as REVIEWS.md shows.
+- A list is only written if the save found no file with its name, or one whose first line is the headings.
+  That an earlier list does get replaced is only tested.
+- A check for a link, the dictionary and the file of decisions comes before every write of a list. That
+  the check recognizes them is only tested.
 - The decisions that the program shows are always those that it last read or saved. If they can't be
   saved, no decision, meaning or gap changes. What reaches the disk is only tested.
 
@@ -219,8 +226,7 @@ Outside grouping, the proofs are about calls that return. A lookup that could on
 such as that of a term in the index, panics if it does, and never gives a default.
 
 The program can write only the file of decisions and the current folder's `.csv` files, and the only other
-file that it can read is the dictionary. That's enforced as it runs. It doesn't protect a dictionary that's
-one of those `.csv` files, so keep yours in another folder to be sure that no list replaces it.
+file that it can read is the dictionary. That's enforced as it runs.
 
 A `.csv` in the current folder that's a symbolic link to anything but another `.csv` there is refused, even
 as the dictionary or the file of decisions. Give the real path.

@@ -48,7 +48,7 @@ pub fn load(take path: Path) -> DecisionFile {
 }
 
 // The screen is frozen during a save, so it can't wait for ever on a program that's been suspended.
-const time_to_wait = 5s
+pub const time_to_wait = 5s
 
 // Replaces all the file's decisions at once, and only returns when they're safely on the disk.
 pub fn DecisionFile.save(edit self, decisions: [Decision]) {

@@ -1,12 +1,14 @@
 // Saves a region's gaps as a table, to print for a field trip.
 import csv
 import io
+import ./decision_file
 import ./meaning { Meaning }
 import ./regions { Region }
 import ./sense { Pair, Sense }
 import ./thesaurus { Hit, Thesaurus }
 
 const headings: List<Text> = ["spanish", "english", "recorded_as"]
+const heading_line: Text = headings.join(",")
 
 data Row { name: Pair, recorded_as: List<Text> }
 
@@ -14,34 +16,51 @@ data Row { name: Pair, recorded_as: List<Text> }
 pub data Inputs { dictionary: Path, decisions: Path? }
 
 pub table Obstacle | in_words: Str {
-  dictionary       | "the dictionary"
-  decisions        | "the file of decisions"
-  link             | "a link"
+  dictionary       | "is the dictionary"
+  decisions        | "is the file of decisions"
+  link             | "is a link"
+  other_file       | "isn't a list"
 }
 
 pub data InTheWay { file_name: Text, obstacle: Obstacle }
 
 InTheWay is Shown {
-  fn text(self) -> Text {
-    "{@file_name} is {@obstacle.in_words}, so it can't be replaced"
-  }
+  fn text(self) -> Text { "{@file_name} {@obstacle.in_words}, so it can't be replaced" }
 }
 
 // Replaces the region's list in the current folder all at once, and returns the file's name.
 pub fn save(book: Thesaurus, hits: [Hit], region: Region, inputs: Inputs) -> Text {
-  claim if succeeds { io.save returned _ }
-  claim before io.save(path, contents, _) {
-    contents == table_of(rows_of(book, hits)).bytes and last obstacle_at(path, inputs) returned none
-  }
-
-  claim never uses files except [files.read, io.save]
+  claim if succeeds { io.update returned _ }
+  claim io.update.calls.size <= 1
+  claim before io.update(path, _, _, _) { last obstacle_at(path, inputs) returned none }
+  claim never uses files except [files.read, io.update]
 
   name = region.name.replace("/", "-")
   file_name = "{name}.csv"
   path: Path = "./{name}.csv"
   if obstacle_at(path, inputs) is some(obstacle) { fail InTheWay { file_name, obstacle } }
-  io.save(path, table_of(rows_of(book, hits)))
+
+  // An update takes turns with other programs' saves, so it can't miss a decision that's being
+  // saved.
+  io.update(path, wait: decision_file.time_to_wait, found => {
+    claim if succeeds { result == table_of(rows_of(book, hits)).bytes }
+    claim if succeeds and found is some(earlier) { starts_with_headings(earlier) }
+
+    if found is some(earlier) and not is_list(earlier) {
+      fail InTheWay { file_name, obstacle: :other_file }
+    }
+
+    table_of(rows_of(book, hits)).into_bytes()
+  })
+
   file_name
+}
+
+fn is_list(contents: [u8]) -> Bool { contents.cut('\n').0 == heading_line.bytes }
+
+spec fn starts_with_headings(contents: [u8]) -> Bool {
+  contents == "spanish,english,recorded_as".bytes
+    or contents.starts_with("spanish,english,recorded_as\n")
 }
 
 // A save would refuse a link too, but would only say that access is denied.

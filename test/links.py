@@ -1,5 +1,7 @@
 #!/usr/bin/env python3
 """Starts the built program on symbolic links. Only it is held to the limits in package.stet."""
+import contextlib
+import itertools
 import os
 import subprocess
 import tempfile
@@ -20,6 +22,21 @@ def enter_new_folder(links):
     Path("../shared/senses.csv").write_bytes(SAMPLE)
     for name, target in links:
         os.symlink(target, name)
+
+
+def contents():
+    """Returns all that's in the folder and beside it: each link's target, and each file's bytes."""
+    paths = [path for path in Path.cwd().parent.rglob("*") if path.is_symlink() or path.is_file()]
+    return {path: os.readlink(path) if path.is_symlink() else path.read_bytes() for path in paths}
+
+
+@contextlib.contextmanager
+def changes_only(*names):
+    before = contents()
+    yield
+    after = contents()
+    changed = {path for path in before | after if before.get(path) != after.get(path)}
+    assert changed == {Path(os.path.abspath(name)) for name in names}, changed
 
 
 def save_gaps_of_cusco(terminal):
@@ -54,3 +71,47 @@ check_dictionary_loads("d.csv")
 check_decisions_are_refused("dec.csv")
 check_decision_is_saved("../shared/dec.csv", "../shared/dec.csv")
 check_decision_is_saved("near.csv", "ours.csv")
+
+
+def enter_chain(names):
+    """Each of the names but the last is a link to the next."""
+    enter_new_folder(
+        (name, os.path.relpath(target, os.path.dirname(name) or ".")) for name, target in zip(names, names[1:])
+    )
+
+
+def is_csv_here(name):
+    return "/" not in name and name.endswith(".csv")
+
+
+# Wherever one or two links lead, the dictionary loads. A decision is saved there, unless they lead
+# away from the current folder's .csv files. Nothing else is written.
+PLACES = ["{}.csv", "{}.txt", "sub/{}.csv", "../shared/{}.csv"]
+for places in [*itertools.product(PLACES, repeat=2), *itertools.product(PLACES, repeat=3)]:
+    names = [place.format(at) for at, place in enumerate(places)]
+    print(" -> ".join(names))
+    enter_chain(names)
+    Path(names[-1]).write_bytes(SAMPLE)
+    with changes_only("Cusco.csv"):
+        check_dictionary_loads(names[0])
+
+    for is_made in [False, True]:
+        enter_chain(names)
+        if is_made:
+            Path(names[-1]).touch()
+        if any(map(is_csv_here, names)) and not is_csv_here(names[-1]):
+            with changes_only():
+                check_decisions_are_refused(names[0])
+        else:
+            with changes_only(names[-1]):
+                check_decision_is_saved(names[0], names[-1])
+
+# The same goes for a link to a folder, and for a full path.
+enter_new_folder([("team", "../shared"), ("team.csv", "../shared"), ("near.csv", "../here/ours.csv")])
+os.symlink(os.path.abspath("../shared/dec.csv"), "dec.csv")
+with changes_only("Cusco.csv", "../shared/dec.csv", "ours.csv"):
+    check_dictionary_loads("team.csv/senses.csv")
+    check_decisions_are_refused("team.csv/dec.csv")
+    check_decisions_are_refused(os.path.abspath("dec.csv"))
+    check_decision_is_saved("team/dec.csv", "../shared/dec.csv")
+    check_decision_is_saved(os.path.abspath("near.csv"), "ours.csv")

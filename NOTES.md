@@ -1,9 +1,7 @@
 # Notes
 
 ## Open questions
-1. Does anyone start the program on a `.csv` in the current folder that's a symbolic link to somewhere
-   else? That's refused now that the program may write lists there, so the real path has to be given.
-   `may edit anything` in package.stet would allow it again, but would end the limit on what it can write.
+None.
 
 ## Rules that must always hold
 1. Every form is shown with the spelling and the region that we recorded, and no sense is lost.
@@ -27,6 +25,7 @@
 13. A saved list has exactly the meanings that the screen lists, in the same order.
 14. Every form in a saved list has the spelling and the region that we recorded.
 15. Saving a list never changes a file that isn't a list.
+16. The program writes only the file of decisions, and lists in the current folder.
 
 ## Other rules
 - A row gives one sense for each of its regions. An exact repeat of a sense counts once, and blank
@@ -110,6 +109,8 @@
 - A cell of several lines in that file is refused as an open quote if it has eight commas or more, and
   a later line of it starts with `same,` or `different,`. It loads if every cell of its row is in
   quotes, which is how the program saves such a row.
+- The file is refused as a link if any link on the way to it is a `.csv` in the current folder, unless
+  they end at another one there. That's so whether or not the file or its folder has been made.
 - The file has changed if its bytes have, or if it has appeared or gone. Nothing more can then be
   decided or withdrawn until the program is started again, or the file is put back.
 - A save waits up to five seconds for another program's save to finish, and then says that it can't.

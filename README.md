@@ -99,6 +99,9 @@ A missing or empty file has none. One that isn't such a table stops the program,
 line and exit code 1. If the dictionary no longer has a sense with exactly those four values, or the
 decision would now be refused, it's *set aside*. It stays in the file, and Ctrl-R says why.
 
+The file can't be a `.csv` in the current folder that's a symbolic link to anything but another `.csv` there.
+That stops the program too, so give the real path.
+
 If the file can't be saved, or someone else has changed it, the screen says so and nothing changes.
 That rule has two limits:
 - Copies of this program on one machine take turns to save. A change that anything else makes in the
@@ -211,6 +214,8 @@ region as they're compared. They end at the values that the screens print and a 
   src/regrouping.tests compares those with a plain model, on drawn decisions.
 - Reading and writing the file of decisions. src/saving.tests kills the program before each step of a
   save, starts a second program's save at each step, cuts the power and fills the disk.
+- Which links are followed or refused. test/links.py gives the built program chains of links between
+  folders, and checks that it changes no other file.
 - A list's file name, when Ctrl-S is offered, and how long its message stays. src/saving.tests puts a
   list's save through those failures too, and src/screens.tests compares saved lists with the screen on
   drawn dictionaries.
@@ -225,11 +230,8 @@ region as they're compared. They end at the values that the screens print and a 
 Outside grouping, the proofs are about calls that return. A lookup that could only fail through a bug,
 such as that of a term in the index, panics if it does, and never gives a default.
 
-The program can write only the file of decisions and the current folder's `.csv` files, and the only other
-file that it can read is the dictionary. That's enforced as it runs.
-
-A `.csv` in the current folder that's a symbolic link to anything but another `.csv` there is refused, even
-as the dictionary or the file of decisions. Give the real path.
+The program can write only the file of decisions and the current folder's `.csv` files. That's enforced as it
+runs. What it can read isn't limited, so that the dictionary loads wherever a symbolic link leads.
 
 A dictionary of 100,000 senses loads in about a second and takes about 200 MB. Saving a list of 16,000
 of its meanings takes a few hundredths of a second. With 1,000 decisions, deciding or withdrawing takes

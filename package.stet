@@ -2,6 +2,9 @@ stet 55 sha384:26ddffcae810c9e652173bd82c143449b901fbec22662ef3d37be99e9c436ea6b
 
 // All that this program may access. If its code needs more, stet check says what to add.
 limits src/main.stet
-  may read $1
+  // A narrower line would stop a dictionary that's a link among the .csv files below.
+  may read anything
+  // links.leaves_csv_files has to agree with this line.
   may edit $2, ./*.csv
   may run nothing
+  only src/links may use system.any_path

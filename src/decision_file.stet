@@ -3,6 +3,7 @@ import csv
 import io
 import ./decision { Citation, Decision, Verdict }
 import ./dictionary
+import ./links
 
 const headings: List<Text> = [
   "decision", "form_1", "region_1", "spanish_1", "english_1", "form_2", "region_2", "spanish_2",
@@ -34,6 +35,13 @@ Changed is Shown {
   }
 }
 
+// The path is a link that no decision could be saved through.
+pub data Linked { name: Text }
+
+Linked is Shown {
+  fn text(self) -> Text { "{@name} is a link, so give the real path" }
+}
+
 // The file as we last read or saved it. `contents` are none if it was missing.
 pub type DecisionFile {
   pub readonly path: Path,
@@ -42,6 +50,7 @@ pub type DecisionFile {
 }
 
 pub fn load(take path: Path) -> DecisionFile {
+  if links.leaves_csv_files(path) { fail Linked { name: path.display() } }
   contents: List<u8>? = io.read(path) catch io.Error { reason: :missing, .. } { none }
   decisions = parse(contents else [])
   DecisionFile { path, contents: Frozen.of(contents), decisions: Frozen.of(decisions) }

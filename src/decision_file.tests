@@ -1,3 +1,4 @@
+import file_details
 import system { FakeDisk }
 
 with Fs, Disk, FileInfo, FileControl = FakeDisk.new()
@@ -93,4 +94,12 @@ test "a file that has gone has changed too" {
   file.save([water()])
   io.remove("decisions.csv")
   expect file.save([]) fails Changed {}
+}
+
+test "a link that leads away from the current folder's tables is refused, and so is a loop" {
+  run_as_written()
+  file_details.make_symlink("team/decisions.csv", "away.csv")
+  expect load("away.csv") fails Linked { name: "away.csv" }
+  file_details.make_symlink("loop.csv", "loop.csv")
+  expect load("loop.csv") fails io.Error { path: "loop.csv", reason: :invalid, .. }
 }

@@ -53,7 +53,8 @@ fn main() -> u8 {
   }
 
   file = options.decisions.map(named => decision_file.load(named.path())) catch e {
-    return io.report(1, "thesaurus: can't load the decisions: {system.unquoted_line("{e}")}")
+    message = if e is decision_file.Linked(_) { "{e}" } else { "can't load the decisions: {e}" }
+    return io.report(1, "thesaurus: {system.unquoted_line(message)}")
   }
 
   book = Thesaurus(senses)

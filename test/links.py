@@ -40,7 +40,8 @@ def changes_only(*names):
 
 
 def save_gaps_of_cusco(terminal):
-    step(terminal, "\t" + "\x1b[B" * 4 + "\r\x13", "5 meanings were saved to Cusco.csv")
+    step(terminal, "\t" + "\x1b[B" * 4 + "\r\x13", "Cusco.csv")
+    assert len(Path("Cusco.csv").read_bytes().splitlines()) == 1 + 5
 
 
 def check_dictionary_loads(name):
@@ -115,3 +116,13 @@ with changes_only("Cusco.csv", "../shared/dec.csv", "ours.csv"):
     check_decisions_are_refused(os.path.abspath("dec.csv"))
     check_decision_is_saved("team/dec.csv", "../shared/dec.csv")
     check_decision_is_saved(os.path.abspath("near.csv"), "ours.csv")
+
+# The way to a pipe has links too, which the program isn't allowed to look at.
+reader, writer = os.pipe()
+os.close(writer)
+os.set_inheritable(reader, True)
+enter_new_folder([])
+child, terminal = start("../shared/senses.csv", f"/dev/fd/{reader}")
+step(terminal, "", "59 meanings")
+save_gaps_of_cusco(terminal)
+stop(child, terminal)

@@ -1,4 +1,5 @@
 // An editor saves a region's gaps with Ctrl-S, on a fake disk.
+import file_details
 import io
 import system { FakeDisk }
 import extra/term_ui as ui
@@ -113,6 +114,15 @@ test "a list from an earlier session is replaced, even if it has no rows" {
   editor.press(escape)
   editor.press(save)
   expect rows_in("Cusco.csv") == cusco_rows
+}
+
+test "a list doesn't take the name that a link gives to the file of decisions" {
+  run_as_written()
+  file_details.make_symlink("Cusco.csv", "decisions.csv")
+  var editor = Editor(fixtures.sample(), has_decisions: true)
+  editor.save_gaps("Cusco")
+  expect not io.exists("Cusco.csv")
+  expect editor.screen.contains("Not saved: Cusco.csv is the file of decisions")
 }
 
 test "the list follows a decision" {

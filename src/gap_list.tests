@@ -107,6 +107,38 @@ test "a list doesn't take the name of a file of decisions that hasn't been made 
   expect not io.exists("Cusco.csv")
 }
 
+// Where a link is, and the way from there to the current folder. `up` is a link to that folder.
+table Spot | folder: Str  | way_back: Str {
+  here     | "."          | "."
+  below    | "data"       | ".."
+  full     | "/here/data" | "/here"
+  through  | "data/up"    | "data/up"
+}
+
+type Spots = List<Spot> where it.size <= 3
+
+test "through any links, a list is refused just if a decision would be saved under its name" (
+  spots: Spots,
+) {
+  run_as_written()
+  io.make_folders("data")
+  file_details.make_symlink("..", "data/up")
+  var name = Text(each("Cusco.csv", "data/up/Cusco.csv", "data/Cusco.csv", "Puno.csv"))
+  for at, spot in spots {
+    target = if name.starts_with("/") { name } else { "{spot.way_back}/{name}" }
+    name = "{spot.folder}/link{at}.csv"
+    file_details.make_symlink(system.any_path(target), system.any_path(name))
+  }
+
+  decisions = system.any_path(name)
+  is_saved = (save_for("Cusco", Inputs { ..usual, decisions }) catch InTheWay(_) { "" }) != ""
+  expect io.exists("Cusco.csv") == is_saved
+
+  io.remove("Cusco.csv")
+  io.save(decisions, "ours")
+  expect io.exists("Cusco.csv") == not is_saved
+}
+
 test "a list isn't saved through a link" {
   run_as_written()
   io.save("senses.csv", "ours")

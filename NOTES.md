@@ -121,7 +121,7 @@ None.
 - A file is an earlier list if its bytes, up to the first LF or its end, are exactly the headings. So one
   that a spreadsheet has given a byte-order mark or CR LF isn't, and stays as it is.
 - A list is also refused if its name is that of the dictionary or the file of decisions in use (rules 8
-  and 12), even one that hasn't been made yet, or if it's a symbolic link.
+  and 12), even one that hasn't been made yet, through any links, or if it's a symbolic link itself.
 - A list waits for another program's save of that file, as a decision does.
 - Cells are written as they are, with nothing added for a spreadsheet (rule 14). There's no byte-order
   mark, and rows end in LF.

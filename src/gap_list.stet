@@ -2,6 +2,7 @@
 import csv
 import io
 import ./decision_file
+import ./links
 import ./meaning { Meaning }
 import ./regions { Region }
 import ./sense { Pair, Sense }
@@ -74,7 +75,11 @@ fn obstacle_at(path: Path, inputs: Inputs) -> Obstacle? {
 // A file that hasn't been made yet can only be compared by its full path. One that exists may have
 // no such path, if it's a pipe, or several, if the disk ignores capitals.
 fn is_input(path: Path, input: Path) -> Bool {
-  if io.exists(input) { io.is_same_file(path, input) } else { io.is_within(path, input) }
+  if io.stat(input) is not none {
+    io.is_same_file(path, input)
+  } else {
+    links.end_alike(path, input)
+  }
 }
 
 // There's a row for each hit, in order, with its meaning's name and each of its senses as recorded.

@@ -12,6 +12,9 @@ data Route { links: List<Names>, end: Names }
 // As in Linux, links are taken to form a loop if there are more than this.
 const most_links = 40
 
+// Unlike `io.is_within`, this follows a link to a file that's missing.
+pub fn end_alike(first: Path, second: Path) -> Bool { route_of(first).end == route_of(second).end }
+
 // package.stet lets the program write the current folder's .csv files, so the runtime won't write
 // through a link among them to anywhere else. Asking it would print advice for a programmer.
 pub fn leaves_csv_files(path: Path) -> Bool {

@@ -117,6 +117,14 @@ with changes_only("Cusco.csv", "../shared/dec.csv", "ours.csv"):
     check_decision_is_saved("team/dec.csv", "../shared/dec.csv")
     check_decision_is_saved(os.path.abspath("near.csv"), "ours.csv")
 
+# Once the dictionary is loaded, its folder isn't needed.
+enter_new_folder([("d.csv", "../shared/senses.csv")])
+child, terminal = start("d.csv")
+step(terminal, "", "59 meanings")
+os.rename("../shared", "../moved")
+save_gaps_of_cusco(terminal)
+stop(child, terminal)
+
 # The way to a pipe has links too, which the program isn't allowed to look at.
 reader, writer = os.pipe()
 os.close(writer)

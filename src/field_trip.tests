@@ -155,6 +155,15 @@ test "a slash in the region's name, a suffix, a missing language and a missing r
   ]
 }
 
+test "a meaning that only a symbol tells from another is in the list" {
+  var editor = Editor(fixtures.of_rows([
+    "wawqi,Cusco; Puno,hermano (♂),brother (♂)",
+    "turi,Cusco,hermano (♀),brother (♀)",
+  ]))
+  editor.save_gaps("Puno")
+  expect rows_in("Puno.csv") == ["hermano ♀,brother ♀,turi (Cusco)"]
+}
+
 test "anywhere else, Ctrl-S isn't offered and does nothing" {
   (title, keys) = each(
     ("All regions", ""),

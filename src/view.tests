@@ -371,3 +371,43 @@ test "a sense that was decided to be different is listed even if it shares no te
   expect screen.lines()[6].replace("│", "").words().list()[4..] == ["different", "✗"]
   expect screen.contains("decided that these two are different.")
 }
+
+fn brothers(others: [Str] = []) -> Thesaurus {
+  rows: [Str] = ["wawqi,Cusco; Puno,hermano (♂),brother (♂)", "turi,Cusco,hermano (♀),brother (♀)"]
+  fixtures.of_rows(rows + others)
+}
+
+test "translations that differ by a symbol are related meanings, and the symbol is no evidence" {
+  found = screen_after(brothers(), ["hermano"])
+  expect found.contains("All regions: 2 meanings")
+  expect has_line(found, ["hermano ♂", "brother ♂", "wawqi"])
+  expect has_line(found, ["hermano ♀", "brother ♀", "turi"])
+
+  opened = screen_after(brothers(), ["turi\r"])
+  expect has_line(opened, ["wawqi", each("Cusco", "Puno"), "related", "228"])
+  expect has_line(opened, ["+57 Spanish hermano  part of"])
+  expect has_line(opened, ["+57 English brother  part of"])
+
+  sister = screen_after(brothers(["pana,Cusco,hermana (♂),sister (♂)"]), ["pana\r"])
+  expect sister.contains("No other sense shares a term with it.")
+}
+
+test "a symbol is a word of its own, even with no space before it" {
+  screen = screen_after(brothers(["wayqe,Junín,hermano♂,brother♂"]), ["wayqe\r"])
+  expect screen.contains("hermano ♂ · brother ♂  3 senses")
+  expect has_line(screen, ["wawqi", "Cusco", "same meaning"])
+}
+
+test "so is a numeric sign, which may be a whole translation" {
+  book = fixtures.of_rows([
+    "kuskan pacha,Cusco,½ hora,½ hour",
+    "uras,Puno,hora,hour",
+    "kuskan,Cusco,½,½",
+  ])
+  expect book.meanings.map(widgets.title_of).sorted() == ["hora · hour", "½ hora · ½ hour", "½ · ½"]
+  expect has_line(screen_after(book, ["uras\r"]), ["kuskan pacha", "related"])
+  expect screen_after(book, ["kuskan\r"]).contains("No other sense shares a term with it.")
+
+  gaps = screen_after(book, ["\t{down}\r"])
+  expect gaps.contains("Not yet recorded for Cusco: 1 meaning") and gaps.contains("╭ hora · hour")
+}

@@ -43,6 +43,28 @@ test "a placeholder for a missing translation gives no terms" {
   expect Gloss.new(:english, each("", "?", " — ", "...", ";,", "'")).terms.is_empty()
 }
 
+test "every symbol and numeric sign is a word of its own, and only evidence when it's alone" {
+  for code in 0..=0x10ffff {
+    char = Char.of(u32(code)) else continue
+    class = unicode.category(char).label
+    if not (class.starts_with("S") or class is "Nl" | "No") or char is '´' | '`' { continue }
+
+    // As with letters, capitals and the way that it was composed make no difference.
+    sign = unicode.nfc(unicode.lower("{char}"))
+    expect Gloss.new(:spanish, "uno{char}2").terms == ["uno {sign} 2", "uno", "2"]
+    expect Gloss.new(:spanish, "{char}; ({char}{char})").terms == [sign, "{sign} {sign}"]
+  }
+}
+
+test "punctuation isn't a word, and nor is an apostrophe that Unicode calls a symbol" {
+  for code in 0..=0x10ffff {
+    char = Char.of(u32(code)) else continue
+    if unicode.category(char).label.starts_with("P") or char is '´' | '`' {
+      expect translations(:spanish, "uno ({char}) dos") == ["uno dos"]
+    }
+  }
+}
+
 test "no term is empty or repeated" (language: Language, cell: Text) {
   terms = Gloss.new(language, cell).terms
   expect Set.of(terms).size == terms.size and not terms.has("")
@@ -80,6 +102,8 @@ table Tail    | text: Str           | words: Str     | is_outside_notes: Bool {
   note        | " (direction)"      | " direction"   | false
   close_note  | "(be)"              | " be"          | false
   nested_note | " (in (or at), on)" | " in or at on" | false
+  symbol      | "♂"                 | " ♂"           | true
+  symbol_note | " (½)"              | " ½"           | false
   punctuation | " ¡'!"              | ""             | false
 }
 

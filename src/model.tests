@@ -27,6 +27,8 @@ table Idea | spanish: Phrase | english: Phrase {
   rain     | agua_de_lluvia  | rain_water
   foot     | pie             | foot_alone
   cake     | torta           | pie
+  half | medio_pie | half_foot
+  sign | half_alone | half_alone
 }
 
 const agua = Phrase { text: "agua", whole: "agua", words: [] }
@@ -40,6 +42,9 @@ const agua_de_lluvia = Phrase {
 
 const pie = Phrase { text: "pie", whole: "pie", words: [] }
 const torta = Phrase { text: "torta", whole: "torta", words: [] }
+const medio_pie = Phrase { text: "½pie", whole: "½ pie", words: ["pie"] }
+const half_foot = Phrase { text: "foot (½)", whole: "foot ½", words: ["foot"] }
+const half_alone = Phrase { text: "½", whole: "½", words: [] }
 const water_alone = Phrase { text: "water", whole: "water", words: [] }
 const the_water = Phrase { text: "the water", whole: "water", words: [] }
 const rain_water = Phrase { text: "rain water", whole: "rain water", words: ["rain", "water"] }

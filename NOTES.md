@@ -26,6 +26,7 @@ None.
 14. Every form in a saved list has the spelling and the region that we recorded.
 15. Saving a list never changes a file that isn't a list.
 16. The program writes only the file of decisions, and lists in the current folder.
+17. Translations that differ by a symbol are never taken for the same translation.
 
 ## Other rules
 - A row gives one sense for each of its regions. An exact repeat of a sense counts once, and blank
@@ -48,6 +49,9 @@ None.
 - A note in parentheses is part of its translation, so *hermano (de mujer)* and *hermano (de varón)*
   are related but separate meanings.
 - Filler words such as *de*, *of* and *kind* are only evidence when they're a whole translation.
+- A symbol or a numeric sign is any character of Unicode's classes S, Nl and No, but for the shapes of an
+  apostrophe. A combining mark stays with its symbol. Being a word, a symbol lets a leading article
+  be dropped, so *A+* is *+* in English.
 - Senses in different regions with the same spelling and the same translations, in the same order,
   are one meaning. Having no region counts as a region of its own. If a region repeats such a sense,
   as with *unu* and *Unu*, its first goes with the other regions' first, and its second with their
@@ -65,6 +69,8 @@ None.
   that language. One with no translation is recorded wherever its spelling has an untranslated sense.
 - A search only forgives another spelling system in a whole form, so *cocha* finds *qucha* but not
   *mama qucha*.
+- A search forgives symbols as it does accents, so *hermano ♀* finds *hermano (♂)* too, further down. One
+  for symbols alone finds the translations that have them.
 - The line "Not yet recorded for" ends in … if its regions don't fit. The filters have them all.
 - In "also means", a meaning that has no sense with this spelling in the word's own region is followed,
   in parentheses, by the regions where it does have one. They're named and ordered as in the filters,

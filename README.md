@@ -77,6 +77,12 @@ first. That rule has a limit: it trusts the order, and not the words.
   Other rows that list both *luna* and *month* may then join it, and leave their own meanings. It can then
   be shown as missing for a region that has *luna* and *mes* on a row each.
 
+Each symbol or numeric sign, such as ♂, +, ° or ½, is a word of its own in a translation and in a meaning's
+name. So *hermano (♂)* and *hermano (♀)* are two meanings. Like *de* or *of*, it's only evidence when it's a
+whole translation. That rule has limits:
+- A symbol that's only decoration also keeps translations apart, so *agua ★* isn't *agua*.
+- Unicode classes %, &, #, * and † as punctuation, so they're ignored.
+
 Senses with only the same vague translation, such as *especie de planta* and *kind of plant*, become
 one cluster, since nothing tells them apart. A region that has any of them isn't shown as having a gap.
 
@@ -206,7 +212,8 @@ region as they're compared. They end at the values that the screens print and a 
 
 ## What's only tested
 - Reading the table into rows, splitting a cell into regions, translations and terms, and which
-  spellings count as one word or one region. That an open quote hides no row is tried for every place
+  spellings count as one word or one region. That a symbol keeps translations apart is tried for each
+  one in Unicode. That an open quote hides no row is tried for every place
   where it can open and close in a small table.
 - That senses which agree do end up together, and where a sense goes if it fits two meanings. Code
   that left every sense alone would meet the claims above.

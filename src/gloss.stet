@@ -52,9 +52,8 @@ pub fn Gloss.new(language: Language, recorded: Str) -> Gloss {
   var inner_words = List<Text>()
   for translation in translations {
     for word in translation.split(' ') {
-      if not language.fillers.has(word) and not translations.has(word) {
-        inner_words.push_unique(word)
-      }
+      is_meaningful = not (language.fillers.has(word) or is_symbol_word(word))
+      if is_meaningful and not translations.has(word) { inner_words.push_unique(word) }
     }
   }
 
@@ -98,7 +97,7 @@ fn is_between_digits(cell: Str, comma: Size) -> Bool {
   [before.next_back(), after.next_char()].all(side => side is some(char) and unicode.is_digit(char))
 }
 
-// Accents and notes are kept, since they tell meanings apart: "papa" isn't "papá", and
+// Accents, symbols and notes are kept, since they tell meanings apart: "papa" isn't "papá", and
 // "hermano (de mujer)" isn't "hermano (de varón)".
 pub fn normal_form(language: Language, translation: Str) -> Text {
   words = words_in(translation)
@@ -113,16 +112,27 @@ fn has_only_notes_after(first_word: Str, translation: Str) -> Bool {
   if not translation.has('(') { return false }
   text = comparable(translation)
   rest = text.cut_text(first_word).1 else panic("a translation has its own first word")
-  find_outside_notes(rest, (_, char) => char != '\'' and is_in_word(char)).is_empty()
+  find_outside_notes(rest, (_, char) => is_symbol(char) or (char != '\'' and is_in_word(char)))
+    .is_empty()
 }
 
-// Returns the words in lower case, without the punctuation around them.
+// Returns the words in lower case, without the punctuation around them. Each symbol is a word of
+// its own, with any marks that are put on it.
 pub fn words_in(text: Str) -> List<Text> {
-  unicode
-    .split_where(comparable(text), char => not is_in_word(char))
-    .map(word => Text(word.trim_chars("'")))
-    .filter(word => not word.is_empty())
+  var spaced = "", is_in_symbol = false
+  for char in comparable(text).chars {
+    if not (is_in_symbol and is_mark(char)) {
+      was_in_symbol = replace(edit is_in_symbol, is_symbol(char))
+      if was_in_symbol or is_in_symbol { spaced.push(' ') }
+    }
+
+    spaced.push_char(if is_in_symbol or is_in_word(char) { char } else { ' ' })
+  }
+
+  spaced.split(' ').map(word => Text(word.trim_chars("'"))).filter(word => not word.is_empty())
 }
+
+pub fn is_symbol_word(word: Str) -> Bool { word.chars.any(is_symbol) }
 
 // Removes differences of case, of spacing, and of how an accent or an apostrophe was typed. Marks
 // that can't be seen, such as soft hyphens, are dropped.
@@ -143,4 +153,14 @@ fn is_in_word(char: Char) -> Bool {
     or unicode.is_letter(char)
     or unicode.is_digit(char)
     or unicode.category(char) is :nonspacing_mark
+}
+
+// Numeric signs such as ½ count too, but digits don't.
+fn is_symbol(char: Char) -> Bool {
+  unicode.category(char) is :math_symbol | :currency_symbol | :modifier_symbol | :other_symbol
+    | :letter_number | :other_number
+}
+
+fn is_mark(char: Char) -> Bool {
+  unicode.category(char) is :nonspacing_mark | :spacing_mark | :enclosing_mark
 }

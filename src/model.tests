@@ -27,8 +27,8 @@ table Idea | spanish: Phrase | english: Phrase {
   rain     | agua_de_lluvia  | rain_water
   foot     | pie             | foot_alone
   cake     | torta           | pie
-  half | medio_pie | half_foot
-  sign | half_alone | half_alone
+  half     | medio_pie       | half_foot
+  sign     | half_alone      | half_alone
 }
 
 const agua = Phrase { text: "agua", whole: "agua", words: [] }

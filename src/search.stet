@@ -81,8 +81,13 @@ fn Query.fit(self, entry: Entry) -> Fit? {
     return :exact
   }
 
-  // Punctuation alone would otherwise be inside everything.
-  if @plain.is_empty() { return none }
+  // Punctuation alone would otherwise be inside everything, but symbols are a translation's words.
+  if @plain.is_empty() {
+    :translation(language) = entry.field else return none
+    symbols = @translations[Int(language)]
+    return if not symbols.is_empty() and entry.text.contains(symbols) { :whole_word } else { none }
+  }
+
   is_inside = entry.plain.contains(@plain)
   if is_inside and entry.plain.trim() == @plain { return :unaccented }
   if entry.respelled is some(respelled) and respelled == @respelled { return :respelled }
@@ -91,9 +96,10 @@ fn Query.fit(self, entry: Entry) -> Fit? {
   if entry.plain.contains(" {@plain}") { :word_start } else { :inside }
 }
 
-// Drops capitals, accents, apostrophes and punctuation.
+// Drops capitals, accents, apostrophes, punctuation and symbols.
 fn plain(text: Str) -> Text {
-  text_search.fold(gloss.words_in(text).join(" ").replace("'", ""))
+  words = gloss.words_in(text).filter(word => not gloss.is_symbol_word(word))
+  text_search.fold(words.join(" ").replace("'", ""))
 }
 
 // These are applied in order. They hide the differences between three and five vowels, between

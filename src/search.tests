@@ -95,6 +95,21 @@ test "punctuation finds only a form that's spelled that way" {
   expect found(["unu,Cusco,agua,?", "?,Cusco,sol,sun"], "?") == ["? exact"]
 }
 
+test "symbols are optional too, and can be searched for alone" {
+  rows = [
+    "wawqi,,hermano (♂),",
+    "turi,,hermano (♀),",
+    "wasi+kuna,,,",
+    "kuskan,,½,",
+    "chaupi,,½ hora,",
+  ]
+  expect found(rows, "hermano") == ["wawqi unaccented", "turi unaccented"]
+  expect found(rows, each("hermano ♀", "el hermano(♀)"))[0] == "turi exact"
+  expect found(rows, "wasikuna") == ["wasi+kuna respelled"]
+  expect found(rows, "♂") == ["wawqi whole_word"]
+  expect found(rows, "½") == ["kuskan exact", "chaupi whole_word"]
+}
+
 test "any form is found by typing it" (form: Text) {
   senses = [Frozen.of(Sense.new(2, "<{form}>", "", "", ""))]
   expect SearchIndex(senses).find("<{form}>") == [Match { id: 0, fit: :exact, field: :quechua }]

@@ -134,6 +134,25 @@ test "ditto marks are refused, and don't swallow the rows between them" {
   expect parse(header + "unu,Cusco,agua,water\n" + rows) fails Problem.ditto_mark(3)
 }
 
+fn is_refused_for_a_ditto(text: Str, line: Int) -> Bool {
+  _ = parse(text) catch e {
+    return "{e}".starts_with("line {line}: a ditto mark") and "{e}".ends_with("so write it out")
+  }
+
+  false
+}
+
+test "a ditto mark that a spreadsheet saved is refused too" {
+  row = each(`nina,"""",fuego,fire`, `"""",Cusco,mes,month`, "quilla,Puno,luna,”")
+  expect is_refused_for_a_ditto(header + "unu,Cusco,agua,water\n{row}\n", 3)
+}
+
+test "a quote that isn't alone, or is in a column that isn't read, is no ditto mark" {
+  expect summary(header + `tuqu,Cusco,"tubo de 2""",pipe`) == [`2 tuqu|Cusco|tubo de 2"|pipe`]
+  expect summary("quechua,region,spanish,english,source\n" + `unu,Cusco,agua,water,""""`)
+    == ["2 unu|Cusco|agua|water"]
+}
+
 test "a stray separator or line break at the edge of a cell isn't taken for a ditto mark" {
   cell = each(", lago", "\nlago", "lago,\nlaguna,", "lago, laguna, charco\n")
   expect summary(header + "qucha,Cusco,\"{cell}\",lake") == ["2 qucha|Cusco|{cell.trim()}|lake"]

@@ -52,6 +52,10 @@ test "a file that can't be loaded is reported with the reason" {
       copy "quechua,region,spanish,english\npukyu,,\"ojo,spring\ntuqu,,tubo de 2\",pipe".bytes,
       "line 2: a quote may have been left open",
     ),
+    (
+      copy "quechua,region,spanish,english\nunu,Cusco,agua,water\nnina,\"\"\"\",fuego,fire".bytes,
+      "line 3: a ditto mark",
+    ),
     (copy "quechua,region,spanish\n".bytes, "no column named english"),
     (concat(["quechua,region,spanish,english\nwata,Cusco,a", [0xf1], "o,year"]), "UTF-8"),
   )

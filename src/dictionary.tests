@@ -153,6 +153,48 @@ test "a quote that isn't alone, or is in a column that isn't read, is no ditto m
     == ["2 unu|Cusco|agua|water"]
 }
 
+// Ways to write a cell with only a ditto mark. The first three aren't valid in a table.
+table Ditto      | text: Str {
+  bare           | `"`
+  bare_in_spaces | ` " `
+  not_doubled    | `"""`
+  doubled        | `""""`
+  spaces_inside  | `" "" "`
+  spaces_outside | ` """" `
+  opening        | "“"
+  closing        | "\u{a0}” "
+  ditto_sign     | "\u{3003}"
+  quoted_sign    | "\"\u{3003}\""
+}
+
+table Filling | text: Str {
+  word        | "unu"
+  empty       | ""
+  aspirated   | `p"aqcha`
+  inches      | `tubo de 2"`
+  quoted      | `"lago, laguna"`
+  two_lines   | "\"lago\nlaguna\""
+}
+
+test "however a ditto mark is written, and whatever is around it, its row is named" (
+  row: [Filling; 5],
+  dittos: (Ditto, Ditto),
+  below: List<[Filling; 5]>,
+) {
+  (separator, line_end) = (each(",", ";", "\t"), each("\n", "\r\n", "\r"))
+  var cells = row.map(cell => cell.text)
+  cells[each(1..5)] = dittos.0.text
+  cells[each(1..5)] = dittos.1.text
+  lines: List<Text> = [
+    ["source", "english", "quechua", "region", "spanish"].join(separator),
+    [`""""`, "\"\nlake\"", "qucha", "", "lago"].join(separator),
+    "",
+    cells.join(separator),
+  ]
+  rest = below.map(others => others.map(cell => cell.text).join(separator))
+  expect is_refused_for_a_ditto((lines + rest).join(line_end), 5)
+}
+
 test "a stray separator or line break at the edge of a cell isn't taken for a ditto mark" {
   cell = each(", lago", "\nlago", "lago,\nlaguna,", "lago, laguna, charco\n")
   expect summary(header + "qucha,Cusco,\"{cell}\",lake") == ["2 qucha|Cusco|{cell.trim()}|lake"]

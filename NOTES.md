@@ -33,7 +33,9 @@ None.
   rows are skipped. Spaces around a cell are dropped.
 - The program stops with the reason and exit code 1 if one of the four columns is missing or repeated,
   a row has no form or the wrong number of cells, or the text isn't UTF-8. Nothing is loaded in part.
-- It also stops at a ditto mark (`"` alone in a cell) in any column, which would hide the rows below.
+- In a column that isn't read, it only stops at a ditto mark that's a bare `"`, which opens a quote.
+- A bare `"` is refused as a bad quote or the wrong number of cells, and not as a ditto mark, if its row
+  can't be read even with the mark taken for a cell. A stray CR above it can have that effect too.
 - A file with no rows is refused for an open quote if a heading has several lines, and there are three
   or more separators from that heading on. They may be a row that the quote took in.
 - The headings may also be *runasimi*, *variedad*, *español* and *inglés*, in any case.

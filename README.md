@@ -37,6 +37,10 @@ It's a UTF-8 table, separated by commas, tabs or semicolons, with one sense on e
 
 Only the Quechua form is required on a row. Other columns are ignored.
 
+In those four columns, a cell with only a ditto mark (", “, ” or 〃) stops the program, however it's quoted.
+It gives the line where the row starts, and exits with code 1. Write out what the mark stands for. One with
+anything else in its cell, as in `Cusco; ”`, is read as text.
+
 Regions and translations are both separated by semicolons, commas and line breaks, except inside a note
 in parentheses. So "Huaraz, Áncash" is two regions, and "Áncash (Huaraz)" is one. A comma with a digit
 directly on each side separates nothing, as in *1,000*. Put the main translation first. A line break in

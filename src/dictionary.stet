@@ -17,6 +17,7 @@ pub type Problem =
   | repeated_column(Column)
   | missing_form(line: Size)
   | ditto_mark(line: Size)
+  | ditto_cell(line: Size)
   | open_quote(line: Size)
 
 Problem is Shown {
@@ -26,6 +27,7 @@ Problem is Shown {
       :repeated_column(column) => "the first row has more than one {column.name} column"
       :missing_form(line) => "line {line}: there's no Quechua form"
       :ditto_mark(line) => "line {line}: a ditto mark would hide the rows below, so write it out"
+      :ditto_cell(line) => "line {line}: a ditto mark isn't read as the cell above, so write it out"
       :open_quote(line) => "line {line}: a quote may have been left open, and would hide rows"
     }
   }
@@ -128,15 +130,19 @@ fn rows_of(text: Str) -> List<Row> {
   columns = Column.all.map(column => position_of(column, headings))
 
   var rows = List<Row>()
-  while next_row(edit reader, separator) {
-    if reader.row.any(cell => may_hide_a_row(cell, separator, headings.size)) {
-      fail Problem.open_quote(reader.line)
+  loop {
+    has_row = next_whole_row(edit reader, separator, headings.size) catch e {
+      if e is Problem(:ditto_mark(_)) { fail e }
+      meant = row_with_bare_dittos(text, reader.line, separator)
+      if meant.size == headings.size and has_ditto_cell(meant, columns) {
+        fail Problem.ditto_cell(reader.line)
+      }
+
+      fail e
     }
 
-    if reader.row.size != headings.size {
-      fail csv.ParseError { line: reader.line, kind: :wrong_cell_count }
-    }
-
+    if not has_row { break }
+    if has_ditto_cell(reader.row, columns) { fail Problem.ditto_cell(reader.line) }
     [form, regions, spanish, english] =
       columns.map(at => unicode.trim(reader.row[at])) else panic("there are four columns")
     if [form, regions, spanish, english].all(cell => cell.is_empty()) { continue }
@@ -168,6 +174,38 @@ fn next_row(edit reader: csv.Reader, separator: csv.Separator) -> Bool {
   }
 
   false
+}
+
+// Like `next_row`, but the row has to have `width` cells, and hide no other.
+fn next_whole_row(edit reader: csv.Reader, separator: csv.Separator, width: Size) -> Bool {
+  if not next_row(edit reader, separator) { return false }
+  if reader.row.any(cell => may_hide_a_row(cell, separator, width)) {
+    fail Problem.open_quote(reader.line)
+  }
+
+  if reader.row.size != width {
+    fail csv.ParseError { line: reader.line, kind: :wrong_cell_count }
+  }
+
+  true
+}
+
+fn has_ditto_cell(cells: [Text], columns: [Size]) -> Bool {
+  columns.any(at => unicode.trim(cells[at]) is "\"" | "“" | "”" | "\u{3003}")
+}
+
+// A bare ditto mark opens a quoted cell, which can spoil its row in several ways. So this reads a
+// refused row again, taking such marks for cells. It returns no cells if that fails too.
+fn row_with_bare_dittos(text: Str, line: Size, separator: csv.Separator) -> List<Text> {
+  lines = text.replace("\r\n", "\n").split_in(line_breaks).list()[line - 1..].map(each => {
+    each.split(separator)
+      .map(cell => if unicode.trim(cell) is `"` | `"""` { "“" } else { cell })
+      .join("{Char(separator)}")
+  })
+
+  repaired = csv.repair(lines.join("\n"), separator, leniency)
+  var reader = csv.reader(repaired, separator)
+  if (reader.next() catch _ { false }) { reader.row } else { [] }
 }
 
 // A quote that's alone in its cell opens a quoted cell, which runs on to the next quote and takes

@@ -4,7 +4,8 @@
 None.
 
 ## Rules that must always hold
-1. Every form is shown with the spelling and the region that we recorded, and no sense is lost.
+1. Every form is shown with the spelling and the region that we recorded, but for "; " in place of a line
+   break, and no sense is lost.
 2. Two senses are linked only when their translations overlap, and the link shows every term that
    they share and no other.
 3. A link is marked tentative exactly when only one language supports it.
@@ -131,6 +132,7 @@ None.
 - A list is also refused if its name is that of the dictionary or the file of decisions in use (rules 8
   and 12), even one that hasn't been made yet, through any links, or if it's a symbolic link itself.
 - A list waits for another program's save of that file, as a decision does.
+- A line break in a region's name stays in the file's name, though the screen shows "; " there too.
 - Cells are written as they are, with nothing added for a spreadsheet (rule 14). There's no byte-order
   mark, and rows end in LF.
 - What the screen says of a save stays until the search, filter or selection changes, or a decision is

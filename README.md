@@ -44,7 +44,8 @@ anything else in its cell, as in `Cusco; ”`, is read as text.
 Regions and translations are both separated by semicolons, commas and line breaks, except inside a note
 in parentheses. So "Huaraz, Áncash" is two regions, and "Áncash (Huaraz)" is one. A comma with a digit
 directly on each side separates nothing, as in *1,000*. Put the main translation first. A line break in
-a translation cell is shown as "; ".
+a form, a region or a translation cell is shown as "; ". A form of two lines is still one form, and saved
+lists and decisions keep it as it was recorded.
 
 A cell in quotes may have several lines. But a quote that's left open, as in `"ojo de agua`, makes such
 a cell too, out of the rows down to the next quote. So in any column, a cell of several lines is refused
@@ -236,6 +237,7 @@ region as they're compared. They end at the values that the screens print and a 
   src/screens.tests compares the forms, regions, labels, scores, evidence, counts, gaps and other
   meanings on the screens with a plain model of the rules. It takes the grouping and the names from
   the program, and makes no decisions. The screens with decisions are tested on examples.
+  src/line_breaks.tests presses drawn keys on a dictionary with line breaks in its forms and regions.
 
 ## What's checked as it runs
 Outside grouping, the proofs are about calls that return. A lookup that could only fail through a bug,

@@ -1,8 +1,9 @@
 // The state of the interface, and what the editor can do to it. This knows nothing about the
 // screen.
+import io
 import ./decision { Citation, Decision, Setback, Verdict }
 import ./decision_file { DecisionFile }
-import ./gap_list { Inputs }
+import ./gap_list { InTheWay, Inputs }
 import ./regions { Filter }
 import ./thesaurus { Hit, Thesaurus }
 import ./visit { Visit }
@@ -14,7 +15,7 @@ data Step { id: Size, selected_id: Size }
 pub data Review { selected: Size = 0, setback: Setback? = none }
 
 // What came of saving the list.
-pub type Notice = saved(count: Size, file_name: Text) | not_saved(reason: Text)
+pub type Notice = saved(count: Size, file_name: Text) | refused(InTheWay) | failed(io.Error)
 
 // The state is copied for every key, so its large parts are Frozen.
 pub type App {
@@ -86,7 +87,11 @@ pub fn App.save_list(edit self) {
   :missing_for(region) = @filter else panic("the key is only offered for a region's gaps")
   inputs = Inputs { dictionary: @dictionary, decisions: @file?.path }
   file_name = gap_list.save(@book, @hits, region, inputs) catch e {
-    @notice = :not_saved("{e}")
+    @notice = match e {
+      InTheWay(obstacle) => :refused(obstacle)
+      io.Error(cause) => :failed(cause)
+    }
+
     return
   }
 

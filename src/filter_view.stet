@@ -32,7 +32,7 @@ pub fn show(book: Thesaurus, edit state: App) {
 pub fn title_of(filter: Filter) -> Text {
   match filter {
     :all => "All regions"
-    :missing_for(region) => "Not yet recorded for {region.name}"
-    :recorded_for(region) => "Recorded for {region.name}"
+    :missing_for(region) => "Not yet recorded for {widgets.on_one_line(region.name)}"
+    :recorded_for(region) => "Recorded for {widgets.on_one_line(region.name)}"
   }
 }

@@ -44,7 +44,10 @@ fn item(book: Thesaurus, shown: Decision, outcome: Outcome) {
 
 fn sense_line(cited: Citation) {
   ui.styled_text([
-    Run { text: sense.with_region(cited.form, cited.region), style: widgets.bold },
+    Run {
+      text: widgets.on_one_line(sense.with_region(cited.form, cited.region)),
+      style: widgets.bold,
+    },
     Run { text: "  {widgets.on_one_line(cited.spanish)} · {widgets.on_one_line(cited.english)}" },
   ])
 }

@@ -1,4 +1,5 @@
 // The first screen: a search box, the meanings that it finds, and a preview of the selected one.
+import io
 import extra/term_ui as ui
 import ./app { App, Notice }
 import ./filter_view
@@ -52,9 +53,15 @@ pub fn show(book: Thesaurus, edit state: App) {
 
 fn notice(book: Thesaurus, shown: Notice) {
   match shown {
-    :saved(count, file_name) =>
-      ui.text("{count.with_noun("meaning was", "meanings were")} saved to {file_name}")
-    :not_saved(reason) => widgets.setback(book, :not_saved(reason))
+    :saved(count, file_name) => ui.text(
+      "{count.with_noun("meaning was", "meanings were")} saved to {widgets.on_one_line(file_name)}"
+    )
+    :refused(obstacle) => widgets.setback(book, :not_saved(widgets.on_one_line("{obstacle}")))
+    :failed(cause) => {
+      // The path has the region's name, and the error's own text would escape a line break.
+      reworded = io.Error { ..cause, path: widgets.on_one_line(cause.path) }
+      widgets.setback(book, :not_saved("{reworded}"))
+    }
   }
 }
 
@@ -94,7 +101,7 @@ fn found_in(best: Match) -> Str {
 }
 
 fn forms_of(book: Thesaurus, meaning: Meaning) -> Text {
-  Set.of(meaning.ids.map(id => book.senses[id].form)).keys().join(", ")
+  widgets.on_one_line(Set.of(meaning.ids.map(id => book.senses[id].form)).keys().join(", "))
 }
 
 // Its height is fixed, so that the list above doesn't jump as the selection moves.

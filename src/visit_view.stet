@@ -4,10 +4,10 @@ import extra/tui { Run, Style }
 import ./app { App }
 import ./gloss { Language }
 import ./link { Evidence, Link }
-import ./sense { Sense, name_of }
+import ./sense { Sense }
 import ./thesaurus { Thesaurus }
 import ./visit { Row, Visit }
-import ./widgets
+import ./widgets { name_on_one_line, on_one_line }
 
 table Standing | label: Str     | style: Style {
   visited      | "this word"    | Style { color: :cyan, bold: true }
@@ -73,7 +73,7 @@ fn heading(book: Thesaurus, current: Visit, screen_rows: Size) {
 fn also_means(book: Thesaurus, current: Visit, columns: Size, max_rows: Int) {
   visited = book.senses[current.id]
   others = current.other_meanings
-  var line = "{visited.form} also means: "
+  var line = "{on_one_line(visited.form)} also means: "
   if others.all(id => book.senses[id].word == visited.word) {
     titles = others.map(id => widgets.title_of(book.meanings[book.meaning_of[id]]))
     return ui.label(line + titles.join("; "))
@@ -92,7 +92,7 @@ fn also_means(book: Thesaurus, current: Visit, columns: Size, max_rows: Int) {
 
 fn title_with_regions(book: Thesaurus, visited: Sense, meaning: Size) -> Text {
   title = widgets.title_of(book.meanings[meaning])
-  names = book.regions_to_name(visited.word, meaning).map(region => region.name)
+  names = book.regions_to_name(visited.word, meaning).map(region => on_one_line(region.name))
   if names.is_empty() { title } else { "{title} ({names.join(", ")})" }
 }
 
@@ -100,7 +100,7 @@ fn word_list(book: Thesaurus, edit current: Visit) {
   rows = current.rows
   var columns = widgets.sense_columns[..] + link_columns[..]
   if not book.decisions.is_empty() { columns.push(mark_column) }
-  ui.panel("Linked to {name_of(book.senses[current.id])}", () => {
+  ui.panel("Linked to {name_on_one_line(book.senses[current.id])}", () => {
     selected = ui.table_list("words", columns, rows.size, current.selected, (at, column) => {
       row = rows[at]
       standing = standing_of(row, current.id)
@@ -139,18 +139,18 @@ fn standing_of(row: Row, visited_id: Size) -> Standing {
 fn evidence_panel(visited: Sense, selected: Sense, current: Visit) {
   found = current.selected_row().link
   title = if found is not none {
-    "Evidence for the link to {visited.form}"
+    "Evidence for the link to {on_one_line(visited.form)}"
   } else if current.selected_row().id == current.id {
     "This word"
   } else if selected.wording() == visited.wording() {
     "The same spelling, with no translation"
   } else {
-    "No term is shared with {visited.form}"
+    "No term is shared with {on_one_line(visited.form)}"
   }
 
   ui.panel(title, height: :percent(36), () => ui.scroll("evidence {current.selected}", () => {
     ui.styled_text([
-      Run { text: name_of(selected), style: widgets.bold },
+      Run { text: name_on_one_line(selected), style: widgets.bold },
       Run { text: "  {widgets.translations_of(selected.spanish)}" },
       Run { text: " · {widgets.translations_of(selected.english)}" },
       Run { text: "  line {selected.line}", style: widgets.muted },

@@ -21,8 +21,8 @@ pub const sense_columns = [
 // Draws one of `sense_columns`, as it was recorded.
 pub fn sense_cell(sense: Sense, column: Size) {
   match column {
-    0 => ui.label(sense.form, style: bold)
-    1 => ui.label(sense.region_label())
+    0 => ui.label(on_one_line(sense.form), style: bold)
+    1 => ui.label(on_one_line(sense.region_label()))
     2 => ui.label(translations_of(sense.spanish))
     else => ui.label(translations_of(sense.english))
   }
@@ -31,6 +31,9 @@ pub fn sense_cell(sense: Sense, column: Size) {
 // Returns the cell as it was recorded, but on one line.
 pub fn translations_of(cell: Gloss) -> Text { on_one_line(cell.recorded) }
 
+pub fn name_on_one_line(word: Sense) -> Text { on_one_line(name_of(word)) }
+
+// Every form, region and translation has to pass through this on its way to a screen.
 pub fn on_one_line(recorded: Str) -> Text {
   or_dash(recorded).replace("\r\n", "\n").replace("\r", "\n").replace("\n", "; ")
 }
@@ -39,7 +42,7 @@ pub fn on_one_line(recorded: Str) -> Text {
 pub fn gaps(book: Thesaurus, meaning: Size) {
   missing = book.gaps(meaning)
   if not missing.is_empty() {
-    names = missing.map(region => region.name).join(", ")
+    names = missing.map(region => on_one_line(region.name)).join(", ")
     ui.label("Not yet recorded for {names}", style: Style { color: :magenta })
   } else if not book.regions.is_empty() {
     ui.label("Recorded for every region", style: muted)
@@ -60,7 +63,7 @@ pub fn setback(book: Thesaurus, shown: Setback) {
 }
 
 pub fn reason_for(book: Thesaurus, refusal: Refusal) -> Text {
-  match refusal {
+  reason: Text = match refusal {
     :no_such_sense(cited) =>
       "the dictionary no longer has this sense of {with_region(cited.form, cited.region)}"
     :breaks(earlier) => {
@@ -70,6 +73,8 @@ pub fn reason_for(book: Thesaurus, refusal: Refusal) -> Text {
     :parts_twins => "it would part twins, which have the same spelling and translations"
     :repeats_word(id) => "the meaning would have two senses of {name_of(book.senses[id])}"
   }
+
+  on_one_line(reason)
 }
 
 pub fn or_dash(text: Str) -> Str {

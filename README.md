@@ -25,7 +25,9 @@ With a file of decisions, there are more:
 | Either of those | Ctrl-R lists the decisions, the newest first. |
 | Decisions | ↑ ↓ choose one, `u` withdraws it and Esc goes back. |
 
-A search forgives accents, apostrophes and other spelling systems, so `huasi` finds *wasi*.
+A search forgives accents, apostrophes and other spelling systems, so `huasi` finds *wasi*. That has limits:
+- It doesn't take *j* for *q* at the end of a syllable, so `llajta` doesn't find *llaqta*.
+- It forgives a missing accent or an added article, but not both, so `el rio` doesn't find *río*.
 
 ## The dictionary file
 It's a UTF-8 table, separated by commas, tabs or semicolons, with one sense on each row:
@@ -35,7 +37,9 @@ It's a UTF-8 table, separated by commas, tabs or semicolons, with one sense on e
     killa,Cusco,mes,month
     qucha,Áncash,laguna; lago,lake
 
-Only the Quechua form is required on a row. Other columns are ignored.
+Only the Quechua form is required on a row. Other columns are ignored. Only the first row is taken for
+headings. So if you join two dictionaries, remove the second's, or they load as a word *quechua* in a region
+named *region*. A region that's only an invisible mark, such as a zero-width space, loads as one with no name.
 
 In those four columns, a cell with only a ditto mark (", “, ” or 〃) stops the program, however it's quoted.
 It gives the line where the row starts, and exits with code 1. Write out what the mark stands for. One with
@@ -54,8 +58,9 @@ program gives the line where that row starts, and exits with code 1. That rule h
 counts separators.
 - A real note with that many is refused too. Put it on one line, or use fewer.
 - It relies on each row having all its cells. If an open quote runs into a row that lacks some, the two
-  may pass for one row with a cell of several lines. So may every two rows, if the headings have an open
-  quote as well, and each of the quotes adds the same number of cells.
+  may pass for one row with a cell of several lines, as `pukyu,Cusco,"ojo de agua` and
+  `tuqu,Puno,tubo de 2",pipe` do. So may every two rows, if the headings have an open quote as well, and
+  each of the quotes adds the same number of cells.
 
 ## Links and clusters
 A *term* is a whole translation, or a meaningful word in one. Each term that two senses share is
@@ -88,6 +93,9 @@ whole translation. That rule has limits:
 - A symbol that's only decoration also keeps translations apart, so *agua ★* isn't *agua*.
 - Unicode classes %, &, #, * and † as punctuation, so they're ignored.
 
+A meaning is named by its translations as they're compared, on the screen and in a saved list, and not as they
+were written. So *1/2* is named "1 2", *una vez* "vez", and *La Paz* "paz".
+
 Senses with only the same vague translation, such as *especie de planta* and *kind of plant*, become
 one cluster, since nothing tells them apart. A region that has any of them isn't shown as having a gap.
 
@@ -101,6 +109,9 @@ translations. It also stops each side from filling the other's gaps, even if the
 A decision that would break an earlier one, part twins or give a meaning two senses of one word is
 refused. The two senses' rows are marked ✓ or ✗, and no score changes. NOTES.md has the exact rules.
 
+`j`, `x` and `u` act at once, without asking. A withdrawal can't be undone, except by deciding again, and
+nothing says which decision went. So take care not to type a search into a meaning or the list of decisions.
+
 Each decision is saved before it's shown, in a UTF-8 table with the oldest first:
 
     decision,form_1,region_1,spanish_1,english_1,form_2,region_2,spanish_2,english_2
@@ -108,7 +119,8 @@ Each decision is saved before it's shown, in a UTF-8 table with the oldest first
 
 A missing or empty file has none. One that isn't such a table stops the program, with the reason, the
 line and exit code 1. If the dictionary no longer has a sense with exactly those four values, or the
-decision would now be refused, it's *set aside*. It stays in the file, and Ctrl-R says why.
+decision would now be refused, it's *set aside*. It stays in the file, and Ctrl-R says why. If the
+two senses' translations fill the window, it takes a larger one to see that.
 
 The file can't be a `.csv` in the current folder that's a symbolic link to anything but another `.csv` there.
 That stops the program too, so give the real path.
@@ -137,6 +149,8 @@ file stays as it is, even an empty one, and so does a symbolic link. Nor does a 
 file of decisions. If it can't be saved, the screen says why, and any earlier list stays whole. That rule
 has limits:
 - A list that you've edited is still replaced if it keeps that line. Rename it to keep your notes.
+- Regions whose names give one file name, such as *Junín/Pasco* and *Junín-Pasco*, replace each other's lists.
+  Nothing in the file says whose it is.
 - Copies of this program on one machine take turns to save. A file that anything else puts there in the
   instant before a save can be lost.
 - If the disk fails just after the file was replaced, the screen says "Not saved", though the file may be

@@ -110,12 +110,25 @@ with open("large.csv", "rb") as file:
     assert file.read() == contents, "the dictionary was changed"
 
 # A dictionary that comes through a pipe has no path that a list's could be compared with.
-reader, writer = os.pipe()
-os.write(writer, b"quechua,region,spanish,english\nunu,,agua,water\nkilla,Puno,luna,moon\n")
-os.close(writer)
-os.set_inheritable(reader, True)
-child, terminal = start(f"/dev/fd/{reader}")
-step(terminal, "", "All regions")
-step(terminal, "\t\x1b[B\r\x13", "Puno.csv")
-stop(child, terminal)
+SMALL = b"quechua,region,spanish,english\nunu,,agua,water\nkilla,Puno,luna,moon\n"
+
+
+def save_from_pipe(expected):
+    reader, writer = os.pipe()
+    os.write(writer, SMALL)
+    os.close(writer)
+    os.set_inheritable(reader, True)
+    child, terminal = start(f"/dev/fd/{reader}")
+    step(terminal, "", "All regions")
+    step(terminal, "\t\x1b[B\r\x13", expected)
+    stop(child, terminal)
+
+
+save_from_pipe("Puno.csv")
 assert rows_in("Puno.csv") == [["agua", "water", "unu (no region)"]]
+
+with open("Puno.csv", "wb") as file:
+    file.write(SMALL)
+save_from_pipe("isn't")
+with open("Puno.csv", "rb") as file:
+    assert file.read() == SMALL, "the dictionary was replaced"

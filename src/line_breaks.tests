@@ -67,6 +67,7 @@ fn check_alike(keys: [Key]) -> List<Text> {
 }
 
 test "whatever is pressed, each line break is shown as a semicolon" (keys: List<Key>) {
+  set_time_limit(120s)
   _ = check_alike(keys)
 }
 

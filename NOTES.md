@@ -4,8 +4,8 @@
 None.
 
 ## Rules that must always hold
-1. Every form is shown with the spelling and the region that we recorded, but for "; " in place of a line
-   break, and no sense is lost.
+1. No sense is lost, and every form keeps the spelling and the region that we recorded, on the screens
+   and in a saved list. The screens show a line break as "; ".
 2. Two senses are linked only when their translations overlap, and the link shows every term that
    they share and no other.
 3. A link is marked tentative exactly when only one language supports it.
@@ -17,17 +17,15 @@ None.
    it was translated into. An editor's "different" outranks this, but never for the meaning's own senses.
 7. A meaning with both languages is always named by a pair of translations that some sense lists
    first.
-8. Our dictionary file is never changed, and browsing alone writes no file.
+8. The program writes only the file of decisions, and lists in the current folder. It never changes our
+   dictionary, saving a list never changes a file that isn't a list, and browsing alone writes nothing.
 9. A quote that's left open never hides a row: each row loads, or the file is refused.
 10. "Also means" never gives a word another region's meaning without naming that region.
 11. Every decision that isn't set aside holds: "same" senses are in one meaning, and "different" ones
     never are. Twins always stay together.
 12. A decision that was shown is never lost until it's withdrawn, even if the program is killed.
 13. A saved list has exactly the meanings that the screen lists, in the same order.
-14. Every form in a saved list has the spelling and the region that we recorded.
-15. Saving a list never changes a file that isn't a list.
-16. The program writes only the file of decisions, and lists in the current folder.
-17. Translations that differ by a symbol are never taken for the same translation.
+14. Translations that differ by a symbol are never taken for the same translation.
 
 ## Other rules
 - A row gives one sense for each of its regions. An exact repeat of a sense counts once, and blank
@@ -55,10 +53,9 @@ None.
 - A symbol or a numeric sign is any character of Unicode's classes S, Nl and No, but for the shapes of an
   apostrophe. A combining mark stays with its symbol. Being a word, a symbol lets a leading article
   be dropped, so *A+* is *+* in English.
-- Senses in different regions with the same spelling and the same translations, in the same order,
-  are one meaning. Having no region counts as a region of its own. If a region repeats such a sense,
-  as with *unu* and *Unu*, its first goes with the other regions' first, and its second with their
-  second. Otherwise a tentative link joins no cluster, unless an editor decides so.
+- Having no region counts as a region of its own, in grouping and in "also means".
+- If a region repeats a sense that other regions have too, as with *unu* and *Unu*, its first goes with
+  their first, and its second with their second.
 - A sense that fits two clusters joins the one whose pair of translations is rarer. If several
   senses of one word fit a cluster, the one with the fewest other translations gets the first try.
 - A meaning with both languages is recorded for a region if a sense from there has a Spanish and an
@@ -66,8 +63,7 @@ None.
   No sense needs to list both of them first.
 - A sense with only one language also fills that gap, if it's spelled like one of the meaning's senses,
   and has the meaning's name in that language as a whole translation. Spellings are compared as for one
-  word, not as the search does. It doesn't join the meaning, and its link stays tentative. No other
-  tentative link fills such a gap.
+  word, not as the search does. No other sense with only one language fills it.
 - A meaning with one language is recorded wherever a sense has its first translation, whole and in
   that language. One with no translation is recorded wherever its spelling has an untranslated sense.
 - A search only forgives another spelling system in a whole form, so *cocha* finds *qucha* but not
@@ -77,7 +73,7 @@ None.
 - The line "Not yet recorded for" ends in … if its regions don't fit. The filters have them all.
 - In "also means", a meaning that has no sense with this spelling in the word's own region is followed,
   in parentheses, by the regions where it does have one. They're named and ordered as in the filters,
-  with "no region" last. Having no region counts as a region of its own.
+  with "no region" last.
 - An "also means" that has such a meaning wraps, to at most a sixth of the screen. If that isn't enough,
   it ends in … after the last meaning that fits with all its regions. `o` still visits them all.
 - Meanings are listed by their Spanish names, search results by how well they fit, and a region's
@@ -86,8 +82,8 @@ None.
   gap opens on the closest word from its region, if one is linked.
 
 ### Decisions
-- The rules above group, name and fill the gaps of the meanings that decisions start from. They aren't
-  applied again to a meaning that a decision has joined or split.
+- A meaning that a decision has joined or split isn't grouped or named again by the rules above, and
+  they fill none of its gaps afresh.
 - "Same" joins two meanings, under the opened word's meaning's name unless the other name has more
   languages. Whatever filled a gap of either fills it for the whole.
 - A joined meaning gains nothing that filled neither part's gap. After *yaku* (agua · water) and *unu*
@@ -96,21 +92,18 @@ None.
 - "Different", within one meaning, takes out the selected sense and its twins. They're named by their
   first translations, and recorded only for their own regions. The rest keep their name, and what
   filled their gaps.
-- After any "different", neither sense nor its twins fills a gap of the meaning that the other is in.
 - A sense doesn't fill a gap again when the word that it's different from leaves the meaning. Once
   *qiwa* and then *ichu* are taken out of *uqsha*'s meaning, *qiwa* doesn't fill its gaps, though it was
   only compared with *ichu*.
-- Twins' spellings and translations are compared as they are for grouping, so the order counts.
-- A decision is refused if it would break an earlier one, part twins or give a meaning two senses of
-  one word. The reason stays on the screen until the selection moves.
+- Twins' translations have to be in the same order.
+- The reason for refusing a decision stays on the screen until the selection moves.
 - A decision is about its own two senses. The same one about a twin is a new decision, and only the
   two senses' rows are marked.
 - Two senses that were decided to be different stay in each other's lists even if they share no term.
   They're then listed last, as "different" and with no score.
 - If a withdrawal takes the selected word out of the list, the first link is selected. The search stays
   on the meaning that has the same sense, or else at the same place in its list.
-- At the start, and after a withdrawal, the decisions are applied in order. One whose sense is gone, or
-  that would be refused, is set aside and stays in the file.
+- At the start, and after a withdrawal, the decisions are applied in order.
 - Cells in the file of decisions are compared exactly, spaces and all. A byte-order mark, CR LF and
   blank lines are accepted, and a save writes the whole table again without them.
 - A row that repeats an earlier one is listed, and has to be withdrawn too. A "different" that names
@@ -122,18 +115,16 @@ None.
   they end at another one there. That's so whether or not the file or its folder has been made.
 - The file has changed if its bytes have, or if it has appeared or gone. Nothing more can then be
   decided or withdrawn until the program is started again, or the file is put back.
-- A save waits up to five seconds for another program's save to finish, and then says that it can't.
+- A save of the decisions, or of a list, waits up to five seconds for another program's save of that
+  file, and then says that it can't.
 
 ### Saved lists
-- Ctrl-S saves the list on the search screen, under "Not yet recorded for" a region. It does nothing
-  anywhere else, or while the filters are open.
+- Ctrl-S does nothing while the filters, a meaning or the list of decisions is open.
 - A file is an earlier list if its bytes, up to the first LF or its end, are exactly the headings. So one
   that a spreadsheet has given a byte-order mark or CR LF isn't, and stays as it is.
 - A list is also refused if its name is that of the dictionary or the file of decisions in use (rules 8
   and 12), even one that hasn't been made yet, through any links, or if it's a symbolic link itself.
-- A list waits for another program's save of that file, as a decision does.
 - A line break in a region's name stays in the file's name, though the screen shows "; " there too.
-- Cells are written as they are, with nothing added for a spreadsheet (rule 14). There's no byte-order
-  mark, and rows end in LF.
+- A list has no byte-order mark, and its rows end in LF.
 - What the screen says of a save stays until the search, filter or selection changes, or a decision is
   made or withdrawn, since that may change the list. It's still there after a look at a meaning.

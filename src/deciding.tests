@@ -1,21 +1,15 @@
 // An editor at the keys, with a file of decisions on a fake disk.
 import io
 import system { FakeDisk }
-import extra/term_ui as ui
-import ./app { App }
-import ./decision_file
+import ./app
 import ./dictionary
+import ./editor { Editor }
 import ./fixtures
+import ./keys { clear_line, down, end, escape, home, left, review }
 import ./thesaurus { Thesaurus }
-import ./view
 
 with Fs, Disk, FileInfo, FileControl = FakeDisk.new()
 
-const escape = "\x1b"
-const down = "\x1b[B"
-const left = "\x1b[D"
-const home = "\x1b[H"
-const review = "\x12"
 const top = "decision,form_1,region_1,spanish_1,english_1,form_2,region_2,spanish_2,english_2"
 
 const pukyu_row =
@@ -23,64 +17,8 @@ const pukyu_row =
 
 const laqhi_row = "same,laqhi,Cochabamba,hoja,,raphi,Cusco,hoja,leaf"
 
-type Editor { state: App, session: ui.Session, screen: Text = "" }
-
-fn Editor.new(book: Thesaurus, size: (Int, Int) = (130, 40)) -> Editor {
-  Editor.of(App.with_file(book, "senses.csv", decision_file.load("decisions.csv")), size)
-}
-
-fn Editor.of(take state: App, size: (Int, Int) = (130, 40)) -> Editor {
-  var editor = Editor { state, session: ui.Session.new(size) }
-  editor.press("")
-  editor
-}
-
-fn Editor.press(edit self, keys: Str) {
-  @session.send_keys(keys)
-  frame =
-    @session.render((edit provider) => with ui.View = edit provider { view.show(edit @state) })
-  @screen = frame.text()
-}
-
-// Returns the screen's lines, without borders and with single spaces.
-fn Editor.lines(self) -> List<Text> {
-  @screen.lines().map(line => line.replace("│", " ").words().list().join(" "))
-}
-
-fn Editor.shows(self, line: Str) -> Bool { @lines().has(line) }
-
-// Returns to the search, and clears it.
-fn Editor.start_over(edit self) {
-  for _ in 0..3 { @press(escape) }
-}
-
-fn Editor.count_meanings(edit self) -> Int {
-  @start_over()
-  title = @screen.cut_text("All regions: ").1 else panic("there's no list in\n{@screen}")
-  title.cut(' ').0.to_int() else panic("there's no count in\n{@screen}")
-}
-
-// Moves down the opened word's list to the row that starts like this.
-fn Editor.select(edit self, start: Str) {
-  above = @lines().find_where(line => line.ends_with("this word")) else panic("no word is open")
-  at = @lines()[above..].find_where(line => line.starts_with(start))
-    else panic("there's no {start} in\n{@screen}")
-  @press(home + down.repeat(at))
-}
-
-// Opens a word, given as its form and region.
-fn Editor.open(edit self, word: Str) {
-  @start_over()
-  @press("{word.cut(' ').0}\r")
-  @select(word)
-  @press("\r")
-}
-
-fn Editor.decide(edit self, opened: Str, key: Str, selected: Str) {
-  @open(opened)
-  @select(selected)
-  @press(key)
-}
+// This is wide enough that no cell is cut short.
+const wide = (130, 40)
 
 fn saved_rows() -> List<Text> {
   lines = io.read_text("decisions.csv").lines().map(line => Text(line))
@@ -108,12 +46,12 @@ fn check_pukyu_is_joined(edit editor: Editor) {
 
 test "j joins two meanings at once, and they're still joined after a restart" {
   run_as_written()
-  var editor = Editor(fixtures.sample())
+  var editor = Editor.with_file(fixtures.sample(), wide)
   editor.decide("pukyu Cusco", "j", "pukyu Áncash")
   check_pukyu_is_joined(edit editor)
   expect saved_rows() == [pukyu_row]
 
-  editor = Editor(fixtures.sample())
+  editor = Editor.with_file(fixtures.sample(), wide)
   editor.decide("pukyu Áncash", "j", "pukyu Cusco")
   editor.decide("pukyu Cusco", "j", "pukyu Áncash")
   check_pukyu_is_joined(edit editor)
@@ -122,7 +60,7 @@ test "j joins two meanings at once, and they're still joined after a restart" {
 
 test "a tentative link can be joined, but not a word's second sense" {
   run_as_written()
-  var editor = Editor(fixtures.sample())
+  var editor = Editor.with_file(fixtures.sample(), wide)
   editor.decide("laqhi Cochabamba", "j", "raphi Cusco")
   expect editor.lines()[..2] == ["hoja · leaf 4 senses", "Not yet recorded for Ayacucho"]
   expect editor.shows("raphi Cusco hoja leaf tentative 80 ✓")
@@ -137,7 +75,7 @@ test "a tentative link can be joined, but not a word's second sense" {
 
 test "x takes a word out with its twins, which no later decision can undo or part" {
   run_as_written()
-  var editor = Editor(fixtures.plants())
+  var editor = Editor.with_file(fixtures.plants(), wide)
   editor.decide("ichu Áncash", "x", "qiwa Cusco")
   heading = "especie de planta · kind of plant 2 senses"
   expect editor.lines()[..2] == [heading, "Not yet recorded for Cusco, Puno"]
@@ -157,7 +95,8 @@ test "x takes a word out with its twins, which no later decision can undo or par
 
 test "x opens a gap that a tentative link had filled" {
   run_as_written()
-  var editor = Editor(fixtures.of_rows(["raphi,Cusco,hoja,leaf", "p'anqa,Puno,hoja,"]))
+  var editor =
+    Editor.with_file(fixtures.of_rows(["raphi,Cusco,hoja,leaf", "p'anqa,Puno,hoja,"]), wide)
   editor.open("p'anqa Puno")
   expect editor.lines()[..2] == ["hoja · — 1 sense", "Recorded for every region"]
   editor.select("raphi Cusco")
@@ -170,7 +109,7 @@ test "x opens a gap that a tentative link had filled" {
 
 test "browsing, a refusal and deciding on the opened word itself write nothing" {
   run_as_written()
-  var editor = Editor(fixtures.plants())
+  var editor = Editor.with_file(fixtures.plants(), wide)
   editor.decide("ichu Áncash", each("j", "x"), "ichu Áncash")
   expect not editor.screen.contains("Refused")
   editor.decide("qiwa Cusco", "x", "qiwa Puno")
@@ -179,7 +118,7 @@ test "browsing, a refusal and deciding on the opened word itself write nothing" 
 
 test "going back and the search stay with their senses when a decision moves them" {
   run_as_written()
-  var editor = Editor(fixtures.waters())
+  var editor = Editor.with_file(fixtures.waters(), wide)
   editor.press("{down}\r")
   editor.select("yacu Junín")
   editor.press("\rj{left}")
@@ -194,8 +133,10 @@ test "going back and the search stay with their senses when a decision moves the
 
 test "the search keeps its meaning selected when the list above it gets shorter" {
   run_as_written()
-  var editor =
-    Editor(fixtures.of_rows(["unu,Cusco,agua,", "yaku,Puno,agua,water", "inti,Puno,sol,sun"]))
+  var editor = Editor.with_file(
+    fixtures.of_rows(["unu,Cusco,agua,", "yaku,Puno,agua,water", "inti,Puno,sol,sun"]),
+    wide,
+  )
   editor.press("{down}\rj/")
   expect editor.screen.contains("All regions: 2 meanings")
     and editor.screen.contains("╭ agua · water")
@@ -203,7 +144,7 @@ test "the search keeps its meaning selected when the list above it gets shorter"
 
 test "a gap that a decision closes leaves its region's list at once" {
   run_as_written()
-  var editor = Editor(fixtures.sample())
+  var editor = Editor.with_file(fixtures.sample(), wide)
   editor.press("manantial\t{down}\r")
   expect editor.screen.contains("Not yet recorded for Áncash: 1 meaning")
   editor.press("\rj/")
@@ -213,7 +154,8 @@ test "a gap that a decision closes leaves its region's list at once" {
 
 test "a second program doesn't save over the first one's decision" {
   run_as_written()
-  var first = Editor(fixtures.sample()), second = Editor(fixtures.sample())
+  var first = Editor.with_file(fixtures.sample(), wide)
+  var second = Editor.with_file(fixtures.sample(), wide)
   first.decide("pukyu Cusco", "j", "pukyu Áncash")
   second.decide("laqhi Cochabamba", "j", "raphi Cusco")
   expect second.screen.contains("Not saved: the file has changed")
@@ -223,9 +165,7 @@ test "a second program doesn't save over the first one's decision" {
 
 test "a decision that can't be saved changes nothing, and can be tried again" {
   run_as_written()
-  var editor = Editor.of(
-    App.with_file(fixtures.sample(), "senses.csv", decision_file.load("new/decisions.csv"))
-  )
+  var editor = Editor.with_file(fixtures.sample(), wide, "new/decisions.csv")
   editor.decide("pukyu Cusco", "j", "pukyu Áncash")
   expect editor.screen.contains("Not saved: ") and editor.screen.contains("no such file")
   expect editor.lines()[0].ends_with("2 senses") and not editor.screen.contains("✓")
@@ -237,7 +177,7 @@ test "a decision that can't be saved changes nothing, and can be tried again" {
 }
 
 test "without a file, the new keys aren't offered and do nothing" {
-  var editor = Editor.of(App.new(fixtures.sample(), "senses.csv"))
+  var editor = Editor(fixtures.sample(), wide)
   editor.open("pukyu Cusco")
   before = copy editor.screen
   editor.press("jx{review}u")
@@ -246,7 +186,7 @@ test "without a file, the new keys aren't offered and do nothing" {
 
 test "the help has every key, even in 80 columns" {
   run_as_written()
-  var editor = Editor(fixtures.sample(), (80, 24))
+  var editor = Editor.with_file(fixtures.sample())
   editor.press("pukyu\rj")
   expect ["o other meaning", "j same", "x different", "q quit", "ctrl+r decisions"].all(
     key => editor.screen.contains(key)
@@ -256,7 +196,7 @@ test "the help has every key, even in 80 columns" {
 test "withdrawing a decision brings back the meanings, and leaves no row" {
   run_as_written()
   io.save("decisions.csv", "{top}\n{pukyu_row}\n")
-  var editor = Editor(fixtures.sample())
+  var editor = Editor.with_file(fixtures.sample(), wide)
   editor.press(review)
   expect editor.lines()[1..3] == [
     "✓ same pukyu (Cusco) manantial; ojo de agua · spring (of water)",
@@ -270,7 +210,7 @@ test "withdrawing a decision brings back the meanings, and leaves no row" {
 
 test "Escape goes back from the review to the same screen, with the same selection" {
   run_as_written()
-  var editor = Editor(fixtures.sample())
+  var editor = Editor.with_file(fixtures.sample(), wide)
   editor.press(each("pa{down}", "pukyu\r{down}j"))
   before = copy editor.screen
   editor.press(review)
@@ -281,7 +221,7 @@ test "Escape goes back from the review to the same screen, with the same selecti
 
 test "the older of two decisions can be withdrawn" {
   run_as_written()
-  var editor = Editor(fixtures.waters())
+  var editor = Editor.with_file(fixtures.waters(), wide)
   editor.press("{down}\r")
   for word in ["unu Cusco", "yacu Junín"] {
     editor.select(word)
@@ -313,7 +253,7 @@ test "a decision whose sense has changed stays in the file, and applies again wh
   run_as_written()
   io.save("decisions.csv", "{top}\n{pukyu_row}\n")
   text = fixtures.sample_text().replace("manantial,spring\n", "manantial,spring; well\n")
-  var editor = Editor(Thesaurus(dictionary.parse(text)))
+  var editor = Editor.with_file(Thesaurus(dictionary.parse(text)), wide)
   expect editor.count_meanings() == 59 and editor.screen.contains("1 decision is set aside")
   editor.press(review)
   expect editor.shows("Set aside: the dictionary no longer has this sense of pukyu (Áncash).")
@@ -321,7 +261,7 @@ test "a decision whose sense has changed stays in the file, and applies again wh
   editor.decide("laqhi Cochabamba", "j", "raphi Cusco")
   expect editor.count_meanings() == 58 and saved_rows() == [pukyu_row, laqhi_row]
 
-  editor = Editor(fixtures.sample())
+  editor = Editor.with_file(fixtures.sample(), wide)
   expect editor.count_meanings() == 57 and not editor.screen.contains("set aside")
 }
 
@@ -333,7 +273,7 @@ test "a decision that was set aside applies once the one in its way is withdrawn
     "same,uqsha,Junín,{plant},qiwa,Puno,{plant}",
   ]
   io.save("decisions.csv", "{top}\n{rows.join("\n")}\n")
-  var editor = Editor(fixtures.plants())
+  var editor = Editor.with_file(fixtures.plants(), wide)
   expect editor.count_meanings() == 2 and editor.screen.contains("1 decision is set aside")
   editor.open("uqsha Junín")
   expect not editor.screen.contains("✓")
@@ -352,7 +292,7 @@ test "a decision that was set aside applies once the one in its way is withdrawn
 test "withdrawing the oldest selects the next, without waiting for the list to be drawn" {
   run_as_written()
   io.save("decisions.csv", "{top}\n{pukyu_row}\n{laqhi_row}\n")
-  var editor = Editor(fixtures.sample())
+  var editor = Editor.with_file(fixtures.sample(), wide)
   editor.state.review = app.Review { selected: 1 }
   editor.state.withdraw()
   expect saved_rows() == [laqhi_row]
@@ -363,7 +303,7 @@ test "withdrawing the oldest selects the next, without waiting for the list to b
 test "nothing is withdrawn if the file has changed" {
   run_as_written()
   io.save("decisions.csv", "{top}\n{pukyu_row}\n")
-  var editor = Editor(fixtures.sample())
+  var editor = Editor.with_file(fixtures.sample(), wide)
   io.save("decisions.csv", "{top}\n{pukyu_row}\n{laqhi_row}\n")
   editor.press("{review}u")
   expect editor.screen.contains("Not saved: the file has changed")
@@ -371,17 +311,17 @@ test "nothing is withdrawn if the file has changed" {
   expect editor.count_meanings() == 58 and saved_rows() == [pukyu_row, laqhi_row]
 }
 
-table Press       | keys: Str {
+table Press       | typed: Text {
   same            | "j"
   different       | "x"
-  withdraw_newest | "\x12u"
-  withdraw_oldest | "\x12\x1b[Fuu"
-  open_first      | "/\x15\r"
-  filter          | "\t\x1b[B\r"
+  withdraw_newest | "{review}u"
+  withdraw_oldest | "{review}{end}uu"
+  open_first      | "/{clear_line}\r"
+  filter          | "\t{down}\r"
   enter           | "\r"
   cancel          | escape
   next            | down
-  last            | "\x1b[F"
+  last            | end
   back            | left
 }
 
@@ -390,10 +330,10 @@ type Presses = List<Press> where it.size <= 40
 test "after any keys, a restart has the same decisions and meanings" (presses: Presses) {
   run_as_written()
   book = each(fixtures.plants(), fixtures.waters())
-  var editor = Editor(book, (80, 24))
+  var editor = Editor.with_file(book)
   editor.press("\r")
-  for press in presses { editor.press(press.keys) }
-  restarted = Editor(book).state.book
+  for press in presses { editor.press(press.typed) }
+  restarted = Editor.with_file(book, wide).state.book
   expect restarted.decisions == editor.state.book.decisions
   expect restarted.meanings == editor.state.book.meanings
 }

@@ -2,22 +2,11 @@
 import file_details
 import io
 import system { FakeDisk }
-import extra/term_ui as ui
-import ./app { App }
-import ./decision_file
-import ./filter_view
+import ./editor { Editor }
 import ./fixtures
-import ./thesaurus { Thesaurus }
-import ./view
+import ./keys { backspace, down, escape, review, save, up }
 
 with Fs, Disk, FileInfo, FileControl = FakeDisk.new()
-
-const escape = "\x1b"
-const up = "\x1b[A"
-const down = "\x1b[B"
-const home = "\x1b[H"
-const save = "\x13"
-const review = "\x12"
 
 const cusco_rows: List<Text> = [
   "amar,love,kuyay (Ayacucho); kuyay (Áncash)",
@@ -27,39 +16,6 @@ const cusco_rows: List<Text> = [
   "página,page,panka (Imbabura)",
 ]
 
-type Editor { state: App, session: ui.Session, screen: Text = "" }
-
-fn Editor.new(book: Thesaurus, has_decisions: Bool = false) -> Editor {
-  run_as_written()
-  state = if has_decisions {
-    App.with_file(book, "senses.csv", decision_file.load("decisions.csv"))
-  } else {
-    App.new(book, "senses.csv")
-  }
-
-  var editor = Editor { state, session: ui.Session.new((80, 24)) }
-  editor.press("")
-  editor
-}
-
-fn Editor.press(edit self, keys: Str) {
-  @session.send_keys(keys)
-  frame =
-    @session.render((edit provider) => with ui.View = edit provider { view.show(edit @state) })
-  @screen = frame.text()
-}
-
-fn Editor.choose(edit self, title: Str) {
-  at = @state.book.filters().find_where(filter => filter_view.title_of(filter) == title)
-    else panic("there's no {title}")
-  @press("\t{home}{down.repeat(at)}\r")
-}
-
-fn Editor.save_gaps(edit self, region: Str) {
-  @choose("Not yet recorded for {region}")
-  @press(save)
-}
-
 fn rows_in(file_name: Str) -> List<Text> {
   lines = io.read_text("./{file_name}").lines().map(line => Text(line))
   expect lines[0] == "spanish,english,recorded_as"
@@ -67,8 +23,9 @@ fn rows_in(file_name: Str) -> List<Text> {
 }
 
 test "Ctrl-S saves a region's gaps, with or without a file of decisions" {
-  var editor = Editor(fixtures.sample(), has_decisions: each(false, true))
-  editor.choose("Not yet recorded for Cusco")
+  run_as_written()
+  var editor = each(Editor(fixtures.sample()), Editor.with_file(fixtures.sample()))
+  editor.choose_filter("Not yet recorded for Cusco")
   expect editor.screen.contains("ctrl+s save") and io.list_names(".").is_empty()
   editor.press(save)
   expect editor.screen.contains("5 meanings were saved to Cusco.csv")
@@ -76,6 +33,7 @@ test "Ctrl-S saves a region's gaps, with or without a file of decisions" {
 }
 
 test "the list has what's scrolled out of view, and a search narrows it" {
+  run_as_written()
   var editor = Editor(fixtures.sample())
   editor.save_gaps("Áncash")
   rows = rows_in("Áncash.csv")
@@ -94,6 +52,7 @@ test "the list has what's scrolled out of view, and a search narrows it" {
 }
 
 test "a file that isn't a list stays as it is, and the screen says why" {
+  run_as_written()
   contents = each(fixtures.sample_text(), "", "spanish,english,recorded_as,collected\n")
   var editor = Editor(fixtures.sample())
   io.save("Cusco.csv", contents)
@@ -104,6 +63,7 @@ test "a file that isn't a list stays as it is, and the screen says why" {
 }
 
 test "a list from an earlier session is replaced, even if it has no rows" {
+  run_as_written()
   var earlier = Editor(fixtures.sample())
   earlier.save_gaps("Cusco")
 
@@ -119,14 +79,15 @@ test "a list from an earlier session is replaced, even if it has no rows" {
 test "a list doesn't take the name that a link gives to the file of decisions" {
   run_as_written()
   file_details.make_symlink("Cusco.csv", "decisions.csv")
-  var editor = Editor(fixtures.sample(), has_decisions: true)
+  var editor = Editor.with_file(fixtures.sample())
   editor.save_gaps("Cusco")
   expect not io.exists("Cusco.csv")
   expect editor.screen.contains("Not saved: Cusco.csv is the file of decisions")
 }
 
 test "the list follows a decision" {
-  var editor = Editor(fixtures.sample(), has_decisions: true)
+  run_as_written()
+  var editor = Editor.with_file(fixtures.sample())
   editor.press("pukyu\r{down}j/")
   editor.press(escape)
   editor.save_gaps("Cusco")
@@ -140,6 +101,7 @@ test "the list follows a decision" {
 }
 
 test "a slash in the region's name, a suffix, a missing language and a missing region" {
+  run_as_written()
   var editor = Editor(fixtures.of_rows([
     "-kuna,Cusco; Puno,plural,plural",
     "p'anqa,Puno,hoja,",
@@ -156,6 +118,7 @@ test "a slash in the region's name, a suffix, a missing language and a missing r
 }
 
 test "a meaning that only a symbol tells from another is in the list" {
+  run_as_written()
   var editor = Editor(fixtures.of_rows([
     "wawqi,Cusco; Puno,hermano (♂),brother (♂)",
     "turi,Cusco,hermano (♀),brother (♀)",
@@ -165,6 +128,7 @@ test "a meaning that only a symbol tells from another is in the list" {
 }
 
 test "a line break in a form or a region is shown as a semicolon, and saved as it was recorded" {
+  run_as_written()
   var editor = Editor(fixtures.of_rows([
     "\"unu\nyaku\",Cusco,agua,water",
     "nina,Puno,fuego,fire",
@@ -186,6 +150,7 @@ test "a line break in a form or a region is shown as a semicolon, and saved as i
 }
 
 test "anywhere else, Ctrl-S isn't offered and does nothing" {
+  run_as_written()
   (title, keys) = each(
     ("All regions", ""),
     ("Recorded for Cusco", ""),
@@ -193,8 +158,8 @@ test "anywhere else, Ctrl-S isn't offered and does nothing" {
     ("Not yet recorded for Cusco", "\t"),
     ("Not yet recorded for Cusco", review),
   )
-  var editor = Editor(fixtures.sample(), has_decisions: true)
-  editor.choose(title)
+  var editor = Editor.with_file(fixtures.sample())
+  editor.choose_filter(title)
   editor.press(keys)
   before = copy editor.screen
   editor.press(save)
@@ -203,10 +168,11 @@ test "anywhere else, Ctrl-S isn't offered and does nothing" {
 }
 
 test "a save leaves the search, filter and selection as they were, even if it fails" {
+  run_as_written()
   is_blocked = each(false, true)
   if is_blocked { io.make_folders("Cusco.csv") }
   var editor = Editor(fixtures.sample())
-  editor.choose("Not yet recorded for Cusco")
+  editor.choose_filter("Not yet recorded for Cusco")
   editor.press("{each("", "a")}{down}{down}")
   before = copy editor.state
   editor.press(save)
@@ -218,9 +184,10 @@ test "a save leaves the search, filter and selection as they were, even if it fa
 }
 
 test "what came of a save is shown until the search, filter or selection changes" {
+  run_as_written()
   if each(false, true) { io.make_folders("Cusco.csv") }
-  var editor = Editor(fixtures.sample(), has_decisions: true)
-  editor.choose("Not yet recorded for Cusco")
+  var editor = Editor.with_file(fixtures.sample())
+  editor.choose_filter("Not yet recorded for Cusco")
   before = copy editor.screen
   editor.press(save)
   after = copy editor.screen
@@ -231,7 +198,7 @@ test "what came of a save is shown until the search, filter or selection changes
   expect editor.screen == after
 
   // The message doesn't come back when the change is undone.
-  (change, undo) = each(("a", "\x7f"), (down, up), ("\t{down}\r", "\t{up}\r"))
+  (change, undo) = each(("a", backspace), (down, up), ("\t{down}\r", "\t{up}\r"))
   editor.press(change)
   expect not editor.screen.contains("saved")
   editor.press(undo)
@@ -239,8 +206,9 @@ test "what came of a save is shown until the search, filter or selection changes
 }
 
 test "the screen doesn't say that a list was saved once a decision or a withdrawal has changed it" {
-  var editor = Editor(fixtures.sample(), has_decisions: true)
-  editor.choose("Not yet recorded for Cusco")
+  run_as_written()
+  var editor = Editor.with_file(fixtures.sample())
+  editor.choose_filter("Not yet recorded for Cusco")
   editor.press("{down}{down}{save}\rj/")
   expect editor.screen.contains("Cusco: 4 meanings") and not editor.screen.contains("saved")
   editor.press("{save}{review}u")
@@ -249,8 +217,9 @@ test "the screen doesn't say that a list was saved once a decision or a withdraw
 }
 
 test "the help has every key, even in 80 columns" {
-  var editor = Editor(fixtures.sample(), has_decisions: true)
-  editor.choose("Not yet recorded for Cusco")
+  run_as_written()
+  var editor = Editor.with_file(fixtures.sample())
+  editor.choose_filter("Not yet recorded for Cusco")
   editor.press("a")
   for key in [
     "enter open",

@@ -1,11 +1,9 @@
 // A dictionary with line breaks in its forms and regions looks just like one with semicolons there.
 import io
 import system { FakeDisk }
-import extra/term_ui as ui
-import ./app { App }
-import ./decision_file
+import ./editor { Editor }
 import ./fixtures
-import ./view
+import ./keys
 
 with Fs, Disk, FileInfo, FileControl = FakeDisk.new()
 
@@ -25,20 +23,20 @@ const stale_decision = """
   """
 
 table Key   | typed: Str {
-  down      | "\x1b[B"
-  end       | "\x1b[F"
+  down      | keys.down
+  end       | keys.end
   enter     | "\r"
-  escape    | "\x1b"
+  escape    | keys.escape
   tab       | "\t"
   other     | "o"
   same      | "j"
   different | "x"
-  review    | "\x12"
-  save      | "\x13"
+  review    | keys.review
+  save      | keys.save
 }
 
 // Returns the screen at the start and after each key. Only the last region's list can be saved.
-fn screens(keys: [Key], mark: Str) -> List<Text> {
+fn screens(pressed: [Key], mark: Str) -> List<Text> {
   run_as_written()
   io.make_folders("./Cusco (alto{mark}bajo).csv")
   io.save("./Junín (norte{mark}sur).csv", "ours")
@@ -48,31 +46,29 @@ fn screens(keys: [Key], mark: Str) -> List<Text> {
   padding = if mark.has('\n') { "" } else { "\n" }
   lines = rows.map(row => row.replace("⏎", mark) + padding.repeat(row.count("⏎")))
   book = fixtures.of_rows(lines.map(line => line[..]))
-  var state = App.with_file(book, "senses.csv", decision_file.load("decisions.csv"))
-  var session = ui.Session.new((130, 30)), shown = List<Text>()
-  for typed in [""[..]] + keys.map(key => key.typed) {
-    session.send_keys(typed)
-    frame =
-      session.render((edit provider) => with ui.View = edit provider { view.show(edit state) })
-    shown.push(frame.text())
+  var editor = Editor.with_file(book, (130, 30))
+  var shown: List<Text> = [editor.screen]
+  for key in pressed {
+    editor.press(key.typed)
+    shown.push(editor.screen)
   }
 
   shown
 }
 
-fn check_alike(keys: [Key]) -> List<Text> {
-  expected = screens(keys, "; ")
-  for at, screen in screens(keys, each("\n", "\r\n", "\r")) { expect screen == expected[at] }
+fn check_alike(pressed: [Key]) -> List<Text> {
+  expected = screens(pressed, "; ")
+  for at, screen in screens(pressed, each("\n", "\r\n", "\r")) { expect screen == expected[at] }
   expected
 }
 
-test "whatever is pressed, each line break is shown as a semicolon" (keys: List<Key>) {
+test "whatever is pressed, each line break is shown as a semicolon" (pressed: List<Key>) {
   set_time_limit(120s)
-  _ = check_alike(keys)
+  _ = check_alike(pressed)
 }
 
 test "that's so in the messages that drawn keys seldom reach" {
-  (keys, message): (List<Key>, Str) = each(
+  (pressed, message): (List<Key>, Str) = each(
     ([:review], "no longer has this sense of killa; quilla (Cusco (alto; bajo))"),
     ([:enter], "unu; yaku also means: jugo · juice (Puno (este; oeste))"),
     ([:enter, :end, :same], "would have two senses of para; tamya (Puno (este; oeste))"),
@@ -85,5 +81,5 @@ test "that's so in the messages that drawn keys seldom reach" {
     ([:tab, :down, :down, :enter, :save], "Not saved: Junín (norte; sur).csv isn't a list"),
     ([:tab, :down, :down, :down, :enter, :save], "saved to Puno (este; oeste).csv"),
   )
-  expect check_alike(keys)[keys.size].contains(message)
+  expect check_alike(pressed)[pressed.size].contains(message)
 }

@@ -2,6 +2,7 @@
 import sockets { FakeSignals }
 import system { FakeDisk, FakeEnv, FakeLog, FakeStdin, FakeStdout }
 import unix { FakeTerminal }
+import ./keys
 
 fn disk_with_dictionary() -> FakeDisk {
   var disk = FakeDisk.new()
@@ -20,14 +21,14 @@ with Env = FakeEnv { vars: Map(), arguments: ["senses.csv"] },
 test "Ctrl-Q quits, and the terminal is put back" {
   // If the key were lost, the program would rightly keep running.
   run_as_written()
-  Stdin.after(2s, "\x11")
+  Stdin.after(2s, keys.quit)
   expect main() == 0 and Terminal.mode is :normal
   expect Stdout.out.contains("unu")
 }
 
 test "Ctrl-C isn't a success" {
   run_as_written()
-  Stdin.after(1s, "\x03")
+  Stdin.after(1s, keys.interrupt)
   expect main() == 130
 }
 
@@ -60,7 +61,7 @@ test "a file that can't be loaded is reported with the reason" {
     (concat(["quechua,region,spanish,english\nwata,Cusco,a", [0xf1], "o,year"]), "UTF-8"),
   )
   Fs.files["senses.csv"] = contents
-  Stdin.after(1s, "\x11")  // If the file did load, the program would wait for a key.
+  Stdin.after(1s, keys.quit)  // If the file did load, the program would wait for a key.
   expect main() == 1 and Log.lines.any(line => line.contains(reason))
 }
 

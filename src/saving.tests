@@ -5,6 +5,7 @@ import server/scenarios {
   HostProcess, becomes_true, read_file, run_command, start_command, write_file,
 }
 import ./fixtures
+import ./keys { clear_line, down, review, save }
 import ./main
 
 const top = "decision,form_1,region_1,spanish_1,english_1,form_2,region_2,spanish_2,english_2\n"
@@ -13,7 +14,7 @@ const pukyu_row =
   "same,pukyu,Cusco,manantial; ojo de agua,spring (of water),pukyu,Áncash,manantial,spring\n"
 
 const laqhi_row = "same,laqhi,Cochabamba,hoja,,raphi,Cusco,hoja,leaf\n"
-const join_pukyu = "pukyu\r\x1b[Bj"
+const join_pukyu = "pukyu\r{down}j"
 const join_laqhi = "laqhi\rj"
 
 fn screen(app: HostProcess) -> Text {
@@ -23,8 +24,8 @@ fn screen(app: HostProcess) -> Text {
 }
 
 // Types the keys, and waits for the screen to show the text.
-fn press(app: HostProcess, keys: Str, expected: Str) {
-  app.type_text(keys)
+fn press(app: HostProcess, typed: Str, expected: Str) {
+  app.type_text(typed)
   expect becomes_true(1s, () => screen(app).contains(expected))
 }
 
@@ -35,7 +36,7 @@ fn start(expected: Str) -> HostProcess {
 }
 
 fn quit(app: HostProcess) {
-  app.type_text("\x11")
+  app.type_text(keys.quit)
   expect app.wait_for_exit(1s) == 0
 }
 
@@ -63,7 +64,7 @@ test "a file that isn't a table of decisions stops the program, and is left as i
 test "browsing alone makes no file" with scenarios {
   with_sample(() => {
     app = start("59 meanings")
-    press(app, "pukyu\r\x12", "Nothing has been decided")
+    press(app, "pukyu\r{review}", "Nothing has been decided")
     quit(app)
     expect read_file("decisions.csv") is none
   })
@@ -139,7 +140,7 @@ test "of two programs that decide at once, one is told that the file has changed
       _ => second.type_text(join_laqhi),
     )
 
-    second.type_text("/\x15{join_laqhi}")
+    second.type_text("/{clear_line}{join_laqhi}")
     scenarios.wait(1s)
     (winner, loser, row) = if screen(first).contains("✓") {
       (first, second, pukyu_row)
@@ -149,18 +150,17 @@ test "of two programs that decide at once, one is told that the file has changed
 
     expect screen(winner).contains("✓") and read_file("decisions.csv") == top + row
     expect screen(loser).contains("the file has changed") and not screen(loser).contains("✓")
-    press(loser, "/\x15", "59 meanings")
+    press(loser, "/{clear_line}", "59 meanings")
     for app in [first, second] { quit(app) }
   })
 }
 
-const save_list = "\x13"
 const list_top = "spanish,english,recorded_as\n"
 const love_list = list_top + "amar,love,kuyay (Ayacucho); kuyay (Áncash)\n"
 const page_list = list_top + "página,page,panka (Imbabura)\n"
 
 fn search_gaps_of_cusco(app: HostProcess, query: Str) {
-  press(app, "\t{"\x1b[B".repeat(4)}\r{query}", "Not yet recorded for Cusco: 1 meaning")
+  press(app, "\t{down.repeat(4)}\r{query}", "Not yet recorded for Cusco: 1 meaning")
 }
 
 test "a list doesn't replace a file that the program was started with" with scenarios {
@@ -174,7 +174,7 @@ test "a list doesn't replace a file that the program was started with" with scen
     app = start_command(arguments, has_terminal: true)
     press(app, "", "All regions")
     search_gaps_of_cusco(app, "page")
-    press(app, save_list, "Not saved: {reason}")
+    press(app, save, "Not saved: {reason}")
     quit(app)
     expect read_file("Cusco.csv") == contents
   })
@@ -190,7 +190,7 @@ test "a list doesn't replace the decisions of an earlier session" with scenarios
     app = start_command("senses.csv", has_terminal: true)
     press(app, "", "59 meanings")
     search_gaps_of_cusco(app, "page")
-    press(app, save_list, "Not saved: Cusco.csv isn't a list")
+    press(app, save, "Not saved: Cusco.csv isn't a list")
     quit(app)
     expect read_file("Cusco.csv") == top + laqhi_row
   })
@@ -207,7 +207,7 @@ test "a kill or a power cut at any point in a save leaves a whole list" with sce
       operation,
       1m,
       () => {
-        app.type_text(save_list)
+        app.type_text(save)
         becomes_true(1s, () => screen(app).contains("was saved"))
       },
       _ => app.signal(:kill),
@@ -220,7 +220,7 @@ test "a kill or a power cut at any point in a save leaves a whole list" with sce
 
     again = start("59 meanings")
     search_gaps_of_cusco(again, "page")
-    press(again, save_list, "was saved")
+    press(again, save, "was saved")
     expect read_file("Cusco.csv") == page_list
     quit(again)
   })
@@ -233,10 +233,10 @@ test "a full or failing disk leaves the earlier list whole, and the screen says 
     app = start("59 meanings")
     search_gaps_of_cusco(app, "page")
     scenarios.set_disk_fault(fault)
-    press(app, save_list, "Not saved")
+    press(app, save, "Not saved")
     scenarios.set_disk_fault(:ok)
     expect read_file("Cusco.csv") == love_list
-    press(app, save_list, "was saved")
+    press(app, save, "was saved")
     expect read_file("Cusco.csv") == page_list and not screen(app).contains("Not saved")
     quit(app)
   })
@@ -252,13 +252,13 @@ test "two programs that save a list at once leave one of the two, whole" with sc
       operation,
       1m,
       () => {
-        first.type_text(save_list)
+        first.type_text(save)
         scenarios.wait(100ms)
       },
-      _ => second.type_text(save_list),
+      _ => second.type_text(save),
     )
 
-    if overlapped is none { second.type_text(save_list) }
+    if overlapped is none { second.type_text(save) }
     for app in [first, second] { press(app, "", "was saved") }
     expect read_file("Cusco.csv") == love_list or read_file("Cusco.csv") == page_list
     for app in [first, second] { quit(app) }
@@ -274,7 +274,7 @@ test "a list and a decision that are saved to one file at once never replace eac
       (start("59 meanings"), start_command("senses.csv Cusco.csv", has_terminal: true))
     press(decider, "", "59 meanings")
     search_gaps_of_cusco(lister, "page")
-    var turns = [(lister, save_list), (decider, join_laqhi)]
+    var turns = [(lister, save), (decider, join_laqhi)]
     if not is_list_first { turns.reverse() }
     [(first, first_keys), (second, second_keys)] = turns
     (_, overlapped) = sim.pause_at_file_operation(

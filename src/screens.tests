@@ -4,57 +4,18 @@
 import csv
 import io
 import system { FakeDisk }
-import extra/term_ui as ui
-import ./app { App }
+import ./editor { Editor, cells_of }
 import ./fixtures
+import ./keys { down, home, left, save }
 import ./meaning { Meaning }
 import ./model { Entry, Place, Shared }
-import ./view
 
 with Fs, Disk, FileInfo, FileControl = FakeDisk.new()
 
-const down = "\x1b[B"
-const left = "\x1b[D"
-
-// A terminal that's large enough for nothing to be cut short.
-type Browser { state: App, session: ui.Session, screen: Text = "" }
-
-fn Browser.new(rows: [model.Row]) -> Browser {
+// The terminal is large enough for nothing to be cut short.
+fn editor_of(rows: [model.Row]) -> Editor {
   lines = rows.map(row => row.line())
-  book = fixtures.of_rows(lines.map(line => line[..]))
-  var browser = Browser { state: App.new(book, "senses.csv"), session: ui.Session.new((230, 42)) }
-  browser.press("")
-  browser
-}
-
-fn Browser.press(edit self, keys: Str) {
-  @session.send_keys(keys)
-  frame =
-    @session.render((edit provider) => with ui.View = edit provider { view.show(edit @state) })
-
-  @screen = frame.text()
-}
-
-// Returns the line with a bar between its cells, which are at least two spaces apart.
-fn cells_of(line: Str) -> Text {
-  line.split_text("  ").map(cell => cell.trim()).filter(cell => not cell.is_empty()).join(" | ")
-}
-
-// Returns the lines in the panel or the dialog that has this title, without the blank ones.
-fn Browser.panel(self, title: Str) -> List<Text> {
-  lines = @screen.lines()
-  top = lines.find_where(line => line.contains("╭ {title} ─"))
-    else panic("there's no {title} in\n{@screen}")
-  column = lines[top].cut_text("╭ {title} ─").0.char_count()
-  var inside = List<Text>()
-  for line in lines[top + 1..] {
-    offset = line.chars.list()[..column].sum(char => char.utf8_size())
-    rest = line[offset..].strip_prefix("│") else break
-    cells = cells_of(rest.cut_text("│").0)
-    if not cells.is_empty() { inside.push(cells) }
-  }
-
-  inside
+  Editor(fixtures.of_rows(lines.map(line => line[..])), (230, 42))
 }
 
 fn or_dash(text: Str) -> Str {
@@ -114,8 +75,8 @@ fn choices_of(entries: [Entry], meanings: [Meaning]) -> List<(Text, List<Meaning
 }
 
 // Checks that the list has just these meanings, in this order, and goes through their previews.
-fn check_list(edit browser: Browser, entries: [Entry], title: Str, meanings: [Meaning]) {
-  listed = browser.panel("{title}: {counted(meanings.size, "meaning")}")
+fn check_list(edit editor: Editor, entries: [Entry], title: Str, meanings: [Meaning]) {
+  listed = editor.panel("{title}: {counted(meanings.size, "meaning")}")
   if meanings.is_empty() {
     expect listed == ["Nothing was found."]
     return
@@ -126,25 +87,25 @@ fn check_list(edit browser: Browser, entries: [Entry], title: Str, meanings: [Me
   for meaning in meanings {
     var senses = meaning.ids.map(id => sense_line(entries[id]))
     if senses.size > 5 { senses = senses[..4] + ["and {senses.size - 4} more"] }
-    expect browser.panel(title_of(meaning)) == gap_lines(entries, meaning) + senses
-    browser.press(down)
+    expect editor.panel(title_of(meaning)) == gap_lines(entries, meaning) + senses
+    editor.press(down)
   }
 }
 
 test "the lists, counts and gaps on the screen are those that the rules give" (rows: model.Rows) {
   entries = model.entries_of(rows)
-  var browser = Browser.new(rows)
-  meanings = browser.state.book.meanings
+  var editor = editor_of(rows)
+  meanings = editor.state.book.meanings
   expect meanings.flat_map(meaning => meaning.ids).sorted()
     == List.filled_by(entries.size, id => Size(id))
 
   choices = choices_of(entries, meanings)
   for (title, listed) in choices {
-    check_list(edit browser, entries, title, listed)
-    browser.press("\t")
-    expect browser.panel("Filter by region")
+    check_list(edit editor, entries, title, listed)
+    editor.press("\t")
+    expect editor.panel("Filter by region")
       == choices.map(((each, admitted)) => "{each} | {counted(admitted.size, "meaning")}")
-    browser.press("{down}\r")
+    editor.press("{down}\r")
   }
 }
 
@@ -153,18 +114,18 @@ test "a search lists the meanings with that word or translation, if the filter a
 ) {
   entries = model.entries_of(rows)
   query = each("killa", "lluvia", "water", "pie")
-  var browser = Browser.new(rows)
-  browser.press(query)
+  var editor = editor_of(rows)
+  editor.press(query)
   found =
-    browser.state.book.meanings.filter(meaning => meaning.ids.any(id => entries[id].has(query)))
+    editor.state.book.meanings.filter(meaning => meaning.ids.any(id => entries[id].has(query)))
 
   for (title, listed) in choices_of(entries, found) {
-    shown = browser.panel("{title}: {counted(listed.size, "meaning")}")
+    shown = editor.panel("{title}: {counted(listed.size, "meaning")}")
 
     // The order is by fit, which search.tests checks, and the last cell says where the match was.
     expect shown[1..].map(line => Text(line.cut_last('|').0.trim())).sorted()
       == listed.map(meaning => meaning_line(entries, meaning)).sorted()
-    browser.press("\t{down}\r")
+    editor.press("\t{down}\r")
   }
 }
 
@@ -173,13 +134,13 @@ test "a saved list has the meanings on the screen, in order, with their senses a
 ) {
   run_as_written()
   entries = model.entries_of(rows)
-  var browser = Browser.new(rows)
-  browser.press(each("", "killa", "agua", "pie"))
-  meanings = browser.state.book.meanings
+  var editor = editor_of(rows)
+  editor.press(each("", "killa", "agua", "pie"))
+  meanings = editor.state.book.meanings
   for place in model.places_of(entries) {
-    browser.press("\t{down}\r\x13")
-    listed = browser.state.hits.map(hit => meanings[hit.meaning])
-    shown = browser.panel("Not yet recorded for {place.text}: {counted(listed.size, "meaning")}")
+    editor.press("\t{down}\r{save}")
+    listed = editor.state.hits.map(hit => meanings[hit.meaning])
+    shown = editor.panel("Not yet recorded for {place.text}: {counted(listed.size, "meaning")}")
     expect shown[1..].map(line => line.split_text(" | ").list()[..3].join(" | "))
       == listed.map(meaning => meaning_line(entries, meaning))
 
@@ -241,9 +202,9 @@ fn evidence_lines(evidence: [Shared]) -> List<Text> {
 
 // The other meanings start after this sense's own, and wrap around.
 fn also_means(entries: [Entry], meanings: [Meaning], id: Size) -> Text {
-  home = meanings.find_where(meaning => meaning.ids.has(id)) else panic("it has no meaning")
+  own = meanings.find_where(meaning => meaning.ids.has(id)) else panic("it has no meaning")
   var titles = List<Text>()
-  for meaning in meanings[home + 1..] + meanings[..home] {
+  for meaning in meanings[own + 1..] + meanings[..own] {
     members = meaning.ids.map(member => entries[member])
     if not members.any(member => member.form.key == entries[id].form.key) { continue }
     regions = model.regions_to_name(entries, members, entries[id])
@@ -254,24 +215,23 @@ fn also_means(entries: [Entry], meanings: [Meaning], id: Size) -> Text {
 }
 
 // Checks the screen of a sense that has just been opened, and the evidence for each of its links.
-fn check_visit(edit browser: Browser, entries: [Entry], meaning: Meaning, id: Size) {
+fn check_visit(edit editor: Editor, entries: [Entry], meaning: Meaning, id: Size) {
   entry = entries[id]
   heading =
     ["{title_of(meaning)} | {counted(meaning.ids.size, "sense")}"] + gap_lines(entries, meaning)
-  above_list = browser.screen.cut_text("╭").0.lines().map(cells_of)
+  above_list = editor.screen.cut_text("╭").0.lines().map(cells_of)
   expect above_list[..heading.size] == heading
-  expect above_list[heading.size..].join(" ")
-    == also_means(entries, browser.state.book.meanings, id)
+  expect above_list[heading.size..].join(" ") == also_means(entries, editor.state.book.meanings, id)
 
   others = listed_with(entries, meaning, id)[1..]
-  expect browser.panel("Linked to {name_of(entry)}")[1..]
+  expect editor.panel("Linked to {name_of(entry)}")[1..]
     == ["{sense_line(entry)} | this word"] + others.map(other => {
       evidence = model.shared(entries, entry, entries[other])
       "{sense_line(entries[other])} | {link_cells(evidence, meaning.ids.has(other))}"
     })
 
   if others.is_empty() {
-    expect browser.panel("This word")
+    expect editor.panel("This word")
       == [source_line(entry), "No other sense shares a term with it."]
   }
 
@@ -279,13 +239,13 @@ fn check_visit(edit browser: Browser, entries: [Entry], meaning: Meaning, id: Si
     source = source_line(entries[other])
     evidence = model.shared(entries, entry, entries[other])
     if evidence.is_empty() {
-      expect browser.panel("The same spelling, with no translation") == [source]
+      expect editor.panel("The same spelling, with no translation") == [source]
     } else {
-      expect browser.panel("Evidence for the link to {entry.form.text}")
+      expect editor.panel("Evidence for the link to {entry.form.text}")
         == [source] + evidence_lines(evidence)
     }
 
-    browser.press(down)
+    editor.press(down)
   }
 }
 
@@ -293,19 +253,19 @@ test "every sense can be opened, and shows the links and evidence that the rules
   rows: model.Rows,
 ) {
   entries = model.entries_of(rows)
-  var browser = Browser.new(rows)
-  for meaning in copy browser.state.book.meanings {
-    browser.press("\r")
+  var editor = editor_of(rows)
+  for meaning in copy editor.state.book.meanings {
+    editor.press("\r")
     first = meaning.ids[0]
-    check_visit(edit browser, entries, meaning, first)
+    check_visit(edit editor, entries, meaning, first)
 
     for at, id in listed_with(entries, meaning, first)[..meaning.ids.size] {
       if id == first { continue }
-      browser.press("\x1b[H{down.repeat(at)}\r")
-      check_visit(edit browser, entries, meaning, id)
-      browser.press(left)
+      editor.press("{home}{down.repeat(at)}\r")
+      check_visit(edit editor, entries, meaning, id)
+      editor.press(left)
     }
 
-    browser.press("/{down}")
+    editor.press("/{down}")
   }
 }

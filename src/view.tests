@@ -1,24 +1,8 @@
-// A Session runs the view with no terminal.
+// Examples of what the screens show, and of where the keys lead.
 import ./decision
+import ./editor { Editor, screen_after }
 import ./fixtures
-
-const escape = "\x1b"
-const up = "\x1b[A"
-const down = "\x1b[B"
-const left = "\x1b[D"
-const end = "\x1b[F"
-
-// Returns the text on the screen after each group of keys is typed.
-fn screen_after(book: Thesaurus, groups: [Str], size: (Int, Int) = (80, 24)) -> Text {
-  var state = App.new(book, "senses.csv"), session = ui.Session.new(size), screen = ""
-  for keys in [""] + groups {
-    session.send_keys(keys)
-    frame = session.render((edit provider) => with ui.View = edit provider { show(edit state) })
-    screen = frame.text()
-  }
-
-  screen
-}
+import ./keys { backspace, down, end, escape, left, up }
 
 // Reports whether one line has all of these, in this order.
 fn has_line(screen: Str, parts: [Str]) -> Bool {
@@ -295,10 +279,10 @@ test "a short terminal gives up the preview, to keep the list" {
   expect has_line(screen, ["hoja", "leaf", "raphi, rapra"]) and not screen.contains("agua · water")
 }
 
-table Press | keys: Str {
+table Press | typed: Str {
   letter_a  | "a"
   letter_o  | "o"
-  erase     | "\x7f"
+  erase     | backspace
   enter     | "\r"
   tab       | "\t"
   cancel    | escape
@@ -321,12 +305,10 @@ test "no keys break the screen, and Escape always leads back to a working search
       ["pacha,Cusco; Puno,tiempo,time", "pacha,Cusco,tierra,earth", "allpa,,tierra,"]
     }
   )
-  var state = App.new(book, "senses.csv"), session = ui.Session.new((columns % 100, rows % 30))
-  for keys in [""] + presses.map(press => press.keys) + [escape, escape, "x"] {
-    session.send_keys(keys)
-    _ = session.render((edit provider) => with ui.View = edit provider { show(edit state) })
-  }
+  var editor = Editor(book, (columns % 100, rows % 30))
+  for typed in presses.map(press => press.typed) + [escape, escape, "x"] { editor.press(typed) }
 
+  state = editor.state
   expect state.visit is none and state.selected_filter is none and state.query == "x"
 }
 

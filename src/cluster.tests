@@ -1,9 +1,9 @@
-import ./dictionary
+import ./fixtures { Row, Token, cell }
 import ./sense
 
 // Returns the ids in each cluster, for a dictionary with these rows.
 fn clusters_of(rows: [Str]) -> List<List<Size>> {
-  senses = dictionary.parse("quechua,region,spanish,english\n" + rows.join("\n"))
+  senses = fixtures.senses_of(rows)
   group(senses, sense.pairs_listed_first(senses)).map(cluster => cluster.ids()).sorted()
 }
 
@@ -84,12 +84,15 @@ test "a sense that fits two clusters goes with the rarer translations" {
   ]) == [[0, 1], [2, 3]]
 }
 
-type Token = a | b | c
-data Row { form: Token, region: Token, spanish: List<Token>, english: List<Token> }
+// Returns a row for each sense, so none has more than one region.
+fn one_region_each(rows: [Row]) -> List<Row> {
+  rows.flat_map(row => {
+    if row.regions.is_empty() { return [row] }
+    row.regions.map(region => Row { ..row, regions: [region] })
+  })
+}
 
-fn cell(tokens: [Token]) -> Text { tokens.map(token => token.name).join("; ") }
-
-fn are_one_word(a: Row, b: Row) -> Bool { a.form == b.form and a.region == b.region }
+fn are_one_word(a: Row, b: Row) -> Bool { a.form == b.form and a.regions == b.regions }
 
 fn fits(row: Row, spanish: Token, english: Token) -> Bool {
   row.spanish.has(spanish)
@@ -114,9 +117,10 @@ fn could_be_one_meaning(rows: [Row], whole_dictionary: [Row]) -> Bool {
   })
 }
 
-test "each sense is in one cluster, and no two clusters could be joined" (rows: List<Row>) {
+test "each sense is in one cluster, and no two clusters could be joined" (drawn: List<Row>) {
+  rows = one_region_each(drawn)
   senses = rows.map(row => {
-    Frozen.of(Sense.new(2, row.form.name, row.region.name, cell(row.spanish), cell(row.english)))
+    Frozen.of(Sense.new(2, row.form.name, cell(row.regions), cell(row.spanish), cell(row.english)))
   })
 
   clusters = group(senses, sense.pairs_listed_first(senses)).map(cluster => cluster.ids())

@@ -4,27 +4,14 @@ import system { FakeDisk }
 import ./app
 import ./dictionary
 import ./editor { Editor }
-import ./fixtures
+import ./fixtures { decisions_text, laqhi_row, pukyu_row, saved_decisions }
 import ./keys { clear_line, down, end, escape, home, left, review }
 import ./thesaurus { Thesaurus }
 
 with Fs, Disk, FileInfo, FileControl = FakeDisk.new()
 
-const top = "decision,form_1,region_1,spanish_1,english_1,form_2,region_2,spanish_2,english_2"
-
-const pukyu_row =
-  "same,pukyu,Cusco,manantial; ojo de agua,spring (of water),pukyu,Áncash,manantial,spring"
-
-const laqhi_row = "same,laqhi,Cochabamba,hoja,,raphi,Cusco,hoja,leaf"
-
 // This is wide enough that no cell is cut short.
 const wide = (130, 40)
-
-fn saved_rows() -> List<Text> {
-  lines = io.read_text("decisions.csv").lines().map(line => Text(line))
-  expect lines[0] == top
-  copy lines[1..]
-}
 
 fn check_pukyu_is_joined(edit editor: Editor) {
   expect editor.lines()[..2]
@@ -49,13 +36,13 @@ test "j joins two meanings at once, and they're still joined after a restart" {
   var editor = Editor.with_file(fixtures.sample(), wide)
   editor.decide("pukyu Cusco", "j", "pukyu Áncash")
   check_pukyu_is_joined(edit editor)
-  expect saved_rows() == [pukyu_row]
+  expect saved_decisions() == [pukyu_row]
 
   editor = Editor.with_file(fixtures.sample(), wide)
   editor.decide("pukyu Áncash", "j", "pukyu Cusco")
   editor.decide("pukyu Cusco", "j", "pukyu Áncash")
   check_pukyu_is_joined(edit editor)
-  expect saved_rows() == [pukyu_row]
+  expect saved_decisions() == [pukyu_row]
 }
 
 test "a tentative link can be joined, but not a word's second sense" {
@@ -70,7 +57,7 @@ test "a tentative link can be joined, but not a word's second sense" {
   expect editor.shows("Refused: the meaning would have two senses of panka (Imbabura).")
   editor.press(home)
   expect not editor.screen.contains("Refused")
-  expect editor.count_meanings() == 58 and saved_rows() == [laqhi_row]
+  expect editor.count_meanings() == 58 and saved_decisions() == [laqhi_row]
 }
 
 test "x takes a word out with its twins, which no later decision can undo or part" {
@@ -90,7 +77,7 @@ test "x takes a word out with its twins, which no later decision can undo or par
   )
   editor.decide("qiwa Cusco", "x", "qiwa Puno")
   expect editor.screen.contains("Refused: it would part twins")
-  expect editor.count_meanings() == 2 and saved_rows().size == 1
+  expect editor.count_meanings() == 2 and saved_decisions().size == 1
 }
 
 test "x opens a gap that a tentative link had filled" {
@@ -149,7 +136,7 @@ test "a gap that a decision closes leaves its region's list at once" {
   expect editor.screen.contains("Not yet recorded for Áncash: 1 meaning")
   editor.press("\rj/")
   expect editor.screen.contains("Not yet recorded for Áncash: 0 meanings")
-  expect saved_rows() == [pukyu_row]
+  expect saved_decisions() == [pukyu_row]
 }
 
 test "a second program doesn't save over the first one's decision" {
@@ -160,7 +147,7 @@ test "a second program doesn't save over the first one's decision" {
   second.decide("laqhi Cochabamba", "j", "raphi Cusco")
   expect second.screen.contains("Not saved: the file has changed")
     and not second.screen.contains("✓")
-  expect second.count_meanings() == 59 and saved_rows() == [pukyu_row]
+  expect second.count_meanings() == 59 and saved_decisions() == [pukyu_row]
 }
 
 test "a decision that can't be saved changes nothing, and can be tried again" {
@@ -195,7 +182,7 @@ test "the help has every key, even in 80 columns" {
 
 test "withdrawing a decision brings back the meanings, and leaves no row" {
   run_as_written()
-  io.save("decisions.csv", "{top}\n{pukyu_row}\n")
+  io.save("decisions.csv", decisions_text([pukyu_row]))
   var editor = Editor.with_file(fixtures.sample(), wide)
   editor.press(review)
   expect editor.lines()[1..3] == [
@@ -205,7 +192,7 @@ test "withdrawing a decision brings back the meanings, and leaves no row" {
 
   editor.press(each("u", "uu"))
   expect editor.shows("Nothing has been decided.")
-  expect editor.count_meanings() == 59 and saved_rows().is_empty()
+  expect editor.count_meanings() == 59 and saved_decisions().is_empty()
 }
 
 test "Escape goes back from the review to the same screen, with the same selection" {
@@ -246,12 +233,12 @@ test "the older of two decisions can be withdrawn" {
   expect editor.shows("yaku (Puno) agua · water line 2")
   editor.press("\r")
   expect editor.lines()[..2] == ["agua · water 2 senses", "Not yet recorded for Cusco"]
-  expect saved_rows() == ["same,yaku,Puno,agua,water,yacu,Junín,,water"]
+  expect saved_decisions() == ["same,yaku,Puno,agua,water,yacu,Junín,,water"]
 }
 
 test "a decision whose sense has changed stays in the file, and applies again when it's back" {
   run_as_written()
-  io.save("decisions.csv", "{top}\n{pukyu_row}\n")
+  io.save("decisions.csv", decisions_text([pukyu_row]))
   text = fixtures.sample_text().replace("manantial,spring\n", "manantial,spring; well\n")
   var editor = Editor.with_file(Thesaurus(dictionary.parse(text)), wide)
   expect editor.count_meanings() == 59 and editor.screen.contains("1 decision is set aside")
@@ -259,7 +246,7 @@ test "a decision whose sense has changed stays in the file, and applies again wh
   expect editor.shows("Set aside: the dictionary no longer has this sense of pukyu (Áncash).")
 
   editor.decide("laqhi Cochabamba", "j", "raphi Cusco")
-  expect editor.count_meanings() == 58 and saved_rows() == [pukyu_row, laqhi_row]
+  expect editor.count_meanings() == 58 and saved_decisions() == [pukyu_row, laqhi_row]
 
   editor = Editor.with_file(fixtures.sample(), wide)
   expect editor.count_meanings() == 57 and not editor.screen.contains("set aside")
@@ -272,7 +259,7 @@ test "a decision that was set aside applies once the one in its way is withdrawn
     "different,ichu,Áncash,{plant},qiwa,Cusco,{plant}",
     "same,uqsha,Junín,{plant},qiwa,Puno,{plant}",
   ]
-  io.save("decisions.csv", "{top}\n{rows.join("\n")}\n")
+  io.save("decisions.csv", decisions_text([rows[0], rows[1]]))
   var editor = Editor.with_file(fixtures.plants(), wide)
   expect editor.count_meanings() == 2 and editor.screen.contains("1 decision is set aside")
   editor.open("uqsha Junín")
@@ -286,29 +273,29 @@ test "a decision that was set aside applies once the one in its way is withdrawn
   editor.press(escape)
   expect editor.lines()[0] == "especie de planta · kind of plant 4 senses"
   expect editor.count_meanings() == 1 and not editor.screen.contains("set aside")
-  expect saved_rows() == rows[1..]
+  expect saved_decisions() == rows[1..]
 }
 
 test "withdrawing the oldest selects the next, without waiting for the list to be drawn" {
   run_as_written()
-  io.save("decisions.csv", "{top}\n{pukyu_row}\n{laqhi_row}\n")
+  io.save("decisions.csv", decisions_text([pukyu_row, laqhi_row]))
   var editor = Editor.with_file(fixtures.sample(), wide)
   editor.state.review = app.Review { selected: 1 }
   editor.state.withdraw()
-  expect saved_rows() == [laqhi_row]
+  expect saved_decisions() == [laqhi_row]
   editor.state.withdraw()
-  expect saved_rows().is_empty()
+  expect saved_decisions().is_empty()
 }
 
 test "nothing is withdrawn if the file has changed" {
   run_as_written()
-  io.save("decisions.csv", "{top}\n{pukyu_row}\n")
+  io.save("decisions.csv", decisions_text([pukyu_row]))
   var editor = Editor.with_file(fixtures.sample(), wide)
-  io.save("decisions.csv", "{top}\n{pukyu_row}\n{laqhi_row}\n")
+  io.save("decisions.csv", decisions_text([pukyu_row, laqhi_row]))
   editor.press("{review}u")
   expect editor.screen.contains("Not saved: the file has changed")
     and editor.screen.contains("pukyu")
-  expect editor.count_meanings() == 58 and saved_rows() == [pukyu_row, laqhi_row]
+  expect editor.count_meanings() == 58 and saved_decisions() == [pukyu_row, laqhi_row]
 }
 
 table Press       | typed: Text {

@@ -1,9 +1,10 @@
 import file_details
 import system { FakeDisk }
+import ./fixtures
 
 with Fs, Disk, FileInfo, FileControl = FakeDisk.new()
 
-const top = "decision,form_1,region_1,spanish_1,english_1,form_2,region_2,spanish_2,english_2"
+const top = fixtures.decisions_top.trim_end()
 const row = "same,unu,Cusco,agua,,yaku,,agua,water"
 
 fn water(verdict: Verdict = :same, english: Str = "water") -> Decision {

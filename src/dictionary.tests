@@ -1,4 +1,6 @@
-const header = "quechua,region,spanish,english\n"
+import ./fixtures
+
+const header = fixtures.dictionary_top
 
 fn summary(text: Str) -> List<Text> {
   parse(text).map(

@@ -3,7 +3,7 @@ import file_details
 import io
 import system { FakeDisk }
 import ./editor { Editor }
-import ./fixtures
+import ./fixtures { saved_list }
 import ./keys { backspace, down, escape, review, save, up }
 
 with Fs, Disk, FileInfo, FileControl = FakeDisk.new()
@@ -16,12 +16,6 @@ const cusco_rows: List<Text> = [
   "página,page,panka (Imbabura)",
 ]
 
-fn rows_in(file_name: Str) -> List<Text> {
-  lines = io.read_text("./{file_name}").lines().map(line => Text(line))
-  expect lines[0] == "spanish,english,recorded_as"
-  copy lines[1..]
-}
-
 test "Ctrl-S saves a region's gaps, with or without a file of decisions" {
   run_as_written()
   var editor = each(Editor(fixtures.sample()), Editor.with_file(fixtures.sample()))
@@ -29,26 +23,26 @@ test "Ctrl-S saves a region's gaps, with or without a file of decisions" {
   expect editor.screen.contains("ctrl+s save") and io.list_names(".").is_empty()
   editor.press(save)
   expect editor.screen.contains("5 meanings were saved to Cusco.csv")
-  expect io.list_names(".") == ["Cusco.csv"] and rows_in("Cusco.csv") == cusco_rows
+  expect io.list_names(".") == ["Cusco.csv"] and saved_list("Cusco.csv") == cusco_rows
 }
 
 test "the list has what's scrolled out of view, and a search narrows it" {
   run_as_written()
   var editor = Editor(fixtures.sample())
   editor.save_gaps("Áncash")
-  rows = rows_in("Áncash.csv")
+  rows = saved_list("Áncash.csv")
   expect rows.size == 21 and not editor.screen.contains("página")
   expect rows[0]
     == "padre,father,tayta (Cusco); tayta (Ayacucho); tayta (Imbabura); tata (Cochabamba)"
   expect rows[20] == "página,page,panka (Imbabura)"
 
   editor.press("luna{save}")
-  expect rows_in("Áncash.csv") == ["luna llena,full moon,hunt'a killa (Cusco)"]
+  expect saved_list("Áncash.csv") == ["luna llena,full moon,hunt'a killa (Cusco)"]
   expect editor.screen.contains("1 meaning was saved to Áncash.csv")
 
   editor.press(escape)
   editor.press("zzz{save}")
-  expect rows_in("Áncash.csv").is_empty() and editor.screen.contains("0 meanings were saved")
+  expect saved_list("Áncash.csv").is_empty() and editor.screen.contains("0 meanings were saved")
 }
 
 test "a file that isn't a list stays as it is, and the screen says why" {
@@ -70,10 +64,10 @@ test "a list from an earlier session is replaced, even if it has no rows" {
   var editor = Editor(fixtures.sample())
   editor.press("zzz")
   editor.save_gaps("Cusco")
-  expect rows_in("Cusco.csv").is_empty()
+  expect saved_list("Cusco.csv").is_empty()
   editor.press(escape)
   editor.press(save)
-  expect rows_in("Cusco.csv") == cusco_rows
+  expect saved_list("Cusco.csv") == cusco_rows
 }
 
 test "a list doesn't take the name that a link gives to the file of decisions" {
@@ -91,10 +85,10 @@ test "the list follows a decision" {
   editor.press("pukyu\r{down}j/")
   editor.press(escape)
   editor.save_gaps("Cusco")
-  expect rows_in("Cusco.csv") == cusco_rows.filter(row => not row.starts_with("manantial"))
+  expect saved_list("Cusco.csv") == cusco_rows.filter(row => not row.starts_with("manantial"))
 
   editor.save_gaps("Cochabamba")
-  rows = rows_in("Cochabamba.csv")
+  rows = saved_list("Cochabamba.csv")
   expect rows.size == 35
   expect rows.filter(row => row.contains("manantial"))
     == ["manantial,spring of water,pukyu (Cusco); pukyu (Ayacucho); pukyu (Áncash)"]
@@ -110,7 +104,7 @@ test "a slash in the region's name, a suffix, a missing language and a missing r
   ]))
   editor.save_gaps("Junín/Pasco")
   expect editor.screen.contains("3 meanings were saved to Junín-Pasco.csv")
-  expect rows_in("Junín-Pasco.csv") == [
+  expect saved_list("Junín-Pasco.csv") == [
     "plural,plural,-kuna (Cusco); -kuna (Puno)",
     "hoja,,p'anqa (Puno)",
     "agua,water,unu (no region)",
@@ -124,7 +118,7 @@ test "a meaning that only a symbol tells from another is in the list" {
     "turi,Cusco,hermano (♀),brother (♀)",
   ]))
   editor.save_gaps("Puno")
-  expect rows_in("Puno.csv") == ["hermano ♀,brother ♀,turi (Cusco)"]
+  expect saved_list("Puno.csv") == ["hermano ♀,brother ♀,turi (Cusco)"]
 }
 
 test "a line break in a form or a region is shown as a semicolon, and saved as it was recorded" {

@@ -1,28 +1,26 @@
 import file_details
 import system { FakeDisk }
-import ./fixtures
+import ./fixtures { list_top }
 
 with Fs, Disk, FileInfo, FileControl = FakeDisk.new()
-
-const top = "spanish,english,recorded_as\n"
 
 fn list_of(rows: [Str]) -> Text {
   book = fixtures.of_rows(rows)
   table_of(rows_of(book, book.find("")))
 }
 
-test "an empty list has the headings alone" { expect list_of([]) == top }
+test "an empty list has the headings alone" { expect list_of([]) == list_top }
 
 test "a language that a meaning lacks is an empty cell" {
   expect list_of(["p'anqa,Puno,hoja,", "yacu,Junín,,water"])
-    == top + "hoja,,p'anqa (Puno)\n,water,yacu (Junín)\n"
-  expect list_of(["unu,,,"]) == top + ",,unu (no region)\n"
+    == list_top + "hoja,,p'anqa (Puno)\n,water,yacu (Junín)\n"
+  expect list_of(["unu,,,"]) == list_top + ",,unu (no region)\n"
 }
 
 test "senses are in the dictionary's order, each with its own spelling of its form and region" {
   rows = ["yaku,Puno; Áncash,agua,water", "Unu,ANCASH,el agua,water", "yaku,,agua,water"]
   expect list_of(rows)
-    == top + "agua,water,yaku (Puno); yaku (Áncash); Unu (ANCASH); yaku (no region)\n"
+    == list_top + "agua,water,yaku (Puno); yaku (Áncash); Unu (ANCASH); yaku (no region)\n"
 }
 
 test "a form keeps its spelling, whatever it means to a table or a spreadsheet" {
@@ -31,7 +29,7 @@ test "a form keeps its spelling, whatever it means to a table or a spreadsheet" 
   expect csv.rows(table, ',')[1..] == [["uno", "one", "{form} (Áncash (Huaraz, Yungay))"]]
 }
 
-const unu_list = top + "agua,water,unu (no region)\n"
+const unu_list = list_top + "agua,water,unu (no region)\n"
 const usual = Inputs { dictionary: "senses.csv", decisions: "decisions.csv" }
 
 fn save_for(region: Str, inputs: Inputs = usual) -> Text {

@@ -17,10 +17,7 @@ const rows: List<Text> = [
   `"phuyu⏎puyu","Junín (norte⏎sur)",,rain`,
 ]
 
-const stale_decision = """
-  decision,form_1,region_1,spanish_1,english_1,form_2,region_2,spanish_2,english_2
-  same,"killa⏎quilla","Cusco (alto⏎bajo)",luna,moon,inti,,sol,sun
-  """
+const stale_decision = `same,"killa⏎quilla","Cusco (alto⏎bajo)",luna,moon,inti,,sol,sun`
 
 table Key   | typed: Str {
   down      | keys.down
@@ -40,7 +37,7 @@ fn screens(pressed: [Key], mark: Str) -> List<Text> {
   run_as_written()
   io.make_folders("./Cusco (alto{mark}bajo).csv")
   io.save("./Junín (norte{mark}sur).csv", "ours")
-  io.save("decisions.csv", stale_decision.replace("⏎", mark))
+  io.save("decisions.csv", fixtures.decisions_top + stale_decision.replace("⏎", mark))
 
   // Blank lines keep each row's line number the same, whatever the mark is.
   padding = if mark.has('\n') { "" } else { "\n" }

@@ -4,16 +4,10 @@ import extra/tui
 import server/scenarios {
   HostProcess, becomes_true, read_file, run_command, start_command, write_file,
 }
-import ./fixtures
+import ./fixtures { decisions_text, laqhi_row, list_top, pukyu_row }
 import ./keys { clear_line, down, review, save }
 import ./main
 
-const top = "decision,form_1,region_1,spanish_1,english_1,form_2,region_2,spanish_2,english_2\n"
-
-const pukyu_row =
-  "same,pukyu,Cusco,manantial; ojo de agua,spring (of water),pukyu,Áncash,manantial,spring\n"
-
-const laqhi_row = "same,laqhi,Cochabamba,hoja,,raphi,Cusco,hoja,leaf\n"
 const join_pukyu = "pukyu\r{down}j"
 const join_laqhi = "laqhi\rj"
 
@@ -53,7 +47,7 @@ test "a file that isn't a table of decisions stops the program, and is left as i
     with scenarios {
   (name, reason) = each(("senses.csv", "line 1: the headings"), ("maybe.csv", "line 2: a row"))
   with_sample(() => {
-    contents = top + pukyu_row.replace("same", "maybe")
+    contents = decisions_text([pukyu_row.replace("same", "maybe")])
     write_file("maybe.csv", contents)
     result = run_command("senses.csv {name}")
     expect result.exit_code == 1 and result.stderr.contains("can't load the decisions: {reason}")
@@ -76,7 +70,7 @@ test "a decision that was shown outlasts a kill or a power cut" with scenarios {
     app = start("59 meanings")
     press(app, join_pukyu, "✓")
     if is_power_cut { scenarios.power_loss() } else { app.signal(:kill) }
-    expect read_file("decisions.csv") == top + pukyu_row
+    expect read_file("decisions.csv") == decisions_text([pukyu_row])
     quit(start("58 meanings"))
   })
 }
@@ -86,7 +80,7 @@ const most_operations = 40
 test "a kill at any point in a save loses no decision that was shown" with scenarios {
   operation = each(1..=most_operations)
   with_sample(() => {
-    write_file("decisions.csv", top + pukyu_row)
+    write_file("decisions.csv", decisions_text([pukyu_row]))
     app = start("58 meanings")
     (was_shown, killed) = sim.pause_at_file_operation(
       operation,
@@ -100,13 +94,13 @@ test "a kill at any point in a save loses no decision that was shown" with scena
 
     if operation == most_operations { expect killed is none }  // So no operation was left out.
     if killed is none { quit(app) }
-    is_saved = read_file("decisions.csv") == top + pukyu_row + laqhi_row
-    expect is_saved or (not was_shown and read_file("decisions.csv") == top + pukyu_row)
+    is_saved = read_file("decisions.csv") == decisions_text([pukyu_row, laqhi_row])
+    expect is_saved or (not was_shown and read_file("decisions.csv") == decisions_text([pukyu_row]))
 
     // Nothing that the kill left behind gets in the next run's way.
     again = start(if is_saved { "57 meanings" } else { "58 meanings" })
     press(again, join_laqhi, "✓")
-    expect read_file("decisions.csv") == top + pukyu_row + laqhi_row
+    expect read_file("decisions.csv") == decisions_text([pukyu_row, laqhi_row])
     quit(again)
   })
 }
@@ -114,13 +108,13 @@ test "a kill at any point in a save loses no decision that was shown" with scena
 test "a full or failing disk changes nothing, and the screen says so" with scenarios {
   fault: scenarios.DiskFault = each(:full, :error)
   with_sample(() => {
-    write_file("decisions.csv", top + pukyu_row)
+    write_file("decisions.csv", decisions_text([pukyu_row]))
     app = start("58 meanings")
     scenarios.set_disk_fault(fault)
     press(app, join_laqhi, "Not saved")
     expect not screen(app).contains("✓")
     scenarios.set_disk_fault(:ok)
-    expect read_file("decisions.csv") == top + pukyu_row
+    expect read_file("decisions.csv") == decisions_text([pukyu_row])
     press(app, "j", "✓")
     quit(app)
   })
@@ -148,14 +142,13 @@ test "of two programs that decide at once, one is told that the file has changed
       (second, first, laqhi_row)
     }
 
-    expect screen(winner).contains("✓") and read_file("decisions.csv") == top + row
+    expect screen(winner).contains("✓") and read_file("decisions.csv") == decisions_text([row])
     expect screen(loser).contains("the file has changed") and not screen(loser).contains("✓")
     press(loser, "/{clear_line}", "59 meanings")
     for app in [first, second] { quit(app) }
   })
 }
 
-const list_top = "spanish,english,recorded_as\n"
 const love_list = list_top + "amar,love,kuyay (Ayacucho); kuyay (Áncash)\n"
 const page_list = list_top + "página,page,panka (Imbabura)\n"
 
@@ -167,7 +160,7 @@ test "a list doesn't replace a file that the program was started with" with scen
   (arguments, contents, reason) = each(
     ("Cusco.csv", fixtures.sample_text(), "Cusco.csv is the dictionary"),
     ("Cusco.csv decisions.csv", fixtures.sample_text(), "Cusco.csv is the dictionary"),
-    ("senses.csv Cusco.csv", top + pukyu_row, "Cusco.csv is the file of decisions"),
+    ("senses.csv Cusco.csv", decisions_text([pukyu_row]), "Cusco.csv is the file of decisions"),
   )
   with_sample(() => {
     write_file("Cusco.csv", contents)
@@ -192,7 +185,7 @@ test "a list doesn't replace the decisions of an earlier session" with scenarios
     search_gaps_of_cusco(app, "page")
     press(app, save, "Not saved: Cusco.csv isn't a list")
     quit(app)
-    expect read_file("Cusco.csv") == top + laqhi_row
+    expect read_file("Cusco.csv") == decisions_text([laqhi_row])
   })
 }
 
@@ -291,7 +284,8 @@ test "a list and a decision that are saved to one file at once never replace eac
     if overlapped is none { second.type_text(second_keys) }
     scenarios.wait(1s)
     is_decided = screen(decider).contains("✓")
-    expect read_file("Cusco.csv") == if is_decided { top + laqhi_row } else { page_list }
+    expect read_file("Cusco.csv")
+      == if is_decided { decisions_text([laqhi_row]) } else { page_list }
     expect screen(lister).contains(if is_decided { "Not saved" } else { "was saved" })
     for app in [lister, decider] { quit(app) }
   })

@@ -37,6 +37,15 @@ pub fn screen_after(book: Thesaurus, groups: [Str], size: (Int, Int) = (80, 24))
   editor.screen
 }
 
+// Reports whether one line has all of these, in this order.
+pub fn has_line(screen: Str, parts: [Str]) -> Bool {
+  screen.lines().any(line => {
+    var rest: Str? = line
+    for part in parts { rest = (rest else return false).cut_text(part).1 }
+    rest is not none
+  })
+}
+
 pub fn Editor.press(edit self, typed: Str) {
   @session.send_keys(typed)
   frame =

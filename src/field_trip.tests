@@ -121,24 +121,9 @@ test "a meaning that only a symbol tells from another is in the list" {
   expect saved_list("Puno.csv") == ["hermano ♀,brother ♀,turi (Cusco)"]
 }
 
-test "a line break in a form or a region is shown as a semicolon, and saved as it was recorded" {
+test "a form with a line break is saved as it was recorded" {
   run_as_written()
-  var editor = Editor(fixtures.of_rows([
-    "\"unu\nyaku\",Cusco,agua,water",
-    "nina,Puno,fuego,fire",
-    "killa,\"Junín (norte\nsur)\",luna,moon",
-  ]))
-  expect editor.screen.count("unu; yaku") == 2  // in the list and the preview
-  expect editor.screen.contains("Not yet recorded for Junín (norte; sur), Puno")
-
-  editor.press("\r")
-  expect editor.screen.contains("agua · water  1 sense")
-  expect editor.screen.contains("Linked to unu; yaku (Cusco)")
-  expect editor.screen.count("unu; yaku") == 3 and not editor.screen.has('?')
-
-  editor.press("/\t")
-  expect editor.screen.contains("Recorded for Junín (norte; sur)") and not editor.screen.has('?')
-  editor.press(escape)
+  var editor = Editor(fixtures.of_rows(["\"unu\nyaku\",Cusco,agua,water", "nina,Puno,fuego,fire"]))
   editor.save_gaps("Puno")
   expect io.read_text("Puno.csv").contains("agua,water,\"unu\nyaku (Cusco)\"\n")
 }

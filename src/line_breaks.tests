@@ -1,11 +1,35 @@
-// A dictionary with line breaks in its forms and regions looks just like one with semicolons there.
+// On every screen, a dictionary with line breaks in its cells looks like one with semicolons there.
 import io
 import system { FakeDisk }
-import ./editor { Editor }
+import ./editor { Editor, has_line, screen_after }
 import ./fixtures
 import ./keys
 
 with Fs, Disk, FileInfo, FileControl = FakeDisk.new()
+
+test "a line break between translations is shown as a semicolon" {
+  line_break = each("\n", "\r\n", "\r")
+  book = fixtures.of_rows(["qucha,Cusco,\"laguna{line_break}lago\",lake", "qucha,Puno,lago,lake"])
+  expect has_line(screen_after(book, [each("", "\r")]), ["qucha", "Cusco", "laguna; lago", "lake"])
+}
+
+test "a line break in a form or a region is shown as a semicolon" {
+  var editor = Editor(fixtures.of_rows([
+    "\"unu\nyaku\",Cusco,agua,water",
+    "nina,Puno,fuego,fire",
+    "killa,\"Junín (norte\nsur)\",luna,moon",
+  ]))
+  expect editor.screen.count("unu; yaku") == 2  // in the list and the preview
+  expect editor.screen.contains("Not yet recorded for Junín (norte; sur), Puno")
+
+  editor.press("\r")
+  expect editor.screen.contains("agua · water  1 sense")
+  expect editor.screen.contains("Linked to unu; yaku (Cusco)")
+  expect editor.screen.count("unu; yaku") == 3 and not editor.screen.has('?')
+
+  editor.press("/\t")
+  expect editor.screen.contains("Recorded for Junín (norte; sur)") and not editor.screen.has('?')
+}
 
 // Each ⏎ stands for the break, or for the semicolon.
 const rows: List<Text> = [

@@ -1,17 +1,8 @@
 // Examples of what the screens show, and of where the keys lead.
 import ./decision
-import ./editor { Editor, screen_after }
+import ./editor { Editor, has_line, screen_after }
 import ./fixtures
 import ./keys { backspace, down, end, escape, left, up }
-
-// Reports whether one line has all of these, in this order.
-fn has_line(screen: Str, parts: [Str]) -> Bool {
-  screen.lines().any(line => {
-    var rest: Str? = line
-    for part in parts { rest = (rest else return false).cut_text(part).1 }
-    rest is not none
-  })
-}
 
 test "the list has each meaning's forms, and the preview has their regions" {
   screen = screen_after(fixtures.sample(), [down, down])
@@ -80,12 +71,6 @@ test "a form or a region that the list cuts short is shown whole below it" {
   screen = screen_after(fixtures.of_rows(["{form},{region},agua,water"]), ["\r"])
   expect not screen.lines()[4].contains(form) and not screen.lines()[4].contains(region)
   expect has_line(screen, ["│{form} ({region})"])
-}
-
-test "a line break between translations is shown as a semicolon" {
-  line_break = each("\n", "\r\n", "\r")
-  book = fixtures.of_rows(["qucha,Cusco,\"laguna{line_break}lago\",lake", "qucha,Puno,lago,lake"])
-  expect has_line(screen_after(book, [each("", "\r")]), ["qucha", "Cusco", "laguna; lago", "lake"])
 }
 
 test "evidence that doesn't fit can be scrolled to" {

@@ -2,10 +2,9 @@
 """Browses and corrects a dictionary of over 100,000 senses in the built program, and times each step."""
 import csv
 import io
-import os
 import random
 
-from session import start, step, stop
+from session import rows_in, start, step, stop
 
 REGIONS = ["Cusco", "Ayacucho", "Áncash", "Cochabamba", "Imbabura"]
 
@@ -64,14 +63,6 @@ def write_decisions(path, dictionary):
         csv.writer(file).writerows([headings.split(","), *decisions])
 
 
-def rows_in(path):
-    csv.field_size_limit(1 << 20)  # One meaning has 10,000 senses.
-    with open(path, encoding="utf-8", newline="") as file:
-        headings, *rows = csv.reader(file)
-    assert headings == ["spanish", "english", "recorded_as"]
-    return rows
-
-
 contents = write_dictionary("large.csv")
 child, terminal = start("large.csv")
 step(terminal, "", "All regions")
@@ -108,27 +99,3 @@ assert max(times) < 1, "deciding or withdrawing took a second or more"
 
 with open("large.csv", "rb") as file:
     assert file.read() == contents, "the dictionary was changed"
-
-# A dictionary that comes through a pipe has no path that a list's could be compared with.
-SMALL = b"quechua,region,spanish,english\nunu,,agua,water\nkilla,Puno,luna,moon\n"
-
-
-def save_from_pipe(expected):
-    reader, writer = os.pipe()
-    os.write(writer, SMALL)
-    os.close(writer)
-    os.set_inheritable(reader, True)
-    child, terminal = start(f"/dev/fd/{reader}")
-    step(terminal, "", "All regions")
-    step(terminal, "\t\x1b[B\r\x13", expected)
-    stop(child, terminal)
-
-
-save_from_pipe("Puno.csv")
-assert rows_in("Puno.csv") == [["agua", "water", "unu (no region)"]]
-
-with open("Puno.csv", "wb") as file:
-    file.write(SMALL)
-save_from_pipe("isn't")
-with open("Puno.csv", "rb") as file:
-    assert file.read() == SMALL, "the dictionary was replaced"

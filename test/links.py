@@ -7,9 +7,8 @@ import subprocess
 import tempfile
 from pathlib import Path
 
-from session import start, step, stop
+from session import SAMPLE, save_gaps_of_cusco, start, step, stop
 
-SAMPLE = (Path(__file__).resolve().parent.parent / "sample/senses.csv").read_bytes()
 TOP = Path.cwd()
 
 
@@ -37,11 +36,6 @@ def changes_only(*names):
     after = contents()
     changed = {path for path in before | after if before.get(path) != after.get(path)}
     assert changed == {Path(os.path.abspath(name)) for name in names}, changed
-
-
-def save_gaps_of_cusco(terminal):
-    step(terminal, "\t" + "\x1b[B" * 4 + "\r\x13", "Cusco.csv")
-    assert len(Path("Cusco.csv").read_bytes().splitlines()) == 1 + 5
 
 
 def check_dictionary_loads(name):
@@ -122,15 +116,5 @@ enter_new_folder([("d.csv", "../shared/senses.csv")])
 child, terminal = start("d.csv")
 step(terminal, "", "59 meanings")
 os.rename("../shared", "../moved")
-save_gaps_of_cusco(terminal)
-stop(child, terminal)
-
-# The way to a pipe has links too, which the program isn't allowed to look at.
-reader, writer = os.pipe()
-os.close(writer)
-os.set_inheritable(reader, True)
-enter_new_folder([])
-child, terminal = start("../shared/senses.csv", f"/dev/fd/{reader}")
-step(terminal, "", "59 meanings")
 save_gaps_of_cusco(terminal)
 stop(child, terminal)

@@ -1,4 +1,5 @@
-"""Types into the built program, on a terminal of its own."""
+"""Types into the built program, on a terminal of its own, and reads the lists that it saves."""
+import csv
 import fcntl
 import os
 import pty
@@ -6,6 +7,9 @@ import select
 import struct
 import termios
 import time
+from pathlib import Path
+
+SAMPLE = (Path(__file__).resolve().parent.parent / "sample/senses.csv").read_bytes()
 
 
 def step(terminal, keys, expected):
@@ -43,3 +47,16 @@ def stop(child, terminal):
     _, status, usage = os.wait4(child, 0)
     print(f"peak memory: {usage.ru_maxrss // 1024} MB")
     assert status == 0, status
+
+
+def rows_in(path):
+    csv.field_size_limit(1 << 20)  # A meaning in large.py has 10,000 senses.
+    with open(path, encoding="utf-8", newline="") as file:
+        headings, *rows = csv.reader(file)
+    assert headings == ["spanish", "english", "recorded_as"]
+    return rows
+
+
+def save_gaps_of_cusco(terminal):
+    step(terminal, "\t" + "\x1b[B" * 4 + "\r\x13", "Cusco.csv")
+    assert len(Path("Cusco.csv").read_bytes().splitlines()) == 1 + 5

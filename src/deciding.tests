@@ -287,6 +287,20 @@ test "withdrawing the oldest selects the next, without waiting for the list to b
   expect saved_decisions().is_empty()
 }
 
+test "a decision that's in the file twice has to be withdrawn twice" {
+  run_as_written()
+  io.save("decisions.csv", decisions_text([laqhi_row, laqhi_row]))
+  var editor = Editor.with_file(fixtures.sample())
+  expect editor.count_meanings() == 58 and not editor.screen.contains("set aside")
+  editor.press(review)
+  expect editor.screen.contains("2 decisions, the newest first")
+
+  editor.press("u")
+  expect editor.count_meanings() == 58 and saved_decisions() == [laqhi_row]
+  editor.press("{review}u")
+  expect editor.count_meanings() == 59 and saved_decisions().is_empty()
+}
+
 test "nothing is withdrawn if the file has changed" {
   run_as_written()
   io.save("decisions.csv", decisions_text([pukyu_row]))

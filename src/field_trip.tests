@@ -94,6 +94,25 @@ test "the list follows a decision" {
     == ["manantial,spring of water,pukyu (Cusco); pukyu (Ayacucho); pukyu (Áncash)"]
 }
 
+test "a gap is in the list only while every sense that filled it is decided to be different" {
+  run_as_written()
+  var editor = Editor.with_file(fixtures.of_rows([
+    "raphi,Cusco,hoja,leaf", "panka,Cusco,hoja,page", "p'anqa,Puno,hoja,",
+  ]))
+  editor.decide("p'anqa Puno", "x", "raphi Cusco")
+  expect editor.lines()[..2] == ["hoja · — 1 sense", "Recorded for every region"]
+  editor.decide("p'anqa Puno", "x", "panka Cusco")
+  expect editor.lines()[..2] == ["hoja · — 1 sense", "Not yet recorded for Cusco"]
+  editor.start_over()
+  editor.save_gaps("Cusco")
+  expect saved_list("Cusco.csv") == ["hoja,,p'anqa (Puno)"]
+
+  editor.press("{review}{down}u")
+  editor.press(escape)
+  editor.press(save)
+  expect saved_list("Cusco.csv").is_empty()
+}
+
 test "a slash in the region's name, a suffix, a missing language and a missing region" {
   run_as_written()
   var editor = Editor(fixtures.of_rows([
@@ -109,6 +128,16 @@ test "a slash in the region's name, a suffix, a missing language and a missing r
     "hoja,,p'anqa (Puno)",
     "agua,water,unu (no region)",
   ]
+}
+
+test "regions whose names give one file name replace each other's lists" {
+  run_as_written()
+  var editor =
+    Editor(fixtures.of_rows(["unu,Junín/Pasco,agua,water", "nina,Junín-Pasco,fuego,fire"]))
+  editor.save_gaps("Junín-Pasco")
+  expect saved_list("Junín-Pasco.csv") == ["agua,water,unu (Junín/Pasco)"]
+  editor.save_gaps("Junín/Pasco")
+  expect saved_list("Junín-Pasco.csv") == ["fuego,fire,nina (Junín-Pasco)"]
 }
 
 test "a meaning that only a symbol tells from another is in the list" {

@@ -2,6 +2,7 @@
 import sockets { FakeSignals }
 import system { FakeDisk, FakeEnv, FakeLog, FakeStdin, FakeStdout }
 import unix { FakeTerminal }
+import ./fixtures
 import ./keys
 
 fn disk_with_dictionary() -> FakeDisk {
@@ -24,6 +25,13 @@ test "Ctrl-Q quits, and the terminal is put back" {
   Stdin.after(2s, keys.quit)
   expect main() == 0 and Terminal.mode is :normal
   expect Stdout.out.contains("unu")
+}
+
+test "q quits from a meaning, and no file is written" {
+  run_as_written()
+  Fs.files["senses.csv"] = fixtures.sample_text().into_bytes()
+  Stdin.after(1s, "laqhi\r\r{keys.backspace}{keys.backspace}\rq")
+  expect main() == 0 and Fs.files.keys() == ["senses.csv"]
 }
 
 test "Ctrl-C isn't a success" {
@@ -63,6 +71,29 @@ test "a file that can't be loaded is reported with the reason" {
   Fs.files["senses.csv"] = contents
   Stdin.after(1s, keys.quit)  // If the file did load, the program would wait for a key.
   expect main() == 1 and Log.lines.any(line => line.contains(reason))
+}
+
+test "a stray quote is reported where the table stops making sense, and a ditto mark on its row" {
+  run_as_written()
+  top = fixtures.dictionary_top
+  (contents, reason): (Text, Text) = each(
+    (
+      top + "unu,Cusco,\"agua,water\nnina,Puno,fuego,fire\np\"aqcha,Cusco,cascada,waterfall\n",
+      "there's text after a cell's closing quote, on line 4"
+        + " (a quote inside a quoted cell has to be doubled)",
+    ),
+    (
+      top.replace("\n", ",source\n")
+        + "unu,Cusco,agua,water,\"\nyaku,Puno,agua,water,x\nnina,Puno,fuego,fire,\"\n",
+      "line 2: a ditto mark would hide the rows below, so write it out",
+    ),
+    (
+      top + "unu,Cusco,agua,water\n,”,fuego,fire\n",
+      "line 3: a ditto mark isn't read as the cell above, so write it out",
+    ),
+  )
+  Fs.files["senses.csv"] = copy contents.bytes
+  expect main() == 1 and Log.lines == ["thesaurus: can't load the dictionary: {reason}"]
 }
 
 test "a missing file is reported" {

@@ -64,6 +64,18 @@ test "browsing alone makes no file" with scenarios {
   })
 }
 
+test "with the filters or the decisions open, Ctrl-Q quits and q doesn't" with scenarios {
+  (opening, title) = each(("\t", "Filter by region"), (review, "the newest first"))
+  with_sample(() => {
+    app = start("59 meanings")
+    press(app, opening, title)
+    app.type_text("q")
+    expect app.wait_for_exit(1s) is none
+    quit(app)
+    expect read_file("decisions.csv") is none
+  })
+}
+
 test "a decision that was shown outlasts a kill or a power cut" with scenarios {
   is_power_cut = each(false, true)
   with_sample(() => {

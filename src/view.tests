@@ -29,6 +29,12 @@ test "a new search starts at its best match" {
   expect screen_after(fixtures.sample(), [down, down, "lluvia"]).contains("lluvia · rain")
 }
 
+test "a search forgives a missing accent or an added article, but not both" {
+  found = screen_after(fixtures.sample(), [each("rio", "el río")])
+  expect found.contains("All regions: 1 meaning") and found.contains("río · river")
+  expect screen_after(fixtures.sample(), ["el rio"]).contains("Nothing was found.")
+}
+
 test "Escape clears a search that found nothing" {
   expect screen_after(fixtures.sample(), ["zzz"]).contains("Nothing was found.")
   expect screen_after(fixtures.sample(), ["zzz", escape]) == screen_after(fixtures.sample(), [])
@@ -86,6 +92,22 @@ test "Enter moves to a neighbor, and Left retraces each step" {
     == screen_after(leaves(), ["raphi\r", end])
   expect screen_after(leaves(), ["raphi\r", end, "\r", left, left])
     == screen_after(leaves(), ["raphi"])
+}
+
+test "Backspace goes back too, as far as the search" {
+  var editor = Editor(fixtures.sample())
+  editor.press("laqhi")
+  searching = copy editor.screen
+  editor.press("\r")
+  opened = copy editor.screen
+  expect opened.contains("Linked to laqhi") and has_line(opened, ["raphi (Cusco)", "line 93"])
+
+  editor.press("\r")
+  expect editor.screen.contains("Linked to raphi (Cusco)")
+  editor.press(backspace)
+  expect editor.screen == opened
+  editor.press(backspace)
+  expect editor.screen == searching and editor.state.query == "laqhi"
 }
 
 test "Escape returns to the search, where typing goes on" {
@@ -377,4 +399,29 @@ test "so is a numeric sign, which may be a whole translation" {
 
   gaps = screen_after(book, ["\t{down}\r"])
   expect gaps.contains("Not yet recorded for Cusco: 1 meaning") and gaps.contains("╭ hora · hour")
+}
+
+test "a symbol that's only decoration keeps translations apart, but punctuation doesn't" {
+  book = fixtures.of_rows([
+    "unu,Cusco,agua,water",
+    "yaku,Puno,agua*,water†",
+    "yacu,Junín,agua ★,water ★",
+  ])
+  expect book.meanings.map(widgets.title_of) == ["agua · water", "agua ★ · water ★"]
+
+  var editor = Editor(book)
+  editor.press("unu\r")
+  expect editor.lines()[..2] == ["agua · water 2 senses", "Not yet recorded for Junín"]
+  expect editor.shows("yaku Puno agua* water† same meaning 456")
+  expect editor.shows("yacu Junín agua ★ water ★ related 228")
+}
+
+test "a sense's number counts as evidence" {
+  book = fixtures.of_rows(["nina,Cusco,1. fuego,1. fire", "killa,Cusco,1. luna,1. moon"])
+  expect book.meanings.map(widgets.title_of) == ["1 fuego · 1 fire", "1 luna · 1 moon"]
+
+  var editor = Editor(book)
+  editor.press("nina\r")
+  expect editor.shows("killa Cusco 1. luna 1. moon related 280")
+  expect editor.shows("+70 {each("Spanish", "English")} 1 part of a translation, in 2 senses")
 }

@@ -1,6 +1,6 @@
 // What has to be true of the meanings once decisions have been applied. This is only for proofs.
 import ./decision { Ruling }
-import ./meaning { Meaning, are_meanings_of, records }
+import ./meaning { Meaning, are_meanings_of, records_meaning }
 import ./sense { Pair, Sense }
 
 // All that the meanings rest on. `grouped` are those before any decision, `rulings` are the
@@ -47,13 +47,13 @@ pub spec fn Basis.is_barred(self, source: Size, id: Size) -> Bool {
 pub spec fn Basis.still_fills(self, id: Size, source: Size) -> Bool {
   id < @senses.size
     and source < @grouped.size
-    and records(@senses[id], @grouped[source].ids, @grouped[source].name, @senses)
+    and records_meaning(@senses[id], @grouped[source].ids, @grouped[source].name, @senses)
     and not @is_barred(source, id)
 }
 
 pub spec fn Basis.fills(self, id: Size, meaning: Meaning) -> Bool {
   match meaning.sources {
-    none => id < @senses.size and records(@senses[id], meaning.ids, meaning.name, @senses)
+    none => id < @senses.size and records_meaning(@senses[id], meaning.ids, meaning.name, @senses)
     some(sources) => meaning.ids.has(id) or any source in sources { @still_fills(id, source) }
   }
 }

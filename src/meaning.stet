@@ -1,7 +1,7 @@
 // Turns a dictionary's clusters into the meanings that the editor sees.
 import text_search
 import ./cluster { Cluster }
-import ./regions { Coverage }
+import ./coverage { Coverage, records_cluster }
 import ./sense { Pair, Sense }
 
 // A cluster as the editor sees it. `ids` are its senses, in the dictionary's order.
@@ -45,13 +45,19 @@ pub spec fn Meaning.is_named_fairly(self, senses: [Frozen<Sense>]) -> Bool {
 pub spec fn Meaning.has_exact_regions(self, senses: [Frozen<Sense>]) -> Bool {
   every key: Text {
     @coverage.keys.has(key) == any each in senses {
-      each.word.region == key and records(each, @ids, @name, senses)
+      each.word.region == key and records_meaning(each, @ids, @name, senses)
     }
   }
 }
 
-// Says whether `witness` records the meaning that has this name and the senses with these ids.
-pub spec fn records(witness: Sense, ids: [Size], name: Pair, senses: [Frozen<Sense>]) -> Bool {
+// Says whether `witness` records the meaning that has this name and the senses with these ids. This
+// goes by the dictionary alone, and is proved below to agree with `records_cluster`.
+pub spec fn records_meaning(
+  witness: Sense,
+  ids: [Size],
+  name: Pair,
+  senses: [Frozen<Sense>],
+) -> Bool {
   if ids.is_empty() or ids.any(id => id >= senses.size) { return false }
   first = senses[ids[0]]
   match (first.spanish.translations.first(), first.english.translations.first()) {
@@ -117,7 +123,7 @@ pub fn meanings_of(senses: [Frozen<Sense>]) -> List<Meaning> {
   listed_first = sense.pairs_listed_first(senses)
   groups = cluster.group(senses, listed_first)
   names = groups.map(group => name_of(group, listed_first))
-  coverages = regions.coverages(groups, names, senses)
+  coverages = coverage.coverages(groups, names, senses)
 
   var meanings = List<Meaning>()
   for at, group in groups {
@@ -140,7 +146,7 @@ pub fn meanings_of(senses: [Frozen<Sense>]) -> List<Meaning> {
 pub fn Meaning.cluster(self, senses: [Frozen<Sense>]) -> Cluster {
   proved require @is_of(senses)
   claim every each: Sense {
-    regions.records(each, result, @name) == records(each, @ids, @name, senses)
+    records_cluster(each, result, @name) == records_meaning(each, @ids, @name, senses)
   }
 
   group = Cluster.again(@ids, senses)
@@ -179,7 +185,8 @@ proof fn a_clusters_name_is_fair(
 proof fn the_same_senses_record_both(meaning: Meaning, group: Cluster, senses: [Frozen<Sense>]) {
   require group.is_from(senses), has_members(meaning.ids, group), meaning.has_senses_of(senses)
   claim every each: Sense {
-    records(each, meaning.ids, meaning.name, senses) == regions.records(each, group, meaning.name)
+    records_meaning(each, meaning.ids, meaning.name, senses)
+      == records_cluster(each, group, meaning.name)
   }
 
   // The cluster keeps just the pairs that the rule asks about.

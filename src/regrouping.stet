@@ -1,9 +1,9 @@
 // Applies an editor's decisions, in order, to the meanings that the translations gave.
 import ./basis { Basis, an_undecided_meaning_is_allowed }
+import ./coverage { Coverage }
 import ./decision { Citation, Decision, Outcome, Refusal, Ruling }
 import ./gloss
 import ./meaning { Meaning, are_meanings_of, divide }
-import ./regions { Coverage }
 import ./sense { Pair, Sense }
 import ./spelling_index { SpellingIndex }
 
@@ -402,7 +402,7 @@ fn Regrouping.narrowed_coverages(self) -> Map<Size, Coverage> {
   sources = @barred.keys()
   groups = sources.map(source => @grouped[source].cluster(@senses))
   names = sources.map(source => @grouped[source].name)
-  coverages = regions.coverages_without(@barred.values(), groups, names, @senses)
+  coverages = coverage.coverages_without(@barred.values(), groups, names, @senses)
   var narrowed = Map<Size, Coverage>()
   prove every at, source in sources { @is_left_of(coverages[at], source) }
   for at, source in sources {

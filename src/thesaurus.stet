@@ -2,7 +2,9 @@
 import ./basis { Basis }
 import ./decision { Decision, Outcome, Ruling, Verdict }
 import ./link { Neighbor }
-import ./meaning { Meaning, are_places_in, divide, in_order, meanings_of, places_in, records }
+import ./meaning {
+  Meaning, are_places_in, divide, in_order, meanings_of, places_in, records_meaning,
+}
 import ./regions { Filter, Region }
 import ./regrouping { Regrouping }
 import ./search { Match, SearchIndex }
@@ -374,7 +376,7 @@ pub proof fn only_a_different_opens_a_gap(
 
   require source < basis.grouped.size, basis.grouped[source].ids.has(member)
   require id < book.senses.size, book.senses[id].word.region == region.key
-  require records(
+  require records_meaning(
     book.senses[id],
     basis.grouped[source].ids,
     basis.grouped[source].name,
@@ -387,7 +389,7 @@ pub proof fn only_a_different_opens_a_gap(
   spec grouped = basis.grouped[source]
   spec now = book.meanings[book.meaning_of[member]]
   prove grouped.is_of(book.senses) and basis.allows(now) and now.ids.has(member)
-  prove records(book.senses[id], grouped.ids, grouped.name, book.senses)
+  prove records_meaning(book.senses[id], grouped.ids, grouped.name, book.senses)
   prove basis.still_fills(id, source)
   prove if now.sources is none { now.ids == grouped.ids and now.name == grouped.name }
   prove basis.fills(id, now)

@@ -7,11 +7,27 @@ import ./sense { Pair, Sense }
 // The keys of the regions where a meaning is recorded.
 pub type Coverage { pub readonly keys: Set<Text> }
 
+pub fn Coverage.add_all(edit self, other: Coverage) { @keys.add_all(other.keys) }
+
+pub fn Coverage.has(self, region: Region) -> Bool { @keys.has(region.key) }
+
+pub fn Coverage.region_count(self) -> Int { @keys.count(key => not key.is_empty()) }
+
+// Returns just the regions of the senses that have these ids.
+pub fn Coverage.of_senses(ids: [Size], senses: [Frozen<Sense>]) -> Coverage {
+  claim every key: Text {
+    result.keys.has(key) == any id in ids { senses[id].word.region == key }
+  }
+
+  var keys = Set<Text>()
+  for id in ids { keys.add(senses[id].word.region) }
+  Coverage { keys }
+}
+
 // A sense outside the cluster can record its meaning too, as a row that lumps two meanings together
 // does. Otherwise an editor would be sent to collect a word that's on file.
 //
-// This goes by what a Cluster keeps. `meaning.records_meaning` is the same rule by the dictionary
-// alone.
+// This states the rule by what a Cluster keeps, and `records_meaning` by the dictionary alone.
 pub spec fn records_cluster(sense: Sense, group: Cluster, name: Pair) -> Bool {
   member = group.members[0].sense
   match (member.spanish.translations.first(), member.english.translations.first()) {
@@ -26,10 +42,54 @@ pub spec fn records_cluster(sense: Sense, group: Cluster, name: Pair) -> Bool {
   }
 }
 
-pub spec fn is_recorded_in(key: Text, group: Cluster, name: Pair, senses: [Frozen<Sense>]) -> Bool {
-  any sense in senses {
-    sense.word.region == key and records_cluster(sense, group, name)
+// Some sense from the region with this key records the cluster's meaning, and isn't barred from it.
+pub spec fn is_recorded_in(
+  barred: Set<Size>,
+  key: Text,
+  group: Cluster,
+  name: Pair,
+  senses: [Frozen<Sense>],
+) -> Bool {
+  any id in 0..senses.size {
+    senses[id].word.region == key
+      and records_cluster(senses[id], group, name)
+      and not barred.has(id)
   }
+}
+
+// Returns the coverage of each cluster. The senses in `barred` at its place don't count for it,
+// even if they're its members. Thousands of clusters may seek the same sign, so the senses are only
+// gone through once, for all of them.
+pub fn coverages(
+  barred: [Set<Size>],
+  groups: [Cluster],
+  names: [Pair],
+  senses: [Frozen<Sense>],
+) -> List<Coverage> {
+  require barred.size == groups.size, names.size == groups.size
+  claim result.size == groups.size
+  claim every at in 0..groups.size {
+    every key: Text {
+      result[at].keys.has(key) == is_recorded_in(barred[at], key, groups[at], names[at], senses)
+    }
+  }
+
+  var witnesses = Witnesses()
+  for at, group in groups {
+    for sign in signs_sought(group, names[at]) { witnesses[sign] = Map() }
+  }
+
+  for id, sense in senses {
+    invariant are_witnesses(witnesses, senses[..id])
+
+    add_witness(edit witnesses, signs_shown(sense), sense.word.region, id)
+  }
+
+  dictionary: ProofOnly<List<Frozen<Sense>>> = proof_only(senses)
+  List.filled_by(
+    groups.size,
+    at => Coverage.of(barred[at], groups[at], names[at], witnesses, dictionary),
+  )
 }
 
 // Something that a sense has, which may show that a meaning is recorded for its region.
@@ -39,46 +99,6 @@ type Sign =
   | only_spanish(spelling: Str, translation: Str)
   | only_english(spelling: Str, translation: Str)
   | untranslated(Str)
-
-// Returns the coverage of each cluster. Thousands of clusters may seek the same sign, so the senses
-// are only gone through once, for all of them.
-pub fn coverages(groups: [Cluster], names: [Pair], senses: [Frozen<Sense>]) -> List<Coverage> {
-  require names.size == groups.size
-  claim result.size == groups.size
-  claim every at in 0..groups.size {
-    every member in groups[at].members { result[at].keys.has(member.sense.word.region) }
-  }
-
-  claim every at in 0..groups.size {
-    every sense in senses {
-      if records_cluster(sense, groups[at], names[at]) { result[at].keys.has(sense.word.region) }
-    }
-  }
-
-  // Nothing else hides a gap.
-  claim every at in 0..groups.size {
-    if groups[at].is_from(senses) {
-      every key in result[at].keys { is_recorded_in(key, groups[at], names[at], senses) }
-    }
-  }
-
-  var sightings = Sightings()
-  for at, group in groups {
-    for sign in signs_sought(group, names[at]) { sightings[sign] = [] }
-  }
-
-  for at, sense in senses {
-    invariant every done in senses[..at] { is_noted(done, sightings) }
-    invariant are_real(sightings, senses)
-
-    note(edit sightings, sense)
-  }
-
-  List.filled_by(groups.size, at => Coverage.of(groups[at], names[at], sightings))
-}
-
-// The keys of the regions where each sign that's sought has been seen.
-type Sightings = Map<Sign, List<Str>>
 
 spec fn shows(sense: Sense, sign: Sign) -> Bool {
   match sign {
@@ -95,93 +115,6 @@ spec fn shows(sense: Sense, sign: Sign) -> Bool {
       and sense.spanish.translations.is_empty()
       and sense.english.translations.is_empty()
   }
-}
-
-spec fn is_noted(sense: Sense, sightings: Sightings) -> Bool {
-  every sign, keys in sightings {
-    if shows(sense, sign) { keys.has(sense.word.region) }
-  }
-}
-
-spec fn are_real(sightings: Sightings, senses: [Frozen<Sense>]) -> Bool {
-  every sign, keys in sightings {
-    every key in keys {
-      any sense in senses { sense.word.region == key and shows(sense, sign) }
-    }
-  }
-}
-
-// Says that the sightings have gained nothing but what this sense shows.
-spec fn only_adds(sense: Sense, before: Sightings, after: Sightings) -> Bool {
-  every sign, keys in after {
-    before.get(sign) is some(earlier) and every key in keys {
-      earlier.has(key) or (key == sense.word.region and shows(sense, sign))
-    }
-  }
-}
-
-fn note(edit sightings: Sightings, sense: Sense) {
-  from sense
-
-  claim is_noted(sense, sightings) and only_adds(sense, old sightings, sightings)
-  claim every other: Sense {
-    if is_noted(other, old sightings) { is_noted(other, sightings) }
-  }
-
-  signs = signs_shown(sense)
-  for at, sign in signs {
-    invariant only_adds(sense, old sightings, sightings)
-    invariant every each, keys in sightings {
-      if signs[..at].has(each) { keys.has(sense.word.region) }
-    }
-
-    invariant every each, keys in sightings {
-      (old sightings).get(each) is some(before) and every key in before { keys.has(key) }
-    }
-
-    if edit sightings.get(sign) is some(keys) { keys.push_unique(sense.word.region) }
-  }
-}
-
-// Any sense that's behind one of this key's sightings would record the cluster's meaning.
-spec fn is_sighted(key: Text, group: Cluster, name: Pair, sightings: Sightings) -> Bool {
-  any sign, keys in sightings {
-    keys.has(key) and every sense: Sense {
-      if shows(sense, sign) { records_cluster(sense, group, name) }
-    }
-  }
-}
-
-fn Coverage.of(group: Cluster, name: Pair, sightings: Sightings) -> Coverage {
-  claim every key in result.keys {
-    is_sighted(key, group, name, sightings) or any member in group.members {
-      member.sense.word.region == key and records_cluster(member.sense, group, name)
-    }
-  }
-
-  claim every member in group.members { result.keys.has(member.sense.word.region) }
-  claim every sense: Sense {
-    if is_noted(sense, sightings) and records_cluster(sense, group, name) {
-      result.keys.has(sense.word.region)
-    }
-  }
-
-  var keys = Set<Text>()
-  signs = signs_sought(group, name)
-  for at, sign in signs {
-    invariant every done in signs[..at] {
-      sightings.get(done) is some(seen) and every key in seen { keys.has(key) }
-    }
-
-    invariant every key in keys { is_sighted(key, group, name, sightings) }
-
-    seen_in = sightings.get(sign) else panic("every sign that's sought has an entry")
-    for key in seen_in { keys.add(key) }
-  }
-
-  prove every member in group.members { records_cluster(member.sense, group, name) }
-  for member in group.members { keys.add(member.sense.word.region) }
-  Coverage { keys }
 }
 
 // Any one of these records the cluster's meaning.
@@ -221,55 +154,6 @@ fn signs_shown(sense: Sense) -> List<Sign> {
   spanish.map(text => Sign.translation(:spanish, text))
     + english.map(text => Sign.translation(:english, text))
     + for_both_languages
-}
-
-pub spec fn is_recorded_without(
-  barred: Set<Size>,
-  key: Text,
-  group: Cluster,
-  name: Pair,
-  senses: [Frozen<Sense>],
-) -> Bool {
-  any id in 0..senses.size {
-    senses[id].word.region == key
-      and records_cluster(senses[id], group, name)
-      and not barred.has(id)
-  }
-}
-
-// Like `coverages`, but each cluster has senses that are barred from recording it, even if they're
-// its members.
-pub fn coverages_without(
-  barred: [Set<Size>],
-  groups: [Cluster],
-  names: [Pair],
-  senses: [Frozen<Sense>],
-) -> List<Coverage> {
-  require barred.size == groups.size, names.size == groups.size
-  claim result.size == groups.size
-  claim every at in 0..groups.size {
-    every key: Text {
-      result[at].keys.has(key)
-        == is_recorded_without(barred[at], key, groups[at], names[at], senses)
-    }
-  }
-
-  var witnesses = Witnesses()
-  for at, group in groups {
-    for sign in signs_sought(group, names[at]) { witnesses[sign] = Map() }
-  }
-
-  for id, sense in senses {
-    invariant are_witnesses(witnesses, senses[..id])
-
-    add_witness(edit witnesses, signs_shown(sense), sense.word.region, id)
-  }
-
-  dictionary: ProofOnly<List<Frozen<Sense>>> = proof_only(senses)
-  List.filled_by(
-    groups.size,
-    at => Coverage.without(barred[at], groups[at], names[at], witnesses, dictionary),
-  )
 }
 
 // The senses that show each sign that's sought, by the keys of their regions.
@@ -332,7 +216,7 @@ spec fn is_witnessed_by(sign: Sign, key: Text, barred: Set<Size>, witnesses: Wit
   any id: Size { is_listed(witnesses, sign, key, id) and not barred.has(id) }
 }
 
-fn Coverage.without(
+fn Coverage.of(
   barred: Set<Size>,
   group: Cluster,
   name: Pair,
@@ -341,7 +225,7 @@ fn Coverage.without(
 ) -> Coverage {
   proved require senses.size <= 1 << 56 and are_witnesses(witnesses, senses)
   claim every key: Text {
-    result.keys.has(key) == is_recorded_without(barred, key, group, name, senses)
+    result.keys.has(key) == is_recorded_in(barred, key, group, name, senses)
   }
 
   var keys = Set<Text>()
@@ -374,20 +258,3 @@ fn Coverage.without(
 
   Coverage { keys }
 }
-
-// Returns just the regions of the senses that have these ids.
-pub fn Coverage.of_senses(ids: [Size], senses: [Frozen<Sense>]) -> Coverage {
-  claim every key: Text {
-    result.keys.has(key) == any id in ids { senses[id].word.region == key }
-  }
-
-  var keys = Set<Text>()
-  for id in ids { keys.add(senses[id].word.region) }
-  Coverage { keys }
-}
-
-pub fn Coverage.add_all(edit self, other: Coverage) { @keys.add_all(other.keys) }
-
-pub fn Coverage.has(self, region: Region) -> Bool { @keys.has(region.key) }
-
-pub fn Coverage.region_count(self) -> Int { @keys.count(key => not key.is_empty()) }

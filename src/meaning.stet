@@ -123,16 +123,18 @@ pub fn meanings_of(senses: [Frozen<Sense>]) -> List<Meaning> {
   listed_first = sense.pairs_listed_first(senses)
   groups = cluster.group(senses, listed_first)
   names = groups.map(group => name_of(group, listed_first))
-  coverages = coverage.coverages(groups, names, senses)
+  none_barred = List.filled(groups.size, Set<Size>())
+  coverages = coverage.coverages(none_barred, groups, names, senses)
 
   var meanings = List<Meaning>()
-  for at, group in groups {
+  for at, recorded in take coverages {
     invariant meanings.size == at
     invariant every i, meaning in meanings {
       meaning.is_of(senses) and has_members(meaning.ids, groups[i])
     }
 
-    meaning = Meaning { name: names[at], ids: group.ids(), coverage: coverages[at] }
+    group = groups[at]
+    meaning = Meaning { name: names[at], ids: group.ids(), coverage: recorded }
     proof a_cluster_gives_its_senses(meaning, group, senses)
     proof the_same_senses_record_both(meaning, group, senses)
     proof a_clusters_name_is_fair(meaning, group, senses, listed_first)

@@ -402,7 +402,7 @@ fn Regrouping.narrowed_coverages(self) -> Map<Size, Coverage> {
   sources = @barred.keys()
   groups = sources.map(source => @grouped[source].cluster(@senses))
   names = sources.map(source => @grouped[source].name)
-  coverages = coverage.coverages_without(@barred.values(), groups, names, @senses)
+  coverages = coverage.coverages(@barred.values(), groups, names, @senses)
   var narrowed = Map<Size, Coverage>()
   prove every at, source in sources { @is_left_of(coverages[at], source) }
   for at, source in sources {

@@ -2,8 +2,8 @@
 import csv
 import io
 import ./decision { Citation, Decision, Verdict }
-import ./dictionary
 import ./links
+import ./quote_marks
 
 const headings: List<Text> = [
   "decision", "form_1", "region_1", "spanish_1", "english_1", "form_2", "region_2", "spanish_2",
@@ -135,7 +135,7 @@ fn citation_in(cells: [Text]) -> Citation {
 // number of commas in a cell.
 fn may_hide_a_decision(cells: [Text]) -> Bool {
   cells.any(cell => {
-    dictionary.may_hide_a_row(cell, ',', headings.size)
+    quote_marks.may_hide_a_row(cell, ',', headings.size)
       and Verdict.all.any(verdict => cell.contains("\n{verdict.name},"))
   })
 }

@@ -3,6 +3,7 @@ import csv
 import text_search
 import unicode
 import ./gloss
+import ./quote_marks { has_ditto_hiding_rows, has_line_break, is_ditto_mark, may_hide_a_row }
 import ./sense { Sense }
 
 pub table Column | other_heading: Str {
@@ -16,8 +17,8 @@ pub type Problem =
   | missing_column(Column)
   | repeated_column(Column)
   | missing_form(line: Size)
-  | ditto_mark(line: Size)
-  | ditto_cell(line: Size)
+  | ditto_hides_rows(line: Size)  // in any column
+  | ditto_for_value(line: Size)   // in one of the four that are read
   | open_quote(line: Size)
 
 Problem is Shown {
@@ -26,8 +27,10 @@ Problem is Shown {
       :missing_column(column) => "the first row has no column named {column.name}"
       :repeated_column(column) => "the first row has more than one {column.name} column"
       :missing_form(line) => "line {line}: there's no Quechua form"
-      :ditto_mark(line) => "line {line}: a ditto mark would hide the rows below, so write it out"
-      :ditto_cell(line) => "line {line}: a ditto mark isn't read as the cell above, so write it out"
+      :ditto_hides_rows(line) =>
+        "line {line}: a ditto mark would hide the rows below, so write it out"
+      :ditto_for_value(line) =>
+        "line {line}: a ditto mark isn't read as the cell above, so write it out"
       :open_quote(line) => "line {line}: a quote may have been left open, and would hide rows"
     }
   }
@@ -116,118 +119,101 @@ fn senses_of(rows: [Row]) -> List<Frozen<Sense>> {
   senses
 }
 
+// What the first row says about the table. `positions` has the place of each Column among `cells`.
+data Headings { line: Size, cells: List<Text>, positions: List<Size>, separator: csv.Separator }
+
 // Returns the rows that aren't blank.
 fn rows_of(text: Str) -> List<Row> {
   separator = separator_of(text)
   repaired = csv.repair(text, separator, leniency)
-  var reader = csv.reader(repaired, separator)
+  var reader = csv.reader(repaired, separator), rows = List<Row>()
   headings = read_headings(edit reader, separator)
-  heading_line = reader.line
-  if headings.any(cell => may_hide_a_row(cell, separator, headings.size)) {
-    fail Problem.open_quote(heading_line)
+  while next_row(edit reader, headings, text) {
+    if row_of(reader.row, reader.line, headings) is some(row) { rows.push(row) }
   }
 
-  columns = Column.all.map(column => position_of(column, headings))
-
-  var rows = List<Row>()
-  loop {
-    has_row = next_whole_row(edit reader, separator, headings.size) catch e {
-      if e is Problem(:ditto_mark(_)) { fail e }
-      meant = row_with_bare_dittos(text, reader.line, separator)
-      if meant.size == headings.size and has_ditto_cell(meant, columns) {
-        fail Problem.ditto_cell(reader.line)
-      }
-
-      fail e
-    }
-
-    if not has_row { break }
-    if has_ditto_cell(reader.row, columns) { fail Problem.ditto_cell(reader.line) }
-    [form, regions, spanish, english] =
-      columns.map(at => unicode.trim(reader.row[at])) else panic("there are four columns")
-    if [form, regions, spanish, english].all(cell => cell.is_empty()) { continue }
-    if form.is_empty() { fail Problem.missing_form(reader.line) }
-    rows.push(Row { line: reader.line, form, regions: split_regions(regions), spanish, english })
-  }
-
-  // A quote in the headings that closes in the last row makes the rest of that row more headings,
-  // and leaves no row to have the wrong number of cells.
-  if rows.is_empty()
-      and headings.find_where(cell => has_line_break(cell)) is some(at)
-      and may_hide_a_row(headings[at..].join("{Char(separator)}"), separator, Column.all.size) {
-    fail Problem.open_quote(heading_line)
-  }
-
+  if rows.is_empty() { refuse_rows_taken_for_headings(headings) }
   rows
 }
 
-// A `csv.named_reader` would refuse a repeated heading that we don't read, or a line of spaces.
-fn read_headings(edit reader: csv.Reader, separator: csv.Separator) -> List<Text> {
-  if next_row(edit reader, separator) { reader.row } else { [] }
+fn read_headings(edit reader: csv.Reader, separator: csv.Separator) -> Headings {
+  cells = first_cells(edit reader, separator)
+  refuse_open_quote(cells, reader.line, separator, cells.size)
+  positions = Column.all.map(column => position_of(column, cells))
+  Headings { line: reader.line, cells, positions, separator }
 }
 
-// Moves to the next row that isn't blank, and returns false if there's none.
-fn next_row(edit reader: csv.Reader, separator: csv.Separator) -> Bool {
+// Returns none if the four columns are empty.
+fn row_of(cells: [Text], line: Size, headings: Headings) -> Row? {
+  refuse_ditto_for_value(cells, line, headings)
+  [form, regions, spanish, english] =
+    headings.positions.map(at => unicode.trim(cells[at])) else panic("there are four columns")
+  if [form, regions, spanish, english].all(cell => cell.is_empty()) { return none }
+  if form.is_empty() { fail Problem.missing_form(line) }
+  Row { line, form, regions: split_regions(regions), spanish, english }
+}
+
+// Moves to the next row that isn't blank, and returns false if there's none. It has a cell for each
+// heading, and hides no other row. `text` is the whole table, before any repair.
+fn next_row(edit reader: csv.Reader, headings: Headings, text: Str) -> Bool {
+  {
+    if not next_cells(edit reader, headings.separator) { return false }
+    refuse_open_quote(reader.row, reader.line, headings.separator, headings.cells.size)
+    refuse_wrong_width(reader.row, reader.line, headings)
+  } catch e {
+    if e is not Problem(:ditto_hides_rows(_)) { blame_bare_ditto(text, reader.line, headings) }
+    fail e
+  }
+
+  true
+}
+
+// A `csv.named_reader` would refuse a repeated heading that we don't read, or a line of spaces.
+fn first_cells(edit reader: csv.Reader, separator: csv.Separator) -> List<Text> {
+  if next_cells(edit reader, separator) { reader.row } else { [] }
+}
+
+// Moves to the next cells that aren't all blank, and returns false if there are none.
+fn next_cells(edit reader: csv.Reader, separator: csv.Separator) -> Bool {
   while reader.next() {
-    if has_ditto_mark(reader.row, separator) { fail Problem.ditto_mark(reader.line) }
+    if has_ditto_hiding_rows(reader.row, separator) { fail Problem.ditto_hides_rows(reader.line) }
     if reader.row.any(cell => not unicode.trim(cell).is_empty()) { return true }
   }
 
   false
 }
 
-// Like `next_row`, but the row has to have `width` cells, and hide no other.
-fn next_whole_row(edit reader: csv.Reader, separator: csv.Separator, width: Size) -> Bool {
-  if not next_row(edit reader, separator) { return false }
-  if reader.row.any(cell => may_hide_a_row(cell, separator, width)) {
-    fail Problem.open_quote(reader.line)
+fn refuse_wrong_width(cells: [Text], line: Size, headings: Headings) {
+  if cells.size != headings.cells.size { fail csv.ParseError { line, kind: :wrong_cell_count } }
+}
+
+fn refuse_open_quote(cells: [Text], line: Size, separator: csv.Separator, width: Size) {
+  if cells.any(cell => may_hide_a_row(cell, separator, width)) { fail Problem.open_quote(line) }
+}
+
+// A quote in the headings that closes in the last row makes the rest of that row more headings, and
+// leaves no row to have the wrong number of cells.
+fn refuse_rows_taken_for_headings(headings: Headings) {
+  at = headings.cells.find_where(cell => has_line_break(cell)) else return
+  rest = headings.cells[at..].join("{Char(headings.separator)}")
+  refuse_open_quote([rest], headings.line, headings.separator, Column.all.size)
+}
+
+fn refuse_ditto_for_value(cells: [Text], line: Size, headings: Headings) {
+  if headings.positions.any(at => is_ditto_mark(cells[at])) { fail Problem.ditto_for_value(line) }
+}
+
+// A bare ditto mark can spoil its row in several ways, whose messages wouldn't mention it. So this
+// reads a refused row again as it was meant, and fails with the ditto's message if it has one.
+fn blame_bare_ditto(text: Str, line: Size, headings: Headings) {
+  meant = quote_marks.with_curly_dittos(text, line, headings.separator)
+  repaired = csv.repair(meant, headings.separator, leniency)
+  var reader = csv.reader(repaired, headings.separator)
+  is_read = reader.next() catch _ { false }
+  if is_read and reader.row.size == headings.cells.size {
+    refuse_ditto_for_value(reader.row, line, headings)
   }
-
-  if reader.row.size != width {
-    fail csv.ParseError { line: reader.line, kind: :wrong_cell_count }
-  }
-
-  true
 }
-
-fn has_ditto_cell(cells: [Text], columns: [Size]) -> Bool {
-  columns.any(at => unicode.trim(cells[at]) is "\"" | "“" | "”" | "\u{3003}")
-}
-
-// A bare ditto mark opens a quoted cell, which can spoil its row in several ways. So this reads a
-// refused row again, taking such marks for cells. It returns no cells if that fails too.
-fn row_with_bare_dittos(text: Str, line: Size, separator: csv.Separator) -> List<Text> {
-  lines = text.replace("\r\n", "\n").split_in(line_breaks).list()[line - 1..].map(each => {
-    each.split(separator)
-      .map(cell => if unicode.trim(cell) is `"` | `"""` { "“" } else { cell })
-      .join("{Char(separator)}")
-  })
-
-  repaired = csv.repair(lines.join("\n"), separator, leniency)
-  var reader = csv.reader(repaired, separator)
-  if (reader.next() catch _ { false }) { reader.row } else { [] }
-}
-
-// A quote that's alone in its cell opens a quoted cell, which runs on to the next quote and takes
-// in the rows between. Such a cell starts with a separator. In the last column, it starts with a
-// line break instead, and ends with a separator.
-fn has_ditto_mark(cells: [Text], separator: csv.Separator) -> Bool {
-  cells.any(cell => has_line_break(cell)) and cells.any(cell => {
-    text = cell.trim_chars(" ").bytes
-    first = text.first() else return false
-    first == separator or (line_breaks.has(first) and text.last() == separator)
-  })
-}
-
-// A quote that's left open takes in the rest of its row and the start of a later one. If that
-// leaves the right number of cells, it has taken in as many separators as a row has.
-pub fn may_hide_a_row(cell: Str, separator: csv.Separator, column_count: Size) -> Bool {
-  has_line_break(cell) and cell.bytes.count(byte => byte == separator) >= column_count - 1
-}
-
-fn has_line_break(cell: Str) -> Bool { cell.find_in(line_breaks) is not none }
-
-const line_breaks = ascii_set("\r\n")
 
 // The guess can be misled by a cell of several lines, so the headings have the last word.
 fn separator_of(text: Str) -> csv.Separator {
@@ -239,7 +225,7 @@ fn separator_of(text: Str) -> csv.Separator {
 fn has_quechua_column(text: Str, separator: csv.Separator) -> Bool {
   repaired = csv.repair(text, separator, leniency)
   var reader = csv.reader(repaired, separator)
-  _ = position_of(:quechua, read_headings(edit reader, separator)) catch _ { return false }
+  _ = position_of(:quechua, first_cells(edit reader, separator)) catch _ { return false }
   true
 }
 

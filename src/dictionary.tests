@@ -133,7 +133,7 @@ test "ditto marks are refused, and don't swallow the rows between them" {
     "yaku,\",agua,water\ninti,Puno,sol,sun\npara,\",lluvia,rain\n",
     "yaku,Puno,agua,\"\ninti,Puno,sol,sun\nrupay,Puno,sol,\"\n",
   )
-  expect parse(header + "unu,Cusco,agua,water\n" + rows) fails Problem.ditto_mark(3)
+  expect parse(header + "unu,Cusco,agua,water\n" + rows) fails Problem.ditto_hides_rows(3)
 }
 
 fn is_refused_for_a_ditto(text: Str, line: Int) -> Bool {

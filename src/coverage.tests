@@ -1,8 +1,8 @@
 import ./fixtures
 import ./regions { Filter, Region }
+import ./screen_text
 import ./sense { Pair }
 import ./thesaurus { Thesaurus }
-import ./widgets
 
 fn region_named(book: Thesaurus, name: Str) -> Region {
   book.regions.first_where(region => region.name == name) else panic("no region is called {name}")
@@ -22,10 +22,10 @@ fn outline(rows: [Str]) -> List<Text> {
   book = fixtures.of_rows(rows)
   book.find("").map(hit => {
     meaning = book.meanings[hit.meaning]
-    words = meaning.ids.map(id => "{book.senses[id].form} {book.senses[id].region_label()}")
+    words = meaning.ids.map(id => "{book.senses[id].form} {screen_text.region_of(book.senses[id])}")
     gaps = book.regions.filter(region => book.find("", :missing_for(region)).has(hit))
-    missing = widgets.or_dash(gaps.map(region => region.name).join(", "))
-    "{widgets.title_of(meaning)} | {words.join(", ")} | missing: {missing}"
+    missing = fixtures.names_or_dash(gaps)
+    "{screen_text.title_of(meaning)} | {words.join(", ")} | missing: {missing}"
   })
 }
 

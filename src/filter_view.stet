@@ -2,6 +2,7 @@
 import extra/term_ui as ui
 import ./app { App }
 import ./regions { Filter }
+import ./screen_text
 import ./thesaurus { Thesaurus }
 import ./widgets
 
@@ -32,7 +33,7 @@ pub fn show(book: Thesaurus, edit state: App) {
 pub fn title_of(filter: Filter) -> Text {
   match filter {
     :all => "All regions"
-    :missing_for(region) => "Not yet recorded for {widgets.on_one_line(region.name)}"
-    :recorded_for(region) => "Recorded for {widgets.on_one_line(region.name)}"
+    :missing_for(region) => "Not yet recorded for {screen_text.names_of([region])}"
+    :recorded_for(region) => "Recorded for {screen_text.names_of([region])}"
   }
 }

@@ -2,6 +2,7 @@
 import io
 import ./decision { Citation, Decision, Verdict }
 import ./dictionary
+import ./regions { Region }
 import ./sense { Sense }
 import ./thesaurus { Thesaurus }
 
@@ -64,6 +65,10 @@ pub fn read_alike(a: Sense, b: Sense) -> Bool {
   a.word.spelling == b.word.spelling
     and a.spanish.translations == b.spanish.translations
     and a.english.translations == b.english.translations
+}
+
+pub fn names_or_dash(regions: [Region]) -> Text {
+  if regions.is_empty() { "—" } else { regions.map(region => region.name).join(", ") }
 }
 
 // A sense is named by its form and region, and then its Spanish if the word has several.

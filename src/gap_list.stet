@@ -5,7 +5,7 @@ import ./decision_file
 import ./links
 import ./meaning { Meaning }
 import ./regions { Region }
-import ./sense { Pair, Sense }
+import ./sense { Pair, Sense, with_region }
 import ./thesaurus { Hit, Thesaurus }
 
 const headings: List<Text> = ["spanish", "english", "recorded_as"]
@@ -24,10 +24,6 @@ pub table Obstacle | in_words: Str {
 }
 
 pub data InTheWay { file_name: Text, obstacle: Obstacle }
-
-InTheWay is Shown {
-  fn text(self) -> Text { "{@file_name} {@obstacle.in_words}, so it can't be replaced" }
-}
 
 // Replaces the region's list in the current folder all at once, and returns the file's name.
 pub fn save(book: Thesaurus, hits: [Hit], region: Region, inputs: Inputs) -> Text {
@@ -89,7 +85,8 @@ fn rows_of(book: Thesaurus, hits: [Hit]) -> List<Row> {
 
   hits.map(hit => {
     meaning = book.meanings[hit.meaning]
-    Row { name: meaning.name, recorded_as: meaning.ids.map(id => sense.name_of(book.senses[id])) }
+    recorded_as = meaning.ids.map(id => with_region(book.senses[id].form, book.senses[id].region))
+    Row { name: meaning.name, recorded_as }
   })
 }
 

@@ -1,12 +1,12 @@
 // The dictionary's regions, and the filters that choose meanings by region.
 import ./coverage { Coverage }
-import ./sense { Sense }
+import ./sense { Sense, no_region_name }
 
 // `key` is as in a sense's Word, and `name` is the first spelling of it in the dictionary.
 pub data Region { key: Text, name: Text }
 
 // This has the key of the senses that have none. It's never among the dictionary's regions.
-pub const no_region = Region { key: "", name: "no region" }
+pub const no_region = Region { key: "", name: no_region_name }
 
 pub type Filter = all | missing_for(Region) | recorded_for(Region)
 

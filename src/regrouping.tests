@@ -1,13 +1,13 @@
 import ./dictionary
 import ./fixtures { decided, id_of }
 import ./model
+import ./screen_text
 import ./thesaurus { Thesaurus }
-import ./widgets
 
 // Describes a meaning by its name, its number of senses and its gaps.
 fn summary(book: Thesaurus, at: Size) -> Text {
-  missing = widgets.or_dash(book.gaps(at).map(region => region.name).join(", "))
-  "{widgets.title_of(book.meanings[at])} | {book.meanings[at].ids.size} | missing: {missing}"
+  missing = fixtures.names_or_dash(book.gaps(at))
+  "{screen_text.title_of(book.meanings[at])} | {book.meanings[at].ids.size} | missing: {missing}"
 }
 
 fn summary_of(book: Thesaurus, name: Str) -> Text {

@@ -1,9 +1,7 @@
 // The third screen: every decision, the newest first, and why any is set aside.
 import extra/term_ui as ui
-import extra/tui { Run }
 import ./app { App }
-import ./decision { Citation, Decision, Outcome }
-import ./sense
+import ./decision { Decision, Outcome }
 import ./thesaurus { Thesaurus }
 import ./widgets
 
@@ -33,21 +31,11 @@ fn item(book: Thesaurus, shown: Decision, outcome: Outcome) {
   ui.row(gap: 1, () => {
     ui.column(width: :fixed(11), () => ui.label("{shown.verdict.mark} {shown.verdict.name}"))
     ui.column(width: :fill, () => {
-      sense_line(shown.opened)
-      sense_line(shown.selected)
+      ui.styled_text(widgets.sense_runs(shown.opened))
+      ui.styled_text(widgets.sense_runs(shown.selected))
       if outcome is :set_aside(refusal) {
         ui.text("Set aside: {widgets.reason_for(book, refusal)}.", style: widgets.warning)
       }
     })
   })
-}
-
-fn sense_line(cited: Citation) {
-  ui.styled_text([
-    Run {
-      text: widgets.on_one_line(sense.with_region(cited.form, cited.region)),
-      style: widgets.bold,
-    },
-    Run { text: "  {widgets.on_one_line(cited.spanish)} · {widgets.on_one_line(cited.english)}" },
-  ])
 }

@@ -1,9 +1,9 @@
 // The first screen: a search box, the meanings that it finds, and a preview of the selected one.
-import io
 import extra/term_ui as ui
 import ./app { App, Notice }
 import ./filter_view
-import ./meaning { Meaning }
+import ./gap_list { InTheWay }
+import ./screen_text { list_name, translation_or_dash }
 import ./search { Match }
 import ./thesaurus { Hit, Thesaurus }
 import ./widgets
@@ -53,15 +53,13 @@ pub fn show(book: Thesaurus, edit state: App) {
 
 fn notice(book: Thesaurus, shown: Notice) {
   match shown {
-    :saved(count, file_name) => ui.text(
-      "{count.with_noun("meaning was", "meanings were")} saved to {widgets.on_one_line(file_name)}"
-    )
-    :refused(obstacle) => widgets.setback(book, :not_saved(widgets.on_one_line("{obstacle}")))
-    :failed(cause) => {
-      // The path has the region's name, and the error's own text would escape a line break.
-      reworded = io.Error { ..cause, path: widgets.on_one_line(cause.path) }
-      widgets.setback(book, :not_saved("{reworded}"))
+    :saved(count, file_name) =>
+      ui.text("{count.with_noun("meaning was", "meanings were")} saved to {list_name(file_name)}")
+    :refused(InTheWay { file_name, obstacle }) => {
+      reason = "{list_name(file_name)} {obstacle.in_words}, so it can't be replaced"
+      widgets.setback(book, :not_saved(reason))
     }
+    :failed(cause) => widgets.setback(book, :not_saved(screen_text.list_error(cause)))
   }
 }
 
@@ -86,9 +84,9 @@ fn hit_list(book: Thesaurus, edit state: App) {
 fn hit_cell(book: Thesaurus, hit: Hit, column: Size) {
   meaning = book.meanings[hit.meaning]
   match column {
-    0 => ui.label(widgets.or_dash(meaning.name.spanish))
-    1 => ui.label(widgets.or_dash(meaning.name.english))
-    2 => ui.label(forms_of(book, meaning), style: widgets.bold)
+    0 => ui.label(translation_or_dash(meaning.name.spanish))
+    1 => ui.label(translation_or_dash(meaning.name.english))
+    2 => ui.label(screen_text.forms_of(meaning, book.senses), style: widgets.bold)
     else => if hit.best is some(best) { ui.label(found_in(best), style: widgets.muted) }
   }
 }
@@ -100,10 +98,6 @@ fn found_in(best: Match) -> Str {
   }
 }
 
-fn forms_of(book: Thesaurus, meaning: Meaning) -> Text {
-  widgets.on_one_line(Set.of(meaning.ids.map(id => book.senses[id].form)).keys().join(", "))
-}
-
 // Its height is fixed, so that the list above doesn't jump as the selection moves.
 fn preview(book: Thesaurus, hit: Hit) {
   meaning = book.meanings[hit.meaning]
@@ -111,7 +105,7 @@ fn preview(book: Thesaurus, hit: Hit) {
   // The sense that was found comes first, so that it isn't among those that don't fit.
   ids = meaning.ids.sorted_by(id => hit.best?.id != id)
   shown = if ids.size > preview_rows { preview_rows - 1 } else { ids.size }
-  ui.panel(widgets.title_of(meaning), height: :fixed(preview_rows + 3), () => {
+  ui.panel(screen_text.title_of(meaning), height: :fixed(preview_rows + 3), () => {
     widgets.gaps(book, hit.meaning)
     for id in ids[..shown] {
       ui.row(

@@ -50,14 +50,12 @@ pub fn Sense.gloss(self, language: Language) -> read Gloss {
   }
 }
 
-pub fn Sense.region_label(self) -> Str {
-  if @region.is_empty() { "(no region)" } else { @region }
-}
+// What's written in place of a region for a sense that has none, on a screen or in a list.
+pub const no_region_name = "no region"
 
-pub fn name_of(word: Sense) -> Text { with_region(word.form, word.region) }
-
+// Names a word by its form and its region, both as they were recorded.
 pub fn with_region(form: Str, region: Str) -> Text {
-  if region.is_empty() { "{form} (no region)" } else { "{form} ({region})" }
+  "{form} ({if region.is_empty() { no_region_name } else { region }})"
 }
 
 pub fn Sense.wording(self) -> Wording {

@@ -3,6 +3,7 @@ import ./decision
 import ./editor { Editor, has_line, screen_after }
 import ./fixtures
 import ./keys { backspace, down, end, escape, left, up }
+import ./screen_text
 
 test "the list has each meaning's forms, and the preview has their regions" {
   screen = screen_after(fixtures.sample(), [down, down])
@@ -393,7 +394,8 @@ test "so is a numeric sign, which may be a whole translation" {
     "uras,Puno,hora,hour",
     "kuskan,Cusco,½,½",
   ])
-  expect book.meanings.map(widgets.title_of).sorted() == ["hora · hour", "½ hora · ½ hour", "½ · ½"]
+  expect book.meanings.map(screen_text.title_of).sorted()
+    == ["hora · hour", "½ hora · ½ hour", "½ · ½"]
   expect has_line(screen_after(book, ["uras\r"]), ["kuskan pacha", "related"])
   expect screen_after(book, ["kuskan\r"]).contains("No other sense shares a term with it.")
 
@@ -407,7 +409,7 @@ test "a symbol that's only decoration keeps translations apart, but punctuation 
     "yaku,Puno,agua*,water†",
     "yacu,Junín,agua ★,water ★",
   ])
-  expect book.meanings.map(widgets.title_of) == ["agua · water", "agua ★ · water ★"]
+  expect book.meanings.map(screen_text.title_of) == ["agua · water", "agua ★ · water ★"]
 
   var editor = Editor(book)
   editor.press("unu\r")
@@ -418,7 +420,7 @@ test "a symbol that's only decoration keeps translations apart, but punctuation 
 
 test "a sense's number counts as evidence" {
   book = fixtures.of_rows(["nina,Cusco,1. fuego,1. fire", "killa,Cusco,1. luna,1. moon"])
-  expect book.meanings.map(widgets.title_of) == ["1 fuego · 1 fire", "1 luna · 1 moon"]
+  expect book.meanings.map(screen_text.title_of) == ["1 fuego · 1 fire", "1 luna · 1 moon"]
 
   var editor = Editor(book)
   editor.press("nina\r")

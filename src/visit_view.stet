@@ -2,12 +2,14 @@
 import extra/term_ui as ui
 import extra/tui { Run, Style }
 import ./app { App }
+import ./decision { Citation }
 import ./gloss { Language }
 import ./link { Evidence, Link }
+import ./screen_text { form_of, title_of, word_of }
 import ./sense { Sense }
 import ./thesaurus { Thesaurus }
 import ./visit { Row, Visit }
-import ./widgets { name_on_one_line, on_one_line }
+import ./widgets
 
 table Standing | label: Str     | style: Style {
   visited      | "this word"    | Style { color: :cyan, bold: true }
@@ -56,7 +58,7 @@ pub fn show(book: Thesaurus, edit state: App, screen_rows: Size) {
 fn heading(book: Thesaurus, current: Visit, screen_rows: Size) {
   meaning = book.meanings[book.meaning_of[current.id]]
   runs: List<Run> = [
-    Run { text: widgets.title_of(meaning), style: Standing.visited.style },
+    Run { text: title_of(meaning), style: Standing.visited.style },
     Run { text: "  {meaning.ids.size.with_noun("sense", "senses")}", style: widgets.muted },
   ]
   ui.styled_text(runs, wraps: false)
@@ -73,9 +75,9 @@ fn heading(book: Thesaurus, current: Visit, screen_rows: Size) {
 fn also_means(book: Thesaurus, current: Visit, columns: Size, max_rows: Int) {
   visited = book.senses[current.id]
   others = current.other_meanings
-  var line = "{on_one_line(visited.form)} also means: "
+  var line = "{form_of(visited)} also means: "
   if others.all(id => book.senses[id].word == visited.word) {
-    titles = others.map(id => widgets.title_of(book.meanings[book.meaning_of[id]]))
+    titles = others.map(id => title_of(book.meanings[book.meaning_of[id]]))
     return ui.label(line + titles.join("; "))
   }
 
@@ -91,16 +93,16 @@ fn also_means(book: Thesaurus, current: Visit, columns: Size, max_rows: Int) {
 }
 
 fn title_with_regions(book: Thesaurus, visited: Sense, meaning: Size) -> Text {
-  title = widgets.title_of(book.meanings[meaning])
-  names = book.regions_to_name(visited.word, meaning).map(region => on_one_line(region.name))
-  if names.is_empty() { title } else { "{title} ({names.join(", ")})" }
+  title = title_of(book.meanings[meaning])
+  regions = book.regions_to_name(visited.word, meaning)
+  if regions.is_empty() { title } else { "{title} ({screen_text.names_of(regions)})" }
 }
 
 fn word_list(book: Thesaurus, edit current: Visit) {
   rows = current.rows
   var columns = widgets.sense_columns[..] + link_columns[..]
   if not book.decisions.is_empty() { columns.push(mark_column) }
-  ui.panel("Linked to {name_on_one_line(book.senses[current.id])}", () => {
+  ui.panel("Linked to {word_of(book.senses[current.id])}", () => {
     selected = ui.table_list("words", columns, rows.size, current.selected, (at, column) => {
       row = rows[at]
       standing = standing_of(row, current.id)
@@ -139,22 +141,18 @@ fn standing_of(row: Row, visited_id: Size) -> Standing {
 fn evidence_panel(visited: Sense, selected: Sense, current: Visit) {
   found = current.selected_row().link
   title = if found is not none {
-    "Evidence for the link to {on_one_line(visited.form)}"
+    "Evidence for the link to {form_of(visited)}"
   } else if current.selected_row().id == current.id {
     "This word"
   } else if selected.wording() == visited.wording() {
     "The same spelling, with no translation"
   } else {
-    "No term is shared with {on_one_line(visited.form)}"
+    "No term is shared with {form_of(visited)}"
   }
 
   ui.panel(title, height: :percent(36), () => ui.scroll("evidence {current.selected}", () => {
-    ui.styled_text([
-      Run { text: name_on_one_line(selected), style: widgets.bold },
-      Run { text: "  {widgets.translations_of(selected.spanish)}" },
-      Run { text: " · {widgets.translations_of(selected.english)}" },
-      Run { text: "  line {selected.line}", style: widgets.muted },
-    ])
+    line = Run { text: "  line {selected.line}", style: widgets.muted }
+    ui.styled_text(widgets.sense_runs(Citation.of(selected)) + [line])
     if current.verdicts.get(current.selected_row().id) is some(verdict) {
       ui.text("An editor decided that these two are {verdict.in_words}.", style: widgets.bold)
     }

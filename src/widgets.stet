@@ -1,10 +1,9 @@
 // Pieces that several screens use.
 import extra/term_ui as ui
-import extra/tui { Style }
-import ./decision { Refusal, Setback }
-import ./gloss { Gloss }
-import ./meaning { Meaning }
-import ./sense { Sense, name_of, with_region }
+import extra/tui { Run, Style }
+import ./decision { Citation, Refusal, Setback }
+import ./screen_text { cited_word, translation_or_dash, word_of }
+import ./sense { Sense }
 import ./thesaurus { Thesaurus }
 
 pub const bold = Style { bold: true }
@@ -18,39 +17,33 @@ pub const sense_columns = [
   ui.TableColumn { title: "English", width: :weighted(4) },
 ]
 
-// Draws one of `sense_columns`, as it was recorded.
+// Draws one of `sense_columns`.
 pub fn sense_cell(sense: Sense, column: Size) {
   match column {
-    0 => ui.label(on_one_line(sense.form), style: bold)
-    1 => ui.label(on_one_line(sense.region_label()))
-    2 => ui.label(translations_of(sense.spanish))
-    else => ui.label(translations_of(sense.english))
+    0 => ui.label(screen_text.form_of(sense), style: bold)
+    1 => ui.label(screen_text.region_of(sense))
+    2 => ui.label(translation_or_dash(sense.spanish.recorded))
+    else => ui.label(translation_or_dash(sense.english.recorded))
   }
 }
 
-// Returns the cell as it was recorded, but on one line.
-pub fn translations_of(cell: Gloss) -> Text { on_one_line(cell.recorded) }
-
-pub fn name_on_one_line(word: Sense) -> Text { on_one_line(name_of(word)) }
-
-// Every form, region and translation has to pass through this on its way to a screen.
-pub fn on_one_line(recorded: Str) -> Text {
-  or_dash(recorded).replace("\r\n", "\n").replace("\r", "\n").replace("\n", "; ")
+// Returns a sense's word and then its translations, for a line of their own.
+pub fn sense_runs(cited: Citation) -> List<Run> {
+  [
+    Run { text: cited_word(cited), style: bold },
+    Run { text: "  {screen_text.both_languages(cited.spanish, cited.english)}" },
+  ]
 }
 
 // Draws one line that names the regions with no word for this meaning.
 pub fn gaps(book: Thesaurus, meaning: Size) {
   missing = book.gaps(meaning)
   if not missing.is_empty() {
-    names = missing.map(region => on_one_line(region.name)).join(", ")
+    names = screen_text.names_of(missing)
     ui.label("Not yet recorded for {names}", style: Style { color: :magenta })
   } else if not book.regions.is_empty() {
     ui.label("Recorded for every region", style: muted)
   }
-}
-
-pub fn title_of(meaning: Meaning) -> Text {
-  "{or_dash(meaning.name.spanish)} · {or_dash(meaning.name.english)}"
 }
 
 pub fn setback(book: Thesaurus, shown: Setback) {
@@ -63,20 +56,13 @@ pub fn setback(book: Thesaurus, shown: Setback) {
 }
 
 pub fn reason_for(book: Thesaurus, refusal: Refusal) -> Text {
-  reason: Text = match refusal {
-    :no_such_sense(cited) =>
-      "the dictionary no longer has this sense of {with_region(cited.form, cited.region)}"
+  match refusal {
+    :no_such_sense(cited) => "the dictionary no longer has this sense of {cited_word(cited)}"
     :breaks(earlier) => {
-      both = "{name_of(book.senses[earlier.opened])} and {name_of(book.senses[earlier.selected])}"
+      both = "{word_of(book.senses[earlier.opened])} and {word_of(book.senses[earlier.selected])}"
       "it would break the earlier decision that {both} are {earlier.verdict.in_words}"
     }
     :parts_twins => "it would part twins, which have the same spelling and translations"
-    :repeats_word(id) => "the meaning would have two senses of {name_of(book.senses[id])}"
+    :repeats_word(id) => "the meaning would have two senses of {word_of(book.senses[id])}"
   }
-
-  on_one_line(reason)
-}
-
-pub fn or_dash(text: Str) -> Str {
-  if text.is_empty() { "—" } else { text }
 }

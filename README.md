@@ -240,7 +240,7 @@ region as they're compared. They end at the values that the screens print and a 
   src/regrouping.tests compares those with a plain model, on drawn decisions.
 - Reading and writing the file of decisions. src/saving.tests kills the program before each step of a
   save, starts a second program's save at each step, cuts the power and fills the disk.
-- Which links are followed or refused. test/links.py gives the built program chains of links between
+- Which links are followed or refused. test/symlinks.py gives the built program chains of links between
   folders, and checks that it changes no other file.
 - A list's file name, when Ctrl-S is offered, and how long its message stays. src/saving.tests puts a
   list's save through those failures too, and src/screens.tests compares saved lists with the screen on

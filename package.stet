@@ -4,7 +4,7 @@ stet 55 sha384:26ddffcae810c9e652173bd82c143449b901fbec22662ef3d37be99e9c436ea6b
 limits src/main.stet
   // A narrower line would stop a dictionary that's a link among the .csv files below.
   may read anything
-  // links.leaves_csv_files has to agree with this line.
+  // symlinks.leaves_csv_files has to agree with this line.
   may edit $2, ./*.csv
   may run nothing
-  only src/links may use system.any_path
+  only src/symlinks may use system.any_path

@@ -34,7 +34,7 @@ pub spec fn Basis.read_alike(self, a: Size, b: Size) -> Bool {
   a < @senses.size and b < @senses.size and @senses[a].wording() == @senses[b].wording()
 }
 
-// A sense counts as its own twin.
+// Twins read alike, and were grouped into one meaning. A sense counts as its own twin.
 pub spec fn Basis.are_twins(self, a: Size, b: Size) -> Bool {
   @read_alike(a, b) and any each in @grouped { each.ids.has(a) and each.ids.has(b) }
 }

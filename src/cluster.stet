@@ -2,7 +2,8 @@
 //
 // A cluster isn't a chain of links. All of its members have to share one pair of translations, so
 // no sense can act as a bridge between two meanings, even if its row lumps both together. Senses
-// that lack a language have no pair, so they're only grouped with their twins in other regions.
+// that lack a language have no pair, so they're only grouped with those that read alike in other
+// regions.
 import ./link
 import ./sense { Pair, Sense, Word, Wording, has_every_first_pair }
 import ./term_index { TermIndex }
@@ -104,10 +105,10 @@ fn Cluster.absorb(edit self, other: Cluster, listed_first: Set<Pair>) -> Bool {
 
   if other.members.any(member => @words.has(member.sense.word)) { return false }
   shared = @pairs.filter(pair => other.pairs.has(pair))
-  are_unpaired_twins = @pairs.is_empty()
+  are_unpaired_and_alike = @pairs.is_empty()
     and other.pairs.is_empty()
     and @members[0].sense.wording() == other.members[0].sense.wording()
-  if not shared.any(pair => listed_first.has(pair)) and not are_unpaired_twins { return false }
+  if not shared.any(pair => listed_first.has(pair)) and not are_unpaired_and_alike { return false }
 
   @pairs = shared
   @members.extend(other.members)
@@ -156,8 +157,8 @@ pub fn group(senses: [Frozen<Sense>], listed_first: Set<Pair>) -> List<Cluster> 
 
   var grouping = Grouping.new(senses, listed_first)
 
-  // Twins are joined first, so that no pair can take one of them and leave another behind.
-  for ids in twins(senses) { grouping.gather(ids) }
+  // These are joined first, as twins, so that no pair can take one and leave another behind.
+  for ids in senses_that_read_alike(senses) { grouping.gather(ids) }
 
   for (pair, ids) in pairs_rarest_first(senses) {
     invariant grouping.senses == senses
@@ -270,7 +271,7 @@ fn Grouping.join(edit self, host: Size, slot: Size) -> Bool {
 }
 
 // Lists the senses that have each wording, if there's more than one.
-fn twins(senses: [Frozen<Sense>]) -> List<List<Size>> {
+fn senses_that_read_alike(senses: [Frozen<Sense>]) -> List<List<Size>> {
   claim every ids in result { are_ids(ids, senses) }
 
   var by_wording = Map<Wording, List<Size>>()

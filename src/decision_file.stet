@@ -2,8 +2,9 @@
 import csv
 import io
 import ./decision { Citation, Decision, Verdict }
-import ./links
 import ./quote_marks
+import ./saving
+import ./symlinks
 
 const headings: List<Text> = [
   "decision", "form_1", "region_1", "spanish_1", "english_1", "form_2", "region_2", "spanish_2",
@@ -50,14 +51,11 @@ pub type DecisionFile {
 }
 
 pub fn load(take path: Path) -> DecisionFile {
-  if links.leaves_csv_files(path) { fail Linked { name: path.display() } }
+  if symlinks.leaves_csv_files(path) { fail Linked { name: path.display() } }
   contents: List<u8>? = io.read(path) catch io.Error { reason: :missing, .. } { none }
   decisions = parse(contents else [])
   DecisionFile { path, contents: Frozen.of(contents), decisions: Frozen.of(decisions) }
 }
-
-// The screen is frozen during a save, so it can't wait for ever on a program that's been suspended.
-pub const time_to_wait = 5s
 
 // Replaces all the file's decisions at once, and only returns when they're safely on the disk.
 pub fn DecisionFile.save(edit self, decisions: [Decision]) {
@@ -68,7 +66,7 @@ pub fn DecisionFile.save(edit self, decisions: [Decision]) {
   }
 
   contents = format(decisions).into_bytes()
-  io.update(@path, wait: time_to_wait, found => {
+  io.update(@path, wait: saving.time_to_wait, found => {
     if found != @contents.value { fail Changed {} }
     copy contents
   })

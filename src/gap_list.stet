@@ -1,11 +1,11 @@
 // Saves a region's gaps as a table, to print for a field trip.
 import csv
 import io
-import ./decision_file
-import ./links
 import ./meaning { Meaning }
 import ./regions { Region }
+import ./saving
 import ./sense { Pair, Sense, with_region }
+import ./symlinks
 import ./thesaurus { Hit, Thesaurus }
 
 const headings: List<Text> = ["spanish", "english", "recorded_as"]
@@ -39,7 +39,7 @@ pub fn save(book: Thesaurus, hits: [Hit], region: Region, inputs: Inputs) -> Tex
 
   // An update takes turns with other programs' saves, so it can't miss a decision that's being
   // saved.
-  io.update(path, wait: decision_file.time_to_wait, found => {
+  io.update(path, wait: saving.time_to_wait, found => {
     claim if succeeds { result == table_of(rows_of(book, hits)).bytes }
     claim if succeeds and found is some(earlier) { starts_with_headings(earlier) }
 
@@ -74,7 +74,7 @@ fn is_input(path: Path, input: Path) -> Bool {
   if io.stat(input) is not none {
     io.is_same_file(path, input)
   } else {
-    links.end_alike(path, input)
+    symlinks.end_alike(path, input)
   }
 }
 

@@ -1,10 +1,11 @@
-// Turns a dictionary's clusters into the meanings that the editor sees.
+// The meanings that the editor sees, and how they're first made from a dictionary's clusters.
 import text_search
 import ./cluster { Cluster }
 import ./coverage { Coverage, records_cluster }
 import ./sense { Pair, Sense }
 
-// A cluster as the editor sees it. `ids` are its senses, in the dictionary's order.
+// Senses that the editor sees as meaning one thing. Each starts as a cluster, but decisions may
+// join or split it, so it needn't stay one. `ids` are its senses, in the dictionary's order.
 //
 // `sources` is none unless a decision is about one of its senses. Its gaps are then filled by its
 // own senses, and by what filled those of the meanings that were at these places before any
@@ -144,7 +145,7 @@ pub fn meanings_of(senses: [Frozen<Sense>]) -> List<Meaning> {
   meanings
 }
 
-// Returns the cluster that a meaning was made from.
+// Returns the cluster that a meaning was made from, as long as no decision is about it.
 pub fn Meaning.cluster(self, senses: [Frozen<Sense>]) -> Cluster {
   proved require @is_of(senses)
   claim every each: Sense {

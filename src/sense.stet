@@ -8,7 +8,8 @@ pub data Word { spelling: Text, region: Text }
 // A Spanish and an English translation, which together pin down a meaning.
 pub data Pair { spanish: Text, english: Text }
 
-// All that a sense says, apart from its region. Senses with the same Wording are twins.
+// All that a sense says, apart from its region. Senses with the same Wording read alike. They're
+// only twins if they're in one meaning too, which "unu" and "Unu" from one region never are.
 pub data Wording { spelling: Str, spanish: [Text], english: [Text] }
 
 // `line` is where the sense is in the dictionary file. `region` is empty if none was recorded.

@@ -1,12 +1,13 @@
-// One word, seen with the rest of its cluster and its neighbors beyond it.
+// One word, seen with the rest of its meaning and its neighbors beyond it.
 import ./decision { Setback, Verdict }
 import ./link { Link, are_linked }
 import ./thesaurus { Thesaurus }
 
-// There's no link to the visited word itself, or between senses that share no term.
-pub data Row { id: Size, link: Link?, is_in_cluster: Bool }
+// There's no link to the visited word itself, or between senses that share no term. `is_in_meaning`
+// says that the sense is in the visited word's meaning.
+pub data Row { id: Size, link: Link?, is_in_meaning: Bool }
 
-// The rows are the word, the rest of its cluster and then other neighbors, each by strength.
+// The rows are the word, the rest of its meaning and then other neighbors, each by strength.
 pub type Visit {
   pub readonly id: Size,
   pub readonly rows: Frozen<List<Row>>,
@@ -19,7 +20,7 @@ pub type Visit {
 // The row says what the dictionary says about its sense and the visited one.
 spec fn Row.is_true(self, book: Thesaurus, visited: Size) -> Bool {
   @id < book.senses.size
-    and @is_in_cluster == (book.meaning_of[@id] == book.meaning_of[visited])
+    and @is_in_meaning == (book.meaning_of[@id] == book.meaning_of[visited])
     and match @link {
       some(found) =>
         @id != visited and found.joins(book.senses[visited], book.senses[@id], book.senses)
@@ -50,12 +51,12 @@ pub fn Visit.new(book: Thesaurus, id: Size) -> Visit {
   linked = linked_rows(book, id)
   verdicts = book.verdicts_on(id)
   unlinked = unlinked_rows(book, id, linked, verdicts)
-  var rows: List<Row> = [Row { id, link: none, is_in_cluster: true }]
+  var rows: List<Row> = [Row { id, link: none, is_in_meaning: true }]
   rows.append(linked)
   rows.append(unlinked)
   prove are_rows_of(rows, book, id)
   spec unsorted = rows
-  rows[1..].sort_by(row => not row.is_in_cluster)
+  rows[1..].sort_by(row => not row.is_in_meaning)
   prove is_permutation(rows, unsorted)
 
   // Start on the first link, so that there's evidence to see.
@@ -79,7 +80,7 @@ fn linked_rows(book: Thesaurus, id: Size) -> List<Row> {
   rows = neighbors.map(neighbor => Row {
     id: neighbor.id,
     link: neighbor.link,
-    is_in_cluster: book.meaning_of[neighbor.id] == book.meaning_of[id],
+    is_in_meaning: book.meaning_of[neighbor.id] == book.meaning_of[id],
   })
 
   rows
@@ -97,7 +98,7 @@ fn unlinked_rows(
   claim every row in result {
     row.id < book.senses.size
       and row.link is none
-      and row.is_in_cluster == (book.meaning_of[row.id] == book.meaning_of[id])
+      and row.is_in_meaning == (book.meaning_of[row.id] == book.meaning_of[id])
   }
 
   claim every other in 0..book.senses.size {
@@ -130,7 +131,7 @@ fn unlinked_rows(
   rows = unlinked.map(other => Row {
     id: other,
     link: none,
-    is_in_cluster: book.meaning_of[other] == book.meaning_of[id],
+    is_in_meaning: book.meaning_of[other] == book.meaning_of[id],
   })
 
   prove every at, other in unlinked { rows[at].id == other }

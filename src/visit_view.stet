@@ -1,4 +1,4 @@
-// The second screen: a word, its cluster and its neighbors, and the evidence for the selected link.
+// The second screen: a word, its meaning and its neighbors, and the evidence for the selected link.
 import extra/term_ui as ui
 import extra/tui { Run, Style }
 import ./app { App }
@@ -120,15 +120,15 @@ fn word_list(book: Thesaurus, edit current: Visit) {
 
 fn standing_of(row: Row, visited_id: Size) -> Standing {
   claim (result is :tentative) == (row.link is some(found) and found.is_tentative())
-  claim if result is :same_meaning { row.is_in_cluster }
-  claim if result is :related | :different { not row.is_in_cluster }
+  claim if result is :same_meaning { row.is_in_meaning }
+  claim if result is :related | :different { not row.is_in_meaning }
   claim if result is :related { row.link is not none }
 
   if row.link is some(found) and found.is_tentative() {
     :tentative
   } else if row.id == visited_id {
     :visited
-  } else if row.is_in_cluster {
+  } else if row.is_in_meaning {
     :same_meaning
   } else if row.link is none {
     :different

@@ -26,6 +26,25 @@ test "Ctrl-S saves a region's gaps, with or without a file of decisions" {
   expect io.list_names(".") == ["Cusco.csv"] and saved_list("Cusco.csv") == cusco_rows
 }
 
+const readme: [u8] = embed "../README.md"
+
+// Reports whether README.md has these lines, one after another, as an example.
+fn is_in_readme(lines: [Str]) -> Bool {
+  readme.contains(lines.map(line => "    {line.trim_end()}\n").join(""))
+}
+
+test "the example in README.md runs as it's shown" {
+  run_as_written()
+  var editor = Editor(fixtures.sample())
+  editor.press("leaf\r")
+  above_help = editor.screen.lines()[..23]
+  expect is_in_readme(above_help.filter(line => not line.replace("│", "").is_blank()))
+
+  for typed in [escape, escape, "\t{down}{down}{down}{down}\r", save] { editor.press(typed) }
+  expect editor.screen.contains("5 meanings were saved to Cusco.csv")
+  expect is_in_readme(io.read_text("Cusco.csv").lines())
+}
+
 test "the list has what's scrolled out of view, and a search narrows it" {
   run_as_written()
   var editor = Editor(fixtures.sample())

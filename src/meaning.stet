@@ -1,7 +1,7 @@
 // The meanings that the editor sees, and how they're first made from a dictionary's clusters.
 import text_search
 import ./cluster { Cluster }
-import ./coverage { Coverage, records_cluster }
+import ./coverage { Coverage, is_recorded_in, records_cluster }
 import ./sense { Pair, Sense }
 
 // Senses that the editor sees as meaning one thing. Each starts as a cluster, but decisions may
@@ -137,7 +137,7 @@ pub fn meanings_of(senses: [Frozen<Sense>]) -> List<Meaning> {
     group = groups[at]
     meaning = Meaning { name: names[at], ids: group.ids(), coverage: recorded }
     proof a_cluster_gives_its_senses(meaning, group, senses)
-    proof the_same_senses_record_both(meaning, group, senses)
+    proof a_clusters_regions_are_exact(meaning, group, senses, none_barred[at])
     proof a_clusters_name_is_fair(meaning, group, senses, listed_first)
     meanings.push(meaning)
   }
@@ -183,6 +183,22 @@ proof fn a_clusters_name_is_fair(
   }
 
   claim meaning.is_named_fairly(senses)
+}
+
+proof fn a_clusters_regions_are_exact(
+  meaning: Meaning,
+  group: Cluster,
+  senses: [Frozen<Sense>],
+  barred: Set<Size>,
+) {
+  require group.is_from(senses), has_members(meaning.ids, group), meaning.has_senses_of(senses)
+  require barred.is_empty() and every key: Text {
+    meaning.coverage.keys.has(key) == is_recorded_in(barred, key, group, meaning.name, senses)
+  }
+
+  claim meaning.has_exact_regions(senses)
+
+  the_same_senses_record_both(meaning, group, senses)
 }
 
 proof fn the_same_senses_record_both(meaning: Meaning, group: Cluster, senses: [Frozen<Sense>]) {
